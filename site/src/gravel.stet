@@ -1,0 +1,77 @@
+// All the gravel that there is, counted in whole grains. Other modules can change it only through
+// the methods here, so none of them can make or lose a grain.
+import ./grid { Spot }
+
+// One grain raises a cell by a thousandth of a millimeter.
+pub const grains_per_meter = 1_000_000
+pub const level_depth = 300_000
+pub const supply = level_depth * grid.cell_count
+
+pub const fully_packed = 150
+const new_road_packing = 60
+
+// This much fresh gravel buries a cell's crust, and leaves it completely loose.
+const burying_depth = 100_000
+
+pub type Grains = Int where 0 <= it <= supply
+pub type Packing = Int where 0 <= it <= fully_packed
+
+pub data Cell { depth: Grains, packing: Packing }
+
+pub type Gravel { pub readonly cells: List<Cell>, pub readonly on_blade: Grains }
+  where cells.size == grid.cell_count
+  // Every grain is on the road, on a shoulder or on the blade.
+  claim @cells.sum(cell => cell.depth) + @on_blade == supply
+
+// A level road, with nothing on the blade.
+pub fn Gravel.new() -> Gravel {
+  level = Cell { depth: level_depth, packing: new_road_packing }
+  Gravel { cells: List.filled(grid.cell_count, level), on_blade: 0 }
+}
+
+pub fn Gravel.at(self, spot: Spot) -> Cell { @cells[spot.index()] }
+
+// How far a spot stands above a level road, in meters.
+pub fn Gravel.height(self, spot: Spot) -> F32 {
+  F32(@at(spot).depth - level_depth) / F32(grains_per_meter)
+}
+
+// The depth of a cell whose surface is at this height.
+pub fn depth_at(height: F32) -> Grains {
+  (height * F32(grains_per_meter) + F32(level_depth)).to_int_clamped(0, supply)
+}
+
+// Moves grains from one cell to another, or all that there are if that's fewer.
+pub fn Gravel.move(edit self, from: Spot, to: Spot, wanted: Size) {
+  grains = min(wanted, @at(from).depth)
+  @cells[from.index()].depth -= grains
+  @cells[to.index()] = @cells[to.index()].covered_by(grains)
+}
+
+// Presses a cell to this packing, or breaks it up, without moving any gravel.
+pub fn Gravel.set_packing(edit self, spot: Spot, packing: Packing) {
+  @cells[spot.index()].packing = packing
+}
+
+// Gravel that has just landed is loose, so it loosens the cell that it lands on.
+fn Cell.covered_by(self, grains: Grains) -> Cell {
+  loosening = (@packing * min(grains, burying_depth)).ceil_div(burying_depth)
+  Cell { depth: @depth + grains, packing: @packing - loosening }
+}
+
+pub data Ledger { road: Int, shoulders: Int, blade: Int }
+
+// Counts the grains in each of the three places where they can be.
+pub fn Gravel.ledger(self) -> Ledger {
+  claim result.road + result.shoulders + result.blade == supply
+
+  road_start = grid.shoulder_rows * grid.columns
+  road_end = grid.cell_count - road_start
+  Ledger {
+    road: total(@cells[road_start..road_end]),
+    shoulders: total(@cells[..road_start]) + total(@cells[road_end..]),
+    blade: @on_blade,
+  }
+}
+
+fn total(cells: [Cell]) -> Int { cells.sum(cell => cell.depth) }

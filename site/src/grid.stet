@@ -1,0 +1,34 @@
+// The grid that the gravel lies on. Columns run along the road, which is a loop, so the last one is
+// next to the first. Rows run across it, from the far shoulder to the near one.
+
+pub const columns = 400
+pub const rows = 152
+pub const shoulder_rows = 12
+pub const cell_count = columns * rows
+
+pub const cell_meters: F32 = 0.1
+pub const length: F32 = F32(columns) * cell_meters
+pub const width: F32 = F32(rows) * cell_meters
+
+pub type Column = Int where 0 <= it < columns
+pub type Row = Int where 0 <= it < rows
+
+pub data Spot { column: Column, row: Row }
+
+// The spot for any column and row. Columns go round the loop, and rows stop at the edges, so there
+// is nowhere off the grid for gravel to be sent.
+pub fn spot(column: Int, row: Int) -> Spot {
+  Spot { column: column.floor_mod(columns), row: row.clamp(0, rows - 1) }
+}
+
+// The column or row that a distance in meters falls in. It may be off the grid.
+pub fn cell_at(meters: F32) -> Int { (meters / cell_meters).floor().to_int_clamped(-9999, 9999) }
+
+pub fn Spot.index(self) -> Int { @row * columns + @column }
+
+pub fn Spot.is_on_shoulder(self) -> Bool { @row < shoulder_rows or @row >= rows - shoulder_rows }
+
+expect spot(-1, -1) == Spot { column: 399, row: 0 }
+expect spot(400, 152) == Spot { column: 0, row: 151 }
+expect cell_at(-0.05) == -1 and cell_at(0.25) == 2
+expect [11, 12, 139, 140].map(row => spot(0, row).is_on_shoulder()) == [true, false, false, true]
