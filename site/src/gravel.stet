@@ -31,9 +31,11 @@ pub fn Gravel.new() -> Gravel {
 
 pub fn Gravel.at(self, spot: Spot) -> Cell { @cells[spot.index()] }
 
+pub fn Gravel.depth(self, spot: Spot) -> Grains { @at(spot).depth }
+
 // How far a spot stands above a level road, in meters.
 pub fn Gravel.height(self, spot: Spot) -> F32 {
-  F32(@at(spot).depth - level_depth) / F32(grains_per_meter)
+  F32(@depth(spot) - level_depth) / F32(grains_per_meter)
 }
 
 // The depth of a cell whose surface is at this height.
@@ -43,7 +45,13 @@ pub fn depth_at(height: F32) -> Grains {
 
 // Moves grains from one cell to another, or all that there are if that's fewer.
 pub fn Gravel.move(edit self, from: Spot, to: Spot, wanted: Size) {
-  grains = min(wanted, @at(from).depth)
+  claim if from != to { @depth(from) == max(old @depth(from) - wanted, 0) }
+  claim @depth(from) + @depth(to) == old @depth(from) + old @depth(to)
+  claim every other: Spot {
+    other == from or other == to or @at(other) == (old self).at(other)
+  }
+
+  grains = min(wanted, @depth(from))
   @cells[from.index()].depth -= grains
   @cells[to.index()] = @cells[to.index()].covered_by(grains)
 }
