@@ -1,0 +1,101 @@
+// Two files of vehicles that go round the loop in opposite directions. Drivers keep their distance,
+// and each wanders from side to side of their own half, so that no row is spared for long.
+import math { tau }
+import shading { modulo, random, sin }
+import ./gravel { Gravel }
+import ./grid
+import ./tread { Heading }
+import ./vehicle { Kind, Vehicle }
+
+// Four trucks in one direction always leave a gap that a fifth can land in.
+pub const most_vehicles = 10
+
+// How far a driver strays from the middle of their half, and how far they drive in one weave.
+const wander: F32 = 2.25
+const weave_length: F32 = 190
+
+// Each meter more ahead than behind adds this share to a driver's speed.
+const urgency: F32 = 0.025
+
+// `weave` is the angle that a driver has reached in their wandering.
+pub data Driver { vehicle: Vehicle, weave: F32 }
+
+pub type Traffic { pub readonly drivers: List<Driver> = [], next_id: Int = 0 }
+
+pub fn Traffic.new() -> Traffic { Traffic {} }
+
+pub fn Traffic.count(self, kind: Kind) -> Int {
+  @drivers.count(driver => driver.vehicle.kind == kind)
+}
+
+// Drops a vehicle into the widest gap of the quieter direction. On a full road, it takes the place
+// of one of the commonest other kind.
+pub fn Traffic.add(edit self, kind: Kind, drop: F32 = 0) {
+  if @drivers.size == most_vehicles {
+    commonest = Kind.all.filter(other => other != kind).max_by(other => @count(other)) else return
+    if @count(commonest) == 0 { return }
+    @remove(commonest)
+  }
+
+  heading: Heading = if @file(:left).size < @file(:right).size { :left } else { :right }
+  weave = F32(@next_id) * 1.9
+  vehicle = Vehicle(@next_id, kind, heading, @free_place(heading), across_for(heading, weave), drop)
+  @drivers.push(Driver { vehicle, weave })
+  @next_id += 1
+}
+
+// Takes away the newest vehicle of a kind, if there is one.
+pub fn Traffic.remove(edit self, kind: Kind) {
+  newest = @drivers.find_last_where(driver => driver.vehicle.kind == kind) else return
+  _ = @drivers.remove(newest)
+}
+
+fn Traffic.file(self, heading: Heading) -> List<Vehicle> {
+  @drivers.map(driver => driver.vehicle).filter(vehicle => vehicle.heading == heading)
+}
+
+fn Traffic.free_place(self, heading: Heading) -> F32 {
+  last = @file(heading).max_by(vehicle => @gap(vehicle, vehicle.forward())) else return 5
+  room = @gap(last, last.forward())
+  modulo(last.along + last.forward() * (last.kind.length + room) / 2, grid.length)
+}
+
+// The clear road between a vehicle and the next in its file, looking right for 1 or left for -1.
+fn Traffic.gap(self, vehicle: Vehicle, direction: F32) -> F32 {
+  var nearest = grid.length - vehicle.kind.length
+  for driver in @drivers {
+    other = driver.vehicle
+    if other.id == vehicle.id or other.heading != vehicle.heading { continue }
+    apart = modulo((other.along - vehicle.along) * direction, grid.length)
+    nearest = min(nearest, apart - (vehicle.kind.length + other.kind.length) / 2)
+  }
+
+  nearest
+}
+
+// Drives everyone on, at about `speed` meters a second.
+pub fn Traffic.step(edit self, edit gravel: Gravel, speed: F32, seconds: F32) {
+  for index in 0..@drivers.size {
+    distance = speed * @haste(@drivers[index].vehicle) * seconds
+    edit driver = @drivers[index]
+    restlessness = 0.75 + random(driver.vehicle.id) * 0.5
+    driver.weave = modulo(driver.weave + distance * restlessness * tau / weave_length, tau)
+    driver.vehicle.across = across_for(driver.vehicle.heading, driver.weave)
+    driver.vehicle.drive(edit gravel, distance, seconds)
+  }
+}
+
+// Some drivers like to follow more closely than others, so the traffic isn't evenly spaced.
+fn Traffic.haste(self, vehicle: Vehicle) -> F32 {
+  eagerness = (random(vehicle.id + 500) - 0.5) * 3
+  spare_room = @gap(vehicle, vehicle.forward()) - @gap(vehicle, -vehicle.forward())
+  1 + ((spare_room + eagerness) * urgency).clamp(-0.2, 0.2)
+}
+
+// Drivers keep to the right. The weave is a zigzag with rounded corners, which spends about as long
+// on each row, where a sine would linger at the edges.
+fn across_for(heading: Heading, weave: F32) -> F32 {
+  half_road = grid.width / 2 - F32(grid.shoulder_rows) * grid.cell_meters
+  zigzag = (sin(weave) - sin(3 * weave) / 9) * 0.9
+  grid.width / 2 + F32(heading.sign) * half_road / 2 + zigzag * wander
+}

@@ -1,0 +1,60 @@
+fn traffic_of(kinds: [Kind]) -> Traffic {
+  var traffic = Traffic()
+  for kind in kinds { traffic.add(kind) }
+  traffic
+}
+
+// This doesn't use `gap`, so that a mistake there can't hide a crash.
+fn has_crash(traffic: Traffic) -> Bool {
+  vehicles = traffic.drivers.map(driver => driver.vehicle)
+  vehicles.any(a => vehicles.any(b => {
+    apart = min((a.along - b.along).abs(), grid.length - (a.along - b.along).abs())
+    a.id != b.id
+      and apart < (a.kind.length + b.kind.length) / 2
+      and (a.across - b.across).abs() < 1.8
+  }))
+}
+
+test "vehicles are shared between the two directions, and keep to the right" {
+  traffic = traffic_of([:car, :car, :truck, :square])
+  expect traffic.file(:left).size == 2 and traffic.file(:right).size == 2
+  expect traffic.file(:left).all(vehicle => vehicle.across < grid.width / 2)
+  expect traffic.file(:right).all(vehicle => vehicle.across > grid.width / 2)
+}
+
+test "on a full road, a new vehicle replaces one of the commonest other kind" {
+  var traffic = traffic_of(List.filled(8, Kind.car) + [Kind.square, Kind.square])
+  traffic.add(:truck)
+  expect Kind.all.map(kind => traffic.count(kind)) == [7, 1, 2]
+
+  for _ in 0..12 { traffic.add(:truck) }
+  expect Kind.all.map(kind => traffic.count(kind)) == [0, 10, 0]
+}
+
+test "removing a kind that isn't there changes nothing" {
+  var traffic = traffic_of([:car])
+  traffic.remove(:truck)
+  expect traffic == traffic_of([:car])
+}
+
+type Change = add(Kind) | remove(Kind)
+
+test "however quickly vehicles come and go, none lands on another" (changes: List<Change>) {
+  var traffic = traffic_of(List.filled(7, Kind.truck))
+  for change in changes {
+    match change {
+      :add(kind) => traffic.add(kind)
+      :remove(kind) => traffic.remove(kind)
+    }
+
+    expect traffic.drivers.size <= most_vehicles and not has_crash(traffic)
+  }
+}
+
+test "a full road of mixed traffic drives for half a minute without a crash" {
+  var traffic = traffic_of(List.filled_by(10, k => Kind.all[k % 3])), road = Gravel()
+  for _ in 0..30 {
+    for _ in 0..120 { traffic.step(edit road, 10, 1.0 / 120.0) }
+    expect not has_crash(traffic)
+  }
+}
