@@ -1,0 +1,21 @@
+// A road whose every row has a crest and then a trough in each `columns` cells.
+fn corrugated(columns: Int, grains: Size) -> Gravel {
+  var road = Gravel()
+  for row in 0..grid.rows {
+    for column in 0..grid.columns by columns {
+      road.move(grid.spot(column + columns / 2, row), grid.spot(column, row), grains)
+    }
+  }
+
+  road
+}
+
+test "a level road has no ripples, and nor does one that's only rough" {
+  expect measure(Gravel()) is none
+  expect measure(corrugated(10, 10_000)) is none
+}
+
+test "ripples are measured from crest to crest, and from trough to crest" {
+  ripples = measure(corrugated(16, 25_000)) else panic("no ripples were found")
+  expect (ripples.spacing - 1.6).abs() < 0.001 and (ripples.height - 0.05).abs() < 0.001
+}
