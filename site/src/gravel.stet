@@ -31,12 +31,12 @@ pub fn Gravel.new() -> Gravel {
 
 pub fn Gravel.at(self, spot: Spot) -> Cell { @cells[spot.index()] }
 
-pub fn Gravel.depth(self, spot: Spot) -> Grains { @at(spot).depth }
+pub fn Gravel.depth(self, spot: Spot) -> Grains { @cells[spot.index()].depth }
 
-// How far a spot stands above a level road, in meters.
-pub fn Gravel.height(self, spot: Spot) -> F32 {
-  F32(@depth(spot) - level_depth) / F32(grains_per_meter)
-}
+pub fn Gravel.height(self, spot: Spot) -> F32 { @cells[spot.index()].height() }
+
+// How far a cell stands above a level road, in meters.
+pub fn Cell.height(self) -> F32 { F32(@depth - level_depth) / F32(grains_per_meter) }
 
 // The depth of a cell whose surface is at this height.
 pub fn depth_at(height: F32) -> Grains {
@@ -53,7 +53,7 @@ pub fn Gravel.move(edit self, from: Spot, to: Spot, wanted: Size) {
 
   grains = min(wanted, @depth(from))
   @cells[from.index()].depth -= grains
-  @cells[to.index()] = @cells[to.index()].covered_by(grains)
+  @cells[to.index()].cover(grains)
 }
 
 // Presses a cell to this packing, or breaks it up, without moving any gravel.
@@ -62,9 +62,9 @@ pub fn Gravel.set_packing(edit self, spot: Spot, packing: Packing) {
 }
 
 // Gravel that has just landed is loose, so it loosens the cell that it lands on.
-fn Cell.covered_by(self, grains: Grains) -> Cell {
-  loosening = (@packing * min(grains, burying_depth)).ceil_div(burying_depth)
-  Cell { depth: @depth + grains, packing: @packing - loosening }
+fn Cell.cover(edit self, grains: Grains) {
+  @depth += grains
+  @packing -= (@packing * min(grains, burying_depth)).ceil_div(burying_depth)
 }
 
 pub data Ledger { road: Int, shoulders: Int, blade: Int }

@@ -1,0 +1,38 @@
+// The picture is flat, and has no perspective. A place on the road is a Vec3 in meters: x is along
+// it, y is across it toward the viewer, and z is up. Nearer things are drawn lower and a little to
+// the right, so that the surface of the road and the sides of the vehicles both show.
+import shading { Camera2d, Vec2, Vec3, vec2 }
+import ./grid
+
+pub const tilt: F32 = 0.8
+const shear: F32 = 0.42
+
+// Where the desert meets the sky, in the picture.
+pub const horizon: F32 = -2.4
+
+pub fn project(place: Vec3) -> Vec2 {
+  vec2(place.x + shear * (place.y - grid.width / 2), tilt * place.y - place.z)
+}
+
+// The place that's drawn at a point of the picture, if it's at this height.
+pub fn place_at_height(point: Vec2, z: F32) -> Vec3 { place_at_depth(point, (point.y + z) / tilt) }
+
+// The place that's drawn at a point of the picture, if it's this far across the road.
+pub fn place_at_depth(point: Vec2, y: F32) -> Vec3 {
+  shading.vec3(point.x - shear * (y - grid.width / 2), y, tilt * y - point.y)
+}
+
+// `height` is how many meters of the picture the window shows from top to bottom.
+pub data Camera { center: Vec2, height: F32 }
+
+// Shows one loop of the road if the window's shape allows, with some sky above and room for the
+// controls below. `aspect` is the window's width over its height.
+pub fn Camera.overview(aspect: F32) -> Camera {
+  height = (grid.length / aspect).clamp(21, 34)
+  Camera { center: vec2(grid.length / 2, 5.5 - min(height - 21, 4) * 0.3), height }
+}
+
+pub fn Camera.view(self, aspect: F32) -> Camera2d {
+  size = vec2(@height * aspect, @height)
+  Camera2d { top_left: @center - size / 2, size }
+}

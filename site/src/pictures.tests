@@ -1,0 +1,36 @@
+// Helpers for tests that look at the picture. The window shows 40 meters at 16 pixels each.
+import test_tabs { BrowserTab, TestColor, css, open_blank_tab, wait }
+
+pub fn open_road() -> BrowserTab {
+  tab = open_blank_tab()
+  tab.add_gpu()
+  tab.resize(640, 400)
+  tab.set_frame_rate(20)
+  tab.set_gpu_drawing(false)
+  tab.visit("/")
+  play(tab, 100ms)
+  tab
+}
+
+// Lets time pass without drawing, which is slow in a test, and then draws what has become of it.
+pub fn play(tab: BrowserTab, time: Duration) {
+  tab.set_gpu_drawing(false)
+  wait(time)
+  tab.set_gpu_drawing(true)
+  wait(100ms)
+}
+
+pub fn pixel(tab: BrowserTab, x: Int, y: Int) -> TestColor {
+  tab.color_at(css("canvas"), F64(x), F64(y))
+}
+
+// Every `step`th pixel of a row, from `left` up to `right`.
+pub fn strip(tab: BrowserTab, left: Int, right: Int, y: Int, step: Int = 2) -> List<TestColor> {
+  List.filled_by((right - left) / step, k => pixel(tab, left + k * step, y))
+}
+
+// How much brighter the brightest of some pixels is than the darkest.
+pub fn contrast(pixels: [TestColor]) -> Int {
+  reds = pixels.map(color => Int(color.r))
+  (reds.max() else 0) - (reds.min() else 0)
+}
