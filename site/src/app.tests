@@ -1,6 +1,7 @@
 // These open the page with a GPU, which is all that runs its shaders, and look at the picture.
 import test_tabs { open_tab, wait }
-import ./pictures { contrast, open_road, pixel, play, strip }
+import ./pictures { contrast, open_road, pixel, play, seen_at, strip }
+import ./world { World }
 
 with test_tabs
 
@@ -13,6 +14,22 @@ test "the first picture has a sunset, mesas, desert and a rippled road" {
   expect Int(mesa.r) < Int(sky.r) - 40
   expect Int(pixel(tab, 320, 380).g) < Int(pixel(tab, 320, 317).g) - 25
   expect contrast(strip(tab, 300, 360, 270)) > 70
+}
+
+test "cars are drawn where they are, in their own colors" {
+  set_time_limit(120s)
+  tab = open_road()
+  var twin = World()
+  twin.advance(0.1)
+
+  doors = twin.road.traffic.drivers.map(driver => {
+    seen_at(tab, driver.vehicle.along, driver.vehicle.across + 0.66, up: 0.85)
+  })
+
+  (teal, red, blue) = (doors[0], doors[1], doors[2])
+  expect Int(teal.g) > Int(teal.r) + 15
+  expect Int(red.r) > Int(red.g) * 2
+  expect Int(blue.b) > Int(blue.r) + 30
 }
 
 test "the picture comes back after the GPU is lost" {

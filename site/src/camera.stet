@@ -10,8 +10,11 @@ const shear: F32 = 0.42
 // Where the desert meets the sky, in the picture.
 pub const horizon: F32 = -2.4
 
-pub fn project(place: Vec3) -> Vec2 {
-  vec2(place.x + shear * (place.y - grid.width / 2), tilt * place.y - place.z)
+pub fn project(place: Vec3) -> Vec2 { project_offset(place) - vec2(shear * grid.width / 2, 0) }
+
+// How far a thing moves in the picture when it moves this far on the road.
+pub fn project_offset(offset: Vec3) -> Vec2 {
+  vec2(offset.x + shear * offset.y, tilt * offset.y - offset.z)
 }
 
 // The place that's drawn at a point of the picture, if it's at this height.
@@ -35,4 +38,11 @@ pub fn Camera.overview(aspect: F32) -> Camera {
 pub fn Camera.view(self, aspect: F32) -> Camera2d {
   size = vec2(@height * aspect, @height)
   Camera2d { top_left: @center - size / 2, size }
+}
+
+// The shifts, by whole laps of the road, that bring something from `left` to `right` into view.
+pub fn laps(view: Camera2d, left: F32, right: F32) -> List<F32> {
+  first = ((view.top_left.x - right) / grid.length).ceil().to_int_clamped(-9, 9)
+  last = ((view.top_left.x + view.size.x - left) / grid.length).floor().to_int_clamped(-9, 9)
+  List.filled_by(max(last - first + 1, 0), k => F32(first + k) * grid.length)
 }

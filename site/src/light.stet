@@ -17,6 +17,14 @@ pub fn on_surface(normal: Vec3, exposure: F32) -> Rgb {
   sunlight * (saturate(facing) * exposure) + afterglow * saturate(facing + 0.1) + skylight
 }
 
+// The same for something that stands on the ground, which throws warm light back at its sides.
+pub fn on_figure(normal: Vec3) -> Rgb {
+  on_surface(normal, 0.55) + rgb(0.2, 0.13, 0.06) * (1 - saturate(normal.z))
+}
+
+// Where a place's shadow falls on level ground.
+pub fn shadow_of(place: Vec3) -> Vec3 { place - to_sun * (place.z / to_sun.z) }
+
 // Turns amounts of light into a screen's colors, letting the brightest fade gently to white.
 pub fn develop(light: Rgb) -> Rgb {
   light.map(amount => (1 - exp(max(amount, 0) * -1.6)).pow(1.3))

@@ -1,4 +1,5 @@
 // Helpers for tests that look at the picture. The window shows 40 meters at 16 pixels each.
+import shading
 import test_tabs { BrowserTab, TestColor, css, open_blank_tab, wait }
 
 pub fn open_road() -> BrowserTab {
@@ -33,4 +34,17 @@ pub fn strip(tab: BrowserTab, left: Int, right: Int, y: Int, step: Int = 2) -> L
 pub fn contrast(pixels: [TestColor]) -> Int {
   reds = pixels.map(color => Int(color.r))
   (reds.max() else 0) - (reds.min() else 0)
+}
+
+// Where a place on the road should be in the window. It's worked out here again, and not by the
+// camera, so that a mistake there shows.
+pub fn window_point(along: F32, across: F32, up: F32 = 0) -> (Int, Int) {
+  x = shading.modulo(along + 0.42 * (across - 7.6), 40) * 16
+  y = (0.8 * across - up + 8.2) * 16
+  (x.to_int_clamped(0, 639), y.to_int_clamped(0, 399))
+}
+
+pub fn seen_at(tab: BrowserTab, along: F32, across: F32, up: F32 = 0) -> TestColor {
+  (x, y) = window_point(along, across, up)
+  pixel(tab, x, y)
 }

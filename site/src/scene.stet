@@ -1,35 +1,102 @@
 // Draws the world, from far to near.
 import browser
-import graphics { Frame }
-import shading { Camera2d, Rgb, Vec2, black, smoothstep, vec2 }
+import gpu
+import graphics { Frame, RenderPass, Texture }
+import shading { Camera2d, Rgb, Vec2, black, rgba, smoothstep, transparent, vec2, vec3 }
+import ./bodywork
 import ./camera
+import ./finishes
 import ./ground
 import ./light
 import ./relief { Relief }
 import ./sky
+import ./slab { Slab }
 import ./world { World }
 
 pub fn draw(world: World, canvas: HTMLCanvasElement) {
   var frame = Frame.new(canvas)
-  (view, time) = (world.view(), world.time)
+  view = world.view()
   blur = view.size.y / F32(frame.height)
+  slabs = gpu.Buffer.of(on_every_lap(figures(world), view))
   relief = Relief.render(edit frame, world.road.gravel)
+  shadows = render_shadows(edit frame, slabs, view)
 
-  picture = frame.render_to_texture(frame.width, frame.height, shading.transparent, (edit pass) => {
+  picture = frame.render_to_texture(frame.width, frame.height, transparent, (edit pass) => {
     pass.camera = view
-    pass.fill(pixel => {
-      point = pixel.position_2d()
-      if point.y < camera.horizon {
-        sky.color_at(sky.from_picture(point, view), sky.sun_in(view), time, blur)
-      } else {
-        ground.color_of(relief.surface_at(point), 1, blur)
-      }
-    })
+    draw_land(edit pass, relief, shadows, world.time, blur)
+    pass.draw_quads(
+      slabs,
+      :alpha,
+      slab => slab.quad(blur),
+      (pixel, slab) => finishes.color_of(slab, pixel.position_2d(), blur),
+    )
   })
 
   frame.render_to_screen(black, (edit pass) => pass.fill(pixel => {
     finish(pixel.sample(picture, pixel.uv).rgb(), pixel.uv)
   }))
+}
+
+// All that stands on the ground, from far to near.
+fn figures(world: World) -> List<Slab> {
+  world.road.traffic.drivers
+    .sorted_by(driver => driver.vehicle.across)
+    .flat_map(driver => bodywork.slabs(driver.vehicle, world.road.gravel))
+}
+
+// The road is a loop, so a slab is drawn once for each lap on which it or its shadow could show.
+fn on_every_lap(slabs: [Slab], view: Camera2d) -> List<Slab> {
+  var shown = List<Slab>()
+  for slab in slabs {
+    shadow_tip = light.shadow_of(slab.center + vec3(0, 0, slab.half.z))
+    margin = slab.half.x + slab.half.y + 1
+    (left, right) = (camera.project(slab.center).x, camera.project(shadow_tip).x)
+    for shift in camera.laps(view, left - margin, right + margin) {
+      shown.push(Slab { ..slab, center: slab.center + vec3(shift, 0, 0) })
+    }
+  }
+
+  shown
+}
+
+// The red channel says how much of the sun is hidden, and the green how much of the sky. Shadows
+// are soft, so fewer pixels will do.
+fn render_shadows(edit frame: Frame, slabs: gpu.Buffer<Slab>, view: Camera2d) -> Texture {
+  (width, height) = (frame.width.ceil_div(2), frame.height.ceil_div(2))
+  frame.render_to_texture(width, height, transparent, (edit pass) => {
+    pass.camera = view
+    pass.draw_quads(
+      slabs,
+      :max,
+      slab => slab.shadow_quad(),
+      (pixel, slab) => rgba(slab.shadow_at(pixel.position_2d()), 0, 0, 1),
+    )
+    pass.draw_quads(
+      slabs,
+      :max,
+      slab => slab.gloom_quad(),
+      (pixel, slab) => rgba(0, slab.gloom_at(pixel.position_2d()), 0, 1),
+    )
+  })
+}
+
+fn draw_land(edit pass: RenderPass, relief: Relief, shadows: Texture, time: F32, blur: F32) {
+  view = pass.camera
+  pass.fill(pixel => {
+    point = pixel.position_2d()
+    if point.y < camera.horizon {
+      return sky.color_at(sky.from_picture(point, view), sky.sun_in(view), time, blur)
+    }
+
+    // Following the sunbeam down to level ground drapes the shadows over the ripples.
+    surface = relief.surface_at(point)
+    beam = camera.project(light.shadow_of(surface.place))
+    shadow = shadows.sample((beam - view.top_left) / view.size).r
+    gloom = shadows.sample(pixel.uv).g
+
+    // A shadow lets a little sun through, so that the ripples in it still show.
+    ground.color_of(surface, 1 - shadow * 0.8, blur) * (1 - gloom * 0.72)
+  })
 }
 
 // Adds the glare from the sun's side of the picture, and darkens the corners.
