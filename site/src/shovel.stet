@@ -1,0 +1,64 @@
+// Bumps and potholes. The gravel for a bump is fetched from the shoulders, and what's dug from a
+// pothole is thrown onto them.
+import shading { smoothstep, vec2 }
+import ./gravel { Gravel, level_depth }
+import ./grid { Spot }
+
+// A bump is an oval that lies across the road, and reaches this many cells from its middle.
+pub const reach_columns = 9
+pub const reach_rows = 22
+
+const bump_grains: F32 = 260_000
+
+// Bumps can be piled on each other, but only up to this depth.
+const highest_pile = level_depth + 420_000
+
+// Returns false if the shoulders couldn't give half of what was needed.
+pub fn heap(edit gravel: Gravel, middle: Spot) -> Bool {
+  var needed = 0, fetched = 0
+  for number, (spot, grains) in oval(middle) {
+    before = gravel.depth(spot)
+    shovelful = max(min(grains, highest_pile - before), 0) / shovelfuls
+    for k in 0..shovelfuls {
+      gravel.move(shoulder_spot(middle, number, k), spot, shovelful)
+    }
+
+    needed += shovelful * shovelfuls
+    fetched += gravel.depth(spot) - before
+  }
+
+  fetched * 2 >= needed
+}
+
+pub fn dig(edit gravel: Gravel, middle: Spot) {
+  for number, (spot, grains) in oval(middle) {
+    shovelful = min(grains, gravel.depth(spot)) / shovelfuls
+    for k in 0..shovelfuls {
+      gravel.move(spot, shoulder_spot(middle, number, k), shovelful)
+    }
+  }
+}
+
+// The cells of the road that a bump covers, and the grains that it adds to each.
+fn oval(middle: Spot) -> List<(Spot, Size)> {
+  var cells = List<(Spot, Size)>()
+  for down in -reach_rows..=reach_rows {
+    for right in -reach_columns..=reach_columns {
+      spot = grid.spot(middle.column + right, middle.row + down)
+      from_middle = vec2(F32(right) / F32(reach_columns), F32(down) / F32(reach_rows)).length()
+      grains = (smoothstep(1, 0, from_middle) * bump_grains).to_int_clamped(0, level_depth)
+      if grains > 0 and not spot.is_on_shoulder() { cells.push((spot, grains)) }
+    }
+  }
+
+  cells
+}
+
+// Each cell of a bump has one shovelful from each row of the two shoulders.
+const shovelfuls = 2 * grid.shoulder_rows
+
+// The shovelfuls are scattered all along the shoulders, so that they leave no hole or heap.
+fn shoulder_spot(middle: Spot, cell_number: Int, shovelful: Int) -> Spot {
+  row = if shovelful < grid.shoulder_rows { shovelful } else { grid.rows - shovelfuls + shovelful }
+  grid.spot(middle.column + cell_number * 153 + shovelful * shovelful * 37, row)
+}
