@@ -56,6 +56,26 @@ pub fn Gravel.move(edit self, from: Spot, to: Spot, wanted: Size) {
   @cells[to.index()].cover(grains)
 }
 
+// Lifts grains from a cell onto the blade, or all that there are if that's fewer.
+pub fn Gravel.scrape(edit self, from: Spot, wanted: Size) {
+  claim @depth(from) == max(old @depth(from) - wanted, 0)
+  claim @depth(from) + @on_blade == old @depth(from) + old @on_blade
+
+  grains = min(wanted, @depth(from))
+  @cells[from.index()].depth -= grains
+  @on_blade += grains
+}
+
+// Drops grains from the blade onto a cell, or all that there are if that's fewer.
+pub fn Gravel.spread(edit self, to: Spot, wanted: Size) {
+  claim @on_blade == max(old @on_blade - wanted, 0)
+  claim @depth(to) + @on_blade == old @depth(to) + old @on_blade
+
+  grains = min(wanted, @on_blade)
+  @on_blade -= grains
+  @cells[to.index()].cover(grains)
+}
+
 // Presses a cell to this packing, or breaks it up, without moving any gravel.
 pub fn Gravel.set_packing(edit self, spot: Spot, packing: Packing) {
   @cells[spot.index()].packing = packing

@@ -1,0 +1,44 @@
+// The grading blade, which lies across the road. It shaves gravel off whatever stands above its
+// edge, carries it along, and lets it fall into whatever lies below.
+import ./gravel { Gravel, level_depth }
+import ./grid { Spot }
+
+// The blade covers its middle row, and this many on each side.
+pub const half_width = 22
+
+// An empty blade cuts this far below a level road.
+const empty_cut = 15_000
+
+// The blade rides one grain higher for each of these that it carries. So it soon gathers a load to
+// fill hollows with, and then spreads as much as it cuts.
+const grains_per_rise = 3000
+
+// Cutting breaks up the crust, which is why a graded road ripples again so quickly.
+const graded_packing = 25
+
+// Drags the blade in a straight line, by the shorter way round the loop.
+pub fn drag(edit gravel: Gravel, from: Spot, to: Spot) {
+  right = (to.column - from.column + grid.columns / 2).floor_mod(grid.columns) - grid.columns / 2
+  down = to.row - from.row
+  steps = max(right.abs(), down.abs())
+  for step in 1..=steps {
+    grade(
+      edit gravel,
+      grid.spot(from.column + right * step / steps, from.row + down * step / steps),
+    )
+  }
+}
+
+fn grade(edit gravel: Gravel, middle: Spot) {
+  edge = level_depth - empty_cut + gravel.on_blade / grains_per_rise
+  for row in max(middle.row - half_width, 0)..min(middle.row + half_width + 1, grid.rows) {
+    spot = Spot { column: middle.column, row }
+    excess = gravel.depth(spot) - edge
+    if excess > 0 {
+      gravel.scrape(spot, excess)
+      gravel.set_packing(spot, graded_packing)
+    } else {
+      gravel.spread(spot, -excess)
+    }
+  }
+}

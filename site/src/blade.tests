@@ -1,0 +1,47 @@
+import ./shovel
+
+// The difference between the highest and the lowest cell of a stretch of one row.
+fn roughness(road: Gravel, row: Int) -> F32 {
+  heights = List.filled_by(60, k => road.height(grid.spot(190 + k, row)))
+  (heights.max() else 0) - (heights.min() else 0)
+}
+
+test "the blade cuts down a bump and fills a pothole, and leaves other rows alone" {
+  var road = Gravel()
+  _ = shovel.heap(edit road, grid.spot(200, 70))
+  shovel.dig(edit road, grid.spot(230, 70))
+  _ = shovel.heap(edit road, grid.spot(215, 116))
+  drag(edit road, grid.spot(100, 70), grid.spot(260, 70))
+
+  expect roughness(road, 70) < 0.025
+  expect roughness(road, 116) > 0.25
+  expect road.at(grid.spot(200, 70)).packing == graded_packing
+}
+
+test "what the blade takes from the road stays on it" {
+  var road = Gravel()
+  drag(edit road, grid.spot(100, 70), grid.spot(101, 70))
+  expect road.on_blade == 45 * 15_000
+  expect road.ledger().road == Gravel().ledger().road - 45 * 15_000
+}
+
+test "the blade's load stops growing, however far it's dragged" {
+  var road = Gravel()
+  for lap in 0..12 {
+    drag(edit road, grid.spot(lap * 100, 70), grid.spot(lap * 100 + 100, 70))
+  }
+
+  expect 0 < road.on_blade <= empty_cut * grains_per_rise
+}
+
+test "a drag across the loop's seam takes the short way" {
+  var road = Gravel()
+  drag(edit road, grid.spot(395, 70), grid.spot(5, 70))
+  expect road.height(grid.spot(0, 70)) < 0 and road.height(grid.spot(200, 70)) == 0
+}
+
+test "a blade that's held still does nothing" {
+  var road = Gravel()
+  drag(edit road, grid.spot(5, 70), grid.spot(5, 70))
+  expect road == Gravel()
+}
