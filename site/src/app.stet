@@ -1,7 +1,10 @@
-// The page: it moves the world on and draws it, once for each frame.
+// The page: on each frame, it passes the viewer's orders to the world, moves it on and draws it.
 import browser
 import gpu
 import graphics
+import shading { Vec2, vec2 }
+import ./controls
+import ./panel
 import ./scene
 import ./world { World }
 
@@ -33,6 +36,7 @@ task play {
     now = await Window.next_frame()
     seconds = F32((now - last_frame).clamp(0.0, longest_frame_ms) / 1000.0)
     last_frame = now
+    for order in controls.take_orders() { world.obey(order) }
     if @has_gpu != true { continue }
 
     graphics.resize_to_display(canvas)
@@ -42,15 +46,31 @@ task play {
   }
 }
 
+// Where the pointer is, from (0, 0) to (1, 1) across the window.
+fn point_of(event: PointerEvent) -> Vec2 {
+  vec2(F32(event.x / max(event.width, 1.0)), F32(event.y / max(event.height, 1.0)))
+}
+
 view Page() {
-  <main>
+  <main class="dark">
     <canvas
       role="img"
       aria-label="A gravel road at sunset, where bouncing wheels dig ripples."
       on.mount={@screen = element}
+      on.pointerdown={if event.button == 0 { controls.send(:press(point_of(event))) }}
+      on.pointermove={controls.send(:point(point_of(event)))}
+      on.pointerup={controls.send(:release)}
+      on.pointercancel={controls.send(:leave)}
+      on.pointerleave={controls.send(:leave)}
     ></canvas>
+    <header class="title"><h1>"Washboard Road"</h1></header>
     if @has_gpu == false {
-      <p role="alert">"This page needs a browser that has WebGPU."</p>
+      <p class="no-gpu" role="alert">"This page needs a browser that has WebGPU."</p>
+    } else {
+      <div class="dock">
+        <p class="hint">{panel.hint_for(controls.tool)}</p>
+        <panel.Panel/>
+      </div>
     }
   </main>
 }

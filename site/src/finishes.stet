@@ -1,5 +1,5 @@
 // How each kind of slab is colored.
-import shading { Rgb, Rgba, Vec2, Vec3, cos, rgb, saturate, sin, smoothstep, vec2, vec3 }
+import shading { Rgb, Rgba, Vec2, Vec3, cos, noise, rgb, saturate, sin, smoothstep, vec2, vec3 }
 import ./light
 import ./slab { Hit, Slab }
 
@@ -17,6 +17,7 @@ pub fn color_of(slab: Slab, pixel: Vec2, blur: F32) -> Rgba {
 
   color = match slab.finish {
     :matte | :spring => slab.color * lit
+    :rough => slab.color * lit * mottling(slab, hit)
     :paint => painted(slab, at, normal) * lit + gloss(normal) * 0.3
     :cabin => (slab.color * lit).mix(window_color(at, normal), window(slab, hit, blur))
     :tire => wheel(slab, at, flatness, blur) * lit
@@ -25,6 +26,12 @@ pub fn color_of(slab: Slab, pixel: Vec2, blur: F32) -> Rgba {
 
   solidity = if slab.finish == :spring { coils(slab, at, blur) } else { 1 }
   color.with_alpha(hit.coverage * solidity)
+}
+
+// The grain of hay, rock or gravel.
+fn mottling(slab: Slab, hit: Hit) -> F32 {
+  at = slab.local(hit.point) + vec2(-1, 1.6) * (hit.depth * slab.half.y)
+  0.45 + noise(at * 7) * 0.4 + noise(at * 22) * 0.7
 }
 
 // Road dust gathers toward the bottom of a panel.

@@ -38,6 +38,10 @@ pub fn Gravel.height(self, spot: Spot) -> F32 { @cells[spot.index()].height() }
 // How far a cell stands above a level road, in meters.
 pub fn Cell.height(self) -> F32 { F32(@depth - level_depth) / F32(grains_per_meter) }
 
+pub fn cubic_meters(grains: Int) -> F32 {
+  F32(grains) / F32(grains_per_meter) * grid.cell_meters * grid.cell_meters
+}
+
 // The depth of a cell whose surface is at this height.
 pub fn depth_at(height: F32) -> Grains {
   (height * F32(grains_per_meter) + F32(level_depth)).to_int_clamped(0, supply)

@@ -1,5 +1,6 @@
 // The grid that the gravel lies on. Columns run along the road, which is a loop, so the last one is
 // next to the first. Rows run across it, from the far shoulder to the near one.
+import shading
 
 pub const columns = 400
 pub const rows = 152
@@ -24,11 +25,18 @@ pub fn spot(column: Int, row: Int) -> Spot {
 // The column or row that a distance in meters falls in. It may be off the grid.
 pub fn cell_at(meters: F32) -> Int { (meters / cell_meters).floor().to_int_clamped(-9999, 9999) }
 
+// How far it is from one place on the loop to another, which is negative if left is the shorter
+// way.
+pub fn shortest_way(from: F32, to: F32) -> F32 {
+  shading.modulo(to - from + length / 2, length) - length / 2
+}
+
 pub fn Spot.index(self) -> Int { @row * columns + @column }
 
 pub fn Spot.is_on_shoulder(self) -> Bool { @row < shoulder_rows or @row >= rows - shoulder_rows }
 
 expect spot(-1, -1) == Spot { column: 399, row: 0 }
 expect spot(400, 152) == Spot { column: 0, row: 151 }
+expect shortest_way(39, 1) == 2 and shortest_way(1, 39) == -2
 expect cell_at(-0.05) == -1 and cell_at(0.25) == 2
 expect [11, 12, 139, 140].map(row => spot(0, row).is_on_shoulder()) == [true, false, false, true]

@@ -84,7 +84,7 @@ fn van(paint: Rgb) -> List<Slab> {
 
 fn truck(paint: Rgb, has_hay: Bool) -> List<Slab> {
   cargo = if has_hay {
-    part(-2.2, 0.35, 0.55, 1.45, hay, :matte).shaped(0.2, taper: 0.12)
+    part(-2.2, 0.35, 0.55, 1.45, hay, :rough).shaped(0.2, taper: 0.12)
   } else {
     part(-2.3, 0.4, 0.55, 1.55, cream).shaped(0.05)
   }

@@ -48,3 +48,14 @@ pub fn seen_at(tab: BrowserTab, along: F32, across: F32, up: F32 = 0) -> TestCol
   (x, y) = window_point(along, across, up)
   pixel(tab, x, y)
 }
+
+pub fn point_to(tab: BrowserTab, along: F32, across: F32) {
+  (x, y) = window_point(along, across)
+  tab.point_at(css("canvas"), F64(x), F64(y))
+}
+
+// The pixels of a stretch of level road.
+pub fn stretch(tab: BrowserTab, from: F32, to: F32, across: F32) -> List<TestColor> {
+  ((left, y), (right, _)) = (window_point(from, across), window_point(to, across))
+  strip(tab, left, right, y, step: 1)
+}

@@ -11,6 +11,7 @@ import ./light
 import ./relief { Relief }
 import ./sky
 import ./slab { Slab }
+import ./tool_art
 import ./world { World }
 
 pub fn draw(world: World, canvas: HTMLCanvasElement) {
@@ -23,7 +24,7 @@ pub fn draw(world: World, canvas: HTMLCanvasElement) {
 
   picture = frame.render_to_texture(frame.width, frame.height, transparent, (edit pass) => {
     pass.camera = view
-    draw_land(edit pass, relief, shadows, world.time, blur)
+    draw_land(edit pass, world, relief, shadows, blur)
     pass.draw_quads(
       slabs,
       :alpha,
@@ -39,9 +40,15 @@ pub fn draw(world: World, canvas: HTMLCanvasElement) {
 
 // All that stands on the ground, from far to near.
 fn figures(world: World) -> List<Slab> {
-  world.road.traffic.drivers
-    .sorted_by(driver => driver.vehicle.across)
-    .flat_map(driver => bodywork.slabs(driver.vehicle, world.road.gravel))
+  var groups = world.road.traffic.drivers.map(driver => {
+    (driver.vehicle.across, bodywork.slabs(driver.vehicle, world.road.gravel))
+  })
+
+  if world.hand.place is some(place) {
+    groups.push((place.y, tool_art.blade_slabs(world.hand, world.road.gravel)))
+  }
+
+  groups.sorted_by(((across, _)) => across).flat_map(((_, slabs)) => slabs)
 }
 
 // The road is a loop, so a slab is drawn once for each lap on which it or its shadow could show.
@@ -80,8 +87,8 @@ fn render_shadows(edit frame: Frame, slabs: gpu.Buffer<Slab>, view: Camera2d) ->
   })
 }
 
-fn draw_land(edit pass: RenderPass, relief: Relief, shadows: Texture, time: F32, blur: F32) {
-  view = pass.camera
+fn draw_land(edit pass: RenderPass, world: World, relief: Relief, shadows: Texture, blur: F32) {
+  (view, time, target) = (pass.camera, world.time, tool_art.shovel_target(world.hand))
   pass.fill(pixel => {
     point = pixel.position_2d()
     if point.y < camera.horizon {
@@ -95,7 +102,12 @@ fn draw_land(edit pass: RenderPass, relief: Relief, shadows: Texture, time: F32,
     gloom = shadows.sample(pixel.uv).g
 
     // A shadow lets a little sun through, so that the ripples in it still show.
-    ground.color_of(surface, 1 - shadow * 0.8, blur) * (1 - gloom * 0.72)
+    lit = ground.color_of(surface, 1 - shadow * 0.8, blur) * (1 - gloom * 0.72)
+    if target is some(middle) {
+      lit + tool_art.ring_at(surface.place.xy(), middle, blur)
+    } else {
+      lit
+    }
   })
 }
 

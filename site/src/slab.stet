@@ -4,7 +4,7 @@ import shading { Quad, Rgb, Vec2, Vec3, smoothstep, vec2, vec3 }
 import ./camera
 import ./light
 
-pub type Finish = matte | paint | cabin | tire | spring | lamp
+pub type Finish = matte | rough | paint | cabin | tire | spring | lamp
 
 // The outline is a rectangle with round corners, and `half` is half of the slab's size each way.
 // `taper` narrows it toward the top, `lean` slants it to the right, and `turn` is the direction of

@@ -1,0 +1,64 @@
+// The viewer's hand, and the tool that's in it. Places are on level ground, in meters.
+import shading { Vec2, vec2 }
+import ./blade
+import ./gravel { Gravel }
+import ./grid { Spot }
+import ./shovel
+
+pub type Tool = bump | pothole | blade
+
+// A dragged shovel works again each time that it has gone this far.
+const shovel_stride: F32 = 2.2
+
+// `heading` is 1 if the hand last moved to the right, and -1 if to the left. `ran_out` says that
+// the shoulders were too bare for the last bump.
+pub type Hand {
+  pub tool: Tool = :bump,
+  pub readonly place: Vec2? = none,
+  pub readonly is_pressed: Bool = false,
+  pub readonly heading: F32 = 1,
+  pub readonly ran_out: Bool = false,
+  last_shoveled: Vec2 = Vec2.zero(),
+}
+
+pub fn Hand.new() -> Hand { Hand {} }
+
+// A finger that lands somewhere new hasn't dragged the blade on its way there.
+pub fn Hand.press(edit self, edit gravel: Gravel, place: Vec2) {
+  (@place, @is_pressed) = (place, true)
+  @shovel(edit gravel, place)
+}
+
+pub fn Hand.release(edit self) { @is_pressed = false }
+
+pub fn Hand.leave(edit self) { (@place, @is_pressed) = (none, false) }
+
+pub fn Hand.move_to(edit self, edit gravel: Gravel, place: Vec2) {
+  from = @place else place
+  @place = place
+  if (place.x - from.x).abs() > 0.04 { @heading = shading.sign(offset(from, place).x) }
+  if not @is_pressed { return }
+
+  if @tool == :blade {
+    if is_on_gravel(place) { blade.drag(edit gravel, spot_under(from), spot_under(place)) }
+  } else if offset(@last_shoveled, place).length() > shovel_stride {
+    @shovel(edit gravel, place)
+  }
+}
+
+fn Hand.shovel(edit self, edit gravel: Gravel, place: Vec2) {
+  @last_shoveled = place
+  if not is_on_gravel(place) { return }
+  match @tool {
+    :bump => @ran_out = not shovel.heap(edit gravel, spot_under(place))
+    :pothole => shovel.dig(edit gravel, spot_under(place))
+    :blade => {}
+  }
+}
+
+pub fn is_on_gravel(place: Vec2) -> Bool { 0 <= place.y < grid.width }
+
+// A place beyond the gravel counts as its edge.
+fn spot_under(place: Vec2) -> Spot { grid.spot(grid.cell_at(place.x), grid.cell_at(place.y)) }
+
+fn offset(from: Vec2, to: Vec2) -> Vec2 { vec2(grid.shortest_way(from.x, to.x), to.y - from.y) }
