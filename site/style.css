@@ -49,3 +49,18 @@ canvas { position: fixed; inset: 0; width: 100%; height: 100%; touch-action: non
 .panel .segmented { background: rgb(255 220 190 / 0.09); }
 .panel button { color: var(--cream); }
 .panel button[aria-pressed="true"] { background: var(--amber); color: #2a1408; }
+.panel .extras { align-self: end; }
+.stepper { align-items: center; }
+.stepper output { min-width: 1.3em; text-align: center; font-variant-numeric: tabular-nums; }
+.panel .stepper button { padding-inline: 0.45rem; }
+.speed input { display: block; width: 9rem; height: 2.2rem; margin: 0; accent-color: var(--amber); }
+
+@media (max-width: 700px), (max-height: 520px) {
+  :root { --font-size: 12px; --spacing: 3.5px; }
+  .title { top: 0.6rem; left: 0.8rem; }
+  .title h1 { font-size: 1.25rem; }
+  .dock { bottom: 0.4rem; font-size: 0.75rem; }
+  .panel { gap: 0.2rem 0.7rem; padding: 0.3rem 0.5rem 0.45rem; }
+  .panel legend { margin: 0; font-size: 0.7rem; }
+  .speed input { width: 6.5rem; }
+}

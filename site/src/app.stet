@@ -3,13 +3,18 @@ import browser
 import gpu
 import graphics
 import shading { Vec2, vec2 }
+import widgets/tooltips
 import ./controls
-import ./panel
+import ./panel { Panel }
+import ./report { Report }
 import ./scene
 import ./world { World }
 
 // A hidden tab gets no frames, so the time between two of them is limited.
 const longest_frame_ms = 50.0
+
+// Figures that changed more often than this would be hard to read.
+const report_every_ms = 400.0
 
 var screen: HTMLCanvasElement? = none
 var has_gpu: Bool? = none
@@ -32,11 +37,18 @@ task play {
 
   var world = World()
   var last_frame = await Window.next_frame()
+  var last_report = last_frame - report_every_ms
   loop {
     now = await Window.next_frame()
     seconds = F32((now - last_frame).clamp(0.0, longest_frame_ms) / 1000.0)
     last_frame = now
-    for order in controls.take_orders() { world.obey(order) }
+    orders = controls.take_orders()
+    for order in orders { world.obey(order) }
+    if orders.any(order => order is not :point(_)) or now - last_report >= report_every_ms {
+      controls.publish(Report.of(world))
+      last_report = now
+    }
+
     if @has_gpu != true { continue }
 
     graphics.resize_to_display(canvas)
@@ -66,11 +78,9 @@ view Page() {
     <header class="title"><h1>"Washboard Road"</h1></header>
     if @has_gpu == false {
       <p class="no-gpu" role="alert">"This page needs a browser that has WebGPU."</p>
-    } else {
-      <div class="dock">
-        <p class="hint">{panel.hint_for(controls.tool)}</p>
-        <panel.Panel/>
-      </div>
+    } else if controls.report is some(report) {
+      <Panel report={report}/>
     }
+    <tooltips.Tooltips/>
   </main>
 }

@@ -1,13 +1,17 @@
 // These open the page with a GPU, which is all that runs its shaders, and look at the picture.
-import test_tabs { open_tab, wait }
-import ./pictures { contrast, open_road, pixel, play, point_to, seen_at, stretch }
-import ./world { World }
+import test_tabs { css, open_tab, wait }
+import ./pictures {
+  brightness, click_road, contrast, door_of, draw, open_empty_road, open_road, pixel, point_to,
+  seen_at, stop_drawing, stretch,
+}
+import ./world { Order, World }
 
 with test_tabs
 
 test "the first picture has a sunset, mesas, desert and a rippled road" {
   set_time_limit(120s)
   tab = open_road()
+  draw(tab)
 
   (sun, sky, mesa) = (pixel(tab, 192, 65), pixel(tab, 440, 66), pixel(tab, 520, 70))
   expect sun.r > 245 and sun.g > 230 and sky.g < 180
@@ -19,13 +23,11 @@ test "the first picture has a sunset, mesas, desert and a rippled road" {
 test "cars are drawn where they are, in their own colors" {
   set_time_limit(120s)
   tab = open_road()
+  draw(tab)
   var twin = World()
   twin.advance(0.1)
 
-  doors = twin.road.traffic.drivers.map(driver => {
-    seen_at(tab, driver.vehicle.along, driver.vehicle.across + 0.66, up: 0.85)
-  })
-
+  doors = twin.road.traffic.drivers.map(driver => door_of(tab, driver.vehicle))
   (teal, red, blue) = (doors[0], doors[1], doors[2])
   expect Int(teal.g) > Int(teal.r) + 15
   expect Int(red.r) > Int(red.g) * 2
@@ -36,22 +38,77 @@ test "the shovel's ring and the blade follow the pointer" {
   set_time_limit(120s)
   tab = open_road()
   point_to(tab, 20, 2)
-  play(tab, 0s)
+  draw(tab)
   expect stretch(tab, 18.8, 19.4, across: 2).any(color => color.b > 175)
   expect not stretch(tab, 19.6, 20.4, across: 2).any(color => color.b > 175)
 
   tab.click("Blade")
-  expect tab.is_visible("Drag the blade along the road to shave the crests into the troughs.")
   point_to(tab, 20, 2)
-  play(tab, 0s)
+  draw(tab)
+  expect tab.is_visible("Drag the blade along the road to shave the crests into the troughs.")
   expect stretch(tab, 18, 21, across: 1).any(color => color.r > 220 and color.b < 90)
+}
+
+test "a bump is lit on its left, a pothole on its right, and the blade takes both away" {
+  set_time_limit(120s)
+  tab = open_empty_road()
+  click_road(tab, 15, 3.5)
+  tab.click("Pothole")
+  click_road(tab, 25, 3.5)
+  point_to(tab, 20, -4)
+  draw(tab)
+  level = brightness(stretch(tab, 19, 21, across: 3.5))
+  expect brightness(stretch(tab, 14.3, 14.6, across: 3.5)) > level + 20
+  expect brightness(stretch(tab, 15.4, 15.9, across: 3.6)) < level - 40
+  expect brightness(stretch(tab, 24.4, 24.9, across: 3.6)) < level - 40
+
+  stop_drawing(tab)
+  tab.click("Blade")
+  point_to(tab, 5, 3.5)
+  tab.pointer_down()
+  point_to(tab, 20, 3.5)
+  point_to(tab, 32, 3.5)
+  draw(tab)
+  expect brightness(stretch(tab, 15.4, 15.9, across: 3.6)) > level - 15
+  expect brightness(stretch(tab, 24.4, 24.9, across: 3.6)) > level - 15
+}
+
+test "a truck and square wheels can be mixed in, and cast shadows once they land" {
+  set_time_limit(120s)
+  tab = open_empty_road()
+  expect tab.texts(css("output")) == ["0", "0", "0"] and tab.is_disabled("Remove a car")
+  tab.click("Add a truck")
+  tab.click("Add square wheels")
+  tab.type("Speed", "7")
+  tab.click("Real time")
+  wait(2s)
+  draw(tab)
+  expect tab.texts(css("output")) == ["0", "1", "1"] and tab.is_visible("Speed: 7 km/h")
+
+  var twin = World()
+  for _ in 0..8 { twin.obey(:remove(:car)) }
+  for order in [Order.resurface, Order.add(:truck), Order.add(:square), Order.set_speed(7)] {
+    twin.obey(order)
+  }
+
+  twin.advance(2.1)
+  (truck, van) = (twin.road.traffic.drivers[0].vehicle, twin.road.traffic.drivers[1].vehicle)
+  hay = seen_at(tab, truck.along - 1, truck.across + 0.68, up: 1.7)
+  expect Int(hay.g) > Int(hay.b) + 20
+  door = door_of(tab, van)
+  expect Int(door.b) > Int(door.g) + 40
+
+  shaded = stretch(tab, van.along + 4, van.along + 5, van.across + 1.7)
+  sunlit = stretch(tab, van.along - 5, van.along - 4, van.across + 1.7)
+  expect brightness(shaded) < brightness(sunlit) - 20
 }
 
 test "the picture comes back after the GPU is lost" {
   set_time_limit(120s)
   tab = open_road()
   tab.lose_gpu(missing_for: 1s)
-  play(tab, 3s)
+  wait(3s)
+  draw(tab)
   expect pixel(tab, 192, 65).r > 245
 }
 

@@ -1,9 +1,9 @@
-// What passes between the page's controls and the world. The controls leave orders here, and the
-// world takes them once a frame.
-import ./hand { Tool }
+// What passes between the page's controls and the world. The controls leave orders here, which the
+// world takes once a frame, and they show the report that it leaves in return.
+import ./report { Report }
 import ./world { Order }
 
-pub var tool = Tool.bump
+pub var report: Report? = none
 
 var orders: List<Order> = []
 
@@ -11,7 +11,4 @@ pub fn send(order: Order) { @orders.push(order) }
 
 pub fn take_orders() -> List<Order> { replace(edit @orders, []) }
 
-pub fn choose_tool(chosen: Tool) {
-  @tool = chosen
-  send(:take_tool(chosen))
-}
+pub fn publish(latest: Report) { @report = latest }

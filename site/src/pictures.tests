@@ -1,6 +1,7 @@
 // Helpers for tests that look at the picture. The window shows 40 meters at 16 pixels each.
 import shading
 import test_tabs { BrowserTab, TestColor, css, open_blank_tab, wait }
+import ./vehicle { Vehicle }
 
 pub fn open_road() -> BrowserTab {
   tab = open_blank_tab()
@@ -9,17 +10,17 @@ pub fn open_road() -> BrowserTab {
   tab.set_frame_rate(20)
   tab.set_gpu_drawing(false)
   tab.visit("/")
-  play(tab, 100ms)
+  wait(100ms)
   tab
 }
 
-// Lets time pass without drawing, which is slow in a test, and then draws what has become of it.
-pub fn play(tab: BrowserTab, time: Duration) {
-  tab.set_gpu_drawing(false)
-  wait(time)
+// Drawing is slow in a test, so it's only turned on for the two frames before a look.
+pub fn draw(tab: BrowserTab) {
   tab.set_gpu_drawing(true)
   wait(100ms)
 }
+
+pub fn stop_drawing(tab: BrowserTab) { tab.set_gpu_drawing(false) }
 
 pub fn pixel(tab: BrowserTab, x: Int, y: Int) -> TestColor {
   tab.color_at(css("canvas"), F64(x), F64(y))
@@ -58,4 +59,29 @@ pub fn point_to(tab: BrowserTab, along: F32, across: F32) {
 pub fn stretch(tab: BrowserTab, from: F32, to: F32, across: F32) -> List<TestColor> {
   ((left, y), (right, _)) = (window_point(from, across), window_point(to, across))
   strip(tab, left, right, y, step: 1)
+}
+
+// A level road with nothing on it, where time stands still.
+pub fn open_empty_road() -> BrowserTab {
+  tab = open_road()
+  tab.click("Pause")
+  for _ in 0..8 { tab.click("Remove a car") }
+  tab.click("New road")
+  wait(50ms)
+  tab
+}
+
+pub fn click_road(tab: BrowserTab, along: F32, across: F32) {
+  point_to(tab, along, across)
+  tab.pointer_down()
+  tab.pointer_up()
+}
+
+// The mean of some pixels' red, which says how much of the sun reaches them.
+pub fn brightness(pixels: [TestColor]) -> Int { pixels.sum(color => Int(color.r)) / pixels.size }
+
+// The color of a car's side, between its wheels. The body rises and falls as it drives.
+pub fn door_of(tab: BrowserTab, vehicle: Vehicle) -> TestColor {
+  body = (vehicle.axles[0].body.height + vehicle.axles[1].body.height) / 2
+  seen_at(tab, vehicle.along, vehicle.across + 0.66, up: body + 0.55)
 }

@@ -1,9 +1,8 @@
 import ./survey { Ripples }
 
 // Eight cars on a road that has one low ridge across it.
-fn busy_road(speed: F32) -> Road {
+fn busy_road() -> Road {
   var road = Road()
-  road.speed = speed
   for _ in 0..8 { road.traffic.add(:car) }
   for row in 0..grid.rows {
     for column in 200..206 {
@@ -34,44 +33,44 @@ fn shift_between(before: [F32], after: [F32]) -> Int? {
 
 test "ripples grow from one ridge, merge into longer ones, and creep with the traffic" {
   set_time_limit(120s)
-  var road = busy_road(speed: 6)
+  var road = busy_road()
   expect survey.measure(road.gravel) is none
 
-  road.run(40)
+  road.run(40, speed: 6)
   young = ripples_on(road)
   expect 1.0 < young.spacing < 1.3
 
-  road.run(200)
+  road.run(200, speed: 6)
   mature = ripples_on(road)
   expect mature.height > young.height * 1.3 and mature.spacing > young.spacing + 0.05
 
   (far, near) = (profile(road, 44), profile(road, 108))
-  road.run(10)
+  road.run(10, speed: 6)
   expect (shift_between(far, profile(road, 44)) else 0) < 0
   expect (shift_between(near, profile(road, 108)) else 0) > 0
 }
 
 test "faster traffic digs longer ripples" {
   set_time_limit(120s)
-  var road = busy_road(speed: 10)
-  road.run(40)
+  var road = busy_road()
+  road.run(40, speed: 10)
   expect 1.7 < ripples_on(road).spacing < 2.2
 }
 
 test "traffic at a crawl digs none" {
   set_time_limit(120s)
-  var road = busy_road(speed: 2.2)
-  road.run(120)
+  var road = busy_road()
+  road.run(120, speed: 2.2)
   expect survey.measure(road.gravel) is none
 }
 
 test "with no traffic, a road that has settled stays as it is" {
   var road = Road()
   road.gravel.move(grid.spot(5, 50), grid.spot(50, 50), 100_000)
-  road.run(5)
+  road.run(5, speed: 6)
   settled = copy road.gravel
   expect settled.height(grid.spot(50, 50)) < 0.05
 
-  road.run(2)
+  road.run(2, speed: 6)
   expect road.gravel == settled
 }

@@ -2,22 +2,52 @@
 // if the browser takes that away.
 import shading { Camera2d, Vec2 }
 import ./camera { Camera }
+import ./gravel { Gravel }
 import ./grid
 import ./hand { Hand, Tool }
 import ./road { Road }
 import ./shovel
+import ./vehicle { Kind }
 
 const starting_cars = 8
 
+// A new vehicle falls onto the road from this height.
+const drop_height: F32 = 2.5
+
+// The traffic's speed, in kilometers an hour.
+pub const slowest = 7
+pub const fastest = 36
+pub type Speed = Int where slowest <= it <= fastest
+
+// `rate` is how many of the road's seconds pass in one of the viewer's.
+pub table Pace | rate: F32 {
+  paused       | 0
+  slow         | 0.125
+  normal       | 1
+  fast         | 12
+}
+
 // What the viewer can ask for. A point runs from (0, 0) to (1, 1) across the window.
-pub type Order = take_tool(Tool) | press(Vec2) | point(Vec2) | release | leave
+pub type Order =
+  | take_tool(Tool)
+  | press(Vec2)
+  | point(Vec2)
+  | release
+  | leave
+  | add(Kind)
+  | remove(Kind)
+  | set_speed(Speed)
+  | set_pace(Pace)
+  | resurface
 
 // `aspect` is the window's width over its height.
 pub type World {
   pub readonly road: Road,
   pub readonly hand: Hand,
-  pub aspect: F32 = 1.6,
+  pub readonly speed: Speed = 22,
+  pub readonly pace: Pace = :normal,
   pub readonly time: F32 = 0,
+  pub aspect: F32 = 1.6,
 }
 
 // The traffic has a head start over a few bumps, so that the first picture shows ripples spreading.
@@ -28,7 +58,7 @@ pub fn World.new() -> World {
     _ = shovel.heap(edit world.road.gravel, grid.spot(column, row))
   }
 
-  world.road.run(40)
+  world.road.run(40, world.meters_a_second())
   world
 }
 
@@ -41,6 +71,11 @@ pub fn World.obey(edit self, order: Order) {
     :point(point) => @hand.move_to(edit @road.gravel, @place_under(point))
     :release => @hand.release()
     :leave => @hand.leave()
+    :add(kind) => @road.traffic.add(kind, drop: drop_height)
+    :remove(kind) => @road.traffic.remove(kind)
+    :set_speed(speed) => @speed = speed
+    :set_pace(pace) => @pace = pace
+    :resurface => @road.gravel = Gravel()
   }
 }
 
@@ -49,9 +84,10 @@ fn World.place_under(self, point: Vec2) -> Vec2 {
   camera.place_at_height(view.top_left + point * view.size, 0).xy()
 }
 
-// Moves on by the time since the last frame, in steps that are short enough for the springs.
+// Moves on by the time since the last frame.
 pub fn World.advance(edit self, seconds: F32) {
-  @time += seconds
-  steps = (seconds / road.longest_step).ceil()
-  for _ in 0..steps.to_int_clamped() { @road.step(seconds / steps) }
+  @time += seconds * @pace.rate
+  @road.run(seconds * @pace.rate, @meters_a_second())
 }
+
+fn World.meters_a_second(self) -> F32 { F32(@speed) / 3.6 }
