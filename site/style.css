@@ -55,6 +55,24 @@ canvas { position: fixed; inset: 0; width: 100%; height: 100%; touch-action: non
 .panel .stepper button { padding-inline: 0.45rem; }
 .speed input { display: block; width: 9rem; height: 2.2rem; margin: 0; accent-color: var(--amber); }
 
+.figures {
+  position: fixed;
+  top: 0.8rem;
+  right: 0.8rem;
+  display: flex;
+  gap: 1.4rem;
+  padding: 0.45rem 0.9rem;
+  border-radius: 12px;
+  background: rgb(34 16 36 / 0.55);
+  font-size: 0.8rem;
+  pointer-events: none;
+}
+
+.figures dl { display: block; margin: 0; }
+.figures div { display: flex; justify-content: space-between; gap: 0.6rem; }
+.figures dt { margin: 0; color: #f0d8c6; font-size: inherit; font-weight: 400; }
+.figures dd { min-width: 3.4em; margin: 0; text-align: right; font-weight: 600; font-variant-numeric: tabular-nums; }
+
 @media (max-width: 700px), (max-height: 520px) {
   :root { --font-size: 12px; --spacing: 3.5px; }
   .title { top: 0.6rem; left: 0.8rem; }
@@ -63,4 +81,9 @@ canvas { position: fixed; inset: 0; width: 100%; height: 100%; touch-action: non
   .panel { gap: 0.2rem 0.7rem; padding: 0.3rem 0.5rem 0.45rem; }
   .panel legend { margin: 0; font-size: 0.7rem; }
   .speed input { width: 6.5rem; }
+  .figures { top: 0.4rem; right: 0.4rem; gap: 0.9rem; padding: 0.25rem 0.6rem; font-size: 0.7rem; }
+}
+
+@media (max-width: 560px) {
+  .figures { top: 2.4rem; left: 0.4rem; justify-content: space-between; }
 }

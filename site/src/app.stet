@@ -5,6 +5,7 @@ import graphics
 import shading { Vec2, vec2 }
 import widgets/tooltips
 import ./controls
+import ./figures { Figures }
 import ./panel { Panel }
 import ./report { Report }
 import ./scene
@@ -79,6 +80,7 @@ view Page() {
     if @has_gpu == false {
       <p class="no-gpu" role="alert">"This page needs a browser that has WebGPU."</p>
     } else if controls.report is some(report) {
+      <Figures report={report}/>
       <Panel report={report}/>
     }
     <tooltips.Tooltips/>

@@ -103,6 +103,36 @@ test "a truck and square wheels can be mixed in, and cast shadows once they land
   expect brightness(shaded) < brightness(sunlit) - 20
 }
 
+test "the figures follow the gravel from the shoulders to the road and onto the blade" {
+  set_time_limit(120s)
+  tab = open_empty_road()
+  expect tab.texts(css(".ripples dd")) == ["none", "none", "0%"]
+  expect tab.texts(css(".ledger dd")) == ["153,600 L", "28,800 L", "0 L"]
+
+  // A bump is 0.3 of a cylinder that's 0.26 meters high, on an oval of 0.9 by 2.2: 485 liters.
+  click_road(tab, 15, 3.5)
+  wait(50ms)
+  expect tab.texts(css(".ledger dd")) == ["154,085 L", "28,315 L", "0 L"]
+
+  // At each of ten columns, the blade gains 1.5% of what it lacks of 450 liters: 63 in all.
+  tab.click("Blade")
+  point_to(tab, 25, 3.5)
+  tab.pointer_down()
+  point_to(tab, 26, 3.5)
+  tab.pointer_up()
+  wait(50ms)
+  expect tab.texts(css(".ledger dd")) == ["154,022 L", "28,315 L", "63 L"]
+}
+
+test "the figures describe the first ripples" {
+  set_time_limit(120s)
+  tab = open_road()
+  shown =
+    tab.texts(css(".ripples dd")).map(text => text.cut(' ').0.replace("%", "").to_float() else -1.0)
+  expect tab.texts(css(".ripples dt")) == ["Ripple height", "Crest to crest", "Wheels in the air"]
+  expect 5.0 < shown[0] < 12.0 and 1.1 < shown[1] < 1.4 and 5.0 < shown[2] < 40.0
+}
+
 test "the picture comes back after the GPU is lost" {
   set_time_limit(120s)
   tab = open_road()

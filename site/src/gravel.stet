@@ -4,6 +4,7 @@ import ./grid { Spot }
 
 // One grain raises a cell by a thousandth of a millimeter.
 pub const grains_per_meter = 1_000_000
+const grains_per_liter = 100_000
 pub const level_depth = 300_000
 pub const supply = level_depth * grid.cell_count
 
@@ -38,9 +39,7 @@ pub fn Gravel.height(self, spot: Spot) -> F32 { @cells[spot.index()].height() }
 // How far a cell stands above a level road, in meters.
 pub fn Cell.height(self) -> F32 { F32(@depth - level_depth) / F32(grains_per_meter) }
 
-pub fn cubic_meters(grains: Int) -> F32 {
-  F32(grains) / F32(grains_per_meter) * grid.cell_meters * grid.cell_meters
-}
+pub fn cubic_meters(grains: Int) -> F32 { F32(grains) / F32(grains_per_liter) / 1000 }
 
 // The depth of a cell whose surface is at this height.
 pub fn depth_at(height: F32) -> Grains {
@@ -105,5 +104,17 @@ pub fn Gravel.ledger(self) -> Ledger {
     blade: @on_blade,
   }
 }
+
+// The same in whole liters. The road is given the odd fractions, so that the parts still add up.
+pub fn Gravel.liters(self) -> Ledger {
+  claim result.road + result.shoulders + result.blade == 182_400
+  claim (result.road * grains_per_liter - @ledger().road).abs() <= grains_per_liter
+
+  grains = @ledger()
+  (shoulders, blade) = (nearest_liter(grains.shoulders), nearest_liter(grains.blade))
+  Ledger { road: nearest_liter(supply) - shoulders - blade, shoulders, blade }
+}
+
+fn nearest_liter(grains: Int) -> Int { (grains + grains_per_liter / 2) / grains_per_liter }
 
 fn total(cells: [Cell]) -> Int { cells.sum(cell => cell.depth) }

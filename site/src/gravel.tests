@@ -29,3 +29,10 @@ test "the ledger tells the road from both of its shoulders" {
   expect gravel.ledger()
     == Ledger { road: 128 * 400 * 300_000 - 12, shoulders: 24 * 400 * 300_000 + 12, blade: 0 }
 }
+
+test "the liters are rounded so that they still add up" {
+  var gravel = Gravel()
+  gravel.move(here, grid.spot(0, 0), 140_000)
+  gravel.scrape(there, 230_000)
+  expect gravel.liters() == Ledger { road: 153_597, shoulders: 28_801, blade: 2 }
+}

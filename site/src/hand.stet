@@ -48,6 +48,7 @@ pub fn Hand.move_to(edit self, edit gravel: Gravel, place: Vec2) {
 
 fn Hand.shovel(edit self, edit gravel: Gravel, place: Vec2) {
   @last_shoveled = place
+  @ran_out = false
   if not is_on_gravel(place) { return }
   match @tool {
     :bump => @ran_out = not shovel.heap(edit gravel, spot_under(place))

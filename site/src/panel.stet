@@ -9,7 +9,7 @@ import ./world { Pace, Speed, fastest, slowest }
 
 pub view Panel(report: Report) {
   <div class="dock">
-    <p class="hint">{hint_for(report.tool)}</p>
+    <p class="hint">{hint_for(report.tool, report.are_shoulders_bare)}</p>
     <section class="panel" aria-label="Controls">
       <Tools chosen={report.tool}/>
       <Stepper kind={:car} count={report.count(:car)} title="Cars" noun="a car"/>
@@ -27,10 +27,11 @@ pub view Panel(report: Report) {
   </div>
 }
 
-table hint_for(tool: Tool) -> Str {
-  :bump    => "Click the road to add a bump, and watch ripples grow beyond it."
-  :pothole => "Click the road to dig a pothole. Its gravel goes to the shoulders."
-  :blade   => "Drag the blade along the road to shave the crests into the troughs."
+table hint_for(tool: Tool, are_shoulders_bare: Bool) -> Str {
+  :bump    | true  => "The shoulders have no gravel left for a bump. Dig a pothole to get some."
+  :bump    | false => "Click the road to add a bump, and watch ripples grow beyond it."
+  :pothole | _     => "Click the road to dig a pothole. Its gravel goes to the shoulders."
+  :blade   | _     => "Drag the blade along the road to shave the crests into the troughs."
 }
 
 view Tools(chosen: Tool) {

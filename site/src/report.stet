@@ -1,10 +1,21 @@
 // The settings and the figures that the page shows in words.
+import ./gravel { Ledger }
 import ./hand { Tool }
+import ./survey { Ripples }
 import ./vehicle { Kind }
 import ./world { Pace, Speed, World }
 
-// `fleet` has the kind of each vehicle on the road.
-pub data Report { tool: Tool, pace: Pace, speed: Speed, fleet: List<Kind> }
+// `fleet` has the kind of each vehicle on the road, and `airborne` is a share from 0 to 1.
+pub data Report {
+  tool: Tool,
+  pace: Pace,
+  speed: Speed,
+  fleet: List<Kind>,
+  ripples: Ripples?,
+  airborne: F32,
+  liters: Ledger,
+  are_shoulders_bare: Bool,
+}
 
 pub fn Report.of(world: World) -> Report {
   Report {
@@ -12,6 +23,10 @@ pub fn Report.of(world: World) -> Report {
     pace: world.pace,
     speed: world.speed,
     fleet: world.road.traffic.drivers.map(driver => driver.vehicle.kind),
+    ripples: survey.measure(world.road.gravel),
+    airborne: world.road.traffic.airborne,
+    liters: world.road.gravel.liters(),
+    are_shoulders_bare: world.hand.ran_out,
   }
 }
 

@@ -44,6 +44,8 @@ test "ripples grow from one ridge, merge into longer ones, and creep with the tr
   mature = ripples_on(road)
   expect mature.height > young.height * 1.3 and mature.spacing > young.spacing + 0.05
 
+  expect 0.2 < road.traffic.airborne < 0.7
+
   (far, near) = (profile(road, 44), profile(road, 108))
   road.run(10, speed: 6)
   expect (shift_between(far, profile(road, 44)) else 0) < 0
@@ -61,7 +63,7 @@ test "traffic at a crawl digs none" {
   set_time_limit(120s)
   var road = busy_road()
   road.run(120, speed: 2.2)
-  expect survey.measure(road.gravel) is none
+  expect survey.measure(road.gravel) is none and road.traffic.airborne < 0.01
 }
 
 test "with no traffic, a road that has settled stays as it is" {

@@ -1,7 +1,7 @@
 // Two files of vehicles that go round the loop in opposite directions. Drivers keep their distance,
 // and each wanders from side to side of their own half, so that no row is spared for long.
 import math { tau }
-import shading { modulo, random, sin }
+import shading { mix, modulo, random, sin }
 import ./gravel { Gravel }
 import ./grid
 import ./tread { Heading }
@@ -20,7 +20,12 @@ const urgency: F32 = 0.025
 // `weave` is the angle that a driver has reached in their wandering.
 pub data Driver { vehicle: Vehicle, weave: F32 }
 
-pub type Traffic { pub readonly drivers: List<Driver> = [], next_id: Int = 0 }
+// `airborne` is the share of the wheels that have been off the ground, over the last two seconds.
+pub type Traffic {
+  pub readonly drivers: List<Driver> = [],
+  pub readonly airborne: F32 = 0,
+  next_id: Int = 0,
+}
 
 pub fn Traffic.new() -> Traffic { Traffic {} }
 
@@ -48,6 +53,7 @@ pub fn Traffic.add(edit self, kind: Kind, drop: F32 = 0) {
 pub fn Traffic.remove(edit self, kind: Kind) {
   newest = @drivers.find_last_where(driver => driver.vehicle.kind == kind) else return
   _ = @drivers.remove(newest)
+  if @drivers.is_empty() { @airborne = 0 }
 }
 
 fn Traffic.file(self, heading: Heading) -> List<Vehicle> {
@@ -83,6 +89,9 @@ pub fn Traffic.step(edit self, edit gravel: Gravel, speed: F32, seconds: F32) {
     driver.vehicle.across = across_for(driver.vehicle.heading, driver.weave)
     driver.vehicle.drive(edit gravel, distance, seconds)
   }
+
+  flying = @drivers.sum(driver => driver.vehicle.axles.count(axle => axle.squash == 0))
+  @airborne = mix(@airborne, F32(flying) / F32(max(2 * @drivers.size, 1)), seconds / 2)
 }
 
 // Some drivers like to follow more closely than others, so the traffic isn't evenly spaced.
