@@ -8,7 +8,7 @@ import ./world { Order, World }
 
 with test_tabs
 
-test "the first picture has a sunset, mesas, desert and a rippled road" {
+test "the first picture has a sunset, mesas, a cactus, desert and a rippled road" {
   set_time_limit(120s)
   tab = open_road()
   draw(tab)
@@ -16,6 +16,8 @@ test "the first picture has a sunset, mesas, desert and a rippled road" {
   (sun, sky, mesa) = (pixel(tab, 192, 65), pixel(tab, 440, 66), pixel(tab, 520, 70))
   expect sun.r > 245 and sun.g > 230 and sky.g < 180
   expect Int(mesa.r) < Int(sky.r) - 40
+  cactus = seen_at(tab, 33, -1.2, up: 2.3)
+  expect Int(cactus.r) < Int(sky.r) - 60 and Int(cactus.g) > Int(cactus.b)
   expect Int(pixel(tab, 320, 380).g) < Int(pixel(tab, 320, 317).g) - 25
   expect contrast(stretch(tab, 9, 14, across: 12)) > 70
 }

@@ -18,14 +18,40 @@ pub fn color_of(slab: Slab, pixel: Vec2, blur: F32) -> Rgba {
   color = match slab.finish {
     :matte | :spring => slab.color * lit
     :rough => slab.color * lit * mottling(slab, hit)
+    :ribbed => ribbed(slab, at, flatness, normal)
+    :grass => slab.color * (lit * 0.3 + light.sunlight * (0.4 * at.length() / slab.half.x))
     :paint => painted(slab, at, normal) * lit + gloss(normal) * 0.3
     :cabin => (slab.color * lit).mix(window_color(at, normal), window(slab, hit, blur))
     :tire => wheel(slab, at, flatness, blur) * lit
     :lamp => slab.color
   }
 
-  solidity = if slab.finish == :spring { coils(slab, at, blur) } else { 1 }
-  color.with_alpha(hit.coverage * solidity)
+  color.with_alpha(hit.coverage * solidity(slab, at, blur))
+}
+
+// Some finishes cut a finer shape out of their slab.
+fn solidity(slab: Slab, at: Vec2, blur: F32) -> F32 {
+  match slab.finish {
+    :spring => coils(slab, at, blur)
+    :grass => blades(slab, at, blur)
+    else => 1
+  }
+}
+
+// Blades of many lengths fan out from the root, and droop toward their tips.
+fn blades(slab: Slab, at: Vec2, blur: F32) -> F32 {
+  reach = at.length() / slab.half.x
+  fan = at.x.atan2(at.y + 0.1 * slab.half.x) * (9 - reach * 2.5)
+  length = 0.45 + noise(vec2(fan.round() * 3.1, slab.center.y * 50)) * 0.65
+  margin = ((1 - reach / length) * 0.6 - from_whole(fan)) * at.length() / 8
+  smoothstep(blur * -0.6, blur * 0.6, margin)
+}
+
+// A cactus is shaded as if it were round, with ribs that run up it.
+fn ribbed(slab: Slab, at: Vec2, flatness: F32, edge: Vec3) -> Rgb {
+  across = if slab.half.z > slab.half.x { at.x / slab.half.x } else { 0 }
+  rounded = edge.mix(vec3(across, 0.55, 0.1), flatness).normalize_or_zero()
+  slab.color * light.on_figure(rounded) * (1 - cos(across * 9) * 0.25)
 }
 
 // The grain of hay, rock or gravel.

@@ -9,6 +9,7 @@ import ./finishes
 import ./ground
 import ./light
 import ./relief { Relief }
+import ./scenery
 import ./sky
 import ./slab { Slab }
 import ./tool_art
@@ -48,7 +49,8 @@ fn figures(world: World) -> List<Slab> {
     groups.push((place.y, tool_art.blade_slabs(world.hand, world.road.gravel)))
   }
 
-  groups.sorted_by(((across, _)) => across).flat_map(((_, slabs)) => slabs)
+  on_road = groups.sorted_by(((across, _)) => across).flat_map(((_, slabs)) => slabs)
+  scenery.beyond_road + on_road + scenery.before_road
 }
 
 // The road is a loop, so a slab is drawn once for each lap on which it or its shadow could show.

@@ -4,7 +4,7 @@ import shading { Quad, Rgb, Vec2, Vec3, smoothstep, vec2, vec3 }
 import ./camera
 import ./light
 
-pub type Finish = matte | rough | paint | cabin | tire | spring | lamp
+pub type Finish = matte | rough | ribbed | grass | paint | cabin | tire | spring | lamp
 
 // The outline is a rectangle with round corners, and `half` is half of the slab's size each way.
 // `taper` narrows it toward the top, `lean` slants it to the right, and `turn` is the direction of
@@ -114,7 +114,10 @@ pub fn Slab.shadow_at(self, pixel: Vec2) -> F32 {
   (from, to) = ((ground + light.to_sun * enters).xz(), (ground + light.to_sun * leaves).xz())
   closest = from.mix(to, @closest_share(from, to))
   softness = 0.015 + max(closest.y, 0) * 0.025
-  smoothstep(softness, -softness, @distance(closest))
+
+  // Sunlight gets through grass, and around anything as thin as a wire.
+  density: F32 = if @finish == :grass { 0.55 } else { smoothstep(0, 0.03, @half.z) }
+  smoothstep(softness, -softness, @distance(closest)) * density
 }
 
 // ## The gloom right under it, which shows how close it is to the ground
