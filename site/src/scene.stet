@@ -5,6 +5,7 @@ import graphics { Frame, RenderPass, Texture }
 import shading { Camera2d, Rgb, Vec2, black, rgba, smoothstep, transparent, vec2, vec3 }
 import ./bodywork
 import ./camera
+import ./dust { Dust, Speck }
 import ./finishes
 import ./ground
 import ./light
@@ -32,6 +33,7 @@ pub fn draw(world: World, canvas: HTMLCanvasElement) {
       slab => slab.quad(blur),
       (pixel, slab) => finishes.color_of(slab, pixel.position_2d(), blur),
     )
+    draw_dust(edit pass, world.dust, blur)
   })
 
   frame.render_to_screen(black, (edit pass) => pass.fill(pixel => {
@@ -111,6 +113,23 @@ fn draw_land(edit pass: RenderPass, world: World, relief: Relief, shadows: Textu
       lit
     }
   })
+}
+
+fn draw_dust(edit pass: RenderPass, dust: Dust, blur: F32) {
+  var shown = List<Speck>()
+  for speck in dust.specks {
+    x = camera.project(speck.place).x
+    for shift in camera.laps(pass.camera, x - 1.2, x + 1.2) {
+      shown.push(Speck { ..speck, place: speck.place + vec3(shift, 0, 0) })
+    }
+  }
+
+  pass.draw_quads(
+    gpu.Buffer.of(shown),
+    :alpha,
+    speck => speck.quad(blur),
+    (pixel, speck) => speck.color_at(pixel.position_2d(), blur),
+  )
 }
 
 // Adds the glare from the sun's side of the picture, and darkens the corners.

@@ -38,7 +38,7 @@ fn Mass.accelerate(edit self, acceleration: F32, seconds: F32) {
 
 // `body` is the end of the body that's over this axle. It's as high as the hub when the spring is
 // at rest. `squash` is how far the tires are pressed in, and is 0 in the air. `shoved` counts the
-// grains that the wheels moved in the last step.
+// grains that the wheels moved in the last column that they entered.
 pub data Axle { hub: Mass, body: Mass, squash: F32 = 0, shoved: Int = 0 }
 
 // `along` and `across` place the vehicle's middle on the road, and `spin` is its wheels' angle. The
@@ -118,8 +118,8 @@ fn Vehicle.roll(edit self, axle: Int, edit road: Gravel, distance: F32) {
   to = grid.cell_at(@axle_along(axle) + @forward() * distance)
   underside = gravel.depth_at(@underside(axle))
 
-  @axles[axle].shoved = 0
   for entered in 1..=(to - from).abs() {
+    @axles[axle].shoved = 0
     for row in @wheel_rows() {
       middle = grid.spot(from + @heading.sign * entered, row)
       wheel = Tread { middle, underside, heading: @heading, softness: @kind.softness }

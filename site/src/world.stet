@@ -2,6 +2,7 @@
 // if the browser takes that away.
 import shading { Camera2d, Vec2 }
 import ./camera { Camera }
+import ./dust { Dust }
 import ./gravel { Gravel }
 import ./grid
 import ./hand { Hand, Tool }
@@ -44,6 +45,7 @@ pub type Order =
 pub type World {
   pub readonly road: Road,
   pub readonly hand: Hand,
+  pub readonly dust: Dust = Dust(),
   pub readonly speed: Speed = 22,
   pub readonly pace: Pace = :normal,
   pub readonly time: F32 = 0,
@@ -58,7 +60,10 @@ pub fn World.new() -> World {
     _ = shovel.heap(edit world.road.gravel, grid.spot(column, row))
   }
 
-  world.road.run(40, world.meters_a_second())
+  world.road.run(38, world.meters_a_second())
+
+  // The last two seconds pass a frame at a time, which leaves dust in the air.
+  for _ in 0..120 { world.pass_time(1.0 / 60.0) }
   world
 }
 
@@ -86,8 +91,15 @@ fn World.place_under(self, point: Vec2) -> Vec2 {
 
 // Moves on by the time since the last frame.
 pub fn World.advance(edit self, seconds: F32) {
-  @time += seconds * @pace.rate
-  @road.run(seconds * @pace.rate, @meters_a_second())
+  @pass_time(seconds * @pace.rate)
+}
+
+fn World.pass_time(edit self, seconds: F32) {
+  speed = @meters_a_second()
+  @time += seconds
+  @road.run(seconds, speed)
+  @dust.drift(seconds)
+  for driver in @road.traffic.drivers { @dust.raise(driver.vehicle, speed * seconds, speed) }
 }
 
 fn World.meters_a_second(self) -> F32 { F32(@speed) / 3.6 }

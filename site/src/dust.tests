@@ -1,0 +1,22 @@
+import ./gravel { Gravel }
+
+fn drive_for(edit car: Vehicle, edit dust: Dust, steps: Int) {
+  var road = Gravel()
+  for _ in 0..steps {
+    car.drive(edit road, 0.05, 1.0 / 120.0)
+    dust.raise(car, 0.05, 6)
+  }
+}
+
+test "a car raises no dust while it falls, and throws stones forward once it lands" {
+  var car = Vehicle(0, :car, :left, 20, 5, 2), dust = Dust()
+  drive_for(edit car, edit dust, 65)
+  expect dust.specks.is_empty()
+
+  drive_for(edit car, edit dust, 120)
+  stones = dust.specks.filter(speck => speck.stuff == :stone)
+  expect stones.size > 4 and stones.all(stone => stone.velocity.x < 0)
+
+  dust.drift(2)
+  expect dust.specks.is_empty()
+}
