@@ -30,13 +30,13 @@ canvas { position: fixed; inset: 0; width: 100%; height: 100%; touch-action: non
   pointer-events: none;
 }
 
-.hint { margin: 0; text-align: center; text-shadow: 0 1px 4px #1a0a10, 0 0 12px #1a0a10; }
+.hint { margin: 0; padding: 0.1rem 0.8rem; border-radius: 1rem; background: rgb(34 16 26 / 0.55); text-align: center; }
 
 .panel {
   display: flex;
   flex-wrap: wrap;
   justify-content: center;
-  gap: 0.4rem 1.3rem;
+  gap: 0.4rem 1rem;
   padding: 0.5rem 1rem 0.7rem;
   border: 1px solid rgb(255 200 150 / 0.16);
   border-radius: 14px;
@@ -49,11 +49,10 @@ canvas { position: fixed; inset: 0; width: 100%; height: 100%; touch-action: non
 .panel .segmented { background: rgb(255 220 190 / 0.09); }
 .panel button { color: var(--cream); }
 .panel button[aria-pressed="true"] { background: var(--amber); color: #2a1408; }
-.panel .extras { align-self: end; }
 .stepper { align-items: center; }
-.stepper output { min-width: 1.3em; text-align: center; font-variant-numeric: tabular-nums; }
+.stepper output { min-width: 1.3em; color: var(--cream); text-align: center; font-variant-numeric: tabular-nums; }
 .panel .stepper button { padding-inline: 0.45rem; }
-.speed input { display: block; width: 9rem; height: 2.2rem; margin: 0; accent-color: var(--amber); }
+.speed input { display: block; width: 8rem; height: 2.2rem; margin: 0; accent-color: var(--amber); }
 
 .figures {
   position: fixed;

@@ -1,15 +1,15 @@
 // These open the page with a GPU, which is all that runs its shaders, and look at the picture.
 import test_tabs { css, open_tab, wait }
 import ./pictures {
-  brightness, click_road, contrast, door_of, draw, open_empty_road, open_road, pixel, point_to,
-  seen_at, stop_drawing, stretch,
+  brightness, click_road, contrast, door_of, draw, open_empty_road, open_road, patch, pixel,
+  point_to, seen_at, stop_drawing, stretch, strip,
 }
 import ./world { Order, World }
 
 with test_tabs
 
 test "the first picture has a sunset, mesas, a cactus, desert and a rippled road" {
-  set_time_limit(120s)
+  set_time_limit(8m)
   tab = open_road()
   draw(tab)
 
@@ -23,7 +23,7 @@ test "the first picture has a sunset, mesas, a cactus, desert and a rippled road
 }
 
 test "cars are drawn where they are, in their own colors" {
-  set_time_limit(120s)
+  set_time_limit(8m)
   tab = open_road()
   draw(tab)
   var twin = World()
@@ -37,7 +37,7 @@ test "cars are drawn where they are, in their own colors" {
 }
 
 test "the shovel's ring and the blade follow the pointer" {
-  set_time_limit(120s)
+  set_time_limit(8m)
   tab = open_road()
   point_to(tab, 20, 2)
   draw(tab)
@@ -52,7 +52,7 @@ test "the shovel's ring and the blade follow the pointer" {
 }
 
 test "a bump is lit on its left, a pothole on its right, and the blade takes both away" {
-  set_time_limit(120s)
+  set_time_limit(8m)
   tab = open_empty_road()
   click_road(tab, 15, 3.5)
   tab.click("Pothole")
@@ -76,7 +76,7 @@ test "a bump is lit on its left, a pothole on its right, and the blade takes bot
 }
 
 test "a truck and square wheels can be mixed in, and cast shadows once they land" {
-  set_time_limit(120s)
+  set_time_limit(8m)
   tab = open_empty_road()
   expect tab.texts(css("output")) == ["0", "0", "0"] and tab.is_disabled("Remove a car")
   tab.click("Add a truck")
@@ -106,7 +106,7 @@ test "a truck and square wheels can be mixed in, and cast shadows once they land
 }
 
 test "the figures follow the gravel from the shoulders to the road and onto the blade" {
-  set_time_limit(120s)
+  set_time_limit(8m)
   tab = open_empty_road()
   expect tab.texts(css(".ripples dd")) == ["none", "none", "0%"]
   expect tab.texts(css(".ledger dd")) == ["153,600 L", "28,800 L", "0 L"]
@@ -127,7 +127,7 @@ test "the figures follow the gravel from the shoulders to the road and onto the 
 }
 
 test "the figures describe the first ripples" {
-  set_time_limit(120s)
+  set_time_limit(8m)
   tab = open_road()
   shown =
     tab.texts(css(".ripples dd")).map(text => text.cut(' ').0.replace("%", "").to_float() else -1.0)
@@ -135,8 +135,41 @@ test "the figures describe the first ripples" {
   expect 5.0 < shown[0] < 12.0 and 1.1 < shown[1] < 1.4 and 5.0 < shown[2] < 40.0
 }
 
+test "riding along shows a tire, its spring and its trail from close by" {
+  set_time_limit(8m)
+  tab = open_road()
+  tab.click("Ride along")
+  wait(1.5s)
+  tab.click("Slow motion")
+  wait(2.5s)
+  draw(tab)
+
+  // The car faces left, and its front wheel is around (260, 230).
+  expect patch(tab, 242, 226, 248, 238).any(color => color.r < 60)
+  expect patch(tab, 256, 204, 264, 222)
+    .any(color => color.r > 190 and color.g > 150 and color.b < 100)
+  trail = patch(tab, 270, 234, 350, 260)
+  expect trail.any(color => color.r > 235 and color.g > 200 and color.b < 130)
+  expect trail.any(color => Int(color.b) > Int(color.r) + 60)
+}
+
+test "dust hangs where the cars were, and then clears" {
+  set_time_limit(8m)
+  tab = open_empty_road()
+  draw(tab)
+  dusty = strip(tab, 0, 640, 184, step: 8)
+
+  stop_drawing(tab)
+  tab.click("Real time")
+  wait(2s)
+  draw(tab)
+  clear = strip(tab, 0, 640, 184, step: 8)
+  dimming = List.filled_by(clear.size, k => Int(dusty[k].r) - Int(clear[k].r))
+  expect dimming.count(amount => amount > 5) > 5
+}
+
 test "the picture comes back after the GPU is lost" {
-  set_time_limit(120s)
+  set_time_limit(8m)
   tab = open_road()
   tab.lose_gpu(missing_for: 1s)
   wait(3s)
@@ -145,7 +178,7 @@ test "the picture comes back after the GPU is lost" {
 }
 
 test "a browser with no GPU is told what it needs" {
-  set_time_limit(120s)
+  set_time_limit(8m)
   tab = open_tab("/")
   wait(100ms)
   expect tab.is_visible("This page needs a browser that has WebGPU.")

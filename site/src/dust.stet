@@ -6,8 +6,8 @@ import ./grid
 import ./vehicle { Vehicle }
 
 // One puff rises for about this many grains that are shoved.
-const grains_per_puff: F32 = 700_000
-const stones_per_puff = 2
+const grains_per_puff: F32 = 380_000
+const stones_per_puff = 1
 
 pub table Stuff | lifetime: F32 {
   puff          | 1.7
@@ -63,7 +63,7 @@ fn Dust.chance(edit self) -> F32 {
 
 fn Speck.radius(self) -> F32 {
   match @stuff {
-    :puff => 0.16 + @age.sqrt() * (0.55 + @luck * 0.4)
+    :puff => 0.16 + @age.sqrt() * (0.65 + @luck * 0.35)
     :stone => 0.022 + @luck * 0.022
   }
 }
@@ -82,5 +82,5 @@ pub fn Speck.color_at(self, pixel: Vec2, blur: F32) -> Rgba {
 
   billows = 0.4 + noise(offset * 1.8 + vec2(@luck * 90, @age * 2)) * 0.9
   density = smoothstep(1, 0.1, offset.length()) * billows * (1 - @age).powi(2)
-  rgb(0.6, 0.36, 0.26).mix(rgb(1.35, 0.74, 0.33), sunward).with_alpha(density * 0.3)
+  rgb(1.2, 0.56, 0.3).mix(rgb(2.2, 1.05, 0.4), sunward).with_alpha(density * 0.13)
 }

@@ -9,7 +9,13 @@ import ./world { Pace, Speed, fastest, slowest }
 
 pub view Panel(report: Report) {
   <div class="dock">
-    <p class="hint">{hint_for(report.tool, report.are_shoulders_bare)}</p>
+    <p class="hint">
+      if report.is_riding {
+        {riding_hint}
+      } else {
+        {hint_for(report.tool, report.are_shoulders_bare)}
+      }
+    </p>
     <section class="panel" aria-label="Controls">
       <Tools chosen={report.tool}/>
       <Stepper kind={:car} count={report.count(:car)} title="Cars" noun="a car"/>
@@ -22,10 +28,13 @@ pub view Panel(report: Report) {
       />
       <SpeedSlider speed={report.speed}/>
       <Paces chosen={report.pace}/>
-      <Extras/>
+      <Extras report={report}/>
     </section>
   </div>
 }
+
+const riding_hint =
+  "The front wheel's trail is blue where it flew, and gold where it dug. Try slow motion."
 
 table hint_for(tool: Tool, are_shoulders_bare: Bool) -> Str {
   :bump    | true  => "The shoulders have no gravel left for a bump. Dig a pothole to get some."
@@ -104,8 +113,19 @@ view PaceButton(pace: Pace, chosen: Pace, icon: Drawing, label: Str) {
   </button>
 }
 
-view Extras() {
-  <div class="segmented extras">
-    <button on.click={send(:resurface)}><Icon name={icons.rotate_ccw}/>"New road"</button>
-  </div>
+view Extras(report: Report) {
+  <fieldset>
+    <legend>"More"</legend>
+    <div class="segmented">
+      <button
+        aria-pressed={report.is_riding}
+        disabled={report.fleet.is_empty()}
+        on.click={send(:toggle_ride)}
+      >
+        <Icon name={icons.zoom_in}/>
+        "Ride along"
+      </button>
+      <button on.click={send(:resurface)}><Icon name={icons.rotate_ccw}/>"New road"</button>
+    </div>
+  </fieldset>
 }

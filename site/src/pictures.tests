@@ -85,3 +85,8 @@ pub fn door_of(tab: BrowserTab, vehicle: Vehicle) -> TestColor {
   body = (vehicle.axles[0].body.height + vehicle.axles[1].body.height) / 2
   seen_at(tab, vehicle.along, vehicle.across + 0.66, up: body + 0.55)
 }
+
+// Every other pixel of a rectangle.
+pub fn patch(tab: BrowserTab, left: Int, top: Int, right: Int, bottom: Int) -> List<TestColor> {
+  List.filled_by((bottom - top) / 2, k => top + 2 * k).flat_map(y => strip(tab, left, right, y))
+}

@@ -10,6 +10,7 @@ pub data Report {
   tool: Tool,
   pace: Pace,
   speed: Speed,
+  is_riding: Bool,
   fleet: List<Kind>,
   ripples: Ripples?,
   airborne: F32,
@@ -22,6 +23,7 @@ pub fn Report.of(world: World) -> Report {
     tool: world.hand.tool,
     pace: world.pace,
     speed: world.speed,
+    is_riding: world.is_riding,
     fleet: world.road.traffic.drivers.map(driver => driver.vehicle.kind),
     ripples: survey.measure(world.road.gravel),
     airborne: world.road.traffic.airborne,

@@ -7,9 +7,11 @@ import ./bodywork
 import ./camera
 import ./dust { Dust, Speck }
 import ./finishes
+import ./grid
 import ./ground
 import ./light
 import ./relief { Relief }
+import ./ride { Dot }
 import ./scenery
 import ./sky
 import ./slab { Slab }
@@ -27,13 +29,14 @@ pub fn draw(world: World, canvas: HTMLCanvasElement) {
   picture = frame.render_to_texture(frame.width, frame.height, transparent, (edit pass) => {
     pass.camera = view
     draw_land(edit pass, world, relief, shadows, blur)
+    draw_dust(edit pass, world.dust, blur)
     pass.draw_quads(
       slabs,
       :alpha,
       slab => slab.quad(blur),
       (pixel, slab) => finishes.color_of(slab, pixel.position_2d(), blur),
     )
-    draw_dust(edit pass, world.dust, blur)
+    draw_trail(edit pass, world.ride.trail)
   })
 
   frame.render_to_screen(black, (edit pass) => pass.fill(pixel => {
@@ -129,6 +132,22 @@ fn draw_dust(edit pass: RenderPass, dust: Dust, blur: F32) {
     :alpha,
     speck => speck.quad(blur),
     (pixel, speck) => speck.color_at(pixel.position_2d(), blur),
+  )
+}
+
+// Each dot is moved to the lap that's nearest to the middle of the view.
+fn draw_trail(edit pass: RenderPass, trail: [Dot]) {
+  middle = pass.camera.top_left.x + pass.camera.size.x / 2
+  shown = trail.map(dot => {
+    x = middle + grid.shortest_way(middle, dot.place.x)
+    Dot { ..dot, place: vec3(x, dot.place.y, dot.place.z) }
+  })
+
+  pass.draw_quads(
+    gpu.Buffer.of(shown),
+    :alpha,
+    dot => dot.quad(),
+    (pixel, dot) => dot.color_at(pixel.position_2d()),
   )
 }
 

@@ -1,11 +1,12 @@
 // Everything that changes as the viewer watches. None of it is kept on the GPU, so nothing is lost
 // if the browser takes that away.
 import shading { Camera2d, Vec2 }
-import ./camera { Camera }
+import ./camera
 import ./dust { Dust }
 import ./gravel { Gravel }
 import ./grid
 import ./hand { Hand, Tool }
+import ./ride { Ride }
 import ./road { Road }
 import ./shovel
 import ./vehicle { Kind }
@@ -39,6 +40,7 @@ pub type Order =
   | remove(Kind)
   | set_speed(Speed)
   | set_pace(Pace)
+  | toggle_ride
   | resurface
 
 // `aspect` is the window's width over its height.
@@ -46,10 +48,13 @@ pub type World {
   pub readonly road: Road,
   pub readonly hand: Hand,
   pub readonly dust: Dust = Dust(),
+  pub readonly ride: Ride = Ride(),
+  pub readonly is_riding: Bool = false,
   pub readonly speed: Speed = 22,
   pub readonly pace: Pace = :normal,
   pub readonly time: F32 = 0,
   pub aspect: F32 = 1.6,
+  pointer: Vec2 = Vec2.zero(),
 }
 
 // The traffic has a head start over a few bumps, so that the first picture shows ripples spreading.
@@ -67,9 +72,10 @@ pub fn World.new() -> World {
   world
 }
 
-pub fn World.view(self) -> Camera2d { Camera.overview(@aspect).view(@aspect) }
+pub fn World.view(self) -> Camera2d { @ride.camera(@aspect).view(@aspect) }
 
 pub fn World.obey(edit self, order: Order) {
+  if order is :press(point) | :point(point) { @pointer = point }
   match order {
     :take_tool(tool) => @hand.tool = tool
     :press(point) => @hand.press(edit @road.gravel, @place_under(point))
@@ -80,6 +86,7 @@ pub fn World.obey(edit self, order: Order) {
     :remove(kind) => @road.traffic.remove(kind)
     :set_speed(speed) => @speed = speed
     :set_pace(pace) => @pace = pace
+    :toggle_ride => @is_riding = not @is_riding
     :resurface => @road.gravel = Gravel()
   }
 }
@@ -92,6 +99,13 @@ fn World.place_under(self, point: Vec2) -> Vec2 {
 // Moves on by the time since the last frame.
 pub fn World.advance(edit self, seconds: F32) {
   @pass_time(seconds * @pace.rate)
+
+  newest = @road.traffic.drivers.last()?.vehicle
+  if newest is none { @is_riding = false }
+  @ride.follow(if @is_riding { newest } else { none }, seconds)
+
+  // When the camera moves, the road slides under a pointer that's held still.
+  if @hand.place is not none { @hand.move_to(edit @road.gravel, @place_under(@pointer)) }
 }
 
 fn World.pass_time(edit self, seconds: F32) {

@@ -34,6 +34,17 @@ test "a press in the middle of the window puts a bump under it" {
   expect world.road.gravel.height(grid.spot(209, 53)) > 0.25
 }
 
+test "a ride ends when the last vehicle is taken away" {
+  var world = small_world()
+  world.obey(:toggle_ride)
+  world.advance(0.05)
+  expect world.is_riding
+
+  world.obey(:remove(:car))
+  world.advance(0.05)
+  expect not world.is_riding
+}
+
 test "a new road is level" {
   var world = small_world()
   world.obey(:press(vec2(0.5, 0.5)))

@@ -1,0 +1,72 @@
+// Riding along: the camera closes in on the newest vehicle, and traces the path of its front wheel.
+import shading { Quad, Rgba, Vec2, Vec3, exp, mix, modulo, rgb, smoothstep, vec2, vec3 }
+import ./camera { Camera }
+import ./grid
+import ./vehicle { Vehicle }
+
+// The trail has a dot each time that the wheel has gone this far, up to a limit.
+const dot_spacing: F32 = 0.07
+const most_dots = 130
+
+// A place where the bottom of the wheel has been.
+pub data Dot { place: Vec3, is_airborne: Bool }
+
+// `focus` is the point of the picture that a close view is centered on, and `lag` is how far it
+// still is from the vehicle. `closeness` goes from 0 for the whole road to 1 for the close view.
+pub type Ride {
+  pub readonly closeness: F32 = 0,
+  pub readonly trail: List<Dot> = [],
+  followed: Int? = none,
+  focus: Vec2 = vec2(grid.length / 2, 5),
+  lag: Vec2 = Vec2.zero(),
+}
+
+pub fn Ride.new() -> Ride { Ride {} }
+
+// With no vehicle to follow, the camera pulls back from wherever it has got to.
+pub fn Ride.follow(edit self, chosen: Vehicle?, seconds: F32) {
+  easing = 1 - exp(seconds * -4)
+  @closeness = mix(@closeness, if chosen is none { 0 } else { 1 }, easing)
+  if chosen?.id != @followed { @trail.clear() }
+  if chosen is some(vehicle) {
+    target = camera.project(vec3(vehicle.along - vehicle.forward() * 0.6, vehicle.across, 0.2))
+    if vehicle.id != @followed {
+      @lag = vec2(grid.shortest_way(target.x, @focus.x), @focus.y - target.y)
+    }
+
+    @lag *= 1 - easing
+    @focus = vec2(modulo(target.x + @lag.x, grid.length), target.y + @lag.y)
+    @extend_trail(vehicle)
+  }
+
+  @followed = chosen?.id
+}
+
+fn Ride.extend_trail(edit self, vehicle: Vehicle) {
+  place = vec3(vehicle.axle_along(0), vehicle.across + 0.95, vehicle.underside(0))
+  if @trail.last() is some(last) and grid.shortest_way(last.place.x, place.x).abs() < dot_spacing {
+    return
+  }
+
+  @trail.push(Dot { place, is_airborne: vehicle.axles[0].squash == 0 })
+  if @trail.size > most_dots { _ = @trail.remove(0) }
+}
+
+// `aspect` is the window's width over its height.
+pub fn Ride.camera(self, aspect: F32) -> Camera {
+  far = Camera.overview(aspect)
+  Camera {
+    center: vec2(@focus.x, mix(far.center.y, @focus.y, @closeness)),
+    height: mix(far.height, max(8, 6.5 / aspect), @closeness),
+  }
+}
+
+const dot_radius: F32 = 0.03
+
+pub fn Dot.quad(self) -> Quad { Quad.square(camera.project(@place), dot_radius) }
+
+// A dot is blue where the wheel flew, and gold where it pressed on the gravel.
+pub fn Dot.color_at(self, pixel: Vec2) -> Rgba {
+  color = if @is_airborne { rgb(0.1, 1.2, 3) } else { rgb(4, 1.6, 0.1) }
+  color.with_alpha(smoothstep(1, 0.65, (pixel - camera.project(@place)).length() / dot_radius))
+}
