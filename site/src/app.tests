@@ -2,7 +2,7 @@
 import test_tabs { css, open_tab, wait }
 import ./pictures {
   brightness, click_road, contrast, door_of, draw, open_empty_road, open_road, patch, pixel,
-  point_to, seen_at, stop_drawing, stretch, strip,
+  point_to, ripple_figures, seen_at, stop_drawing, stretch, strip,
 }
 import ./world { Order, World }
 
@@ -129,8 +129,7 @@ test "the figures follow the gravel from the shoulders to the road and onto the 
 test "the figures describe the first ripples" {
   set_time_limit(8m)
   tab = open_road()
-  shown =
-    tab.texts(css(".ripples dd")).map(text => text.cut(' ').0.replace("%", "").to_float() else -1.0)
+  shown = ripple_figures(tab)
   expect tab.texts(css(".ripples dt")) == ["Ripple height", "Crest to crest", "Wheels in the air"]
   expect 5.0 < shown[0] < 12.0 and 1.1 < shown[1] < 1.4 and 5.0 < shown[2] < 40.0
 }
@@ -166,6 +165,21 @@ test "dust hangs where the cars were, and then clears" {
   clear = strip(tab, 0, 640, 184, step: 8)
   dimming = List.filled_by(clear.size, k => Int(dusty[k].r) - Int(clear[k].r))
   expect dimming.count(amount => amount > 5) > 5
+}
+
+test "in a time-lapse the traffic fades, and the ripples grow quickly" {
+  set_time_limit(8m)
+  tab = open_road()
+  tab.click("Time-lapse")
+  wait(10s)
+  draw(tab)
+  expect ripple_figures(tab)[0] > 12.0
+
+  // Nothing but a car's paint is greener or bluer than this.
+  expect List
+    .filled_by(5, k => 160 + 30 * k)
+    .flat_map(y => strip(tab, 0, 640, y, step: 10))
+    .all(color => Int(color.g) < Int(color.r) + 5 and Int(color.b) < Int(color.r) + 25)
 }
 
 test "the picture comes back after the GPU is lost" {

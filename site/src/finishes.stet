@@ -26,7 +26,7 @@ pub fn color_of(slab: Slab, pixel: Vec2, blur: F32) -> Rgba {
     :lamp => slab.color
   }
 
-  color.with_alpha(hit.coverage * solidity(slab, at, blur))
+  color.with_alpha(hit.coverage * solidity(slab, at, blur) * slab.opacity)
 }
 
 // Some finishes cut a finer shape out of their slab.

@@ -90,3 +90,10 @@ pub fn door_of(tab: BrowserTab, vehicle: Vehicle) -> TestColor {
 pub fn patch(tab: BrowserTab, left: Int, top: Int, right: Int, bottom: Int) -> List<TestColor> {
   List.filled_by((bottom - top) / 2, k => top + 2 * k).flat_map(y => strip(tab, left, right, y))
 }
+
+// The three figures about the ripples, without their units.
+pub fn ripple_figures(tab: BrowserTab) -> List<F64> {
+  tab.texts(css(".ripples dd")).map(text => {
+    text.cut(' ').0.replace("%", "").to_float() else panic("a figure isn't a number")
+  })
+}

@@ -47,14 +47,15 @@ pub fn draw(world: World, canvas: HTMLCanvasElement) {
 // All that stands on the ground, from far to near.
 fn figures(world: World) -> List<Slab> {
   var groups = world.road.traffic.drivers.map(driver => {
-    (driver.vehicle.across, bodywork.slabs(driver.vehicle, world.road.gravel))
+    slabs = bodywork.slabs(driver.vehicle, world.road.gravel)
+    (driver.vehicle.across, slabs.map(slab => Slab { ..slab, opacity: world.traffic_opacity }))
   })
 
   if world.hand.place is some(place) {
     groups.push((place.y, tool_art.blade_slabs(world.hand, world.road.gravel)))
   }
 
-  on_road = groups.sorted_by(((across, _)) => across).flat_map(((_, slabs)) => slabs)
+  on_road = groups.sorted_by(((across, _)) => across).flat_map(((_, group)) => group)
   scenery.beyond_road + on_road + scenery.before_road
 }
 

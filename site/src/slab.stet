@@ -19,6 +19,7 @@ pub data Slab {
   lean: F32 = 0,
   turn: Vec2 = vec2(1, 0),
   floor: F32 = -9,
+  opacity: F32 = 1,
 }
 
 pub fn Slab.shaped(self, corner: F32, taper: F32 = 0, lean: F32 = 0) -> Slab {
@@ -117,7 +118,7 @@ pub fn Slab.shadow_at(self, pixel: Vec2) -> F32 {
 
   // Sunlight gets through grass, and around anything as thin as a wire.
   density: F32 = if @finish == :grass { 0.55 } else { smoothstep(0, 0.03, @half.z) }
-  smoothstep(softness, -softness, @distance(closest)) * density
+  smoothstep(softness, -softness, @distance(closest)) * density * @opacity
 }
 
 // ## The gloom right under it, which shows how close it is to the ground
@@ -137,5 +138,6 @@ pub fn Slab.gloom_at(self, pixel: Vec2) -> F32 {
   offset = camera.place_at_height(pixel, 0).xy() - @center.xy()
   outside = (offset.abs() - @half.xy() * 0.7).max(Vec2.zero()).length()
   bulk = smoothstep(0, 0.25, min(@half.x, @half.y))
-  smoothstep(gloom_spread, 0, outside) * smoothstep(2.2, -0.3, @center.z - @half.z) * bulk
+  lowness = smoothstep(2.2, -0.3, @center.z - @half.z)
+  smoothstep(gloom_spread, 0, outside) * lowness * bulk * @opacity
 }

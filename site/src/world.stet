@@ -1,6 +1,6 @@
 // Everything that changes as the viewer watches. None of it is kept on the GPU, so nothing is lost
 // if the browser takes that away.
-import shading { Camera2d, Vec2 }
+import shading { Camera2d, Vec2, mix }
 import ./camera
 import ./dust { Dust }
 import ./gravel { Gravel }
@@ -52,6 +52,7 @@ pub type World {
   pub readonly is_riding: Bool = false,
   pub readonly speed: Speed = 22,
   pub readonly pace: Pace = :normal,
+  pub readonly traffic_opacity: F32 = 1,
   pub readonly time: F32 = 0,
   pub aspect: F32 = 1.6,
   pointer: Vec2 = Vec2.zero(),
@@ -104,6 +105,10 @@ pub fn World.advance(edit self, seconds: F32) {
   if newest is none { @is_riding = false }
   @ride.follow(if @is_riding { newest } else { none }, seconds)
 
+  // In a time-lapse, solid traffic would flicker and hide the ripples, so it fades to a ghost.
+  opacity: F32 = if @pace == :fast and not @is_riding { 0.12 } else { 1 }
+  @traffic_opacity = mix(@traffic_opacity, opacity, min(seconds * 6, 1))
+
   // When the camera moves, the road slides under a pointer that's held still.
   if @hand.place is not none { @hand.move_to(edit @road.gravel, @place_under(@pointer)) }
 }
@@ -113,6 +118,7 @@ fn World.pass_time(edit self, seconds: F32) {
   @time += seconds
   @road.run(seconds, speed)
   @dust.drift(seconds)
+  if @pace == :fast { return }
   for driver in @road.traffic.drivers { @dust.raise(driver.vehicle, speed * seconds, speed) }
 }
 
