@@ -49,9 +49,10 @@ canvas { position: fixed; inset: 0; width: 100%; height: 100%; touch-action: non
 .panel .segmented { background: rgb(255 220 190 / 0.09); }
 .panel button { color: var(--cream); }
 .panel button[aria-pressed="true"] { background: var(--amber); color: #2a1408; }
-.stepper { align-items: center; }
-.stepper output { min-width: 1.3em; color: var(--cream); text-align: center; font-variant-numeric: tabular-nums; }
-.panel .stepper button { padding-inline: 0.45rem; }
+.terse { align-items: center; }
+.terse span { display: none; }
+.terse output { min-width: 1.3em; color: var(--cream); text-align: center; font-variant-numeric: tabular-nums; }
+.panel .terse button { padding-inline: 0.5rem; }
 .speed input { display: block; width: 8rem; height: 2.2rem; margin: 0; accent-color: var(--amber); }
 
 .figures {

@@ -3,9 +3,11 @@ import browser
 import gpu
 import graphics
 import shading { Vec2, vec2 }
+import widgets/shortcuts
 import widgets/tooltips
 import ./controls
 import ./figures { Figures }
+import ./keys
 import ./panel { Panel }
 import ./report { Report }
 import ./scene
@@ -65,7 +67,13 @@ fn point_of(event: PointerEvent) -> Vec2 {
 }
 
 view Page() {
-  <main class="dark">
+  var listener = shortcuts.Listener()
+  live commands = keys.commands(controls.report?.pace else :normal)
+
+  <main
+    class="dark"
+    on.keydown={if @listener.press(event, @commands) is some(order) { controls.send(order) }}
+  >
     <canvas
       role="img"
       aria-label="A gravel road at sunset, where bouncing wheels dig ripples."

@@ -182,6 +182,20 @@ test "in a time-lapse the traffic fades, and the ripples grow quickly" {
     .all(color => Int(color.g) < Int(color.r) + 5 and Int(color.b) < Int(color.r) + 25)
 }
 
+test "keys choose a tool, add traffic, and pause and resume" {
+  set_time_limit(8m)
+  tab = open_road()
+  for key in ["3", "t", "q", "q", "p"] { tab.press(key) }
+  wait(50ms)
+  expect tab.texts(css("output")) == ["7", "1", "2"]
+  expect ["Blade", "Pause"].all(label => tab.attribute(label, "aria-pressed") == "true")
+  expect tab.attribute("Pause", "data-tip-keys") == "P"
+
+  tab.press("p")
+  wait(50ms)
+  expect tab.attribute("Real time", "aria-pressed") == "true"
+}
+
 test "the picture comes back after the GPU is lost" {
   set_time_limit(8m)
   tab = open_road()

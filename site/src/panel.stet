@@ -2,10 +2,11 @@
 import icons { Drawing, Icon }
 import ./controls { send }
 import ./hand { Tool }
+import ./keys
 import ./report { Report }
 import ./traffic { most_vehicles }
 import ./vehicle { Kind }
-import ./world { Pace, Speed, fastest, slowest }
+import ./world { Order, Pace, Speed, fastest, slowest }
 
 pub view Panel(report: Report) {
   <div class="dock">
@@ -44,36 +45,39 @@ table hint_for(tool: Tool, are_shoulders_bare: Bool) -> Str {
 }
 
 view Tools(chosen: Tool) {
-  <fieldset>
-    <legend>"In your hand"</legend>
-    <div class="segmented">
-      <ToolButton tool={:bump} chosen={chosen} icon={icons.mountain} label="Bump"/>
-      <ToolButton tool={:pothole} chosen={chosen} icon={icons.shovel} label="Pothole"/>
-      <ToolButton tool={:blade} chosen={chosen} icon={icons.tractor} label="Blade"/>
-    </div>
-  </fieldset>
+  <Group title="In your hand">
+    <Button
+      order={:take_tool(:bump)}
+      label="Bump"
+      icon={icons.mountain}
+      aria-pressed={chosen == :bump}
+    />
+    <Button
+      order={:take_tool(:pothole)}
+      label="Pothole"
+      icon={icons.shovel}
+      aria-pressed={chosen == :pothole}
+    />
+    <Button
+      order={:take_tool(:blade)}
+      label="Blade"
+      icon={icons.tractor}
+      aria-pressed={chosen == :blade}
+    />
+  </Group>
 }
 
-view ToolButton(tool: Tool, chosen: Tool, icon: Drawing, label: Str) {
-  <button aria-pressed={tool == chosen} on.click={send(:take_tool(tool))}>
-    <Icon name={icon}/>
-    {label}
-  </button>
-}
-
-view Stepper(kind: Kind, count: Int, title: Str, noun: Str) {
-  <fieldset>
-    <legend>{title}</legend>
-    <div class="segmented stepper">
-      <button aria-label="Remove {noun}" disabled={count == 0} on.click={send(:remove(kind))}>
-        <Icon name={icons.minus}/>
-      </button>
-      <output>"{count}"</output>
-      <button aria-label="Add {noun}" disabled={count == most_vehicles} on.click={send(:add(kind))}>
-        <Icon name={icons.plus}/>
-      </button>
-    </div>
-  </fieldset>
+view Stepper(kind: Kind, count: Int, title: Text, noun: Text) {
+  <Group title={title} is_terse={true}>
+    <Button order={:remove(kind)} label="Remove {noun}" icon={icons.minus} disabled={count == 0}/>
+    <output>"{count}"</output>
+    <Button
+      order={:add(kind)}
+      label="Add {noun}"
+      icon={icons.plus}
+      disabled={count == most_vehicles}
+    />
+  </Group>
 }
 
 view SpeedSlider(speed: Speed) {
@@ -91,41 +95,49 @@ view SpeedSlider(speed: Speed) {
 }
 
 view Paces(chosen: Pace) {
-  <fieldset>
-    <legend>"Time"</legend>
-    <div class="segmented">
-      <PaceButton pace={:paused} chosen={chosen} icon={icons.pause} label="Pause"/>
-      <PaceButton pace={:slow} chosen={chosen} icon={icons.snail} label="Slow motion"/>
-      <PaceButton pace={:normal} chosen={chosen} icon={icons.play} label="Real time"/>
-      <PaceButton pace={:fast} chosen={chosen} icon={icons.fast_forward} label="Time-lapse"/>
-    </div>
-  </fieldset>
+  <Group title="Time" is_terse={true}>
+    <PaceButton pace={:paused} chosen={chosen} label="Pause" icon={icons.pause}/>
+    <PaceButton pace={:slow} chosen={chosen} label="Slow motion" icon={icons.snail}/>
+    <PaceButton pace={:normal} chosen={chosen} label="Real time" icon={icons.play}/>
+    <PaceButton pace={:fast} chosen={chosen} label="Time-lapse" icon={icons.fast_forward}/>
+  </Group>
 }
 
-view PaceButton(pace: Pace, chosen: Pace, icon: Drawing, label: Str) {
-  <button
-    aria-label={label}
-    aria-pressed={pace == chosen}
-    data-tip={label}
-    on.click={send(:set_pace(pace))}
-  >
-    <Icon name={icon}/>
-  </button>
+view PaceButton(pace: Pace, chosen: Pace, label: Str, icon: Drawing) {
+  <Button order={:set_pace(pace)} label={label} icon={icon} aria-pressed={pace == chosen}/>
 }
 
 view Extras(report: Report) {
+  <Group title="More">
+    <Button
+      order={:toggle_ride}
+      label="Ride along"
+      icon={icons.zoom_in}
+      aria-pressed={report.is_riding}
+      disabled={report.fleet.is_empty()}
+    />
+    <Button order={:resurface} label="New road" icon={icons.rotate_ccw}/>
+  </Group>
+}
+
+// The buttons of a terse group show only their icons.
+view Group(title: Str, is_terse: Bool = false, children: view()) {
   <fieldset>
-    <legend>"More"</legend>
-    <div class="segmented">
-      <button
-        aria-pressed={report.is_riding}
-        disabled={report.fleet.is_empty()}
-        on.click={send(:toggle_ride)}
-      >
-        <Icon name={icons.zoom_in}/>
-        "Ride along"
-      </button>
-      <button on.click={send(:resurface)}><Icon name={icons.rotate_ccw}/>"New road"</button>
-    </div>
+    <legend>{title}</legend>
+    <div class="segmented" class.terse={is_terse}>children()</div>
   </fieldset>
+}
+
+// A button that gives an order. Its tooltip shows the key that does the same, if there is one.
+view Button(order: Order, label: Str, icon: Drawing, ...button) {
+  <button
+    aria-label={label}
+    data-tip={label}
+    data-tip-keys={keys.key_for(order)}
+    on.click={send(order)}
+    ...
+  >
+    <Icon name={icon}/>
+    <span>{label}</span>
+  </button>
 }
