@@ -76,3 +76,19 @@ test "with no traffic, a road that has settled stays as it is" {
   road.run(2, speed: 6)
   expect road.gravel == settled
 }
+
+test "ten minutes of the roughest traffic leave every vehicle on its springs" {
+  set_time_limit(8m)
+  var road = busy_road()
+  for k in 0..8 {
+    road.traffic.add(if k % 2 == 0 { :truck } else { :square })
+  }
+
+  for _ in 0..600 {
+    road.run(1, speed: 10)
+    for driver in road.traffic.drivers {
+      expect driver.vehicle.axles.all(axle => -0.3 < axle.hub.height < 2)
+      expect driver.vehicle.axles.all(axle => (axle.body.height - axle.hub.height).abs() < 0.8)
+    }
+  }
+}

@@ -40,14 +40,11 @@ fn Tread.load_on(self, cell: Cell) -> Load {
 // The grains that a load takes from a cell.
 fn bite(cell: Cell, load: Load) -> Grains { min(load * (loose_bite - cell.packing), cell.depth) }
 
-// Under the same load, a looser cell gives up more, unless the packed one was stripped bare too.
-pub proof fn loose_gives_more(depth: Grains, loose: Packing, packed: Packing, load: Load) {
-  require loose < packed and load > 0
+// Under the same load, the looser of any two cells gives up more, or else all that it has.
+pub proof fn loose_gives_more(loose: Cell, packed: Cell, load: Load) {
+  require loose.packing < packed.packing and load > 0
 
-  spec from_loose = bite(Cell { depth, packing: loose }, load)
-  spec from_packed = bite(Cell { depth, packing: packed }, load)
-
-  claim from_loose > from_packed or from_loose == from_packed == depth
+  claim bite(loose, load) > bite(packed, load) or bite(loose, load) == loose.depth
 }
 
 spec fn Tread.touches(self, gravel: Gravel, spot: Spot) -> Bool {

@@ -51,3 +51,36 @@ test "a new road is level" {
   world.obey(:resurface)
   expect world.road.gravel == Gravel()
 }
+
+// What a viewer can do. A drag may go well beyond the window.
+type Act = tool(Tool) | drag(i8, i8, i8, i8) | more(Kind) | fewer(Kind) | speed(Speed) | ride
+
+fn orders_for(act: Act) -> List<Order> {
+  match act {
+    :tool(tool) => [:take_tool(tool)]
+    :drag(x, y, to_x, to_y) => [:press(point(x, y)), :point(point(to_x, to_y)), :release]
+    :more(kind) => [:add(kind)]
+    :fewer(kind) => [:remove(kind)]
+    :speed(speed) => [:set_speed(speed)]
+    :ride => [:toggle_ride]
+  }
+}
+
+fn point(x: i8, y: i8) -> Vec2 { vec2(0.5 + F32(x) / 100, 0.55 + F32(y) / 200) }
+
+test "whatever the viewer does, the gravel adds up and no vehicle sinks or flies off" (
+  acts: List<Act>,
+) {
+  set_time_limit(120s)
+  var world = small_world()
+  for act in acts {
+    for order in orders_for(act) { world.obey(order) }
+    world.advance(0.05)
+    for driver in world.road.traffic.drivers {
+      expect driver.vehicle.axles.all(axle => -0.5 < axle.hub.height < 4)
+    }
+  }
+
+  road = world.road.gravel
+  expect road.cells.sum(cell => cell.depth) + road.on_blade == 400 * 152 * 300_000
+}
