@@ -2,7 +2,7 @@
 import test_tabs { css, open_tab, wait }
 import ./pictures {
   brightness, click_road, contrast, door_of, draw, open_empty_road, open_road, patch, pixel,
-  point_to, ripple_figures, seen_at, stop_drawing, stretch, strip,
+  point_to, ripple_figures, seen_at, stop_drawing, stretch, strip, window_point,
 }
 import ./world { Order, World }
 
@@ -99,6 +99,8 @@ test "a truck and square wheels can be mixed in, and cast shadows once they land
   expect Int(hay.g) > Int(hay.b) + 20
   door = door_of(tab, van)
   expect Int(door.b) > Int(door.g) + 40
+  (x, y) = window_point(van.axle_along(0), van.across + 0.93, van.axles[0].hub.height)
+  expect patch(tab, x - 6, y - 4, x + 6, y + 4).any(color => Int(color.g) > Int(color.r) + 30)
 
   shaded = stretch(tab, van.along + 4, van.along + 5, van.across + 1.7)
   sunlit = stretch(tab, van.along - 5, van.along - 4, van.across + 1.7)

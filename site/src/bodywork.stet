@@ -8,6 +8,7 @@ import ./slab { Slab }
 import ./vehicle { Vehicle, half_track, square_share }
 
 const rim_color = rgb(0.9, 0.9, 0.85)
+const square_rim_color = rgb(0.3, 1.6, 1.5)
 const spring_color = rgb(2.4, 1.6, 0.1)
 
 // The gap between the top of a tire and its fender, when the spring is at rest.
@@ -58,7 +59,7 @@ fn wheel(vehicle: Vehicle, axle: Int, side: F32, road: Gravel) -> Slab {
     corner: if is_square { 0.02 } else { radius },
     turn: direction(-vehicle.spin),
     floor: road.height(grid.spot(grid.cell_at(center.x), grid.cell_at(center.y))),
-    color: rim_color,
+    color: if is_square { square_rim_color } else { rim_color },
     finish: :tire,
   }
 }

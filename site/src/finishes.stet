@@ -85,12 +85,14 @@ fn window_color(at: Vec2, normal: Vec3) -> Rgb {
   glass + rgb(0.08, 0.08, 0.16) * streak + light.haze * saturate(normal.dot(light.to_sun)) * 0.9
 }
 
-// A knobby tire around a colored rim, whose holes show it turning.
+// A knobby tire around a rim of the same shape, whose holes show it turning.
 fn wheel(slab: Slab, at: Vec2, flatness: F32, blur: F32) -> Rgb {
   (radius, angle) = (at.length() / slab.half.x, at.y.atan2(at.x + 0.00001))
   softness = blur / slab.half.x
   knobs = smoothstep(-0.3, 0.3, cos(angle * 14)) * (1 - flatness)
-  rim = smoothstep(0.56 + softness, 0.56 - softness, radius)
+  is_square = slab.corner < slab.half.x / 2
+  beyond_rim = if is_square { at.max_abs_component() / slab.half.x - 0.7 } else { radius - 0.56 }
+  rim = smoothstep(softness, -softness, beyond_rim)
   holes = smoothstep(0, 0.5, cos(angle * 5)) * smoothstep(0.16, 0.08, (radius - 0.35).abs())
   rubber.mix(rgb(0.05, 0.045, 0.05), knobs).mix(slab.color * (1 - holes * 0.8), rim)
 }
