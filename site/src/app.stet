@@ -11,13 +11,16 @@ import ./keys
 import ./panel { Panel }
 import ./report { Report }
 import ./scene
-import ./world { World }
+import ./world { Order, World }
 
 // A hidden tab gets no frames, so the time between two of them is limited.
 const longest_frame_ms = 50.0
 
 // Figures that changed more often than this would be hard to read.
 const report_every_ms = 400.0
+
+// The ground's shader is a long one, and this keeps it quick on a laptop with a fine screen.
+const most_pixels = 2_600_000
 
 var screen: HTMLCanvasElement? = none
 var has_gpu: Bool? = none
@@ -54,7 +57,7 @@ task play {
 
     if @has_gpu != true { continue }
 
-    graphics.resize_to_display(canvas)
+    graphics.resize_to_display(canvas, most_pixels: most_pixels)
     world.aspect = F32(max(canvas.width, 1)) / F32(max(canvas.height, 1))
     world.advance(seconds)
     scene.draw(world, canvas)
@@ -74,16 +77,7 @@ view Page() {
     class="dark"
     on.keydown={if @listener.press(event, @commands) is some(order) { controls.send(order) }}
   >
-    <canvas
-      role="img"
-      aria-label="A gravel road at sunset, where bouncing wheels dig ripples."
-      on.mount={@screen = element}
-      on.pointerdown={if event.button == 0 { controls.send(:press(point_of(event))) }}
-      on.pointermove={controls.send(:point(point_of(event)))}
-      on.pointerup={controls.send(:release)}
-      on.pointercancel={controls.send(:leave)}
-      on.pointerleave={controls.send(:leave)}
-    ></canvas>
+    <Picture/>
     <header class="title"><h1>"Washboard Road"</h1></header>
     if @has_gpu == false {
       <p class="no-gpu" role="alert">"This page needs a browser that has WebGPU."</p>
@@ -93,4 +87,34 @@ view Page() {
     }
     <tooltips.Tooltips/>
   </main>
+}
+
+view Picture() {
+  // There's one hand, so while a finger is down, any others are ignored.
+  var held_by: Int? = none
+
+  fn is_hand(event: PointerEvent) -> Bool { @held_by is none or @held_by == event.id }
+
+  fn press(event: PointerEvent) {
+    if event.button != 0 or not is_hand(event) { return }
+    @held_by = event.id
+    controls.send(:press(point_of(event)))
+  }
+
+  fn let_go(event: PointerEvent, order: Order) {
+    if not is_hand(event) { return }
+    @held_by = none
+    controls.send(order)
+  }
+
+  <canvas
+    role="img"
+    aria-label="A gravel road at sunset, where bouncing wheels dig ripples."
+    on.mount={@screen = element}
+    on.pointerdown={press(event)}
+    on.pointermove={if is_hand(event) { controls.send(:point(point_of(event))) }}
+    on.pointerup={let_go(event, :release)}
+    on.pointercancel={let_go(event, :leave)}
+    on.pointerleave={let_go(event, :leave)}
+  ></canvas>
 }

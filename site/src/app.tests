@@ -198,6 +198,24 @@ test "keys choose a tool, add traffic, and pause and resume" {
   expect tab.attribute("Real time", "aria-pressed") == "true"
 }
 
+test "on a phone the controls fit, and a second finger doesn't dig" {
+  set_time_limit(8m)
+  tab = open_empty_road()
+  tab.resize(390, 800)
+  wait(100ms)
+  panel = tab.bounding_box(css(".panel"))
+  expect panel.x >= 0.0 and panel.x + panel.width <= 390.0 and panel.y > 600.0
+
+  tab.finger_down(css("canvas"), 100.0, 400.0)
+  wait(50ms)
+  after_one = tab.texts(css(".ledger dd"))
+  expect after_one[0] == "154,085 L"
+
+  tab.finger_down(css("canvas"), 300.0, 400.0, finger: 2)
+  wait(500ms)
+  expect tab.texts(css(".ledger dd")) == after_one
+}
+
 test "the picture comes back after the GPU is lost" {
   set_time_limit(8m)
   tab = open_road()
