@@ -216,6 +216,24 @@ test "on a phone the controls fit, and a second finger doesn't dig" {
   expect tab.texts(css(".ledger dd")) == after_one
 }
 
+test "the page says so when the shoulders have no gravel left for a bump" {
+  set_time_limit(8m)
+  notice = "The shoulders have no gravel left for a bump. Dig a pothole to get some."
+  tab = open_empty_road()
+  point_to(tab, 4, 3.5)
+  tab.pointer_down()
+  wait(50ms)
+  expect not tab.is_visible(notice)
+
+  for k in 0..84 {
+    point_to(tab, 4 + F32(k % 14) * 2.4, 3.5 + F32(k / 14 % 3) * 4.2)
+  }
+
+  tab.pointer_up()
+  wait(50ms)
+  expect tab.is_visible(notice)
+}
+
 test "the picture comes back after the GPU is lost" {
   set_time_limit(8m)
   tab = open_road()
