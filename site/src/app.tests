@@ -234,6 +234,26 @@ test "the page says so when the shoulders have no gravel left for a bump" {
   expect tab.is_visible(notice)
 }
 
+test "a tall bump shades the level road beyond it, even across the loop's seam" {
+  set_time_limit(8m)
+  tab = open_empty_road()
+  for _ in 0..2 { click_road(tab, 39.5, 3.5) }
+  point_to(tab, 20, -4)
+  draw(tab)
+  shaded = brightness(stretch(tab, 40.5, 40.8, across: 3.95))
+  expect shaded < brightness(stretch(tab, 37, 38, across: 3.95)) - 40
+}
+
+test "the blade shows on both sides of the window when it lies over the loop's seam" {
+  set_time_limit(8m)
+  tab = open_empty_road()
+  tab.click("Blade")
+  tab.point_at(css("canvas"), 2.0, 176.0)
+  draw(tab)
+  expect strip(tab, 0, 20, 180, step: 1).any(color => color.r > 200 and color.b < 90)
+  expect strip(tab, 610, 640, 146, step: 1).any(color => color.r > 200 and color.b < 90)
+}
+
 test "the picture comes back after the GPU is lost" {
   set_time_limit(8m)
   tab = open_road()

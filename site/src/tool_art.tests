@@ -1,0 +1,11 @@
+test "the blade's load is heaped on the side that it's dragged toward" {
+  way = each(F32(-1), F32(1))
+  var hand = Hand(), road = Gravel()
+  hand.tool = :blade
+  hand.press(edit road, vec2(20, 7))
+  hand.move_to(edit road, vec2(20 + way * 10, 7))
+
+  heap = blade_slabs(hand, road).first_where(part => part.finish == :rough) else panic("no heap")
+  expect 10 < (heap.center.x - 20) * way < 10.5
+  expect 0.2 < heap.half.z * 2 < 0.35
+}
