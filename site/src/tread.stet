@@ -47,6 +47,17 @@ pub proof fn loose_gives_more(loose: Cell, packed: Cell, load: Load) {
   claim bite(loose, load) > bite(packed, load) or bite(loose, load) == loose.depth
 }
 
+// The load comes from how far a cell reaches into a tire. It's the same for any two wheels that are
+// as soft, wherever they are and however the cells are packed, and a deeper reach never gives less.
+pub proof fn load_follows_squash(wheel: Tread, cell: Cell, other_wheel: Tread, other: Cell) {
+  require wheel.softness == other_wheel.softness
+
+  spec reach = cell.depth - wheel.underside
+  spec other_reach = other.depth - other_wheel.underside
+  claim if reach >= other_reach { wheel.load_on(cell) >= other_wheel.load_on(other) }
+  claim if reach == other_reach { wheel.load_on(cell) == other_wheel.load_on(other) }
+}
+
 spec fn Tread.touches(self, gravel: Gravel, spot: Spot) -> Bool {
   spot.column == @middle.column
     and (spot.row - @middle.row).abs() <= half_width
@@ -63,10 +74,30 @@ spec fn Tread.has_rolled(self, before: Gravel, after: Gravel, spot: Spot) -> Boo
   }
 }
 
+// Of two cells that the wheel touched, one that was looser and no lower has lost more, or else all
+// that it had. This goes by the depths alone, so a mistake in `load_on` or `bite` can't hide in it.
+spec fn Tread.has_favored_loose(self, before: Gravel, after: Gravel) -> Bool {
+  every loose: Spot {
+    every packed: Spot {
+      if @touches(before, loose)
+          and @touches(before, packed)
+          and before.at(loose).packing < before.at(packed).packing
+          and before.depth(loose) >= before.depth(packed) {
+        loss(before, after, loose) > loss(before, after, packed) or after.depth(loose) == 0
+      }
+    }
+  }
+}
+
+spec fn loss(before: Gravel, after: Gravel, spot: Spot) -> Int {
+  before.depth(spot) - after.depth(spot)
+}
+
 // Rolls a wheel over the cells that are under it, and returns how many grains it moved.
 pub fn Tread.roll(self, edit gravel: Gravel) -> Int {
   claim if (every spot: Spot { not @touches(old gravel, spot) }) { identical(gravel, old gravel) }
   claim every spot: Spot { @has_rolled(old gravel, gravel, spot) }
+  claim @has_favored_loose(old gravel, gravel)
 
   var moved = 0
   for row in max(@middle.row - half_width, 0)..min(@middle.row + half_width + 1, grid.rows) {

@@ -49,3 +49,46 @@ test "a wheel packs what it rolls on, and loosens where its stones land" {
   _ = tread_at(10, 50, 50_000).roll(edit road)
   expect road.at(grid.spot(10, 50)).packing > 60 > road.at(grid.spot(12, 50)).packing
 }
+
+// How deep and how packed a cell is before the wheel comes.
+data Patch { depth: Depth, packing: Packing }
+type Depth = Int where 0 <= it <= 2 * level_depth
+
+// Lays the patches across column 10, from row 47 to row 53.
+fn road_of(patches: [Patch; 7]) -> Gravel {
+  var road = Gravel()
+  for k, patch in patches {
+    (spot, pile) = (grid.spot(10, 47 + k), grid.spot(200, k))
+    road.move(spot, pile, level_depth)
+    road.move(pile, spot, patch.depth)
+    road.set_packing(spot, patch.packing)
+  }
+
+  road
+}
+
+test "each cell under a wheel loses what its own squash and packing call for" (
+  patches: [Patch; 7],
+  underside: Depth,
+  softness: Softness,
+) {
+  var road = road_of(patches), total = 0
+  moved = Tread { middle: grid.spot(10, 50), underside, heading: :right, softness }.roll(edit road)
+  for k, patch in patches {
+    load = (min(max(patch.depth - underside, 0), 120_000) + softness - 1) / softness
+    lost = min(load * (240 - patch.packing), patch.depth)
+    expect road.depth(grid.spot(10, 47 + k)) == patch.depth - lost
+    total += lost
+  }
+
+  expect moved == total
+}
+
+test "the looser of two cells gives more, from the lightest touch to the hardest" {
+  packing = each(0, 59, fully_packed - 1)
+  var road = Gravel()
+  road.set_packing(grid.spot(10, 47), packing + 1)
+  road.set_packing(grid.spot(10, 53), packing)
+  _ = tread_at(10, 50, each(1, 999, 1001, 120_000, level_depth)).roll(edit road)
+  expect gain(road, 10, 53) < gain(road, 10, 47) < 0
+}
