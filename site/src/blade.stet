@@ -18,7 +18,7 @@ const graded_packing = 25
 
 // Drags the blade in a straight line, by the shorter way round the loop.
 pub fn drag(edit gravel: Gravel, from: Spot, to: Spot) {
-  right = (to.column - from.column + grid.columns / 2).floor_mod(grid.columns) - grid.columns / 2
+  right = grid.columns_between(from.column, to.column)
   down = to.row - from.row
   steps = max(right.abs(), down.abs())
   for step in 1..=steps {

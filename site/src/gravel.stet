@@ -15,6 +15,9 @@ const new_road_packing = 60
 const burying_depth = 100_000
 
 pub type Grains = Int where 0 <= it <= supply
+
+// A height above the bed that the gravel lies on. A tire that's squashed on bare bed is below 0.
+pub type Level = Int where -supply <= it <= supply
 pub type Packing = Int where 0 <= it <= fully_packed
 
 pub data Cell { depth: Grains, packing: Packing }
@@ -42,8 +45,8 @@ pub fn Cell.height(self) -> F32 { F32(@depth - level_depth) / F32(grains_per_met
 pub fn cubic_meters(grains: Int) -> F32 { F32(grains) / F32(grains_per_liter) / 1000 }
 
 // The depth of a cell whose surface is at this height.
-pub fn depth_at(height: F32) -> Grains {
-  (height * F32(grains_per_meter) + F32(level_depth)).to_int_clamped(0, supply)
+pub fn depth_at(height: F32) -> Level {
+  (height * F32(grains_per_meter) + F32(level_depth)).to_int_clamped(-supply, supply)
 }
 
 // Moves grains from one cell to another, or all that there are if that's fewer.

@@ -31,6 +31,11 @@ pub fn shortest_way(from: F32, to: F32) -> F32 {
   shading.modulo(to - from + length / 2, length) - length / 2
 }
 
+// The same in columns, either of which may be off the grid.
+pub fn columns_between(from: Int, to: Int) -> Int {
+  (to - from + columns / 2).floor_mod(columns) - columns / 2
+}
+
 pub fn Spot.index(self) -> Int { @row * columns + @column }
 
 pub fn Spot.is_on_shoulder(self) -> Bool { @row < shoulder_rows or @row >= rows - shoulder_rows }
@@ -38,5 +43,6 @@ pub fn Spot.is_on_shoulder(self) -> Bool { @row < shoulder_rows or @row >= rows 
 expect spot(-1, -1) == Spot { column: 399, row: 0 }
 expect spot(400, 152) == Spot { column: 0, row: 151 }
 expect shortest_way(39, 1) == 2 and shortest_way(1, 39) == -2
+expect columns_between(409, 10) == 1 and columns_between(0, 399) == -1
 expect cell_at(-0.05) == -1 and cell_at(0.25) == 2
 expect [11, 12, 139, 140].map(row => spot(0, row).is_on_shoulder()) == [true, false, false, true]

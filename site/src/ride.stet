@@ -48,7 +48,7 @@ fn Ride.extend_trail(edit self, vehicle: Vehicle) {
     return
   }
 
-  @trail.push(Dot { place, is_airborne: vehicle.axles[0].squash == 0 })
+  @trail.push(Dot { place, is_airborne: vehicle.axles[0].is_flying })
   if @trail.size > most_dots { _ = @trail.remove(0) }
 }
 

@@ -1,3 +1,5 @@
+import ./tracks { drive_and_watch, is_in_front, rippled_road }
+
 fn car_at(along: F32) -> Vehicle { Vehicle(0, :car, :right, along, 7.6, 0) }
 
 test "the camera closes in on a vehicle, and stays where it was left when the ride ends" {
@@ -21,4 +23,25 @@ test "the camera never jumps, even where the loop closes" {
   }
 
   expect ride.trail.size == most_dots
+}
+
+test "the trail is gold wherever the front wheel dug, and blue wherever it was clear of the road" {
+  var ride = Ride(), car = car_at(5), road = rippled_road(16), blues = 0, golds = 0
+  for _ in 0..400 {
+    // Each step is longer than the gap between two dots, so each has its own.
+    dug = drive_and_watch(edit car, edit road, 10, 1.0 / 120.0)
+    ride.follow(car, 1.0 / 120.0)
+    dot = ride.trail.last() else panic("there's no trail")
+    color = dot.color_at(camera.project(dot.place))
+    column = grid.cell_at(dot.place.x)
+    if dug.any(cell => is_in_front(car, cell.spot)) {
+      expect color.r > color.b
+      golds += 1
+    } else if every k in 0..25 { road.height(grid.spot(column, 64 + k)) < dot.place.z } {
+      expect color.b > color.r
+      blues += 1
+    }
+  }
+
+  expect blues > 20 and golds > 20
 }

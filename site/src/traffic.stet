@@ -81,6 +81,10 @@ fn Traffic.gap(self, vehicle: Vehicle, direction: F32) -> F32 {
 
 // Drives everyone on, at about `speed` meters a second.
 pub fn Traffic.step(edit self, edit gravel: Gravel, speed: F32, seconds: F32) {
+  claim if (every driver in @drivers { driver.vehicle.is_flying() }) {
+    identical(gravel, old gravel)
+  }
+
   for index in 0..@drivers.size {
     distance = speed * @haste(@drivers[index].vehicle) * seconds
     edit driver = @drivers[index]
@@ -90,7 +94,7 @@ pub fn Traffic.step(edit self, edit gravel: Gravel, speed: F32, seconds: F32) {
     driver.vehicle.drive(edit gravel, distance, seconds)
   }
 
-  flying = @drivers.sum(driver => driver.vehicle.axles.count(axle => axle.squash == 0))
+  flying = @drivers.sum(driver => driver.vehicle.axles.count(axle => axle.is_flying))
   @airborne = mix(@airborne, F32(flying) / F32(max(2 * @drivers.size, 1)), seconds / 2)
 }
 

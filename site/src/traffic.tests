@@ -58,3 +58,14 @@ test "a full road of mixed traffic drives for half a minute without a crash" {
     expect not has_crash(traffic)
   }
 }
+
+test "the share of wheels in the air counts each axle, and follows the last two seconds" {
+  var traffic = traffic_of([:car, :truck]), road = Gravel()
+  for _ in 0..1200 { traffic.step(edit road, 0, 1.0 / 120.0) }
+  expect traffic.airborne < 0.001
+
+  // One vehicle in three falls for two seconds, which takes the share 63% of the way to a third.
+  traffic.add(:car, drop: 50)
+  for _ in 0..240 { traffic.step(edit road, 0, 1.0 / 120.0) }
+  expect (traffic.airborne - 0.211).abs() < 0.002
+}

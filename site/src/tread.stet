@@ -1,5 +1,5 @@
 // What a wheel does to the gravel as it rolls over one column of cells.
-import ./gravel { Cell, Grains, Gravel, Packing, fully_packed }
+import ./gravel { Cell, Grains, Gravel, Level, Packing, fully_packed }
 import ./grid { Spot }
 
 // A tread covers its middle row, and this many on each side.
@@ -28,7 +28,7 @@ pub type Softness = Int where 500 <= it <= 2000
 pub type Load = Int where 0 <= it <= most_squash / 500
 
 // The bottom of a wheel. `underside` is the depth of gravel that would just reach it.
-pub data Tread { middle: Spot, underside: Grains, heading: Heading, softness: Softness }
+pub data Tread { middle: Spot, underside: Level, heading: Heading, softness: Softness }
 
 // How hard the wheel presses on a cell that's under it.
 fn Tread.load_on(self, cell: Cell) -> Load {
@@ -58,11 +58,30 @@ pub proof fn load_follows_squash(wheel: Tread, cell: Cell, other_wheel: Tread, o
   claim if reach == other_reach { wheel.load_on(cell) == other_wheel.load_on(other) }
 }
 
-spec fn Tread.touches(self, gravel: Gravel, spot: Spot) -> Bool {
+pub spec fn Tread.touches(self, gravel: Gravel, spot: Spot) -> Bool {
   spot.column == @middle.column
     and (spot.row - @middle.row).abs() <= half_width
     and gravel.depth(spot) > @underside
 }
+
+// How far the gravel reaches into the tire, summed over the cells that are under it.
+pub fn Tread.squash(self, gravel: Gravel) -> Int {
+  claim (result == 0) == every spot: Spot { not @touches(gravel, spot) }
+
+  var total = 0
+  for row in @first_row()..@end_row() {
+    invariant total >= 0
+    invariant (total == 0) == every spot: Spot { spot.row >= row or not @touches(gravel, spot) }
+
+    total += max(gravel.depth(Spot { column: @middle.column, row }) - @underside, 0)
+  }
+
+  total
+}
+
+fn Tread.first_row(self) -> Int { max(@middle.row - half_width, 0) }
+
+fn Tread.end_row(self) -> Int { min(@middle.row + half_width + 1, grid.rows) }
 
 // A cell that the wheel touched has lost just one bite, and any other has lost nothing.
 spec fn Tread.has_rolled(self, before: Gravel, after: Gravel, spot: Spot) -> Bool {
@@ -100,7 +119,7 @@ pub fn Tread.roll(self, edit gravel: Gravel) -> Int {
   claim @has_favored_loose(old gravel, gravel)
 
   var moved = 0
-  for row in max(@middle.row - half_width, 0)..min(@middle.row + half_width + 1, grid.rows) {
+  for row in @first_row()..@end_row() {
     invariant every other: Spot {
       if other.column == @middle.column and other.row >= row {
         gravel.at(other) == (old gravel).at(other)

@@ -37,9 +37,10 @@ fn Mass.accelerate(edit self, acceleration: F32, seconds: F32) {
 }
 
 // `body` is the end of the body that's over this axle. It's as high as the hub when the spring is
-// at rest. `squash` is how far the tires are pressed in, and is 0 in the air. `shoved` counts the
-// grains that the wheels moved in the last column that they entered.
-pub data Axle { hub: Mass, body: Mass, squash: F32 = 0, shoved: Int = 0 }
+// at rest. `is_flying` says that neither wheel touched the gravel in the last step. `shoved` counts
+// the grains that they moved when they last entered a column, and is 0 once they've left the
+// ground.
+pub data Axle { hub: Mass, body: Mass, is_flying: Bool = true, shoved: Int = 0 }
 
 // `along` and `across` place the vehicle's middle on the road, and `spin` is its wheels' angle. The
 // front axle comes first.
@@ -73,15 +74,27 @@ pub fn Vehicle.axle_along(self, axle: Int) -> F32 {
   @along + @forward() * @kind.wheelbase * (0.5 - F32(axle))
 }
 
-// Drives on by `distance`, which takes a step of no more than about a hundredth of a second.
-pub fn Vehicle.drive(edit self, edit gravel: Gravel, distance: F32, seconds: F32) {
-  for axle in 0..2 {
-    @bounce(axle, gravel, seconds)
-    @roll(axle, edit gravel, distance)
-  }
+fn Vehicle.column(self, axle: Int) -> Int { grid.cell_at(@axle_along(axle)) }
 
+// Drives on by `distance`, which takes a step of no more than about a hundredth of a second. The
+// wheels work on the gravel last, so that they do it from where they'll be drawn.
+pub fn Vehicle.drive(edit self, edit gravel: Gravel, distance: F32, seconds: F32) {
+  claim if @is_flying() { identical(gravel, old gravel) }
+
+  starts = [@column(0), @column(1)]
+  for axle in 0..2 { @bounce(axle, gravel, seconds) }
   @along = shading.modulo(@along + @forward() * distance, grid.length)
   @spin = shading.modulo(@spin + @forward() * distance / @kind.radius, tau)
+
+  @roll(0, edit gravel, @columns_from(starts[0], 0))
+  @roll(1, edit gravel, @columns_from(starts[1], 1))
+}
+
+pub spec fn Vehicle.is_flying(self) -> Bool { @axles[0].is_flying and @axles[1].is_flying }
+
+// How many columns an axle has entered since it was in this one.
+fn Vehicle.columns_from(self, start: Int, axle: Int) -> Int {
+  grid.columns_between(start, @column(axle)) * @heading.sign
 }
 
 // The tires push the axle up, and the spring and its damper act between the axle and the body.
@@ -96,36 +109,45 @@ fn Vehicle.bounce(edit self, index: Int, gravel: Gravel, seconds: F32) {
   body_drag = if squash > 0 { body_damping * axle.body.speed } else { 0 }
   axle.hub.accelerate(tire_force - spring_force - gravity, seconds)
   axle.body.accelerate(spring_force / body_mass - body_drag - gravity, seconds)
-  axle.squash = squash
 }
 
 // The mean of how far the gravel reaches into an axle's two treads.
-fn Vehicle.squash_of(self, axle: Int, gravel: Gravel) -> F32 {
-  (column, underside) = (grid.cell_at(@axle_along(axle)), @underside(axle))
-  var total: F32 = 0
-  for middle in @wheel_rows() {
-    for row in middle - tread.half_width..=middle + tread.half_width {
-      total += max(gravel.height(grid.spot(column, row)) - underside, 0)
-    }
-  }
-
-  total / F32(2 * (2 * tread.half_width + 1))
+fn Vehicle.squash_of(self, axle: Int, road: Gravel) -> F32 {
+  grains = @treads(axle).sum(wheel => wheel.squash(road))
+  F32(grains) / F32(2 * (2 * tread.half_width + 1) * gravel.grains_per_meter)
 }
 
 // Each wheel works on each column once, as it enters it, however long the steps are.
-fn Vehicle.roll(edit self, axle: Int, edit road: Gravel, distance: F32) {
-  from = grid.cell_at(@axle_along(axle))
-  to = grid.cell_at(@axle_along(axle) + @forward() * distance)
-  underside = gravel.depth_at(@underside(axle))
+fn Vehicle.roll(edit self, axle: Int, edit road: Gravel, entered: Int) {
+  claim if @axles[axle].is_flying { identical(road, old road) and @axles[axle].shoved == 0 }
 
-  for entered in 1..=(to - from).abs() {
-    @axles[axle].shoved = 0
-    for row in @wheel_rows() {
-      middle = grid.spot(from + @heading.sign * entered, row)
-      wheel = Tread { middle, underside, heading: @heading, softness: @kind.softness }
-      @axles[axle].shoved += wheel.roll(edit road)
+  var is_flying = true, shoved = 0
+  for back in reverse 0..max(entered, 1) {
+    for wheel in @treads(axle, back: back) {
+      if wheel.squash(road) == 0 { continue }
+      is_flying = false
+      if entered > 0 { shoved += wheel.roll(edit road) }
     }
   }
+
+  @axles[axle].is_flying = is_flying
+  if is_flying or entered > 0 { @axles[axle].shoved = shoved }
+}
+
+// The bottoms of an axle's two wheels, here or some columns back. The push of the tires, the
+// digging and what counts as flying all come from these.
+fn Vehicle.treads(self, axle: Int, back: Int = 0) -> [Tread; 2] {
+  column = @column(axle) - @heading.sign * back
+  underside = gravel.depth_at(@underside(axle))
+  [far, near] = @wheel_rows()
+  wheel = Tread {
+    middle: grid.spot(column, far),
+    underside,
+    heading: @heading,
+    softness: @kind.softness,
+  }
+
+  [wheel, Tread { ..wheel, middle: grid.spot(column, near) }]
 }
 
 // The middle rows of the far wheels and of the near ones.

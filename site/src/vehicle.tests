@@ -1,3 +1,5 @@
+import ./tracks { drive_and_watch, is_in_front, rippled_road }
+
 const step_seconds: F32 = 1.0 / 120.0
 
 fn parked(kind: Kind, drop: F32 = 0) -> Vehicle { Vehicle(0, kind, :right, 5, 7.55, drop) }
@@ -15,8 +17,8 @@ fn roughness(road: Gravel) -> F32 {
 test "a vehicle that's dropped comes to rest on its tires" {
   var vehicle = parked(each(Kind.car, Kind.truck, Kind.square), drop: 2), road = Gravel()
   drive_for(edit vehicle, edit road, 600, speed: 0)
-  for axle in vehicle.axles {
-    expect 0.05 < axle.squash < 0.11
+  for index, axle in vehicle.axles {
+    expect 0.05 < vehicle.squash_of(index, road) < 0.11 and not axle.is_flying
     expect axle.hub.speed.abs() < 0.01 and (axle.hub.height - axle.body.height).abs() < 0.01
   }
 }
@@ -53,4 +55,51 @@ test "a wheel works on every column that it passes, at any speed" {
   drive_for(edit car, edit road, 120, speed: 0)
   drive_for(edit car, edit road, 60, speed: each(F32(3), F32(20)))
   for column in 61..74 { expect road.at(grid.spot(column, 82)).packing > 60 }
+}
+
+test "a vehicle rests on the bare bed where all the gravel has been dug away" {
+  var car = parked(:car), road = Gravel()
+  for row in 60..90 {
+    for column in 30..70 {
+      road.move(grid.spot(column, row), grid.spot(200, row), 300_000)
+    }
+  }
+
+  drive_for(edit car, edit road, 600, speed: 0)
+  expect [0, 1].all(axle => -0.37 < car.underside(axle) < -0.35)
+}
+
+test "a wheel that crosses the loop's seam works on each column once" {
+  heading = each(Heading.left, Heading.right)
+  var car = Vehicle(0, :car, heading, 20 + F32(heading.sign) * 17, 7.55, 0), road = Gravel()
+  drive_for(edit car, edit road, 600, speed: 0)
+  drive_for(edit car, edit road, 360, speed: 2)
+
+  // Both axles have crossed these, and a third pass would have packed them further.
+  packings = List.filled_by(30, k => road.at(grid.spot(k - 15, 82)).packing)
+  expect packings.all(packing => 60 < packing)
+    and (packings.max() else 0) - (packings.min() else 0) < 4
+  expect road.at(grid.spot(200, 82)) == Gravel().at(grid.spot(200, 82))
+}
+
+test "on a rippled road, an axle moves no gravel in any step in which it counts as flying" {
+  set_time_limit(120s)
+  (speed, spacing) = each((F32(6), 10), (F32(10), 16))
+  var vehicle = parked(each(Kind.car, Kind.truck, Kind.square)), road = rippled_road(spacing)
+  var flights = 0, digs = 0
+  for _ in 0..1200 {
+    dug = drive_and_watch(edit vehicle, edit road, speed, step_seconds)
+    for index, axle in vehicle.axles {
+      has_dug = dug.any(cell => is_in_front(vehicle, cell.spot) == (index == 0))
+      if axle.is_flying {
+        expect not has_dug and axle.shoved == 0
+        flights += 1
+      }
+
+      if has_dug { digs += 1 }
+    }
+  }
+
+  // A truck flies least, and at the lower speed only in some 17 steps.
+  expect flights > 10 and digs > 500
 }

@@ -1,0 +1,49 @@
+// Helpers for tests that follow a vehicle over a rough road, a step at a time.
+import math { tau }
+import shading { sin }
+import ./gravel { Gravel }
+import ./grid { Spot }
+import ./vehicle { Vehicle }
+
+// Ripples that are 16 cm high, and this many columns apart. They cross the road at a slant, so that
+// no two rows under a tire are alike.
+pub fn rippled_road(spacing: Int) -> Gravel {
+  var road = Gravel()
+  for row in 0..grid.rows {
+    for column in 0..grid.columns {
+      wave = sin((F32(column) + F32(row) / 12) * tau / F32(spacing))
+      grains = (wave * 80_000).to_int_clamped(0, 80_000)
+      road.move(grid.spot(column + spacing / 2, row), grid.spot(column, row), grains)
+    }
+  }
+
+  road
+}
+
+// A cell that was dug, and the height that it had before.
+pub data Dug { spot: Spot, height: F32 }
+
+// Drives one step, and finds the cells around the vehicle that lost gravel in it.
+pub fn drive_and_watch(
+  edit vehicle: Vehicle,
+  edit road: Gravel,
+  speed: F32,
+  seconds: F32,
+) -> List<Dug> {
+  (column, row) = (grid.cell_at(vehicle.along), grid.cell_at(vehicle.across))
+  spots = List.filled_by(45 * 25, k => grid.spot(column - 22 + k % 45, row - 12 + k / 45))
+  before = spots.map(spot => road.at(spot))
+  vehicle.drive(edit road, speed * seconds, seconds)
+
+  var dug = List<Dug>()
+  for k, spot in spots {
+    if road.depth(spot) < before[k].depth { dug.push(Dug { spot, height: before[k].height() }) }
+  }
+
+  dug
+}
+
+// Whether a cell is nearer to the front axle than to the back one.
+pub fn is_in_front(vehicle: Vehicle, spot: Spot) -> Bool {
+  grid.shortest_way(vehicle.along, F32(spot.column) * grid.cell_meters) * vehicle.forward() > 0
+}
