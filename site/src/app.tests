@@ -26,8 +26,10 @@ test "cars are drawn where they are, in their own colors" {
   set_time_limit(8m)
   tab = open_road()
   draw(tab)
+
+  // The page has run for five frames by the time that its picture is read.
   var twin = World()
-  twin.advance(0.1)
+  twin.advance(0.25)
 
   doors = twin.road.traffic.drivers.map(driver => door_of(tab, driver.vehicle))
   (teal, red, blue) = (doors[0], doors[1], doors[2])
@@ -99,7 +101,7 @@ test "a truck and square wheels can be mixed in, and cast shadows once they land
   expect Int(hay.g) > Int(hay.b) + 20
   door = door_of(tab, van)
   expect Int(door.b) > Int(door.g) + 40
-  (x, y) = window_point(van.axle_along(0), van.across + 0.93, van.axles[0].hub.height)
+  (x, y) = window_point(van.axle_along(0), van.across + 1, van.axles[0].hub.height)
   expect patch(tab, x - 6, y - 4, x + 6, y + 4).any(color => Int(color.g) > Int(color.r) + 30)
 
   shaded = stretch(tab, van.along + 4, van.along + 5, van.across + 1.7)

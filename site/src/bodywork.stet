@@ -5,6 +5,7 @@ import ./gravel { Gravel }
 import ./grid
 import ./models
 import ./slab { Slab }
+import ./tread
 import ./vehicle { Vehicle, half_track, square_share }
 
 const rim_color = rgb(0.9, 0.9, 0.85)
@@ -13,7 +14,9 @@ const spring_color = rgb(2.4, 1.6, 0.1)
 
 // The gap between the top of a tire and its fender, when the spring is at rest.
 const wheel_travel: F32 = 0.22
-const tire_width: F32 = 0.46
+
+// Wherever a tire is in its middle row, it's over a part of every row that its tread digs.
+const tire_width = F32(2 * tread.half_width) * grid.cell_meters
 
 pub fn slabs(vehicle: Vehicle, road: Gravel) -> List<Slab> {
   // The left side of a slab shows, so of two wheels the right one is drawn first.
@@ -56,7 +59,7 @@ fn wheel(vehicle: Vehicle, axle: Int, side: F32, road: Gravel) -> Slab {
   Slab {
     center,
     half: vec3(radius, tire_width / 2, radius),
-    corner: if is_square { 0.02 } else { radius },
+    corner: if is_square { 0 } else { radius },
     turn: direction(-vehicle.spin),
     floor: road.height(grid.spot(grid.cell_at(center.x), grid.cell_at(center.y))),
     color: if is_square { square_rim_color } else { rim_color },

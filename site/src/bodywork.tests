@@ -1,4 +1,8 @@
+import math
+import ./grid { Spot }
+import ./tracks { drive_and_watch, rippled_road }
 import ./tread { Heading }
+import ./vehicle { Kind }
 
 fn car(heading: Heading) -> Vehicle { Vehicle(0, :car, heading, 10, 7.55, 0) }
 
@@ -20,4 +24,69 @@ test "the headlamp is at the front, whichever way a vehicle faces" {
   vehicle = car(each(Heading.left, Heading.right))
   headlamp = finished(vehicle, :lamp).max_by(lamp => lamp.color.g) else panic("it has no lamps")
   expect (headlamp.center.x - vehicle.along) * vehicle.forward() > 1
+}
+
+// A hundredth of a millimeter, for the rounding of floats.
+const slack: F32 = 0.00001
+
+// Whether the top of a cell that's at this height reaches into a tire, as the shader cuts it out.
+fn reaches(tire: Slab, spot: Spot, height: F32) -> Bool {
+  middle = vec2(F32(spot.column) + 0.5, F32(spot.row) + 0.5) * grid.cell_meters
+  edge = grid.cell_meters / 2 + slack
+  if (middle.y - tire.center.y).abs() > tire.half.y + edge { return false }
+
+  nearest = tire.center.x + max(grid.shortest_way(tire.center.x, middle.x).abs() - edge, 0)
+  Slab { ..tire, floor: -9 }.distance(vec2(nearest, min(height, tire.center.z))) < slack
+}
+
+test "on a rippled road, a cell is dug only if it reached into a tire as that's drawn" {
+  set_time_limit(120s)
+  kind = each(Kind.car, Kind.truck, Kind.square)
+  (heading, speed, seconds) =
+    each((Heading.left, F32(6), F32(1.0 / 960.0)), (Heading.right, F32(11.9), F32(1.0 / 120.0)))
+  var vehicle = Vehicle(0, kind, heading, 2, 7.5, 0), road = rippled_road(16), cells = 0
+  for _ in 0..1000 {
+    vehicle.across += 0.001
+    dug = drive_and_watch(edit vehicle, edit road, speed * seconds, seconds)
+    tires = finished(vehicle, :tire)
+    expect dug.all(cell => tires.any(tire => reaches(tire, cell.spot, cell.height)))
+    cells += dug.size
+  }
+
+  expect cells > 500
+}
+
+// How far a slab has to fall until the point under its middle is on a level road.
+fn clearance(tire: Slab) -> F32 {
+  var outside: F32 = -1, inside = tire.center.z
+  for _ in 0..24 {
+    middle = (outside + inside) / 2
+    if Slab { ..tire, floor: -9 }.distance(vec2(tire.center.x, middle)) > 0 {
+      outside = middle
+    } else {
+      inside = middle
+    }
+  }
+
+  inside
+}
+
+test "at any angle, a wheel digs from a tenth of a millimeter in the road, and not from as far above it" {
+  kind = each(Kind.car, Kind.truck, Kind.square)
+  gap = each(F32(-0.0001), F32(0.0001))
+  for turn in 0..17 {
+    var vehicle = Vehicle(0, kind, :right, 9.99, 7.55, 1), road = Gravel()
+    vehicle.spin = F32(turn) * math.tau / 32 - 0.05 / kind.radius
+
+    // A step that takes no time moves the wheels on, and leaves them at their height.
+    var rehearsal = copy vehicle
+    rehearsal.drive(edit road, 0.05, 0)
+    for edit axle in vehicle.axles {
+      axle.hub.height += gap - clearance(finished(rehearsal, :tire)[0])
+    }
+
+    dug = drive_and_watch(edit vehicle, edit road, 0.05, 0)
+    expect dug.size == if gap < 0 { 4 * 7 } else { 0 }
+    expect vehicle.axles.all(axle => axle.is_flying == (gap > 0))
+  }
 }

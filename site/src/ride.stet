@@ -43,7 +43,7 @@ pub fn Ride.follow(edit self, chosen: Vehicle?, seconds: F32) {
 }
 
 fn Ride.extend_trail(edit self, vehicle: Vehicle) {
-  place = vec3(vehicle.axle_along(0), vehicle.across + 0.95, vehicle.underside(0))
+  place = vec3(vehicle.axle_along(0), vehicle.across + 1.02, vehicle.underside(0))
   if @trail.last() is some(last) and grid.shortest_way(last.place.x, place.x).abs() < dot_spacing {
     return
   }

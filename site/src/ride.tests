@@ -29,7 +29,7 @@ test "the trail is gold wherever the front wheel dug, and blue wherever it was c
   var ride = Ride(), car = car_at(5), road = rippled_road(16), blues = 0, golds = 0
   for _ in 0..400 {
     // Each step is longer than the gap between two dots, so each has its own.
-    dug = drive_and_watch(edit car, edit road, 10, 1.0 / 120.0)
+    dug = drive_and_watch(edit car, edit road, 10.0 / 120.0, 1.0 / 120.0)
     ride.follow(car, 1.0 / 120.0)
     dot = ride.trail.last() else panic("there's no trail")
     color = dot.color_at(camera.project(dot.place))

@@ -46,10 +46,13 @@ test "ripples grow from one ridge, merge into longer ones, and creep with the tr
 
   expect 0.2 < road.traffic.airborne < 0.7
 
-  (far, near) = (profile(road, 44), profile(road, 108))
-  road.run(10, speed: 6)
-  expect (shift_between(far, profile(road, 44)) else 0) < 0
-  expect (shift_between(near, profile(road, 108)) else 0) > 0
+  // A ripple takes about 15 seconds to creep by one column.
+  before = copy road
+  road.run(30, speed: 6)
+  for (far, near) in [(36, 116), (44, 108), (52, 100)] {
+    expect (shift_between(profile(before, far), profile(road, far)) else 0) < 0
+    expect (shift_between(profile(before, near), profile(road, near)) else 0) > 0
+  }
 }
 
 test "faster traffic digs longer ripples" {

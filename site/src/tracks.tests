@@ -27,13 +27,13 @@ pub data Dug { spot: Spot, height: F32 }
 pub fn drive_and_watch(
   edit vehicle: Vehicle,
   edit road: Gravel,
-  speed: F32,
+  distance: F32,
   seconds: F32,
 ) -> List<Dug> {
   (column, row) = (grid.cell_at(vehicle.along), grid.cell_at(vehicle.across))
   spots = List.filled_by(45 * 25, k => grid.spot(column - 22 + k % 45, row - 12 + k / 45))
   before = spots.map(spot => road.at(spot))
-  vehicle.drive(edit road, speed * seconds, seconds)
+  vehicle.drive(edit road, distance, seconds)
 
   var dug = List<Dug>()
   for k, spot in spots {

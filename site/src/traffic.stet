@@ -11,7 +11,8 @@ import ./vehicle { Kind, Vehicle }
 pub const most_vehicles = 10
 
 // How far a driver strays from the middle of their half, and how far they drive in one weave.
-const wander: F32 = 2.25
+// Vehicles are 2 meters wide, so those that pass each other still have 10 cm to spare.
+const wander: F32 = 2.15
 const weave_length: F32 = 190
 
 // Each meter more ahead than behind adds this share to a driver's speed.

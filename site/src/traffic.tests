@@ -9,9 +9,7 @@ fn has_crash(traffic: Traffic) -> Bool {
   vehicles = traffic.drivers.map(driver => driver.vehicle)
   vehicles.any(a => vehicles.any(b => {
     apart = min((a.along - b.along).abs(), grid.length - (a.along - b.along).abs())
-    a.id != b.id
-      and apart < (a.kind.length + b.kind.length) / 2
-      and (a.across - b.across).abs() < 1.8
+    a.id != b.id and apart < (a.kind.length + b.kind.length) / 2 and (a.across - b.across).abs() < 2
   }))
 }
 

@@ -156,8 +156,9 @@ pub fn Vehicle.wheel_rows(self) -> [Int; 2] {
   [middle - half_track, middle + half_track]
 }
 
-// The height of the lowest point of an axle's wheels. For a square, that's one of its corners.
+// The height of the point of an axle's tires that's right under the hub, which is where they dig.
+// A square's lowest corner won't do, since that's usually over another column.
 pub fn Vehicle.underside(self, axle: Int) -> F32 {
-  reach = if @kind == :square { square_share * (sin(@spin).abs() + cos(@spin).abs()) } else { 1 }
+  reach = if @kind == :square { square_share / max(sin(@spin).abs(), cos(@spin).abs()) } else { 1 }
   @axles[axle].hub.height - @kind.radius * reach
 }

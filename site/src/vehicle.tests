@@ -88,7 +88,7 @@ test "on a rippled road, an axle moves no gravel in any step in which it counts 
   var vehicle = parked(each(Kind.car, Kind.truck, Kind.square)), road = rippled_road(spacing)
   var flights = 0, digs = 0
   for _ in 0..1200 {
-    dug = drive_and_watch(edit vehicle, edit road, speed, step_seconds)
+    dug = drive_and_watch(edit vehicle, edit road, speed * step_seconds, step_seconds)
     for index, axle in vehicle.axles {
       has_dug = dug.any(cell => is_in_front(vehicle, cell.spot) == (index == 0))
       if axle.is_flying {
