@@ -40,12 +40,18 @@ pub fn Gravel.depth(self, spot: Spot) -> Grains { @cells[spot.index()].depth }
 pub fn Gravel.height(self, spot: Spot) -> F32 { @cells[spot.index()].height() }
 
 // How far a cell stands above a level road, in meters.
-pub fn Cell.height(self) -> F32 { F32(@depth - level_depth) / F32(grains_per_meter) }
+pub fn Cell.height(self) -> F32 {
+  claim if @depth <= 4_000_000 { (F64(result) * 1e6 + 3e5 - F64(@depth)).abs() <= 2.0 }
+
+  F32(@depth - level_depth) / F32(grains_per_meter)
+}
 
 pub fn cubic_meters(grains: Int) -> F32 { F32(grains) / F32(grains_per_liter) / 1000 }
 
 // The depth of a cell whose surface is at this height.
 pub fn depth_at(height: F32) -> Level {
+  claim if -4 <= height <= 4 { (F64(height) * 1e6 + 3e5 - F64(result)).abs() <= 2.0 }
+
   (height * F32(grains_per_meter) + F32(level_depth)).to_int_clamped(-supply, supply)
 }
 

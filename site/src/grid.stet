@@ -14,6 +14,9 @@ pub const width: F32 = F32(rows) * cell_meters
 pub type Column = Int where 0 <= it < columns
 pub type Row = Int where 0 <= it < rows
 
+// A column or a row that may be off the grid.
+pub type Line = Int where -9999 <= it <= 9999
+
 pub data Spot { column: Column, row: Row }
 
 // The spot for any column and row. Columns go round the loop, and rows stop at the edges, so there
@@ -22,8 +25,8 @@ pub fn spot(column: Int, row: Int) -> Spot {
   Spot { column: column.floor_mod(columns), row: row.clamp(0, rows - 1) }
 }
 
-// The column or row that a distance in meters falls in. It may be off the grid.
-pub fn cell_at(meters: F32) -> Int { (meters / cell_meters).floor().to_int_clamped(-9999, 9999) }
+// The column or row that a distance in meters falls in.
+pub fn cell_at(meters: F32) -> Line { (meters / cell_meters).floor().to_int_clamped(-9999, 9999) }
 
 // How far it is from one place on the loop to another, which is negative if left is the shorter
 // way.
@@ -31,8 +34,8 @@ pub fn shortest_way(from: F32, to: F32) -> F32 {
   shading.modulo(to - from + length / 2, length) - length / 2
 }
 
-// The same in columns, either of which may be off the grid.
-pub fn columns_between(from: Int, to: Int) -> Int {
+// The same in columns.
+pub fn columns_between(from: Column, to: Column) -> Int {
   (to - from + columns / 2).floor_mod(columns) - columns / 2
 }
 
@@ -43,6 +46,6 @@ pub fn Spot.is_on_shoulder(self) -> Bool { @row < shoulder_rows or @row >= rows 
 expect spot(-1, -1) == Spot { column: 399, row: 0 }
 expect spot(400, 152) == Spot { column: 0, row: 151 }
 expect shortest_way(39, 1) == 2 and shortest_way(1, 39) == -2
-expect columns_between(409, 10) == 1 and columns_between(0, 399) == -1
+expect columns_between(399, 1) == 2 and columns_between(0, 399) == -1
 expect cell_at(-0.05) == -1 and cell_at(0.25) == 2
 expect [11, 12, 139, 140].map(row => spot(0, row).is_on_shoulder()) == [true, false, false, true]

@@ -11,6 +11,10 @@ const most_squash = 120_000
 // The grains that each unit of load takes from a completely loose cell.
 const loose_bite = 240
 
+// No wheel leaves a cell more than this far below its underside, which is a quarter of a
+// millimeter.
+pub const deepest_cut = 250
+
 // This load would pack a cell fully in one pass.
 const packing_load = 400
 
@@ -58,14 +62,18 @@ pub proof fn load_follows_squash(wheel: Tread, cell: Cell, other_wheel: Tread, o
   claim if reach == other_reach { wheel.load_on(cell) == other_wheel.load_on(other) }
 }
 
+// A tread whose middle is here lies over the spot.
+pub spec fn covers(middle: Spot, spot: Spot) -> Bool {
+  spot.column == middle.column and (spot.row - middle.row).abs() <= half_width
+}
+
 pub spec fn Tread.touches(self, gravel: Gravel, spot: Spot) -> Bool {
-  spot.column == @middle.column
-    and (spot.row - @middle.row).abs() <= half_width
-    and gravel.depth(spot) > @underside
+  covers(@middle, spot) and gravel.depth(spot) > @underside
 }
 
 // How far the gravel reaches into the tire, summed over the cells that are under it.
 pub fn Tread.squash(self, gravel: Gravel) -> Int {
+  claim result >= 0
   claim (result == 0) == every spot: Spot { not @touches(gravel, spot) }
 
   var total = 0
@@ -117,6 +125,9 @@ pub fn Tread.roll(self, edit gravel: Gravel) -> Int {
   claim if (every spot: Spot { not @touches(old gravel, spot) }) { identical(gravel, old gravel) }
   claim every spot: Spot { @has_rolled(old gravel, gravel, spot) }
   claim @has_favored_loose(old gravel, gravel)
+  claim every spot: Spot {
+    gravel.depth(spot) >= min((old gravel).depth(spot), @underside - deepest_cut)
+  }
 
   var moved = 0
   for row in @first_row()..@end_row() {

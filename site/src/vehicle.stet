@@ -3,7 +3,7 @@
 import math { tau }
 import shading { cos, sin }
 import ./gravel { Gravel }
-import ./grid
+import ./grid { Column, Spot }
 import ./tread { Heading, Softness, Tread }
 
 // `hop_rate` is how many times a second an axle bounces on its tires. Ripples grow at the spacing
@@ -38,12 +38,14 @@ fn Mass.accelerate(edit self, acceleration: F32, seconds: F32) {
 
 // `body` is the end of the body that's over this axle. It's as high as the hub when the spring is
 // at rest. `is_flying` says that neither wheel touched the gravel in the last step. `shoved` counts
-// the grains that they moved when they last entered a column, and is 0 once they've left the
+// the grains that they moved in the last column that they entered, and is 0 once they've left the
 // ground.
 pub data Axle { hub: Mass, body: Mass, is_flying: Bool = true, shoved: Int = 0 }
 
-// `along` and `across` place the vehicle's middle on the road, and `spin` is its wheels' angle. The
-// front axle comes first.
+// Which axle is meant: 0 for the front one, and 1 for the back one.
+pub type End = Int where 0 <= it < 2
+
+// `along` and `across` place the vehicle's middle on the road, and `spin` is its wheels' angle.
 pub data Vehicle {
   id: Int,
   kind: Kind,
@@ -70,35 +72,50 @@ pub fn Vehicle.new(
 // 1 for a vehicle that drives to the right, and -1 for one that drives to the left.
 pub fn Vehicle.forward(self) -> F32 { F32(@heading.sign) }
 
-pub fn Vehicle.axle_along(self, axle: Int) -> F32 {
+pub fn Vehicle.axle_along(self, axle: End) -> F32 {
   @along + @forward() * @kind.wheelbase * (0.5 - F32(axle))
 }
 
-fn Vehicle.column(self, axle: Int) -> Int { grid.cell_at(@axle_along(axle)) }
+fn Vehicle.column(self, axle: End) -> Column {
+  grid.cell_at(@axle_along(axle)).floor_mod(grid.columns)
+}
 
 // Drives on by `distance`, which takes a step of no more than about a hundredth of a second. The
 // wheels work on the gravel last, so that they do it from where they'll be drawn.
 pub fn Vehicle.drive(edit self, edit gravel: Gravel, distance: F32, seconds: F32) {
+  spec front = old @column(0)
+  spec back = old @column(1)
+
+  // It counts as flying just when no gravel reached its wheels, and then it leaves the road alone.
+  claim @is_flying() == (@is_clear(0, front, old gravel) and @is_clear(1, back, old gravel))
   claim if @is_flying() { identical(gravel, old gravel) }
+
+  // A cell loses gravel only under a wheel, and isn't cut below it.
+  claim every spot: Spot {
+    gravel.depth(spot) >= (old gravel).depth(spot)
+      or @could_cut(0, front, gravel, spot)
+      or @could_cut(1, back, gravel, spot)
+  }
 
   starts = [@column(0), @column(1)]
   for axle in 0..2 { @bounce(axle, gravel, seconds) }
   @along = shading.modulo(@along + @forward() * distance, grid.length)
   @spin = shading.modulo(@spin + @forward() * distance / @kind.radius, tau)
 
-  @roll(0, edit gravel, @columns_from(starts[0], 0))
-  @roll(1, edit gravel, @columns_from(starts[1], 1))
+  @roll(0, edit gravel, starts[0])
+  @roll(1, edit gravel, starts[1])
 }
 
-pub spec fn Vehicle.is_flying(self) -> Bool { @axles[0].is_flying and @axles[1].is_flying }
-
 // How many columns an axle has entered since it was in this one.
-fn Vehicle.columns_from(self, start: Int, axle: Int) -> Int {
-  grid.columns_between(start, @column(axle)) * @heading.sign
+fn Vehicle.columns_from(self, start: Column, axle: End) -> Int {
+  match @heading {
+    :right => grid.columns_between(start, @column(axle))
+    :left => grid.columns_between(@column(axle), start)
+  }
 }
 
 // The tires push the axle up, and the spring and its damper act between the axle and the body.
-fn Vehicle.bounce(edit self, index: Int, gravel: Gravel, seconds: F32) {
+fn Vehicle.bounce(edit self, index: End, gravel: Gravel, seconds: F32) {
   squash = @squash_of(index, gravel)
   tire_force = (tau * @kind.hop_rate).powi(2) * squash
 
@@ -112,32 +129,76 @@ fn Vehicle.bounce(edit self, index: Int, gravel: Gravel, seconds: F32) {
 }
 
 // The mean of how far the gravel reaches into an axle's two treads.
-fn Vehicle.squash_of(self, axle: Int, road: Gravel) -> F32 {
+fn Vehicle.squash_of(self, axle: End, road: Gravel) -> F32 {
   grains = @treads(axle).sum(wheel => wheel.squash(road))
   F32(grains) / F32(2 * (2 * tread.half_width + 1) * gravel.grains_per_meter)
 }
 
-// Each wheel works on each column once, as it enters it, however long the steps are.
-fn Vehicle.roll(edit self, axle: Int, edit road: Gravel, entered: Int) {
+// Works on the gravel that an axle has met since it was in the column `start`.
+fn Vehicle.roll(edit self, axle: End, edit road: Gravel, start: Column) {
+  claim @axles[axle].is_flying == @is_clear(axle, start, old road)
   claim if @axles[axle].is_flying { identical(road, old road) and @axles[axle].shoved == 0 }
-
-  var is_flying = true, shoved = 0
-  for back in reverse 0..max(entered, 1) {
-    for wheel in @treads(axle, back: back) {
-      if wheel.squash(road) == 0 { continue }
-      is_flying = false
-      if entered > 0 { shoved += wheel.roll(edit road) }
-    }
+  claim every spot: Spot {
+    road.depth(spot) >= (old road).depth(spot) or @could_cut(axle, start, road, spot)
   }
 
-  @axles[axle].is_flying = is_flying
-  if is_flying or entered > 0 { @axles[axle].shoved = shoved }
+  if not @meets_gravel(axle, start, road) {
+    (@axles[axle].is_flying, @axles[axle].shoved) = (true, 0)
+    return
+  }
+
+  if @columns_from(start, axle) > 0 { @axles[axle].shoved = @dig(axle, start, edit road) }
+  @axles[axle].is_flying = false
+}
+
+fn Vehicle.meets_gravel(self, axle: End, start: Column, road: Gravel) -> Bool {
+  claim result == not @is_clear(axle, start, road)
+
+  for back in 0..max(@columns_from(start, axle), 1) {
+    invariant every done in 0..back {
+      every spot: Spot {
+        if @was_over(axle, done, spot) { road.depth(spot) <= gravel.depth_at(@underside(axle)) }
+      }
+    }
+
+    [far, near] = @treads(axle, back: back)
+    if far.squash(road) > 0 or near.squash(road) > 0 { return true }
+  }
+
+  false
+}
+
+// Each wheel digs each column once, as it enters it, however long the steps are.
+fn Vehicle.dig(self, axle: End, start: Column, edit road: Gravel) -> Int {
+  claim every spot: Spot {
+    road.depth(spot) >= (old road).depth(spot) or @could_cut(axle, start, road, spot)
+  }
+
+  var shoved = 0
+  for back in reverse 0..@columns_from(start, axle) {
+    invariant every spot: Spot {
+      road.depth(spot) >= (old road).depth(spot) or @could_cut(axle, start, road, spot)
+    }
+
+    [far, near] = @treads(axle, back: back)
+    shoved = far.roll(edit road)
+    shoved += near.roll(edit road)
+  }
+
+  shoved
 }
 
 // The bottoms of an axle's two wheels, here or some columns back. The push of the tires, the
 // digging and what counts as flying all come from these.
-fn Vehicle.treads(self, axle: Int, back: Int = 0) -> [Tread; 2] {
-  column = @column(axle) - @heading.sign * back
+fn Vehicle.treads(self, axle: End, back: Column = 0) -> [Tread; 2] {
+  claim result[0].underside == result[1].underside == gravel.depth_at(@underside(axle))
+  claim every spot: Spot {
+    @was_over(axle, back, spot)
+      == (tread.covers(result[0].middle, spot) or tread.covers(result[1].middle, spot))
+  }
+
+  // Multiplying by the heading's sign, here and in `columns_from`, can slow the JavaScript by half.
+  column = if @heading == :right { @column(axle) - back } else { @column(axle) + back }
   underside = gravel.depth_at(@underside(axle))
   [far, near] = @wheel_rows()
   wheel = Tread {
@@ -158,7 +219,36 @@ pub fn Vehicle.wheel_rows(self) -> [Int; 2] {
 
 // The height of the point of an axle's tires that's right under the hub, which is where they dig.
 // A square's lowest corner won't do, since that's usually over another column.
-pub fn Vehicle.underside(self, axle: Int) -> F32 {
+pub fn Vehicle.underside(self, axle: End) -> F32 {
   reach = if @kind == :square { square_share / max(sin(@spin).abs(), cos(@spin).abs()) } else { 1 }
   @axles[axle].hub.height - @kind.radius * reach
+}
+
+// ## What the claims mean by touching
+
+pub spec fn Vehicle.is_flying(self) -> Bool { @axles[0].is_flying and @axles[1].is_flying }
+
+// The spot was under one of an axle's wheels when that was some columns back.
+spec fn Vehicle.was_over(self, axle: End, back: Column, spot: Spot) -> Bool {
+  [far, near] = @wheel_rows()
+  column = @column(axle) - @heading.sign * back
+  tread.covers(grid.spot(column, far), spot) or tread.covers(grid.spot(column, near), spot)
+}
+
+// The spot is under one of an axle's wheels, in its column or in one that it entered after `start`.
+spec fn Vehicle.is_over(self, axle: End, start: Column, spot: Spot) -> Bool {
+  any back in 0..max(@columns_from(start, axle), 1) { @was_over(axle, back, spot) }
+}
+
+// No gravel under an axle's wheels reaches up to them.
+spec fn Vehicle.is_clear(self, axle: End, start: Column, road: Gravel) -> Bool {
+  every spot: Spot {
+    if @is_over(axle, start, spot) { road.depth(spot) <= gravel.depth_at(@underside(axle)) }
+  }
+}
+
+// The spot is under one of an axle's wheels, and what's left of it all but reaches the wheel.
+spec fn Vehicle.could_cut(self, axle: End, start: Column, road: Gravel, spot: Spot) -> Bool {
+  @is_over(axle, start, spot)
+    and road.depth(spot) >= gravel.depth_at(@underside(axle)) - tread.deepest_cut
 }
