@@ -1,17 +1,31 @@
 import ./survey { Ripples }
+import ./vehicle { Kind }
+import ./world
 
 // Eight cars on a road that has one low ridge across it.
 fn busy_road() -> Road {
   var road = Road()
   for _ in 0..8 { road.traffic.add(:car) }
-  for row in 0..grid.rows {
-    for column in 200..206 {
-      road.gravel.move(grid.spot(column + 6, row), grid.spot(column, row), 60_000)
-    }
-  }
-
+  raise_ridge(edit road.gravel)
   road
 }
+
+fn raise_ridge(edit gravel: Gravel) {
+  for row in 0..grid.rows {
+    for column in 200..206 {
+      gravel.move(grid.spot(column + 6, row), grid.spot(column, row), 60_000)
+    }
+  }
+}
+
+// A new road with ten vehicles, which are of each of these kinds in turn.
+fn full_road(kinds: [Kind]) -> Road {
+  var road = Road()
+  for k in 0..10 { road.traffic.add(kinds[k % kinds.size], drop: 2.5) }
+  road
+}
+
+const crawl = F32(world.slowest) / 3.6
 
 fn ripples_on(road: Road) -> Ripples { survey.measure(road.gravel) else panic("it's smooth") }
 
@@ -62,11 +76,37 @@ test "faster traffic digs longer ripples" {
   expect 1.7 < ripples_on(road).spacing < 2.2
 }
 
-test "traffic at a crawl digs none" {
+test "cars at a crawl dig none in two minutes, even beyond a ridge" {
   set_time_limit(120s)
   var road = busy_road()
   road.run(120, speed: 2.2)
   expect survey.measure(road.gravel) is none and road.traffic.airborne < 0.01
+}
+
+test "at a crawl, cars and trucks stay on the ground, and leave a new road smooth for four minutes" {
+  set_time_limit(120s)
+  var road = full_road([each(Kind.car, Kind.truck), each(Kind.car, Kind.truck)])
+  for _ in 0..4 {
+    road.run(60, speed: crawl)
+    expect survey.measure(road.gravel) is none and road.traffic.airborne < 0.01
+  }
+}
+
+test "at a crawl, square wheels stamp shallow dents in a new road" {
+  set_time_limit(120s)
+  var road = full_road([:square])
+  for _ in 0..4 {
+    road.run(60, speed: crawl)
+    expect 0.03 < ripples_on(road).height < 0.05 and road.traffic.airborne < 0.05
+  }
+}
+
+test "at a crawl, round wheels slowly dig long swells beyond a ridge, without leaving the ground" {
+  set_time_limit(120s)
+  var road = full_road([each(Kind.car, Kind.truck)])
+  raise_ridge(edit road.gravel)
+  road.run(480, speed: crawl)
+  expect ripples_on(road).spacing > 1.8 and road.traffic.airborne < 0.01
 }
 
 test "with no traffic, a road that has settled stays as it is" {
