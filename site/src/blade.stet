@@ -18,6 +18,11 @@ const graded_packing = 25
 
 // Drags the blade in a straight line, by the shorter way round the loop.
 pub fn drag(edit gravel: Gravel, from: Spot, to: Spot) {
+  claim every spot: Spot {
+    min(from.row, to.row) - half_width <= spot.row <= max(from.row, to.row) + half_width
+      or gravel.at(spot) == (old gravel).at(spot)
+  }
+
   right = grid.columns_between(from.column, to.column)
   down = to.row - from.row
   steps = max(right.abs(), down.abs())
@@ -30,6 +35,11 @@ pub fn drag(edit gravel: Gravel, from: Spot, to: Spot) {
 }
 
 fn grade(edit gravel: Gravel, middle: Spot) {
+  claim every spot: Spot {
+    (spot.column == middle.column and (spot.row - middle.row).abs() <= half_width)
+      or gravel.at(spot) == (old gravel).at(spot)
+  }
+
   edge = level_depth - empty_cut + gravel.on_blade / grains_per_rise
   for row in max(middle.row - half_width, 0)..min(middle.row + half_width + 1, grid.rows) {
     spot = Spot { column: middle.column, row }

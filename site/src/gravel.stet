@@ -104,6 +104,7 @@ pub data Ledger { road: Int, shoulders: Int, blade: Int }
 // Counts the grains in each of the three places where they can be.
 pub fn Gravel.ledger(self) -> Ledger {
   claim result.road + result.shoulders + result.blade == supply
+  claim result.blade == @on_blade
 
   road_start = grid.shoulder_rows * grid.columns
   road_end = grid.cell_count - road_start
@@ -118,6 +119,8 @@ pub fn Gravel.ledger(self) -> Ledger {
 pub fn Gravel.liters(self) -> Ledger {
   claim result.road + result.shoulders + result.blade == 182_400
   claim (result.road * grains_per_liter - @ledger().road).abs() <= grains_per_liter
+  claim (result.shoulders * grains_per_liter - @ledger().shoulders).abs() <= grains_per_liter / 2
+  claim (result.blade * grains_per_liter - @on_blade).abs() <= grains_per_liter / 2
 
   grains = @ledger()
   (shoulders, blade) = (nearest_liter(grains.shoulders), nearest_liter(grains.blade))

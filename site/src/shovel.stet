@@ -15,6 +15,8 @@ const highest_pile = level_depth + 420_000
 
 // Returns false if the shoulders couldn't give half of what was needed.
 pub fn heap(edit gravel: Gravel, middle: Spot) -> Bool {
+  claim is_fetched(old gravel, gravel)
+
   var needed = 0, fetched = 0
   for number, (spot, grains) in oval(middle) {
     before = gravel.depth(spot)
@@ -31,6 +33,9 @@ pub fn heap(edit gravel: Gravel, middle: Spot) -> Bool {
 }
 
 pub fn dig(edit gravel: Gravel, middle: Spot) {
+  // Played backward, digging is fetching.
+  claim is_fetched(gravel, old gravel)
+
   for number, (spot, grains) in oval(middle) {
     shovelful = min(grains, gravel.depth(spot)) / shovelfuls
     for k in 0..shovelfuls {
@@ -39,8 +44,18 @@ pub fn dig(edit gravel: Gravel, middle: Spot) {
   }
 }
 
+// Gravel has gone from the shoulders to the road, and nowhere else.
+spec fn is_fetched(before: Gravel, after: Gravel) -> Bool {
+  after.on_blade == before.on_blade and every spot: Spot {
+    gain = after.depth(spot) - before.depth(spot)
+    if spot.is_on_shoulder() { gain <= 0 } else { gain >= 0 }
+  }
+}
+
 // The cells of the road that a bump covers, and the grains that it adds to each.
 fn oval(middle: Spot) -> List<(Spot, Size)> {
+  claim every cell in result { not cell.0.is_on_shoulder() }
+
   var cells = List<(Spot, Size)>()
   for down in -reach_rows..=reach_rows {
     for right in -reach_columns..=reach_columns {

@@ -27,6 +27,7 @@ pub type Traffic {
   pub readonly airborne: F32 = 0,
   next_id: Int = 0,
 }
+  claim @drivers.size <= most_vehicles
 
 pub fn Traffic.new() -> Traffic { Traffic {} }
 

@@ -1,6 +1,6 @@
 // What a wheel does to the gravel as it rolls over one column of cells.
 import ./gravel { Cell, Grains, Gravel, Level, Packing, fully_packed }
-import ./grid { Spot }
+import ./grid { Column, Spot }
 
 // A tread covers its middle row, and this many on each side.
 pub const half_width = 3
@@ -116,6 +116,15 @@ spec fn Tread.has_favored_loose(self, before: Gravel, after: Gravel) -> Bool {
   }
 }
 
+// Only cells that are two or three columns ahead have gained gravel, and the blade has none of it.
+spec fn lands_ahead(before: Gravel, after: Gravel, column: Column, heading: Heading) -> Bool {
+  after.on_blade == before.on_blade and every spot: Spot {
+    loss(before, after, spot) >= 0
+      or spot.column == (column + 2 * heading.sign).floor_mod(grid.columns)
+      or spot.column == (column + 3 * heading.sign).floor_mod(grid.columns)
+  }
+}
+
 spec fn loss(before: Gravel, after: Gravel, spot: Spot) -> Int {
   before.depth(spot) - after.depth(spot)
 }
@@ -125,6 +134,7 @@ pub fn Tread.roll(self, edit gravel: Gravel) -> Int {
   claim if (every spot: Spot { not @touches(old gravel, spot) }) { identical(gravel, old gravel) }
   claim every spot: Spot { @has_rolled(old gravel, gravel, spot) }
   claim @has_favored_loose(old gravel, gravel)
+  claim lands_ahead(old gravel, gravel, @middle.column, @heading)
   claim every spot: Spot {
     gravel.depth(spot) >= min((old gravel).depth(spot), @underside - deepest_cut)
   }
