@@ -90,3 +90,11 @@ test "at any angle, a wheel digs from a tenth of a millimeter in the road, and n
     expect vehicle.axles.all(axle => axle.is_flying == (gap > 0))
   }
 }
+
+test "a vehicle is drawn within the room that the traffic leaves for it" {
+  vehicle = Vehicle(each(0..3), each(Kind.car, Kind.truck, Kind.square), :right, 10, 7.55, 0)
+  for part in slabs(vehicle, Gravel()) {
+    expect (part.center.x - 10).abs() + part.half.x <= vehicle.kind.length / 2
+    expect (part.center.y - 7.55).abs() + part.half.y < 1.02
+  }
+}

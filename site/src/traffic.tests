@@ -67,3 +67,45 @@ test "the share of wheels in the air counts each axle, and follows the last two 
   for _ in 0..240 { traffic.step(edit road, 0, 1.0 / 120.0) }
   expect (traffic.airborne - 0.211).abs() < 0.002
 }
+
+type Changes = List<(Change, Pause)> where it.size <= 12
+
+// How many steps the traffic drives for after a change.
+type Pause = Int where 0 <= it <= 240
+
+test "vehicles that come and go in moving traffic never touch, in any step" (
+  changes: Changes,
+  is_fast: Bool,
+) {
+  set_time_limit(120s)
+  var traffic = traffic_of(List.filled(8, Kind.truck)), road = Gravel()
+  for (change, pause) in changes {
+    match change {
+      :add(kind) => traffic.add(kind, drop: 2.5)
+      :remove(kind) => traffic.remove(kind)
+    }
+
+    for _ in 0..pause {
+      traffic.step(edit road, if is_fast { 10 } else { 2 }, 1.0 / 120.0)
+      expect not has_crash(traffic)
+    }
+  }
+}
+
+test "a road full of trucks has no crash, whichever drivers it gets" {
+  set_time_limit(120s)
+  var traffic = Traffic { next_id: each(0, 13, 40, 111, 1000) }, road = Gravel()
+  for _ in 0..most_vehicles { traffic.add(:truck) }
+  for _ in 0..1800 {
+    traffic.step(edit road, 10, 1.0 / 120.0)
+    expect not has_crash(traffic)
+  }
+}
+
+test "however a driver weaves, their tires keep to their own half of the road" {
+  for k in 0..360 {
+    weave = F32(k) * tau / 360
+    expect 1.2 + 1 < across_for(:left, weave) < 7.6 - 1
+    expect 7.6 + 1 < across_for(:right, weave) < 14 - 1
+  }
+}
