@@ -1,6 +1,7 @@
 import math
 import ./grid { Spot }
-import ./tracks { drive_and_watch, rippled_road }
+import ./tracks { cells_around, drive_and_watch, dug_since, rippled_road }
+import ./traffic { Traffic }
 import ./tread { Heading }
 import ./vehicle { Kind }
 
@@ -56,7 +57,22 @@ test "on a rippled road, a cell is dug only if it reached into a tire as that's 
   expect cells > 500
 }
 
-// How far a slab has to fall until the point under its middle is on a level road.
+test "a driver who weaves digs only under the tires that are drawn after each step" {
+  set_time_limit(120s)
+  var traffic = Traffic(), road = rippled_road(16), cells = 0
+  traffic.add(:car)
+  for _ in 0..1200 {
+    before = cells_around(traffic.drivers[0].vehicle, road)
+    traffic.step(edit road, 10, 1.0 / 120.0)
+    (dug, tires) = (dug_since(before, road), finished(traffic.drivers[0].vehicle, :tire))
+    expect dug.all(cell => tires.any(tire => reaches(tire, cell.spot, cell.height)))
+    cells += dug.size
+  }
+
+  expect cells > 500
+}
+
+// The height of the point of a tire's outline that's under its middle, found by halving.
 fn clearance(tire: Slab) -> F32 {
   var outside: F32 = -1, inside = tire.center.z
   for _ in 0..24 {

@@ -1,7 +1,7 @@
 // Helpers for tests that follow a vehicle over a rough road, a step at a time.
 import math { tau }
 import shading { sin }
-import ./gravel { Gravel }
+import ./gravel { Cell, Gravel }
 import ./grid { Spot }
 import ./vehicle { Vehicle }
 
@@ -30,14 +30,23 @@ pub fn drive_and_watch(
   distance: F32,
   seconds: F32,
 ) -> List<Dug> {
-  (column, row) = (grid.cell_at(vehicle.along), grid.cell_at(vehicle.across))
-  spots = List.filled_by(45 * 25, k => grid.spot(column - 22 + k % 45, row - 12 + k / 45))
-  before = spots.map(spot => road.at(spot))
+  before = cells_around(vehicle, road)
   vehicle.drive(edit road, distance, seconds)
+  dug_since(before, road)
+}
 
+pub fn cells_around(vehicle: Vehicle, road: Gravel) -> List<(Spot, Cell)> {
+  (column, row) = (grid.cell_at(vehicle.along), grid.cell_at(vehicle.across))
+  List.filled_by(45 * 25, k => {
+    spot = grid.spot(column - 22 + k % 45, row - 12 + k / 45)
+    (spot, road.at(spot))
+  })
+}
+
+pub fn dug_since(before: [(Spot, Cell)], road: Gravel) -> List<Dug> {
   var dug = List<Dug>()
-  for k, spot in spots {
-    if road.depth(spot) < before[k].depth { dug.push(Dug { spot, height: before[k].height() }) }
+  for (spot, cell) in before {
+    if road.depth(spot) < cell.depth { dug.push(Dug { spot, height: cell.height() }) }
   }
 
   dug

@@ -103,3 +103,27 @@ test "on a rippled road, an axle moves no gravel in any step in which it counts 
   // A truck flies least, and at the lower speed only in some 17 steps.
   expect flights > 10 and digs > 500
 }
+
+test "four wheels that are sunk as far take the same bite, and throw it the way that they drive" {
+  // Each is sunk 45 mm less a hair, which is a load of 45, 60 or 50, at 180 grains a unit.
+  (kind, reach, bite) = each(
+    (Kind.car, F32(0.4), 8100),
+    (Kind.truck, F32(0.5), 10_800),
+    (Kind.square, F32(0.3612), 9000),
+  )
+  heading = each(Heading.left, Heading.right)
+  var vehicle = Vehicle(0, kind, heading, 10.05 - F32(heading.sign) * 0.1, 7.55, 0), road = Gravel()
+  vehicle.spin = -vehicle.forward() * 0.1 / kind.radius
+  for edit axle in vehicle.axles { axle.hub.height = reach - 0.0449 }
+  vehicle.drive(edit road, 0.1, 0)
+
+  for column in if kind == :truck { [85, 115] } else { [90, 110] } {
+    for row in [68, 82] {
+      gains =
+        [-3, 0, 3].map(ahead => road.depth(grid.spot(column + ahead * heading.sign, row)) - 300_000)
+      expect gains == [0, -bite, bite / 4]
+    }
+  }
+
+  expect vehicle.axles.all(axle => axle.shoved == 14 * bite)
+}
