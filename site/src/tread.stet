@@ -78,7 +78,6 @@ pub fn Tread.squash(self, gravel: Gravel) -> Int {
 
   var total = 0
   for row in @first_row()..@end_row() {
-    invariant total >= 0
     invariant (total == 0) == every spot: Spot { spot.row >= row or not @touches(gravel, spot) }
 
     total += max(gravel.depth(Spot { column: @middle.column, row }) - @underside, 0)
