@@ -1,4 +1,4 @@
-import ./tracks { drive_and_watch, is_in_front, rippled_road }
+import ./tracks { drive_and_watch, is_in_front, rippled_road, trenched_road }
 
 fn car_at(along: F32) -> Vehicle { Vehicle(0, :car, :right, along, 7.6, 0) }
 
@@ -44,4 +44,15 @@ test "the trail is gold wherever the front wheel dug, and blue wherever it was c
   }
 
   expect blues > 20 and golds > 20
+}
+
+test "the trail is blue behind a wheel that hangs over a trench, though its partner digs" {
+  var ride = Ride(), car = car_at(5), road = trenched_road(82)
+  for _ in 0..120 {
+    car.drive(edit road, 0.05, 1.0 / 120.0)
+    ride.follow(car, 1.0 / 120.0)
+  }
+
+  expect road != trenched_road(82)
+  expect ride.trail.count(dot => not dot.is_airborne) == 0
 }

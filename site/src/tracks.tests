@@ -56,3 +56,15 @@ pub fn dug_since(before: [(Spot, Cell)], road: Gravel) -> List<Dug> {
 pub fn is_in_front(vehicle: Vehicle, spot: Spot) -> Bool {
   grid.shortest_way(vehicle.along, F32(spot.column) * grid.cell_meters) * vehicle.forward() > 0
 }
+
+// A level road with a trench all along it, which is dug down to the bed and is 11 rows wide.
+pub fn trenched_road(middle_row: Int) -> Gravel {
+  var road = Gravel()
+  for row in middle_row - 5..=middle_row + 5 {
+    for column in 0..grid.columns {
+      road.move(grid.spot(column, row), grid.spot(column, 0), gravel.level_depth)
+    }
+  }
+
+  road
+}

@@ -1,3 +1,5 @@
+import ./tracks { trenched_road }
+
 fn traffic_of(kinds: [Kind]) -> Traffic {
   var traffic = Traffic()
   for kind in kinds { traffic.add(kind) }
@@ -66,6 +68,13 @@ test "the share of wheels in the air counts each axle, and follows the last two 
   traffic.add(:car, drop: 50)
   for _ in 0..240 { traffic.step(edit road, 0, 1.0 / 120.0) }
   expect (traffic.airborne - 0.211).abs() < 0.002
+}
+
+test "half of the wheels are in the air when one side of a car hangs over a trench" {
+  var traffic = traffic_of([:car])
+  var road = trenched_road(traffic.drivers[0].vehicle.wheel_rows()[each(0, 1)])
+  for _ in 0..2400 { traffic.step(edit road, 0, 1.0 / 120.0) }
+  expect (traffic.airborne - 0.5).abs() < 0.001
 }
 
 type Changes = List<(Change, Pause)> where it.size <= 12
