@@ -103,7 +103,7 @@ test "at any angle, a wheel digs from a tenth of a millimeter in the road, and n
 
     dug = drive_and_watch(edit vehicle, edit road, 0.05, 0)
     expect dug.size == if gap < 0 { 4 * 7 } else { 0 }
-    expect vehicle.axles.all(axle => axle.is_flying == (gap > 0))
+    expect vehicle.flying_wheels() == if gap < 0 { 0 } else { 4 }
   }
 }
 

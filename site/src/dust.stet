@@ -37,9 +37,9 @@ pub fn Dust.drift(edit self, seconds: F32) {
 // Raises the dust for a vehicle that has just driven `distance`.
 pub fn Dust.raise(edit self, vehicle: Vehicle, distance: F32, speed: F32) {
   for index, axle in vehicle.axles {
-    puffs = F32(axle.shoved) * distance / grid.cell_meters / grains_per_puff
-    for row in vehicle.wheel_rows() {
-      if @chance() >= puffs / 2 { continue }
+    for side, row in vehicle.wheel_rows() {
+      puffs = F32(axle.wheels[side].shoved) * distance / grid.cell_meters / grains_per_puff
+      if @chance() >= puffs { continue }
       place = vec3(vehicle.axle_along(index), F32(row) * grid.cell_meters, vehicle.underside(index))
       @kick(place + vec3(0, 0.25, 0.1), vehicle.forward() * speed)
     }

@@ -42,13 +42,14 @@ pub fn Ride.follow(edit self, chosen: Vehicle?, seconds: F32) {
   @followed = chosen?.id
 }
 
+// The trail is the near front wheel's, since the body hides the far one.
 fn Ride.extend_trail(edit self, vehicle: Vehicle) {
   place = vec3(vehicle.axle_along(0), vehicle.across + 1.02, vehicle.underside(0))
   if @trail.last() is some(last) and grid.shortest_way(last.place.x, place.x).abs() < dot_spacing {
     return
   }
 
-  @trail.push(Dot { place, is_airborne: vehicle.axles[0].is_flying })
+  @trail.push(Dot { place, is_airborne: vehicle.axles[0].wheels[1].is_flying })
   if @trail.size > most_dots { _ = @trail.remove(0) }
 }
 

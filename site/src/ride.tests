@@ -1,4 +1,4 @@
-import ./tracks { drive_and_watch, is_in_front, rippled_road, trenched_road }
+import ./tracks { drive_and_watch, is_beside, rippled_road, trenched_road }
 
 fn car_at(along: F32) -> Vehicle { Vehicle(0, :car, :right, along, 7.6, 0) }
 
@@ -25,7 +25,7 @@ test "the camera never jumps, even where the loop closes" {
   expect ride.trail.size == most_dots
 }
 
-test "the trail is gold wherever the front wheel dug, and blue wherever it was clear of the road" {
+test "the trail is gold wherever its wheel dug, and blue wherever it was clear of the road" {
   var ride = Ride(), car = car_at(5), road = rippled_road(16), blues = 0, golds = 0
   for _ in 0..400 {
     // Each step is longer than the gap between two dots, so each has its own.
@@ -34,10 +34,12 @@ test "the trail is gold wherever the front wheel dug, and blue wherever it was c
     dot = ride.trail.last() else panic("there's no trail")
     color = dot.color_at(camera.project(dot.place))
     column = grid.cell_at(dot.place.x)
-    if dug.any(cell => is_in_front(car, cell.spot)) {
+    if dug.any(cell => is_beside(car, 0, 1, cell.spot)) {
       expect color.r > color.b
       golds += 1
-    } else if every k in 0..25 { road.height(grid.spot(column, 64 + k)) < dot.place.z } {
+    } else if every k in 0..7 {
+      road.height(grid.spot(column, car.wheel_rows()[1] - 3 + k)) < dot.place.z
+    } {
       expect color.b > color.r
       blues += 1
     }

@@ -52,9 +52,10 @@ pub fn dug_since(before: [(Spot, Cell)], road: Gravel) -> List<Dug> {
   dug
 }
 
-// Whether a cell is nearer to the front axle than to the back one.
-pub fn is_in_front(vehicle: Vehicle, spot: Spot) -> Bool {
-  grid.shortest_way(vehicle.along, F32(spot.column) * grid.cell_meters) * vehicle.forward() > 0
+// Whether a cell is nearer to this wheel than to the other three.
+pub fn is_beside(vehicle: Vehicle, axle: Int, side: Int, spot: Spot) -> Bool {
+  ahead = grid.shortest_way(vehicle.along, F32(spot.column) * grid.cell_meters) * vehicle.forward()
+  (ahead > 0) == (axle == 0) and (F32(spot.row) * grid.cell_meters < vehicle.across) == (side == 0)
 }
 
 // A level road with a trench all along it, which is dug down to the bed and is 11 rows wide.

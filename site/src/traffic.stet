@@ -96,8 +96,8 @@ pub fn Traffic.step(edit self, edit gravel: Gravel, speed: F32, seconds: F32) {
     driver.vehicle.drive(edit gravel, distance, seconds)
   }
 
-  flying = @drivers.sum(driver => driver.vehicle.axles.count(axle => axle.is_flying))
-  @airborne = mix(@airborne, F32(flying) / F32(max(2 * @drivers.size, 1)), seconds / 2)
+  flying = @drivers.sum(driver => driver.vehicle.flying_wheels())
+  @airborne = mix(@airborne, F32(flying) / F32(max(4 * @drivers.size, 1)), seconds / 2)
 }
 
 // Some drivers like to follow more closely than others, so the traffic isn't evenly spaced.

@@ -59,7 +59,7 @@ test "a full road of mixed traffic drives for half a minute without a crash" {
   }
 }
 
-test "the share of wheels in the air counts each axle, and follows the last two seconds" {
+test "the share of wheels in the air counts each vehicle, and follows the last two seconds" {
   var traffic = traffic_of([:car, :truck]), road = Gravel()
   for _ in 0..1200 { traffic.step(edit road, 0, 1.0 / 120.0) }
   expect traffic.airborne < 0.001

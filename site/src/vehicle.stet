@@ -36,14 +36,19 @@ fn Mass.accelerate(edit self, acceleration: F32, seconds: F32) {
   @height += @speed * seconds
 }
 
+// `is_flying` says that the wheel didn't touch the gravel in the last step. `shoved` counts the
+// grains that it moved in the last column that it entered, and is 0 once it has left the ground.
+pub data Wheel { is_flying: Bool = true, shoved: Int = 0 }
+
 // `body` is the end of the body that's over this axle. It's as high as the hub when the spring is
-// at rest. `is_flying` says that neither wheel touched the gravel in the last step. `shoved` counts
-// the grains that they moved in the last column that they entered, and is 0 once they've left the
-// ground.
-pub data Axle { hub: Mass, body: Mass, is_flying: Bool = true, shoved: Int = 0 }
+// at rest. The axle stays level, so one of its wheels may hang over a hollow while the other digs.
+pub data Axle { hub: Mass, body: Mass, wheels: [Wheel; 2] = [Wheel {}; 2] }
 
 // Which axle is meant: 0 for the front one, and 1 for the back one.
 pub type End = Int where 0 <= it < 2
+
+// Which of an axle's wheels is meant: 0 for the far one, and 1 for the near one.
+pub type Side = Int where 0 <= it < 2
 
 // `along` and `across` place the vehicle's middle on the road, and `spin` is its wheels' angle.
 pub data Vehicle {
@@ -87,23 +92,18 @@ pub fn Vehicle.drive(edit self, edit gravel: Gravel, distance: F32, seconds: F32
   spec back = old @column(1)
 
   // It counts as flying just when no gravel reached its wheels, and then it leaves the road alone.
-  claim @is_flying() == (@is_clear(0, front, old gravel) and @is_clear(1, back, old gravel))
+  claim @is_flying() == @is_all_clear(front, back, old gravel)
   claim if @is_flying() { identical(gravel, old gravel) }
 
-  // A cell loses gravel only under a wheel, and isn't cut below it.
-  claim every spot: Spot {
-    gravel.depth(spot) >= (old gravel).depth(spot)
-      or @could_cut(0, front, gravel, spot)
-      or @could_cut(1, back, gravel, spot)
-  }
+  // A cell loses gravel only under a wheel that doesn't count as flying, and isn't cut below it.
+  claim @has_cut_all(front, back, old gravel, gravel)
 
   starts = [@column(0), @column(1)]
   for axle in 0..2 { @bounce(axle, gravel, seconds) }
   @along = shading.modulo(@along + @forward() * distance, grid.length)
   @spin = shading.modulo(@spin + @forward() * distance / @kind.radius, tau)
 
-  @roll(0, edit gravel, starts[0])
-  @roll(1, edit gravel, starts[1])
+  @roll_wheels(edit gravel, starts[0], starts[1])
 }
 
 // How many columns an axle has entered since it was in this one.
@@ -130,85 +130,92 @@ fn Vehicle.bounce(edit self, index: End, gravel: Gravel, seconds: F32) {
 
 // The mean of how far the gravel reaches into an axle's two treads.
 fn Vehicle.squash_of(self, axle: End, road: Gravel) -> F32 {
-  grains = @treads(axle).sum(wheel => wheel.squash(road))
+  grains = @tread(axle, 0).squash(road) + @tread(axle, 1).squash(road)
   F32(grains) / F32(2 * (2 * tread.half_width + 1) * gravel.grains_per_meter)
 }
 
-// Works on the gravel that an axle has met since it was in the column `start`.
-fn Vehicle.roll(edit self, axle: End, edit road: Gravel, start: Column) {
-  claim @axles[axle].is_flying == @is_clear(axle, start, old road)
-  claim if @axles[axle].is_flying { identical(road, old road) and @axles[axle].shoved == 0 }
-  claim every spot: Spot {
-    road.depth(spot) >= (old road).depth(spot) or @could_cut(axle, start, road, spot)
-  }
+// `front` and `back` are the columns that the axles were in before the step.
+fn Vehicle.roll_wheels(edit self, edit road: Gravel, front: Column, back: Column) {
+  claim @is_flying() == @is_all_clear(front, back, old road)
+  claim if @is_flying() { identical(road, old road) }
+  claim @has_cut_all(front, back, old road, road)
 
-  if not @meets_gravel(axle, start, road) {
-    (@axles[axle].is_flying, @axles[axle].shoved) = (true, 0)
-    return
-  }
-
-  if @columns_from(start, axle) > 0 { @axles[axle].shoved = @dig(axle, start, edit road) }
-  @axles[axle].is_flying = false
+  front_wheels = [@roll(0, 0, edit road, front), @roll(0, 1, edit road, front)]
+  back_wheels = [@roll(1, 0, edit road, back), @roll(1, 1, edit road, back)]
+  (@axles[0].wheels, @axles[1].wheels) = (front_wheels, back_wheels)
 }
 
-fn Vehicle.meets_gravel(self, axle: End, start: Column, road: Gravel) -> Bool {
-  claim result == not @is_clear(axle, start, road)
+// Works on the gravel that a wheel has met since it was in the column `start`.
+fn Vehicle.roll(self, axle: End, side: Side, edit road: Gravel, start: Column) -> Wheel {
+  claim result.is_flying == @is_clear(axle, side, start, old road)
+  claim if result.is_flying { identical(road, old road) and result.shoved == 0 }
+  claim every spot: Spot {
+    road.depth(spot) >= (old road).depth(spot) or @could_cut(axle, side, start, road, spot)
+  }
+
+  if not @meets_gravel(axle, side, start, road) { return Wheel { is_flying: true, shoved: 0 } }
+
+  shoved = if @columns_from(start, axle) > 0 {
+    @dig(axle, side, start, edit road)
+  } else {
+    @axles[axle].wheels[side].shoved
+  }
+
+  Wheel { is_flying: false, shoved }
+}
+
+fn Vehicle.meets_gravel(self, axle: End, side: Side, start: Column, road: Gravel) -> Bool {
+  claim result == not @is_clear(axle, side, start, road)
 
   for back in 0..max(@columns_from(start, axle), 1) {
     invariant every done in 0..back {
       every spot: Spot {
-        if @was_over(axle, done, spot) { road.depth(spot) <= gravel.depth_at(@underside(axle)) }
+        if @was_over(axle, side, done, spot) {
+          road.depth(spot) <= gravel.depth_at(@underside(axle))
+        }
       }
     }
 
-    [far, near] = @treads(axle, back: back)
-    if far.squash(road) > 0 or near.squash(road) > 0 { return true }
+    if @tread(axle, side, back: back).squash(road) > 0 { return true }
   }
 
   false
 }
 
-// Each wheel digs each column once, as it enters it, however long the steps are.
-fn Vehicle.dig(self, axle: End, start: Column, edit road: Gravel) -> Int {
+// A wheel digs each column once, as it enters it, however long the steps are.
+fn Vehicle.dig(self, axle: End, side: Side, start: Column, edit road: Gravel) -> Int {
   claim every spot: Spot {
-    road.depth(spot) >= (old road).depth(spot) or @could_cut(axle, start, road, spot)
+    road.depth(spot) >= (old road).depth(spot) or @could_cut(axle, side, start, road, spot)
   }
 
   var shoved = 0
   for back in reverse 0..@columns_from(start, axle) {
     invariant every spot: Spot {
-      road.depth(spot) >= (old road).depth(spot) or @could_cut(axle, start, road, spot)
+      road.depth(spot) >= (old road).depth(spot) or @could_cut(axle, side, start, road, spot)
     }
 
-    [far, near] = @treads(axle, back: back)
-    shoved = far.roll(edit road)
-    shoved += near.roll(edit road)
+    shoved = @tread(axle, side, back: back).roll(edit road)
   }
 
   shoved
 }
 
-// The bottoms of an axle's two wheels, here or some columns back. The push of the tires, the
-// digging and what counts as flying all come from these.
-fn Vehicle.treads(self, axle: End, back: Column = 0) -> [Tread; 2] {
-  claim result[0].underside == result[1].underside == gravel.depth_at(@underside(axle))
+// The bottom of a wheel, here or some columns back. The push of the tire, the digging and what
+// counts as flying all come from this.
+fn Vehicle.tread(self, axle: End, side: Side, back: Column = 0) -> Tread {
+  claim result.underside == gravel.depth_at(@underside(axle))
   claim every spot: Spot {
-    @was_over(axle, back, spot)
-      == (tread.covers(result[0].middle, spot) or tread.covers(result[1].middle, spot))
+    @was_over(axle, side, back, spot) == tread.covers(result.middle, spot)
   }
 
   // Multiplying by the heading's sign, here and in `columns_from`, can slow the JavaScript by half.
   column = if @heading == :right { @column(axle) - back } else { @column(axle) + back }
-  underside = gravel.depth_at(@underside(axle))
-  [far, near] = @wheel_rows()
-  wheel = Tread {
-    middle: grid.spot(column, far),
-    underside,
+  Tread {
+    middle: grid.spot(column, @wheel_rows()[side]),
+    underside: gravel.depth_at(@underside(axle)),
     heading: @heading,
     softness: @kind.softness,
   }
-
-  [wheel, Tread { ..wheel, middle: grid.spot(column, near) }]
 }
 
 // The middle rows of the far wheels and of the near ones.
@@ -224,31 +231,78 @@ pub fn Vehicle.underside(self, axle: End) -> F32 {
   @axles[axle].hub.height - @kind.radius * reach
 }
 
+pub fn Vehicle.flying_wheels(self) -> Int {
+  @axles.sum(axle => axle.wheels.count(wheel => wheel.is_flying))
+}
+
 // ## What the claims mean by touching
 
-pub spec fn Vehicle.is_flying(self) -> Bool { @axles[0].is_flying and @axles[1].is_flying }
-
-// The spot was under one of an axle's wheels when that was some columns back.
-spec fn Vehicle.was_over(self, axle: End, back: Column, spot: Spot) -> Bool {
-  [far, near] = @wheel_rows()
-  column = @column(axle) - @heading.sign * back
-  tread.covers(grid.spot(column, far), spot) or tread.covers(grid.spot(column, near), spot)
+pub spec fn Vehicle.is_flying(self) -> Bool {
+  every axle in @axles { axle.wheels[0].is_flying and axle.wheels[1].is_flying }
 }
 
-// The spot is under one of an axle's wheels, in its column or in one that it entered after `start`.
-spec fn Vehicle.is_over(self, axle: End, start: Column, spot: Spot) -> Bool {
-  any back in 0..max(@columns_from(start, axle), 1) { @was_over(axle, back, spot) }
+// The spot was under a wheel when that was some columns back.
+spec fn Vehicle.was_over(self, axle: End, side: Side, back: Column, spot: Spot) -> Bool {
+  tread.covers(grid.spot(@column(axle) - @heading.sign * back, @wheel_rows()[side]), spot)
 }
 
-// No gravel under an axle's wheels reaches up to them.
-spec fn Vehicle.is_clear(self, axle: End, start: Column, road: Gravel) -> Bool {
+// The spot is under a wheel, in its column or in one that it entered after `start`.
+spec fn Vehicle.is_over(self, axle: End, side: Side, start: Column, spot: Spot) -> Bool {
+  any back in 0..max(@columns_from(start, axle), 1) { @was_over(axle, side, back, spot) }
+}
+
+// No gravel under a wheel reaches up to it.
+spec fn Vehicle.is_clear(self, axle: End, side: Side, start: Column, road: Gravel) -> Bool {
   every spot: Spot {
-    if @is_over(axle, start, spot) { road.depth(spot) <= gravel.depth_at(@underside(axle)) }
+    if @is_over(axle, side, start, spot) { road.depth(spot) <= gravel.depth_at(@underside(axle)) }
   }
 }
 
-// The spot is under one of an axle's wheels, and what's left of it all but reaches the wheel.
-spec fn Vehicle.could_cut(self, axle: End, start: Column, road: Gravel, spot: Spot) -> Bool {
-  @is_over(axle, start, spot)
+spec fn Vehicle.is_all_clear(self, front: Column, back: Column, road: Gravel) -> Bool {
+  @is_clear(0, 0, front, road)
+    and @is_clear(0, 1, front, road)
+    and @is_clear(1, 0, back, road)
+    and @is_clear(1, 1, back, road)
+}
+
+// The spot is under a wheel, and what's left of it all but reaches the wheel.
+spec fn Vehicle.could_cut(
+  self,
+  axle: End,
+  side: Side,
+  start: Column,
+  road: Gravel,
+  spot: Spot,
+) -> Bool {
+  @is_over(axle, side, start, spot)
     and road.depth(spot) >= gravel.depth_at(@underside(axle)) - tread.deepest_cut
+}
+
+// The same, of a wheel that counts as being on the ground.
+spec fn Vehicle.has_cut(
+  self,
+  axle: End,
+  side: Side,
+  start: Column,
+  road: Gravel,
+  spot: Spot,
+) -> Bool {
+  not @axles[axle].wheels[side].is_flying and @could_cut(axle, side, start, road, spot)
+}
+
+// One of the four wheels has cut each cell that has lost gravel.
+spec fn Vehicle.has_cut_all(
+  self,
+  front: Column,
+  back: Column,
+  before: Gravel,
+  after: Gravel,
+) -> Bool {
+  every spot: Spot {
+    after.depth(spot) >= before.depth(spot)
+      or @has_cut(0, 0, front, after, spot)
+      or @has_cut(0, 1, front, after, spot)
+      or @has_cut(1, 0, back, after, spot)
+      or @has_cut(1, 1, back, after, spot)
+  }
 }

@@ -1,4 +1,4 @@
-import ./tracks { drive_and_watch, is_in_front, rippled_road }
+import ./tracks { drive_and_watch, is_beside, rippled_road }
 
 const step_seconds: F32 = 1.0 / 120.0
 
@@ -18,7 +18,7 @@ test "a vehicle that's dropped comes to rest on its tires" {
   var vehicle = parked(each(Kind.car, Kind.truck, Kind.square), drop: 2), road = Gravel()
   drive_for(edit vehicle, edit road, 600, speed: 0)
   for index, axle in vehicle.axles {
-    expect 0.05 < vehicle.squash_of(index, road) < 0.11 and not axle.is_flying
+    expect 0.05 < vehicle.squash_of(index, road) < 0.11 and vehicle.flying_wheels() == 0
     expect axle.hub.speed.abs() < 0.01 and (axle.hub.height - axle.body.height).abs() < 0.01
   }
 }
@@ -44,7 +44,7 @@ test "a truck moves more gravel than a car" {
     var vehicle = parked(kind), road = Gravel()
     drive_for(edit vehicle, edit road, 300, speed: 6)
     vehicle.drive(edit road, 0.1, step_seconds)
-    vehicle.axles[0].shoved
+    vehicle.axles[0].wheels.sum(wheel => wheel.shoved)
   })
 
   expect moved[1] > moved[0] * 3 / 2 > 0
@@ -82,7 +82,7 @@ test "a wheel that crosses the loop's seam works on each column once" {
   expect road.at(grid.spot(200, 82)) == Gravel().at(grid.spot(200, 82))
 }
 
-test "on a rippled road, an axle moves no gravel in any step in which it counts as flying" {
+test "on a rippled road, a wheel moves no gravel in any step in which it counts as flying" {
   set_time_limit(120s)
   (speed, spacing) = each((F32(6), 10), (F32(10), 16))
   var vehicle = parked(each(Kind.car, Kind.truck, Kind.square)), road = rippled_road(spacing)
@@ -90,18 +90,20 @@ test "on a rippled road, an axle moves no gravel in any step in which it counts 
   for _ in 0..1200 {
     dug = drive_and_watch(edit vehicle, edit road, speed * step_seconds, step_seconds)
     for index, axle in vehicle.axles {
-      has_dug = dug.any(cell => is_in_front(vehicle, cell.spot) == (index == 0))
-      if axle.is_flying {
-        expect not has_dug and axle.shoved == 0
-        flights += 1
-      }
+      for side, wheel in axle.wheels {
+        has_dug = dug.any(cell => is_beside(vehicle, index, side, cell.spot))
+        if wheel.is_flying {
+          expect not has_dug and wheel.shoved == 0
+          flights += 1
+        }
 
-      if has_dug { digs += 1 }
+        if has_dug { digs += 1 }
+      }
     }
   }
 
-  // A truck flies least, and at the lower speed only in some 17 steps.
-  expect flights > 10 and digs > 500
+  // A truck's wheels fly least, at the lower speed.
+  expect flights > 20 and digs > 1000
 }
 
 test "four wheels that are sunk as far take the same bite, and throw it the way that they drive" {
@@ -125,5 +127,5 @@ test "four wheels that are sunk as far take the same bite, and throw it the way 
     }
   }
 
-  expect vehicle.axles.all(axle => axle.shoved == 14 * bite)
+  expect vehicle.axles.all(axle => axle.wheels.all(wheel => wheel.shoved == 7 * bite))
 }
