@@ -39,3 +39,31 @@ test "the blade isn't dragged between one press and the next" {
   hand.move_to(edit road, vec2(15, 7))
   expect road == Gravel()
 }
+
+// A new road, after the blade has been dragged over it in a single move of the pointer.
+fn swiped(from: Vec2, to: Vec2) -> Gravel {
+  var hand = holding(:blade), road = Gravel()
+  hand.press(edit road, from)
+  hand.move_to(edit road, to)
+  road
+}
+
+const untouched = Gravel().at(grid.spot(0, 0))
+
+fn is_graded(road: Gravel, column: Int, row: Int) -> Bool {
+  road.at(grid.spot(column, row)) != untouched
+}
+
+test "a swipe of more than half the loop grades the road that it crossed, and not the rest" {
+  road = swiped(vec2(5, 7), vec2(30, 7))
+  expect [20, 180, 350].map(column => is_graded(road, column, 70)) == [false, true, false]
+}
+
+test "a swipe that ends in the desert grades the road as far as its edge" {
+  expect is_graded(swiped(vec2(5, 7), vec2(15, 17)), 100, 120)
+}
+
+test "a swipe that starts in the sky grades nothing before it reaches the road" {
+  road = swiped(vec2(5, -9), vec2(15, 1))
+  expect [100, 145].map(column => is_graded(road, column, 5)) == [false, true]
+}
