@@ -67,3 +67,34 @@ test "a swipe that starts in the sky grades nothing before it reaches the road" 
   road = swiped(vec2(5, -9), vec2(15, 1))
   expect [100, 145].map(column => is_graded(road, column, 5)) == [false, true]
 }
+
+// A place that a wide window shows, in whole meters. It may be in the sky or the desert.
+data Place { along: Along, across: Across }
+type Along = Int where -8 <= it <= 48
+type Across = Int where -8 <= it <= 23
+
+fn Place.middle(self) -> Vec2 { vec2(F32(@along), F32(@across)) + 0.05 }
+
+test "the blade grades all along the pointer's line, and nowhere else" (from: Place, to: Place) {
+  set_time_limit(120s)
+  road = swiped(from.middle(), to.middle())
+
+  // The blade moves in whole cells, so it may be a cell or two from the line.
+  var is_near = List.filled(grid.cell_count, false)
+  for k in 0..=600 {
+    at = from.middle().mix(to.middle(), F32(k) / 600)
+    (column, row) = (grid.cell_at(at.x), grid.cell_at(at.y))
+    if 2 <= row < grid.rows - 2 and from != to {
+      expect any right in -1..=1 { is_graded(road, column + right, row) }
+    }
+
+    if row < -2 or row >= grid.rows + 2 { continue }
+    for right in -2..=2 {
+      for down in -24..=24 {
+        is_near[grid.spot(column + right, row + down).index()] = true
+      }
+    }
+  }
+
+  expect every index, cell in road.cells { is_near[index] or cell == untouched }
+}

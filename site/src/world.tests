@@ -45,6 +45,21 @@ test "a ride ends when the last vehicle is taken away" {
   expect not world.is_riding
 }
 
+test "a blade that's held during a ride is carried over the loop's seam, and no farther" {
+  var world = small_world()
+  world.obey(:set_speed(36))
+  world.obey(:toggle_ride)
+  for _ in 0..60 { world.advance(0.05) }
+
+  // The car is now near column 350, and the blade is put down at column 364, in the other lane.
+  world.obey(:take_tool(:blade))
+  world.obey(:press(vec2(0.5, 0)))
+  for _ in 0..20 { world.advance(0.05) }
+  packings =
+    [300, 399, 0, 20, 100, 200].map(column => world.road.gravel.at(grid.spot(column, 58)).packing)
+  expect packings == [60, 25, 25, 25, 60, 60]
+}
+
 test "a new road is level" {
   var world = small_world()
   world.obey(:press(vec2(0.5, 0.5)))
