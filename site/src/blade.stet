@@ -1,7 +1,7 @@
 // The grading blade, which lies across the road. It shaves gravel off whatever stands above its
 // edge, carries it along, and lets it fall into whatever lies below.
 import ./gravel { Gravel, level_depth }
-import ./grid { Spot }
+import ./grid { Line, Row, Spot }
 
 // The blade covers its middle row, and this many on each side.
 pub const half_width = 22
@@ -16,22 +16,29 @@ const grains_per_rise = 3000
 // Cutting breaks up the crust, which is why a graded road ripples again so quickly.
 const graded_packing = 25
 
-// Drags the blade in a straight line, by the shorter way round the loop.
-pub fn drag(edit gravel: Gravel, from: Spot, to: Spot) {
+// Where the blade's middle is. Columns count on past the end of the loop, so that two positions say
+// which way it went, and a row may be beyond the gravel.
+pub data Position { column: Line, row: Line }
+
+// Drags the blade in a straight line. It works wherever its middle is over the gravel.
+pub fn drag(edit gravel: Gravel, from: Position, to: Position) {
   claim every spot: Spot {
-    min(from.row, to.row) - half_width <= spot.row <= max(from.row, to.row) + half_width
-      or gravel.at(spot) == (old gravel).at(spot)
+    is_between(from, to, spot) or gravel.at(spot) == (old gravel).at(spot)
   }
 
-  right = grid.columns_between(from.column, to.column)
-  down = to.row - from.row
+  (right, down) = (to.column - from.column, to.row - from.row)
   steps = max(right.abs(), down.abs())
   for step in 1..=steps {
-    grade(
-      edit gravel,
-      grid.spot(from.column + right * step / steps, from.row + down * step / steps),
-    )
+    row = Row.of(from.row + down * step / steps) else continue
+    grade(edit gravel, grid.spot(from.column + right * step / steps, row))
   }
+}
+
+// The spot is in a column from one position to the other, and in a row that the blade reaches.
+spec fn is_between(from: Position, to: Position, spot: Spot) -> Bool {
+  from_left = (spot.column - min(from.column, to.column)).floor_mod(grid.columns)
+  from_left <= (to.column - from.column).abs()
+    and min(from.row, to.row) - half_width <= spot.row <= max(from.row, to.row) + half_width
 }
 
 fn grade(edit gravel: Gravel, middle: Spot) {

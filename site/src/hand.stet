@@ -1,6 +1,6 @@
 // The viewer's hand, and the tool that's in it. Places are on level ground, in meters.
 import shading { Vec2, vec2 }
-import ./blade
+import ./blade { Position }
 import ./gravel { Gravel }
 import ./grid { Spot }
 import ./shovel
@@ -40,10 +40,19 @@ pub fn Hand.move_to(edit self, edit gravel: Gravel, place: Vec2) {
   if not @is_pressed { return }
 
   if @tool == :blade {
-    if is_on_gravel(place) { blade.drag(edit gravel, spot_under(from), spot_under(place)) }
+    blade.drag(edit gravel, position_of(from), position_of(place))
   } else if offset(@last_shoveled, place).length() > shovel_stride {
     @shovel(edit gravel, place)
   }
+}
+
+// Follows the road as it slides under a pointer that's held still. The camera jumps by a lap where
+// the loop closes, and that isn't a drag.
+pub fn Hand.drift_to(edit self, edit gravel: Gravel, place: Vec2) {
+  from = @place else return
+  laps = ((place.x - from.x) / grid.length).round()
+  @place = from + vec2(laps * grid.length, 0)
+  @move_to(edit gravel, place)
 }
 
 fn Hand.shovel(edit self, edit gravel: Gravel, place: Vec2) {
@@ -59,7 +68,10 @@ fn Hand.shovel(edit self, edit gravel: Gravel, place: Vec2) {
 
 pub fn is_on_gravel(place: Vec2) -> Bool { 0 <= place.y < grid.width }
 
-// A place beyond the gravel counts as its edge.
 fn spot_under(place: Vec2) -> Spot { grid.spot(grid.cell_at(place.x), grid.cell_at(place.y)) }
+
+fn position_of(place: Vec2) -> Position {
+  Position { column: grid.cell_at(place.x), row: grid.cell_at(place.y) }
+}
 
 fn offset(from: Vec2, to: Vec2) -> Vec2 { vec2(grid.shortest_way(from.x, to.x), to.y - from.y) }

@@ -108,9 +108,7 @@ pub fn World.advance(edit self, seconds: F32) {
   // In a time-lapse, solid traffic would flicker and hide the ripples, so it fades to a ghost.
   opacity: F32 = if @pace == :fast and not @is_riding { 0.12 } else { 1 }
   @traffic_opacity = mix(@traffic_opacity, opacity, min(seconds * 6, 1))
-
-  // When the camera moves, the road slides under a pointer that's held still.
-  if @hand.place is not none { @hand.move_to(edit @road.gravel, @place_under(@pointer)) }
+  @hand.drift_to(edit @road.gravel, @place_under(@pointer))
 }
 
 fn World.pass_time(edit self, seconds: F32) {
