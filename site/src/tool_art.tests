@@ -9,3 +9,13 @@ test "the blade's load is heaped on the side that it's dragged toward" {
   expect 10 < (heap.center.x - 20) * way < 10.5
   expect 0.2 < heap.half.z * 2 < 0.35
 }
+
+test "a blade that's dragged left a pixel at a time pushes its load, and doesn't pull it" {
+  var hand = Hand(), road = Gravel()
+  hand.tool = :blade
+  hand.press(edit road, vec2(20, 7))
+  for pixel in 1..=160 { hand.move_to(edit road, vec2(20 - F32(pixel) / 32, 7)) }
+
+  heap = blade_slabs(hand, road).first_where(part => part.finish == :rough) else panic("no heap")
+  expect heap.center.x < 15
+}
