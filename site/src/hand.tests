@@ -98,3 +98,30 @@ test "the blade grades all along the pointer's line, and nowhere else" (from: Pl
 
   expect every index, cell in road.cells { is_near[index] or cell == untouched }
 }
+
+// Some moves of the pointer in one direction, which are each of this many millimeters.
+data Stroke { is_right: Bool, moves: Moves, millimeters: Millimeters }
+type Moves = Int where 1 <= it <= 60
+type Millimeters = Int where 1 <= it <= 30_000
+
+test "the hand faces the way of any stroke of 5 cm, in moves of any size" (strokes: [Stroke; 4]) {
+  var hand = holding(:blade), road = Gravel(), along: F32 = 20
+  hand.move_to(edit road, vec2(along, 7))
+  for stroke in strokes {
+    way: F32 = if stroke.is_right { 1 } else { -1 }
+    for _ in 0..stroke.moves {
+      along += way * F32(stroke.millimeters) / 1000
+      hand.move_to(edit road, vec2(along, 7))
+    }
+
+    if stroke.moves * stroke.millimeters >= 50 { expect hand.heading == way }
+  }
+}
+
+test "a hand that trembles doesn't turn the blade" {
+  var hand = holding(:blade), road = Gravel()
+  for k in 0..20 {
+    hand.move_to(edit road, vec2(20 - F32(k % 2) * 0.03, 7))
+    expect hand.heading == 1
+  }
+}
