@@ -10,6 +10,9 @@ pub type Tool = bump | pothole | blade
 // A dragged shovel works again each time that it has gone this far.
 const shovel_stride: F32 = 2.2
 
+// The hand turns round once it has gone this far backward, so that a tremble doesn't turn it.
+const turning_distance: F32 = 0.04
+
 // `heading` is 1 if the hand last moved to the right, and -1 if to the left. `ran_out` says that
 // the shoulders were too bare for the last bump.
 pub type Hand {
@@ -19,6 +22,7 @@ pub type Hand {
   pub readonly heading: F32 = 1,
   pub readonly ran_out: Bool = false,
   last_shoveled: Vec2 = Vec2.zero(),
+  gone_backward: F32 = 0,
 }
 
 pub fn Hand.new() -> Hand { Hand {} }
@@ -36,7 +40,7 @@ pub fn Hand.leave(edit self) { (@place, @is_pressed) = (none, false) }
 pub fn Hand.move_to(edit self, edit gravel: Gravel, place: Vec2) {
   from = @place else place
   @place = place
-  if (place.x - from.x).abs() > 0.04 { @heading = shading.sign(offset(from, place).x) }
+  @steer(place.x - from.x)
   if not @is_pressed { return }
 
   if @tool == :blade {
@@ -53,6 +57,11 @@ pub fn Hand.drift_to(edit self, edit gravel: Gravel, place: Vec2) {
   laps = ((place.x - from.x) / grid.length).round()
   @place = from + vec2(laps * grid.length, 0)
   @move_to(edit gravel, place)
+}
+
+fn Hand.steer(edit self, right: F32) {
+  @gone_backward = max(@gone_backward - right * @heading, 0)
+  if @gone_backward > turning_distance { (@heading, @gone_backward) = (-@heading, 0) }
 }
 
 fn Hand.shovel(edit self, edit gravel: Gravel, place: Vec2) {
