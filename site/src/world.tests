@@ -1,4 +1,5 @@
 import shading { vec2 }
+import ./report { Report }
 
 // One car on a level road, which is much quicker to make than a world with a head start.
 fn small_world() -> World {
@@ -65,6 +66,36 @@ test "a new road is level" {
   world.obey(:press(vec2(0.5, 0.5)))
   world.obey(:resurface)
   expect world.road.gravel == Gravel()
+}
+
+// Covers most of the road in bumps, which takes all the gravel from the shoulders.
+fn use_up_shoulders(edit world: World) {
+  for k in 0..90 {
+    world.obey(:press(vec2(F32(k % 17) / 20, 0.44 + F32(k / 17 % 3) * 0.134)))
+  }
+
+  world.obey(:release)
+}
+
+test "the notice that the shoulders are bare goes when the road is new" {
+  var world = small_world()
+  use_up_shoulders(edit world)
+  expect Report.of(world).are_shoulders_bare
+
+  world.obey(:resurface)
+  expect not Report.of(world).are_shoulders_bare
+}
+
+test "gravel that has slid back onto bare shoulders makes a whole bump" {
+  var world = small_world()
+  use_up_shoulders(edit world)
+  world.advance(1)
+  before = world.road.gravel.liters().shoulders
+  expect before > 1000
+
+  world.obey(:press(vec2(0.9, 0.574)))
+  fetched = before - world.road.gravel.liters().shoulders
+  expect 484 <= fetched <= 486 and not Report.of(world).are_shoulders_bare
 }
 
 // What a viewer can do. A drag may go well beyond the window.
