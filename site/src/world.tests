@@ -98,6 +98,39 @@ test "gravel that has slid back onto bare shoulders makes a whole bump" {
   expect 484 <= fetched <= 486 and not Report.of(world).are_shoulders_bare
 }
 
+// Some gravel in one row of the shoulders, which are counted from 0 to 23.
+data Strip { row: ShoulderRow, start: grid.Column, length: grid.Column, depth: StripDepth }
+type ShoulderRow = Int where 0 <= it < 24
+type StripDepth = Int where 0 <= it <= 300_000
+
+test "a bump is whole wherever the shoulders' gravel lies, and the notice says when it won't be" (
+  strips: List<Strip>,
+  has_tried_before: Bool,
+) {
+  set_time_limit(120s)
+  var world = small_world()
+  world.obey(:press(vec2(0.2, 0.574)))
+  whole = Gravel().ledger().shoulders - world.road.gravel.ledger().shoulders
+
+  rows = List.filled_by(grid.rows, row => row).filter(row => grid.spot(0, row).is_on_shoulder())
+  for row in rows {
+    for column in 0..grid.columns { world.road.gravel.scrape(grid.spot(column, row), 300_000) }
+  }
+
+  if has_tried_before { world.obey(:press(vec2(0.5, 0.574))) }
+  for strip in strips {
+    for k in 0..strip.length {
+      world.road.gravel.spread(grid.spot(strip.start + k, rows[strip.row]), strip.depth)
+    }
+  }
+
+  before = world.road.gravel.ledger().shoulders
+  expect Report.of(world).are_shoulders_bare == (before < whole)
+
+  world.obey(:press(vec2(0.8, 0.574)))
+  expect before - world.road.gravel.ledger().shoulders == min(before, whole)
+}
+
 // What a viewer can do. A drag may go well beyond the window.
 type Act = tool(Tool) | drag(i8, i8, i8, i8) | more(Kind) | fewer(Kind) | speed(Speed) | ride
 
