@@ -10,9 +10,9 @@ fn roughness(road: Gravel, row: Int) -> F32 {
 
 test "the blade cuts down a bump and fills a pothole, and leaves other rows alone" {
   var road = Gravel()
-  _ = shovel.heap(edit road, grid.spot(200, 70))
+  shovel.heap(edit road, grid.spot(200, 70))
   shovel.dig(edit road, grid.spot(230, 70))
-  _ = shovel.heap(edit road, grid.spot(215, 116))
+  shovel.heap(edit road, grid.spot(215, 116))
   drag(edit road, at(100), at(260))
 
   expect roughness(road, 70) < 0.025

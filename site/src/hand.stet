@@ -13,14 +13,12 @@ const shovel_stride: F32 = 2.2
 // The hand turns round once it has gone this far backward, so that a tremble doesn't turn it.
 const turning_distance: F32 = 0.04
 
-// `heading` is 1 if the hand last moved to the right, and -1 if to the left. `ran_out` says that
-// the shoulders were too bare for the last bump.
+// `heading` is 1 if the hand last moved to the right, and -1 if to the left.
 pub type Hand {
   pub tool: Tool = :bump,
   pub readonly place: Vec2? = none,
   pub readonly is_pressed: Bool = false,
   pub readonly heading: F32 = 1,
-  pub readonly ran_out: Bool = false,
   last_shoveled: Vec2 = Vec2.zero(),
   gone_backward: F32 = 0,
 }
@@ -66,10 +64,9 @@ fn Hand.steer(edit self, right: F32) {
 
 fn Hand.shovel(edit self, edit gravel: Gravel, place: Vec2) {
   @last_shoveled = place
-  @ran_out = false
   if not is_on_gravel(place) { return }
   match @tool {
-    :bump => @ran_out = not shovel.heap(edit gravel, spot_under(place))
+    :bump => shovel.heap(edit gravel, spot_under(place))
     :pothole => shovel.dig(edit gravel, spot_under(place))
     :blade => {}
   }

@@ -1,6 +1,7 @@
 // The settings and the figures that the page shows in words.
 import ./gravel { Ledger }
 import ./hand { Tool }
+import ./shovel
 import ./survey { Ripples }
 import ./vehicle { Kind }
 import ./world { Pace, Speed, World }
@@ -28,7 +29,7 @@ pub fn Report.of(world: World) -> Report {
     ripples: survey.measure(world.road.gravel),
     airborne: world.road.traffic.airborne,
     liters: world.road.gravel.liters(),
-    are_shoulders_bare: world.hand.ran_out,
+    are_shoulders_bare: not shovel.has_enough_for_bump(world.road.gravel),
   }
 }
 

@@ -13,23 +13,30 @@ const bump_grains: F32 = 260_000
 // Bumps can be piled on each other, but only up to this depth.
 const highest_pile = level_depth + 420_000
 
-// Returns false if the shoulders couldn't give half of what was needed.
-pub fn heap(edit gravel: Gravel, middle: Spot) -> Bool {
+// The grains in a whole bump.
+const whole_bump = oval(grid.spot(0, grid.rows / 2)).sum(cell => cell.1 / shovelfuls * shovelfuls)
+
+pub fn has_enough_for_bump(gravel: Gravel) -> Bool { gravel.ledger().shoulders >= whole_bump }
+
+// The bump comes up short only if it takes all that the shoulders have.
+pub fn heap(edit gravel: Gravel, middle: Spot) {
   claim is_fetched(old gravel, gravel)
 
-  var needed = 0, fetched = 0
+  var emptied = 0
   for number, (spot, grains) in oval(middle) {
-    before = gravel.depth(spot)
-    shovelful = max(min(grains, highest_pile - before), 0) / shovelfuls
+    shovelful = max(min(grains, highest_pile - gravel.depth(spot)), 0) / shovelfuls
+    wanted = gravel.depth(spot) + shovelful * shovelfuls
     for k in 0..shovelfuls {
       gravel.move(shoulder_spot(middle, number, k), spot, shovelful)
     }
 
-    needed += shovelful * shovelfuls
-    fetched += gravel.depth(spot) - before
+    // What those cells lacked is made up by emptying the shoulders' cells in turn.
+    while gravel.depth(spot) < wanted and emptied < shovelfuls * grid.columns {
+      source = shoulder_spot(middle, emptied / shovelfuls, emptied % shovelfuls)
+      gravel.move(source, spot, wanted - gravel.depth(spot))
+      if gravel.depth(source) == 0 { emptied += 1 }
+    }
   }
-
-  fetched * 2 >= needed
 }
 
 pub fn dig(edit gravel: Gravel, middle: Spot) {
@@ -73,6 +80,7 @@ fn oval(middle: Spot) -> List<(Spot, Size)> {
 const shovelfuls = 2 * grid.shoulder_rows
 
 // The shovelfuls are scattered all along the shoulders, so that they leave no hole or heap.
+// 153 has no factor in common with the number of columns, so the cell numbers reach every column.
 fn shoulder_spot(middle: Spot, cell_number: Int, shovelful: Int) -> Spot {
   row = if shovelful < grid.shoulder_rows { shovelful } else { grid.rows - shovelfuls + shovelful }
   grid.spot(middle.column + cell_number * 153 + shovelful * shovelful * 37, row)

@@ -2,7 +2,8 @@ const middle = grid.spot(100, 70)
 
 test "a bump stands where it's put, and its gravel comes from the shoulders" {
   var road = Gravel()
-  expect heap(edit road, middle)
+  heap(edit road, middle)
+  expect has_enough_for_bump(road)
   expect (road.height(middle) - 0.26).abs() < 0.001
   expect road.height(grid.spot(100, 85)) > 0.05 and road.height(grid.spot(110, 70)) == 0
 
@@ -21,7 +22,7 @@ test "a pothole's gravel is spread thinly over the shoulders" {
 test "bumps can't be piled without limit, and a pothole stops at the bottom of the gravel" {
   var piled = Gravel(), dug = Gravel()
   for _ in 0..5 {
-    expect heap(edit piled, middle)
+    heap(edit piled, middle)
     dig(edit dug, middle)
   }
 
@@ -38,6 +39,7 @@ test "bare shoulders have nothing to build a bump with" {
     }
   }
 
-  expect not heap(edit road, middle)
+  expect not has_enough_for_bump(road)
+  heap(edit road, middle)
   expect road.height(middle) == 0
 }

@@ -63,7 +63,7 @@ pub fn World.new() -> World {
   var world = World { road: Road(), hand: Hand() }
   for _ in 0..starting_cars { world.road.traffic.add(:car) }
   for (column, row) in [(60, 98), (90, 122), (330, 52), (300, 28)] {
-    _ = shovel.heap(edit world.road.gravel, grid.spot(column, row))
+    shovel.heap(edit world.road.gravel, grid.spot(column, row))
   }
 
   world.road.run(38, world.meters_a_second())
