@@ -19,3 +19,22 @@ test "ripples are measured from crest to crest, and from trough to crest" {
   ripples = measure(corrugated(16, 25_000)) else panic("no ripples were found")
   expect (ripples.spacing - 1.6).abs() < 0.001 and (ripples.height - 0.05).abs() < 0.001
 }
+
+// A level road with three crests across it, which are 1.2 meters apart and each taller than the
+// last.
+fn three_crests(first: Int) -> Gravel {
+  var road = Gravel()
+  for row in 0..grid.rows {
+    for k in 0..3 {
+      column = first + k * 12
+      road.move(grid.spot(column - 6, row), grid.spot(column, row), 20_000 * (k + 1))
+    }
+  }
+
+  road
+}
+
+test "ripples that lie over the loop's seam are measured like any others" {
+  ripples = measure(three_crests(each(100, 380, 392))) else panic("no ripples were found")
+  expect (ripples.spacing - 1.2).abs() < 0.001 and (ripples.height - 0.1).abs() < 0.001
+}
