@@ -38,3 +38,27 @@ test "ripples that lie over the loop's seam are measured like any others" {
   ripples = measure(three_crests(each(100, 380, 392))) else panic("no ripples were found")
   expect (ripples.spacing - 1.2).abs() < 0.001 and (ripples.height - 0.1).abs() < 0.001
 }
+
+// Gravel that's moved a little way along every row, which makes a crest and a trough.
+data Ridge { column: Near, from_behind: Near, grains: RidgeGrains }
+type Near = Int where -30 <= it <= 30
+type RidgeGrains = Int where 0 <= it <= 150_000
+
+fn ridged(ridges: [Ridge], shift: Int) -> Gravel {
+  var road = Gravel()
+  for ridge in ridges {
+    for row in 0..grid.rows {
+      column = ridge.column + shift
+      road.move(grid.spot(column - ridge.from_behind, row), grid.spot(column, row), ridge.grains)
+    }
+  }
+
+  road
+}
+
+test "the figures are the same wherever on the loop the ripples lie" (
+  ridges: [Ridge; 6],
+  shift: Near,
+) {
+  expect measure(ridged(ridges, shift)) == measure(ridged(ridges, 200))
+}
