@@ -2,8 +2,8 @@
 import ./gravel { Gravel }
 import ./grid
 
-// A rise or a fall of less than this, in meters, is only roughness.
-const least_ripple: F32 = 0.03
+// A rise or a fall of less than this, in grains, is only roughness.
+const least_ripple = 30_000
 
 // A crest that's farther than this many columns from the last one begins a new patch of ripples.
 const longest_ripple = 40
@@ -11,36 +11,42 @@ const longest_ripple = 40
 // Both are means, in meters. `height` is from a trough to the next crest.
 pub data Ripples { height: F32, spacing: F32 }
 
-// `rise` is how far the crest stands above the trough before it.
-data Crest { column: Int, rise: F32 }
+// `rise` is how many grains the crest stands above the trough before it.
+data Crest { column: Int, rise: Int }
 
 // Returns none for a road that has too few ripples to speak of.
-pub fn measure(gravel: Gravel) -> Ripples? {
-  var count = 0, total_rise: F32 = 0, total_columns = 0
+pub fn measure(road: Gravel) -> Ripples? {
+  var count = 0, total_rise = 0, total_columns = 0
   for row in grid.shoulder_rows + 4..grid.rows - grid.shoulder_rows by 8 {
-    found = crests(gravel, row)
-    for k in 1..found.size {
-      apart = found[k].column - found[k - 1].column
+    found = crests(road, row)
+    for k, crest in found {
+      last = if k > 0 { found[k - 1].column } else { found[found.size - 1].column - grid.columns }
+      apart = crest.column - last
       if apart > longest_ripple { continue }
       count += 1
-      total_rise += found[k].rise
+      total_rise += crest.rise
       total_columns += apart
     }
   }
 
   if count < 8 { return none }
   Ripples {
-    height: total_rise / F32(count),
+    height: F32(total_rise) / F32(count * gravel.grains_per_meter),
     spacing: F32(total_columns) * grid.cell_meters / F32(count),
   }
 }
 
-// A crest is the highest cell between a real rise and a real fall.
-fn crests(gravel: Gravel, row: Int) -> List<Crest> {
+// A crest is the highest cell between a real rise and a real fall. The walk goes once round the
+// loop from the row's lowest cell, where no crest can be cut in two, and counts columns from there.
+fn crests(road: Gravel, row: Int) -> List<Crest> {
+  depths = List.filled_by(grid.columns, column => road.depth(grid.spot(column, row)))
+  lowest = depths.min() else panic("a row has cells")
+  start = depths.find(lowest) else panic("its lowest cell is one of them")
+
   var found = List<Crest>()
-  var trough = gravel.height(grid.spot(0, row)), top = Crest { column: 0, rise: 0 }
-  for column in 1..grid.columns {
-    rise = gravel.height(grid.spot(column, row)) - trough
+  var trough: Int = lowest, top = Crest { column: 0, rise: 0 }
+  for column in 1..=grid.columns {
+    rise = depths[(start + column) % grid.columns] - trough
     if rise > top.rise { top = Crest { column, rise } }
 
     is_past_crest = top.rise - rise > least_ripple and top.rise > least_ripple
