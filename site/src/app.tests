@@ -200,6 +200,19 @@ test "keys choose a tool, add traffic, and pause and resume" {
   expect tab.attribute("Real time", "aria-pressed") == "true"
 }
 
+test "a bump can be added with only the keyboard" {
+  set_time_limit(8m)
+  tab = open_empty_road()
+  for _ in 0..20 {
+    if not tab.is_focused(css("canvas")) { tab.press("shift+tab") }
+  }
+
+  expect tab.is_focused(css("canvas"))
+  tab.press("space")
+  wait(50ms)
+  expect tab.texts(css(".ledger dd")) == ["154,085 L", "28,315 L", "0 L"]
+}
+
 test "on a phone the controls fit, and a second finger doesn't dig" {
   set_time_limit(8m)
   tab = open_empty_road()
