@@ -213,6 +213,39 @@ test "a bump can be added with only the keyboard" {
   expect tab.texts(css(".ledger dd")) == ["154,085 L", "28,315 L", "0 L"]
 }
 
+test "each tool does the same by the keys as by the mouse" {
+  set_time_limit(8m)
+  tab = open_empty_road()
+  tab.press(each("1", "2", "3"))
+
+  // The keys start in the middle of the window, and each moves the hand by 8 of its pixels.
+  tab.press_in(css("canvas"), "down")
+  tab.key_down("space")
+  for key in ["right", "right", "right", "up", "right", "right", "left"] {
+    tab.press(key)
+    tab.key_repeat("space")
+  }
+
+  tab.key_up("space")
+  for _ in 0..6 { tab.press("left") }
+  wait(50ms)
+  by_keys = tab.texts(css(".ledger dd"))
+  expect by_keys[0] != "153,600 L"
+
+  tab.press("n")
+  tab.point_at(css("canvas"), 320.0, 208.0)
+  tab.pointer_down()
+  for (x, y) in [
+    (328, 208), (336, 208), (344, 208), (344, 200), (352, 200), (360, 200), (352, 200),
+  ] {
+    tab.point_at(css("canvas"), F64(x), F64(y))
+  }
+
+  tab.pointer_up()
+  wait(50ms)
+  expect tab.texts(css(".ledger dd")) == by_keys
+}
+
 test "on a phone the controls fit, and a second finger doesn't dig" {
   set_time_limit(8m)
   tab = open_empty_road()
