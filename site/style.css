@@ -14,6 +14,7 @@ html, body { margin: 0; height: 100%; overflow: hidden; background: #24121c; }
 main { color: var(--cream); }
 
 canvas { position: fixed; inset: 0; width: 100%; height: 100%; touch-action: none; cursor: crosshair; }
+canvas:focus-visible { outline: 3px solid var(--amber); outline-offset: -3px; }
 
 /* Words that lie over the picture let the pointer through to the road. */
 .title { position: fixed; top: 1rem; left: 1.4rem; pointer-events: none; }
@@ -30,7 +31,8 @@ canvas { position: fixed; inset: 0; width: 100%; height: 100%; touch-action: non
   pointer-events: none;
 }
 
-.hint { margin: 0; padding: 0.1rem 0.8rem; border-radius: 1rem; background: rgb(34 16 26 / 0.55); text-align: center; }
+.hint, .key-hint { margin: 0; padding: 0.1rem 0.8rem; border-radius: 1rem; background: rgb(34 16 26 / 0.55); text-align: center; }
+main:not(:has(canvas:focus-visible)) .key-hint { display: none; }
 
 .panel {
   display: flex;

@@ -50,7 +50,8 @@ task play {
     last_frame = now
     orders = controls.take_orders()
     for order in orders { world.obey(order) }
-    if orders.any(order => order is not :point(_)) or now - last_report >= report_every_ms {
+    if orders.any(order => order is not (:point(_) | :nudge(_)))
+        or now - last_report >= report_every_ms {
       controls.publish(Report.of(world))
       last_report = now
     }
@@ -107,8 +108,20 @@ view Picture() {
     controls.send(order)
   }
 
+  // The space bar is the keyboard's button, and is held down to drag.
+  fn key_down(event: KeyEvent) {
+    if @held_by is not none or event.ctrl or event.alt or event.meta { return }
+    if keys.direction_of(event.key) is some(direction) {
+      controls.send(:nudge(direction))
+    } else if event.key == " " and not event.repeat {
+      controls.send(:press_here)
+    }
+  }
+
   <canvas
-    role="img"
+    role="application"
+    tabindex="0"
+    aria-describedby="key-hint"
     aria-label="A gravel road at sunset, where bouncing wheels dig ripples."
     on.mount={@screen = element}
     on.pointerdown={press(event)}
@@ -116,5 +129,8 @@ view Picture() {
     on.pointerup={let_go(event, :release)}
     on.pointercancel={let_go(event, :leave)}
     on.pointerleave={let_go(event, :leave)}
+    on.keydown={key_down(event)}
+    on.keyup={if event.key == " " and @held_by is none { controls.send(:release) }}
+    on.blur={if @held_by is none { controls.send(:leave) }}
   ></canvas>
 }

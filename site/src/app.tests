@@ -246,6 +246,23 @@ test "each tool does the same by the keys as by the mouse" {
   expect tab.texts(css(".ledger dd")) == by_keys
 }
 
+test "the keys are explained while the road has the focus, and the blade lifts when it loses it" {
+  set_time_limit(8m)
+  hint = "The arrow keys move your hand. Press Space to click, or hold it to drag."
+  tab = open_empty_road()
+  expect not tab.is_visible(hint)
+
+  tab.press_in(css("canvas"), "3")
+  tab.key_down("space")
+  expect tab.is_visible(hint)
+
+  tab.press("tab")
+  tab.press("shift+tab")
+  tab.press("right")
+  wait(50ms)
+  expect tab.texts(css(".ledger dd"))[2] == "0 L"
+}
+
 test "on a phone the controls fit, and a second finger doesn't dig" {
   set_time_limit(8m)
   tab = open_empty_road()

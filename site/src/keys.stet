@@ -1,4 +1,5 @@
-// The keyboard's shortcuts. Each is an order that a control can give too.
+// The keyboard's shortcuts, each of which a control can give too, and the keys that move the hand.
+import shading { Vec2, vec2 }
 import widgets/shortcuts { Command }
 import ./world { Order, Pace }
 
@@ -26,4 +27,12 @@ pub fn key_for(order: Order) -> Text? {
 
 fn toggle(wanted: Pace, present: Pace) -> Order {
   :set_pace(if wanted == present { :normal } else { wanted })
+}
+
+pub table direction_of(key: Str) -> Vec2? {
+  "ArrowLeft" => vec2(-1, 0)
+  "ArrowRight" => vec2(1, 0)
+  "ArrowUp" => vec2(0, -1)
+  "ArrowDown" => vec2(0, 1)
+  else => none
 }

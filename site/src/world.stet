@@ -1,6 +1,6 @@
 // Everything that changes as the viewer watches. None of it is kept on the GPU, so nothing is lost
 // if the browser takes that away.
-import shading { Camera2d, Vec2, mix }
+import shading { Camera2d, Vec2, mix, vec2 }
 import ./camera
 import ./dust { Dust }
 import ./gravel { Gravel }
@@ -29,11 +29,17 @@ pub table Pace | rate: F32 {
   fast         | 12
 }
 
-// What the viewer can ask for. A point runs from (0, 0) to (1, 1) across the window.
+// An arrow key moves the hand by this share of the window's height.
+const nudge_share: F32 = 0.02
+
+// What the viewer can ask for. A point runs from (0, 0) to (1, 1) across the window. The keys have
+// no point to give, so they `nudge` the hand in a direction, and `press_here` wherever it is.
 pub type Order =
   | take_tool(Tool)
   | press(Vec2)
   | point(Vec2)
+  | nudge(Vec2)
+  | press_here
   | release
   | leave
   | add(Kind)
@@ -55,7 +61,7 @@ pub type World {
   pub readonly traffic_opacity: F32 = 1,
   pub readonly time: F32 = 0,
   pub aspect: F32 = 1.6,
-  pointer: Vec2 = Vec2.zero(),
+  pointer: Vec2 = vec2(0.5, 0.5),
 }
 
 // The traffic has a head start over a few bumps, so that the first picture shows ripples spreading.
@@ -77,10 +83,15 @@ pub fn World.view(self) -> Camera2d { @ride.camera(@aspect).view(@aspect) }
 
 pub fn World.obey(edit self, order: Order) {
   if order is :press(point) | :point(point) { @pointer = point }
+  if order is :nudge(direction) {
+    moved = @pointer + direction * vec2(nudge_share / @aspect, nudge_share)
+    @pointer = moved.map(shading.saturate)
+  }
+
   match order {
     :take_tool(tool) => @hand.tool = tool
-    :press(point) => @hand.press(edit @road.gravel, @place_under(point))
-    :point(point) => @hand.move_to(edit @road.gravel, @place_under(point))
+    :press(_) | :press_here => @hand.press(edit @road.gravel, @place_under(@pointer))
+    :point(_) | :nudge(_) => @hand.move_to(edit @road.gravel, @place_under(@pointer))
     :release => @hand.release()
     :leave => @hand.leave()
     :add(kind) => @road.traffic.add(kind, drop: drop_height)

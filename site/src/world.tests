@@ -35,6 +35,17 @@ test "a press in the middle of the window puts a bump under it" {
   expect world.road.gravel.height(grid.spot(209, 53)) > 0.25
 }
 
+test "the arrow keys move the hand half a meter at a time, and no farther than the window's edge" {
+  var world = small_world()
+  for _ in 0..4 { world.obey(:nudge(vec2(-1, 0))) }
+  world.obey(:press_here)
+  world.obey(:release)
+  expect world.road.gravel.height(grid.spot(189, 53)) > 0.25
+
+  for _ in 0..99 { world.obey(:nudge(vec2(1, 1))) }
+  expect world.pointer == vec2(1, 1)
+}
+
 test "a ride ends when the last vehicle is taken away" {
   var world = small_world()
   world.obey(:toggle_ride)
