@@ -200,6 +200,16 @@ test "keys choose a tool, add traffic, and pause and resume" {
   expect tab.attribute("Real time", "aria-pressed") == "true"
 }
 
+test "the road stays paused while P is held down" {
+  set_time_limit(8m)
+  tab = open_road()
+  tab.key_down("p")
+  wait(50ms)
+  tab.key_repeat("p")
+  wait(50ms)
+  expect tab.attribute("Pause", "aria-pressed") == "true"
+}
+
 test "a bump can be added with only the keyboard" {
   set_time_limit(8m)
   tab = open_empty_road()
