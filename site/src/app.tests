@@ -210,6 +210,23 @@ test "the road stays paused while P is held down" {
   expect tab.attribute("Pause", "aria-pressed") == "true"
 }
 
+test "holding any shortcut's key does no more than pressing it" {
+  set_time_limit(8m)
+  tab = open_road()
+  for command in keys.commands(:normal) {
+    tab.key_down(command.keys)
+    wait(50ms)
+    pressed = tab.texts(css("[aria-pressed=true], output"))
+    buttons = tab.bounding_boxes(css("[aria-pressed=true]"))
+
+    tab.key_repeat(command.keys)
+    tab.key_up(command.keys)
+    wait(50ms)
+    expect tab.texts(css("[aria-pressed=true], output")) == pressed
+    expect tab.bounding_boxes(css("[aria-pressed=true]")) == buttons
+  }
+}
+
 test "a bump can be added with only the keyboard" {
   set_time_limit(8m)
   tab = open_empty_road()
