@@ -76,7 +76,11 @@ view Page() {
 
   <main
     class="dark"
-    on.keydown={if @listener.press(event, @commands) is some(order) { controls.send(order) }}
+    on.keydown={
+      if @listener.press(event, @commands) is some(order) and not event.repeat {
+        controls.send(order)
+      }
+    }
   >
     <Picture/>
     <header class="title"><h1>"Washboard Road"</h1></header>
