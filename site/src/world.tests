@@ -57,6 +57,16 @@ test "a ride ends when the last vehicle is taken away" {
   expect not world.is_riding
 }
 
+test "the page never says that it's riding along on an empty road" {
+  var world = small_world()
+  world.obey(:toggle_ride)
+  world.obey(:remove(:car))
+  expect not Report.of(world).is_riding
+
+  world.obey(:toggle_ride)
+  expect not Report.of(world).is_riding
+}
+
 test "a blade that's held during a ride is carried over the loop's seam, and no farther" {
   var world = small_world()
   world.obey(:set_speed(36))
