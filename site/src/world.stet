@@ -63,6 +63,8 @@ pub type World {
   pub aspect: F32 = 1.6,
   pointer: Vec2 = vec2(0.5, 0.5),
 }
+  // There's always a vehicle to ride along with.
+  claim if @is_riding { not @road.traffic.drivers.is_empty() }
 
 // The traffic has a head start over a few bumps, so that the first picture shows ripples spreading.
 pub fn World.new() -> World {
