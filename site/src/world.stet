@@ -103,6 +103,8 @@ pub fn World.obey(edit self, order: Order) {
     :toggle_ride => @is_riding = not @is_riding
     :resurface => @road.gravel = Gravel()
   }
+
+  if @road.traffic.drivers.is_empty() { @is_riding = false }
 }
 
 fn World.place_under(self, point: Vec2) -> Vec2 {
@@ -115,7 +117,6 @@ pub fn World.advance(edit self, seconds: F32) {
   @pass_time(seconds * @pace.rate)
 
   newest = @road.traffic.drivers.last()?.vehicle
-  if newest is none { @is_riding = false }
   @ride.follow(if @is_riding { newest } else { none }, seconds)
 
   // In a time-lapse, solid traffic would flicker and hide the ripples, so it fades to a ghost.
