@@ -355,6 +355,14 @@ test "the picture comes back after the GPU is lost" {
   expect pixel(tab, 192, 65).r > 245
 }
 
+test "a browser that has taken its GPU away isn't told that it has no WebGPU" {
+  set_time_limit(8m)
+  tab = open_road()
+  tab.lose_gpu(missing_for: 5s)
+  wait(3s)
+  expect not tab.is_visible("This page needs a browser that has WebGPU.")
+}
+
 test "a browser with no GPU is told what it needs" {
   set_time_limit(8m)
   tab = open_tab("/")
