@@ -363,6 +363,24 @@ test "a browser that has taken its GPU away isn't told that it has no WebGPU" {
   expect not tab.is_visible("This page needs a browser that has WebGPU.")
 }
 
+test "however long the GPU is away, the page says that it's waiting, and keeps the road" {
+  set_time_limit(8m)
+  notice = "The browser has taken its GPU away. Your road is kept until it's back."
+  seconds = each(1, 3, 9)
+  tab = open_empty_road()
+  click_road(tab, 15, 3.5)
+  tab.lose_gpu(missing_for: 1s * seconds)
+  for _ in 0..seconds * 2 - 1 {
+    wait(500ms)
+    expect tab.is_visible(notice) and tab.count(css("[role=alert]")) == 1
+    expect tab.texts(css(".ledger dd")) == ["154,085 L", "28,315 L", "0 L"]
+  }
+
+  wait(3s)
+  expect tab.count(css("[role=alert]")) == 0
+  expect tab.texts(css(".ledger dd")) == ["154,085 L", "28,315 L", "0 L"]
+}
+
 test "a browser with no GPU is told what it needs" {
   set_time_limit(8m)
   tab = open_tab("/")
