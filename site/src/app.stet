@@ -22,16 +22,20 @@ const report_every_ms = 400.0
 // The ground's shader is a long one, and this keeps it quick on a laptop with a fine screen.
 const most_pixels = 2_600_000
 
+type GpuState = unknown | missing | ready | lost
+
 var screen: HTMLCanvasElement? = none
-var has_gpu: Bool? = none
+var gpu_state = GpuState.unknown
 
 // A browser may take its GPU away, as after a long sleep, and then have none for a while.
 task find_gpu {
   loop {
-    @has_gpu = await gpu.start()
-    if @has_gpu == true {
+    if await gpu.start() {
+      @gpu_state = :ready
       await gpu.lost()
-      @has_gpu = none
+      @gpu_state = :lost
+    } else if @gpu_state != :lost {
+      @gpu_state = :missing
     }
 
     await sleep(2s)
@@ -56,7 +60,7 @@ task play {
       last_report = now
     }
 
-    if @has_gpu != true { continue }
+    if @gpu_state != :ready { continue }
 
     graphics.resize_to_display(canvas, most_pixels: most_pixels)
     world.aspect = F32(max(canvas.width, 1)) / F32(max(canvas.height, 1))
@@ -84,11 +88,16 @@ view Page() {
   >
     <Picture/>
     <header class="title"><h1>"Washboard Road"</h1></header>
-    if @has_gpu == false {
+    if @gpu_state == :missing {
       <p class="no-gpu" role="alert">"This page needs a browser that has WebGPU."</p>
     } else if controls.report is some(report) {
       <Figures report={report}/>
       <Panel report={report}/>
+    }
+    if @gpu_state == :lost {
+      <p class="no-gpu" role="alert">
+        "The browser has taken its GPU away. Your road is kept until it's back."
+      </p>
     }
     <tooltips.Tooltips/>
   </main>
