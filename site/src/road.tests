@@ -1,5 +1,6 @@
+import ./blade { Position }
 import ./survey { Ripples }
-import ./vehicle { Kind }
+import ./vehicle { Kind, Vehicle }
 import ./world
 
 // Eight cars on a road that has one low ridge across it.
@@ -67,6 +68,44 @@ test "ripples grow from one ridge, merge into longer ones, and creep with the tr
     expect (shift_between(profile(before, far), profile(road, far)) else 0) < 0
     expect (shift_between(profile(before, near), profile(road, near)) else 0) > 0
   }
+}
+
+test "wheels that follow each other over ripples bounce in step" {
+  set_time_limit(120s)
+  var road = busy_road()
+  road.run(240, speed: 6)
+
+  // Two cars are put on the same line, 7.3 meters apart, and the height of each one's front hub is
+  // noted in every column.
+  var cars = [Vehicle(0, :car, :right, 10, 10.8, 0), Vehicle(1, :car, :right, 2.7, 10.8, 0)]
+  var paths = [List.filled(grid.columns, F32(0)); 2]
+  for _ in 0..1600 {
+    for k in 0..2 {
+      cars[k].drive(edit road.gravel, 0.05, 1.0 / 120.0)
+      column = grid.cell_at(cars[k].axle_along(0)).floor_mod(grid.columns)
+      paths[k][column] = cars[k].axles[0].hub.height
+    }
+  }
+
+  bounces = paths.map(path => List.filled_by(grid.columns - 1, k => path[k + 1] - path[k]))
+  expect bounces[0].count(rise => rise > 0.01) > 100
+  expect List
+      .filled_by(grid.columns - 1, k => bounces[0][k] * bounces[1][k])
+      .count(product => product > 0)
+    > 360
+}
+
+test "a road that has been graded smooth ripples again within a minute" {
+  set_time_limit(120s)
+  var road = busy_road()
+  road.run(120, speed: 6)
+  for row in [34, 56, 96, 118] {
+    blade.drag(edit road.gravel, Position { column: 0, row }, Position { column: 800, row })
+  }
+
+  expect survey.measure(road.gravel) is none
+  road.run(60, speed: 6)
+  expect ripples_on(road).height > 0.06
 }
 
 test "faster traffic digs longer ripples" {

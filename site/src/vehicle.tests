@@ -57,6 +57,41 @@ test "a wheel works on every column that it passes, at any speed" {
   for column in 61..74 { expect road.at(grid.spot(column, 82)).packing > 60 }
 }
 
+// The length of a step, in tenths of a millimeter. The shortest is a crawl in slow motion.
+type Stride = Int where 10 <= it <= 2500
+
+test "each wheel takes one bite from each column, whatever the lengths of its steps" (
+  strides: [Stride; 5],
+  heading: Heading,
+) {
+  set_time_limit(120s)
+
+  // Steps that take no time hold the car at one depth. It crosses the loop's seam.
+  var car = Vehicle(0, :car, heading, 20 + F32(heading.sign) * 19.55, 7.55, -0.02), road = Gravel()
+  var model = Gravel(), steps = 0, driven: F32 = 0
+  starts = [car.column(0), car.column(1)]
+  while driven < 1 {
+    stride = F32(strides[steps % 5]) / 10_000
+    car.drive(edit road, stride, 0)
+    (driven, steps) = (driven + stride, steps + 1)
+  }
+
+  underside = gravel.depth_at(car.underside(0))
+  for axle in 0..2 {
+    var column = starts[axle]
+    while column != car.column(axle) {
+      column = (column + heading.sign).floor_mod(grid.columns)
+      for row in [68, 82] {
+        _ = Tread { middle: grid.spot(column, row), underside, heading, softness: 1000 }.roll(
+          edit model
+        )
+      }
+    }
+  }
+
+  expect road == model and road != Gravel()
+}
+
 test "a vehicle rests on the bare bed where all the gravel has been dug away" {
   var car = parked(:car), road = Gravel()
   for row in 60..90 {
