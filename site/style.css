@@ -20,7 +20,7 @@ canvas:focus-visible { outline: 3px solid var(--amber); outline-offset: -3px; }
 .title { position: fixed; top: 1rem; left: 1.4rem; pointer-events: none; }
 .title h1 { margin: 0; font-size: 1.9rem; line-height: 1.1; text-shadow: 0 1px 12px rgb(40 10 40 / 0.6); }
 
-.no-gpu { position: fixed; inset: 40% 1rem auto; text-align: center; font-size: 1.2rem; }
+.no-gpu { position: fixed; inset: 40% 1rem auto; padding: 0.6rem; border-radius: 14px; background: var(--glass); text-align: center; font-size: 1.2rem; }
 
 .dock {
   position: fixed;
