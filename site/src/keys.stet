@@ -30,9 +30,9 @@ fn toggle(wanted: Pace, present: Pace) -> Order {
 }
 
 pub table direction_of(key: Str) -> Vec2? {
-  "ArrowLeft" => vec2(-1, 0)
+  "ArrowLeft"  => vec2(-1, 0)
   "ArrowRight" => vec2(1, 0)
-  "ArrowUp" => vec2(0, -1)
-  "ArrowDown" => vec2(0, 1)
-  else => none
+  "ArrowUp"    => vec2(0, -1)
+  "ArrowDown"  => vec2(0, 1)
+  else         => none
 }

@@ -10,7 +10,9 @@ import ./world { Order, Pace, Speed, fastest, slowest }
 
 pub view Panel(report: Report) {
   <div class="dock">
-    <p class="key-hint" id="key-hint">"The arrow keys move your hand. Press Space to click, or hold it to drag."</p>
+    <p class="key-hint" id="key-hint">
+      "The arrow keys move your hand. Press Space to click, or hold it to drag."
+    </p>
     <p class="hint">
       if report.is_riding {
         {riding_hint}
