@@ -140,6 +140,11 @@ fn Vehicle.roll_wheels(edit self, edit road: Gravel, front: Column, back: Column
   claim if @is_flying() { identical(road, old road) }
   claim @has_cut_all(front, back, old road, road)
 
+  // Each wheel keeps what was found of it, and not of its partner.
+  claim after Vehicle.roll(_, axle, side, _, _) returned wheel {
+    @axles[axle].wheels[side] == wheel
+  }
+
   front_wheels = [@roll(0, 0, edit road, front), @roll(0, 1, edit road, front)]
   back_wheels = [@roll(1, 0, edit road, back), @roll(1, 1, edit road, back)]
   (@axles[0].wheels, @axles[1].wheels) = (front_wheels, back_wheels)
