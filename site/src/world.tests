@@ -184,3 +184,16 @@ test "whatever the viewer does, the gravel adds up and no vehicle sinks or flies
   road = world.road.gravel
   expect road.cells.sum(cell => cell.depth) + road.on_blade == 400 * 152 * 300_000
 }
+
+test "an hour of square wheels at 36 km/h doesn't pile the road into dunes" {
+  set_time_limit(8m)
+  var world = World()
+  for _ in 0..10 { world.obey(:add(:square)) }
+  world.obey(:set_speed(36))
+  world.obey(:set_pace(:fast))
+  world.advance(300)
+
+  cells = world.road.gravel.cells
+  expect cells.count(cell => cell.depth < 1000) * 20 <= cells.size
+  expect cells.all(cell => cell.height() <= 0.5)
+}
