@@ -1,0 +1,160 @@
+// Runs the time-lapse for four hours of road time, with many speeds and mixes of vehicles, and
+// looks at the road after every minute. It prints a line for each run, and exits with 1 if any has
+// a fault. Run it after any change to the vehicles or the gravel:
+//
+//     stet build slow/long_runs.stet -o tmp/long_runs && tmp/long_runs
+import cores
+import random
+import /site/src/gravel { Gravel }
+import /site/src/grid
+import /site/src/survey
+import /site/src/vehicle { Kind }
+import /site/src/world { Speed, World, fastest, slowest }
+
+const minutes = 240
+
+// The middle rows of the far lane and of the near one, each with the way that its traffic drives.
+const lanes = [(44, -1), (108, 1)]
+
+type Start = first_picture | new_road
+
+// The frame rate sets the length of the simulation's steps.
+data Run { start: Start, speed: Speed, fleet: List<Kind>, frames_a_second: Int = 60 }
+
+fn fleet_of(cars: Size = 0, trucks: Size = 0, squares: Size = 0) -> List<Kind> {
+  List.filled(cars, Kind.car) + List.filled(trucks, Kind.truck) + List.filled(squares, Kind.square)
+}
+
+// These were seen to turn into dunes, or to come near it.
+fn known_runs() -> List<Run> {
+  [
+    (36, fleet_of(cars: 8)),
+    (36, fleet_of(squares: 10)),
+    (36, fleet_of(trucks: 10)),
+    (29, fleet_of(cars: 4, trucks: 3, squares: 3)),
+    (22, fleet_of(cars: 8)),
+    (7, fleet_of(cars: 8)),
+  ].map(((speed, fleet)) => Run { start: :first_picture, speed, fleet })
+}
+
+// A full road of one kind wears the gravel most, and eight on a new road are slowest to ripple it.
+fn extreme_runs() -> List<Run> {
+  var runs = List<Run>()
+  for kind in Kind.all {
+    for speed in [7, 9, 10, 11, 14, 18, 22, 29, 33] {
+      runs.push(Run { start: :first_picture, speed, fleet: List.filled(10, kind) })
+    }
+
+    for (speed, count) in [(22, 8), (36, 10), (36, 1)] {
+      runs.push(Run { start: :new_road, speed, fleet: List.filled(count, kind) })
+    }
+  }
+
+  runs
+}
+
+// One run at each speed, with the rest left to chance. Most of the roads are busy.
+fn drawn_runs() -> List<Run> {
+  var runs = List<Run>(), chance = random.new(1)
+  for speed in slowest..=fastest {
+    var fleet = List<Kind>()
+    count = if chance.below(4) == 0 { 1 + chance.below(7) } else { 8 + chance.below(3) }
+    for _ in 0..count { fleet.push(Kind.all[chance.below(3)]) }
+    start = Start.all[chance.below(2)]
+    runs.push(Run { start, speed, fleet, frames_a_second: [30, 60, 144][chance.below(3)] })
+  }
+
+  runs
+}
+
+// Uses only the orders that a viewer can give. Cars that are wanted stay on the road.
+fn Run.begin(self) -> World {
+  var world = World(), spare_cars = world.road.traffic.count(:car)
+  kept_cars = min(spare_cars, @fleet.count(kind => kind == :car))
+  for _ in kept_cars..spare_cars { world.obey(:remove(:car)) }
+  var kept = 0
+  for kind in @fleet {
+    if kind == :car and kept < kept_cars { kept += 1 } else { world.obey(:add(kind)) }
+  }
+
+  if @start == :new_road { world.obey(:resurface) }
+  world.obey(:set_speed(@speed))
+  world.obey(:set_pace(:fast))
+  world
+}
+
+// The time-lapse shows twelve seconds of the road in each of the viewer's.
+fn Run.watch(self, edit world: World, viewer_seconds: Int) {
+  for _ in 0..viewer_seconds * @frames_a_second { world.advance(1 / F32(@frames_a_second)) }
+}
+
+// Every stretch of 5 meters both rises and falls by more than 3 cm.
+fn is_washboard(road: Gravel, row: Int) -> Bool {
+  every start in 0..grid.columns {
+    depths = List.filled_by(50, k => road.depth(grid.spot(start + k, row)))
+    has_rise(depths) and has_rise(depths.reversed())
+  }
+}
+
+fn has_rise(depths: [Int]) -> Bool {
+  any k in 0..depths.size { depths[..k].any(earlier => depths[k] - earlier > 30_000) }
+}
+
+// Positive if a row's ripples have moved to the right, when the slopes that face right have gained.
+fn creep(before: Gravel, after: Gravel, row: Int) -> Int {
+  var total = 0
+  for column in 0..grid.columns {
+    spot = grid.spot(column, row)
+    fall = before.depth(grid.spot(column - 1, row)) - before.depth(grid.spot(column + 1, row))
+    total += fall * (after.depth(spot) - before.depth(spot))
+  }
+
+  total
+}
+
+// Returns whether the run had no fault.
+fn Run.check(self) -> Bool {
+  var world = @begin(), faults = Set<Text>(), most_bare = 0, highest: F32 = 0
+  is_busy = @speed >= 22 and @fleet.size >= 8
+  for minute in 1..=minutes {
+    @watch(edit world, 5)
+    road = world.road.gravel
+    most_bare = max(most_bare, road.cells.count(cell => cell.depth < 1000))
+    for cell in road.cells { highest = max(highest, cell.height()) }
+    if is_busy and minute >= 10 {
+      if survey.measure(road) is none { faults.add("no figures") }
+      if not lanes.all(((row, _)) => is_washboard(road, row)) { faults.add("a smooth stretch") }
+    }
+  }
+
+  if most_bare * 20 > grid.cell_count { faults.add("too bare") }
+  if highest > 0.5 { faults.add("too high") }
+
+  before = copy world.road.gravel
+  @watch(edit world, 1)
+  if is_busy and lanes.any(((row, way)) => creep(before, world.road.gravel, row) * way <= 0) {
+    faults.add("no creep")
+  }
+
+  bare_percent = F64(most_bare) * 100 / F64(grid.cell_count)
+  worst = "{bare_percent.to_fixed(1)}% bare, {(highest * 100).to_fixed(0)} cm high"
+  verdict = if faults.is_empty() { "ok" } else { "FAILED ({faults.keys().join(", ")})" }
+  Console.print("{verdict}: {@title()}: at worst {worst}; ends with {figures_of(before)}")
+  faults.is_empty()
+}
+
+fn Run.title(self) -> Text {
+  counts = Kind.all.map(kind => "{@fleet.count(other => other == kind)} {kind.name}")
+  "{@speed} km/h, {counts.join(", ")}, {@start.name}"
+}
+
+fn figures_of(road: Gravel) -> Text {
+  ripples = survey.measure(road) else return "no figures"
+  "{(ripples.height * 100).to_fixed(0)} cm by {ripples.spacing.to_fixed(2)} m"
+}
+
+fn main() -> u8 {
+  passes = cores.map(known_runs() + extreme_runs() + drawn_runs(), run => run.check())
+  Console.print("{passes.count(has_passed => has_passed)} of {passes.size} runs passed.")
+  if passes.has(false) { 1 } else { 0 }
+}
