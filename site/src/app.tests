@@ -142,7 +142,7 @@ test "riding along shows a tire, its spring and its trail from close by" {
   set_time_limit(8m)
   tab = open_road()
   tab.click("Ride along")
-  wait(1.5s)
+  wait(3s)
   tab.click("Slow motion")
   wait(2.5s)
   draw(tab)
@@ -177,7 +177,7 @@ test "in a time-lapse the traffic fades, and the ripples grow quickly" {
   tab.click("Time-lapse")
   wait(10s)
   draw(tab)
-  expect ripple_figures(tab)[0] > 12.0
+  expect ripple_figures(tab)[0] > 10.0
 
   // Nothing but a car's paint is greener or bluer than this.
   expect List

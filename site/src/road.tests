@@ -53,7 +53,7 @@ test "ripples grow from one ridge, merge into longer ones, and creep with the tr
 
   road.run(40, speed: 6)
   young = ripples_on(road)
-  expect 1.0 < young.spacing < 1.3
+  expect 1.1 < young.spacing < 1.4
 
   road.run(200, speed: 6)
   mature = ripples_on(road)
@@ -73,7 +73,7 @@ test "ripples grow from one ridge, merge into longer ones, and creep with the tr
 test "wheels that follow each other over ripples bounce in step" {
   set_time_limit(120s)
   var road = busy_road()
-  road.run(240, speed: 6)
+  road.run(600, speed: 6)
 
   // Two cars are put on the same line, 7.3 meters apart, and the height of each one's front hub is
   // noted in every column.
@@ -145,7 +145,7 @@ test "at a crawl, round wheels slowly dig long swells beyond a ridge, without le
   var road = full_road([each(Kind.car, Kind.truck)])
   raise_ridge(edit road.gravel)
   road.run(480, speed: crawl)
-  expect ripples_on(road).spacing > 1.8 and road.traffic.airborne < 0.01
+  expect ripples_on(road).spacing > 1.5 and road.traffic.airborne < 0.01
 }
 
 test "with no traffic, a road that has settled stays as it is" {

@@ -2,9 +2,10 @@
 import ./gravel { Gravel }
 import ./grid { Row, Spot }
 
-// The most that one cell can stand above the next. Passing tires knock down the sides of a rut, so
-// the limit across the road is the lower one.
-const steepest_along = 40_000
+// The most that one cell can stand above the next. If ripples could be much steeper, the longest
+// would reach down to the bed. Passing tires knock down the sides of a rut, so the limit across the
+// road is the lower one.
+const steepest_along = 22_000
 const steepest_across = 20_000
 
 // Lets each cell of a row settle against the next one along, and the next one across.
@@ -18,12 +19,12 @@ pub fn settle_row(edit gravel: Gravel, row: Row) {
   }
 }
 
-// No slope is steeper than 4 cm a cell along the road, or 2 cm across it.
+// No slope is steeper than 2.2 cm a cell along the road, or 2 cm across it.
 spec fn is_stable(gravel: Gravel) -> Bool {
   every spot: Spot {
     along = gravel.depth(grid.spot(spot.column + 1, spot.row)) - gravel.depth(spot)
     across = gravel.depth(grid.spot(spot.column, spot.row + 1)) - gravel.depth(spot)
-    along.abs() <= 40_000 and across.abs() <= 20_000
+    along.abs() <= 22_000 and across.abs() <= 20_000
   }
 }
 

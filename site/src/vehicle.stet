@@ -16,8 +16,13 @@ pub table Kind | length: F32 | wheelbase: F32 | radius: F32 | hop_rate: F32 | so
 
 const gravity: F32 = 10
 const body_mass: F32 = 5
-const spring_stiffness: F32 = 240
-const spring_damping: F32 = 6.3
+
+// A stiffer spring lets the body's weight pound on long swells, which grow into dunes within hours.
+// A softer one lets ripples merge until they're too far apart to be a washboard.
+const spring_stiffness: F32 = 120
+
+// With less damping, the longest ripples that cars dig come to a standstill.
+const spring_damping: F32 = 7.5
 
 // This stills the body's own slow bobbing, which would otherwise dig swells several meters long.
 const body_damping: F32 = 6

@@ -1,5 +1,6 @@
 import shading { vec2 }
 import ./report { Report }
+import ./survey { Ripples }
 
 // One car on a level road, which is much quicker to make than a world with a head start.
 fn small_world() -> World {
@@ -183,6 +184,25 @@ test "whatever the viewer does, the gravel adds up and no vehicle sinks or flies
 
   road = world.road.gravel
   expect road.cells.sum(cell => cell.depth) + road.on_blade == 400 * 152 * 300_000
+}
+
+fn ripples_after_three_minutes(take world: World, speed: Speed) -> Ripples {
+  world.obey(:set_speed(speed))
+  world.obey(:set_pace(:fast))
+  world.advance(15)
+  Report.of(world).ripples else panic("it's smooth")
+}
+
+test "the first picture's ripples grow taller and longer, and longer still at speed" {
+  set_time_limit(120s)
+  world = World()
+  first = Report.of(world).ripples else panic("it's smooth")
+  expect 0.06 <= first.height <= 0.12 and 1.1 <= first.spacing <= 1.6
+  expect Report.of(world).airborne >= 0.1
+
+  later = ripples_after_three_minutes(world, 22)
+  expect later.height > first.height + 0.02 and later.spacing > first.spacing + 0.05
+  expect ripples_after_three_minutes(world, 36).spacing > later.spacing + 0.5
 }
 
 test "an hour of square wheels at 36 km/h doesn't pile the road into dunes" {
