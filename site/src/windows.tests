@@ -1,0 +1,94 @@
+// The page in windows of many shapes. These find the road by tapping, as a viewer would, and not by
+// asking the camera.
+import test_tabs { BrowserTab, css, wait }
+import ./pictures { brightness, draw, open_empty_road, strip }
+
+with test_tabs
+
+const new_road_liters: List<Text> = ["153,600 L", "28,800 L", "0 L"]
+
+fn resize(tab: BrowserTab, width: Int, height: Int) {
+  tab.resize(width, height)
+  wait(100ms)
+}
+
+fn tap(tab: BrowserTab, x: F64, y: F64) {
+  tab.finger_down(css("canvas"), x, y)
+  tab.finger_up()
+  wait(50ms)
+}
+
+// Whether a tap at this height leaves a bump. The road has to be new, and is left new.
+fn is_gravel_at(tab: BrowserTab, y: F64) -> Bool {
+  tap(tab, 100.0, y)
+  if tab.texts(css(".ledger dd")) == new_road_liters { return false }
+  tab.press("n")
+  wait(50ms)
+  true
+}
+
+// The heights between which nothing lies over the picture.
+fn clearing(tab: BrowserTab) -> (F64, F64) {
+  var top = 0.0, bottom = tab.bounding_box(css("canvas")).height
+  for box in tab.bounding_boxes(css("h1, .figures, .hint, .key-hint, .panel, button, input")) {
+    if box.height == 0.0 { continue }
+    if box.y < 140.0 { top = max(top, box.y + box.height) } else { bottom = min(bottom, box.y) }
+  }
+
+  (top, bottom)
+}
+
+// The gravel begins below all that's at the top, and ends above all that's at the bottom.
+fn is_road_clear(tab: BrowserTab) -> Bool {
+  (top, bottom) = clearing(tab)
+  not is_gravel_at(tab, top + 1.0)
+    and not is_gravel_at(tab, bottom - 1.0)
+    and is_gravel_at(tab, top + (bottom - top) * 0.6)
+}
+
+// The height of the gravel's edge, between one that's on it and one that isn't.
+fn edge(tab: BrowserTab, inside: F64, outside: F64) -> F64 {
+  middle = (inside + outside) / 2.0
+  if (inside - outside).abs() < 0.5 { return middle }
+  if is_gravel_at(tab, middle) { edge(tab, middle, outside) } else { edge(tab, inside, middle) }
+}
+
+// Where the middle of the near lane is in the window, and how many pixels make a meter.
+data Lane { y: F64, x_at_20: F64, scale: F64 }
+
+// The grid is drawn 12.16 meters high. The lane's middle is 8.64 down it, and sheared by 1.344.
+fn find_near_lane(tab: BrowserTab) -> Lane {
+  (top, bottom) = clearing(tab)
+  inside = top + (bottom - top) * 0.6
+  far = edge(tab, inside, top)
+  scale = (edge(tab, inside, bottom) - far) / 12.16
+  middle = tab.bounding_box(css("canvas")).width / 2.0
+  Lane { y: far + 8.64 * scale, x_at_20: middle + 1.344 * scale, scale }
+}
+
+fn Lane.x(self, along: F64) -> F64 { @x_at_20 + (along - 20.0) * @scale }
+
+fn Lane.brightness(self, tab: BrowserTab, from: F64, to: F64) -> Int {
+  (left, right) = (@x(from).round().to_int_clamped(), @x(to).round().to_int_clamped())
+  brightness(strip(tab, left, right, @y.to_int_clamped(), step: 1))
+}
+
+// A bump is lit on its left, and shaded on its right.
+fn Lane.shows_bump(self, tab: BrowserTab, along: F64) -> Bool {
+  @brightness(tab, along - 0.6, along - 0.2) > @brightness(tab, along + 0.2, along + 0.6) + 40
+}
+
+test "on a sideways phone, nothing hides the road, and a tap on the near lane leaves a bump there" {
+  set_time_limit(8m)
+  (width, height) = each((844, 390), (640, 360))
+  tab = open_empty_road()
+  resize(tab, width, height)
+  expect is_road_clear(tab)
+
+  lane = find_near_lane(tab)
+  tap(tab, lane.x(20.0), lane.y)
+  expect tab.texts(css(".ledger dd")) == ["154,085 L", "28,315 L", "0 L"]
+
+  draw(tab)
+  expect lane.shows_bump(tab, 20.0) and not lane.shows_bump(tab, 10.0)
+}
