@@ -92,3 +92,46 @@ test "on a sideways phone, nothing hides the road, and a tap on the near lane le
   draw(tab)
   expect lane.shows_bump(tab, 20.0) and not lane.shows_bump(tab, 10.0)
 }
+
+// The smallest windows, common ones, and those on each side of a change in the page's layout.
+const windows = [
+  (640, 360), (640, 520), (640, 521), (700, 360), (701, 360), (701, 521), (844, 390), (932, 430),
+  (1024, 521), (1280, 600), (1280, 720), (1920, 360), (1920, 1080), (3440, 900), (360, 640),
+  (360, 740), (360, 741), (390, 800), (360, 1400), (560, 640), (561, 640), (700, 741), (768, 1024),
+]
+
+test "in any window, nothing lies over the road, whichever hint shows" {
+  set_time_limit(8m)
+  tab = open_empty_road()
+  for (width, height) in windows {
+    resize(tab, width, height)
+    expect (width, height, is_road_clear(tab)) == (width, height, true)
+
+    // No hint takes any more room, and nor does the keys' hint.
+    room = clearing(tab)
+    for key in ["2", "3", "1"] {
+      tab.press_in(css("canvas"), key)
+      wait(50ms)
+      expect (width, height, clearing(tab)) == (width, height, room)
+    }
+  }
+}
+
+test "in any window, every control is within reach, and big enough for a finger" {
+  set_time_limit(8m)
+  tab = open_empty_road()
+  for (width, height) in windows {
+    resize(tab, width, height)
+    is_folded = tab.is_visible("More controls")
+    if is_folded { tab.click("More controls") }
+    boxes = tab.bounding_boxes(css("button, input"))
+    expect boxes.size == if is_folded { 17 } else { 16 }
+    for box in boxes {
+      expect box.width >= 44.0 and box.height >= 44.0
+      expect 0.0 <= box.x <= F64(width) - box.width and 0.0 <= box.y <= F64(height) - box.height
+      expect boxes.count(other => other.overlaps(box)) == 1
+    }
+
+    if is_folded { tab.press("escape") }
+  }
+}
