@@ -6,25 +6,41 @@
   --faint: #e0c3ad;
   --amber: #ffbd5e;
   --glass: rgb(34 16 26 / 0.78);
+  --finger: 44px;
   --font-size: 14px;
   --font-heading: "Iowan Old Style", "Palatino Linotype", Georgia, serif;
 }
 
 html, body { margin: 0; height: 100%; overflow: hidden; background: #24121c; }
-main { color: var(--cream); }
+
+/* The camera keeps the road in the clearing. Hints keep their room, so that it doesn't move. */
+main {
+  position: fixed;
+  inset: 0;
+  display: grid;
+  grid-template:
+    "title figures" auto
+    "keys figures" auto
+    "clearing clearing" minmax(0, 1fr)
+    "dock dock" auto / minmax(0, 1fr) auto;
+  color: var(--cream);
+}
+
+.clearing { grid-area: clearing; }
 
 canvas { position: fixed; inset: 0; width: 100%; height: 100%; touch-action: none; cursor: crosshair; }
 canvas:focus-visible { outline: 3px solid var(--amber); outline-offset: -3px; }
 
 /* Words that lie over the picture let the pointer through to the road. */
-.title { position: fixed; top: 1rem; left: 1.4rem; pointer-events: none; }
+.title { grid-area: title; position: relative; margin: 1rem 0 0 1.4rem; pointer-events: none; }
 .title h1 { margin: 0; font-size: 1.9rem; line-height: 1.1; text-shadow: 0 1px 12px rgb(40 10 40 / 0.6); }
 
 .no-gpu { position: fixed; inset: 40% 1rem auto; padding: 0.6rem; border-radius: 14px; background: var(--glass); text-align: center; font-size: 1.2rem; }
 
 .dock {
-  position: fixed;
-  inset: auto 0.5rem 0.7rem;
+  grid-area: dock;
+  position: relative;
+  margin: 0 0.5rem 0.7rem;
   display: grid;
   justify-items: center;
   gap: 0.4rem;
@@ -32,7 +48,8 @@ canvas:focus-visible { outline: 3px solid var(--amber); outline-offset: -3px; }
 }
 
 .hint, .key-hint { margin: 0; padding: 0.1rem 0.8rem; border-radius: 1rem; background: rgb(34 16 26 / 0.55); text-align: center; }
-main:not(:has(canvas:focus-visible)) .key-hint { display: none; }
+.key-hint { grid-area: keys; place-self: start; position: relative; margin: 0.2rem 0.6rem 0; pointer-events: none; }
+main:not(:has(canvas:focus-visible)) .key-hint { visibility: hidden; }
 
 .panel {
   display: flex;
@@ -48,19 +65,29 @@ main:not(:has(canvas:focus-visible)) .key-hint { display: none; }
 
 .panel fieldset { display: block; min-width: 0; margin: 0; padding: 0; border: 0; }
 .panel legend { margin: 0 0 0.2rem; padding: 0; font-size: 0.8rem; font-weight: 400; color: var(--faint); }
-.panel .segmented { background: rgb(255 220 190 / 0.09); }
-.panel button { color: var(--cream); }
+.panel .segmented { gap: 0; padding: 0; background: rgb(255 220 190 / 0.09); }
+.panel button { min-height: var(--finger); color: var(--cream); }
 .panel button[aria-pressed="true"] { background: var(--amber); color: #2a1408; }
 .terse { align-items: center; }
 .terse span { display: none; }
 .terse output { min-width: 1.3em; color: var(--cream); text-align: center; font-variant-numeric: tabular-nums; }
-.panel .terse button { padding-inline: 0.5rem; }
-.speed input { display: block; width: 8rem; height: 2.2rem; margin: 0; accent-color: var(--amber); }
+.panel .terse button { min-width: var(--finger); padding-inline: 0.5rem; }
+.speed input { display: block; width: 8rem; height: var(--finger); margin: 0; accent-color: var(--amber); }
+
+.panel.cramped { padding: 0.2rem; }
+.cramped > fieldset > legend { position: absolute; opacity: 0; pointer-events: none; }
+.cramped button { padding-inline: 0.7rem; }
+.unfolded { --popover-width: 26rem; border-radius: 14px; background: #24121c; }
+.unfolded > [role="dialog"] { padding: 0; }
+
+/* The tap that folds the controls away doesn't use a tool. */
+main:has(.unfolded) canvas { pointer-events: none; }
 
 .figures {
-  position: fixed;
-  top: 0.8rem;
-  right: 0.8rem;
+  grid-area: figures;
+  align-self: start;
+  position: relative;
+  margin: 0.8rem 0.8rem 0 0;
   display: flex;
   gap: 1.4rem;
   padding: 0.45rem 0.9rem;
@@ -77,15 +104,22 @@ main:not(:has(canvas:focus-visible)) .key-hint { display: none; }
 
 @media (max-width: 700px), (max-height: 520px) {
   :root { --font-size: 12px; --spacing: 3.5px; }
-  .title { top: 0.6rem; left: 0.8rem; }
+  .title { margin: 0.4rem 0 0 0.8rem; }
   .title h1 { font-size: 1.25rem; }
-  .dock { bottom: 0.4rem; font-size: 0.75rem; }
+  .key-hint { font-size: 0.7rem; line-height: 1.2; }
+  .dock { gap: 0.25rem; margin-bottom: 0.25rem; font-size: 0.75rem; }
   .panel { gap: 0.2rem 0.7rem; padding: 0.3rem 0.5rem 0.45rem; }
   .panel legend { margin: 0; font-size: 0.7rem; }
   .speed input { width: 6.5rem; }
-  .figures { top: 0.4rem; right: 0.4rem; gap: 0.9rem; padding: 0.25rem 0.6rem; font-size: 0.7rem; }
+  .figures { margin: 0.4rem 0.4rem 0 0; gap: 0.9rem; padding: 0.25rem 0.6rem; font-size: 0.7rem; }
 }
 
 @media (max-width: 560px) {
-  .figures { top: 2.4rem; left: 0.4rem; justify-content: space-between; }
+  main { grid-template: "title" auto "figures" auto "keys" auto "clearing" minmax(0, 1fr) "dock" auto / minmax(0, 1fr); }
+  .figures { margin-left: 0.4rem; justify-content: space-between; }
+  .hint { display: grid; align-items: center; min-height: 2lh; box-sizing: content-box; }
+
+  /* The button is as tall as both rows, so that what it unfolds covers neither. */
+  .panel.cramped { display: grid; justify-items: center; }
+  .cramped > button { grid-area: 1 / 2 / span 2; height: auto; }
 }

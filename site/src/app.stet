@@ -2,9 +2,11 @@
 import browser
 import gpu
 import graphics
+import page
 import shading { Vec2, vec2 }
 import widgets/shortcuts
 import widgets/tooltips
+import ./camera { Framing }
 import ./controls
 import ./figures { Figures }
 import ./keys
@@ -45,9 +47,11 @@ task find_gpu {
 task play {
   run while @screen is some(canvas)
 
+  // The controls are put up before the first picture, which has to fit around them.
   var world = World()
+  controls.publish(Report.of(world))
   var last_frame = await Window.next_frame()
-  var last_report = last_frame - report_every_ms
+  var last_report = last_frame
   loop {
     now = await Window.next_frame()
     seconds = F32((now - last_frame).clamp(0.0, longest_frame_ms) / 1000.0)
@@ -63,9 +67,20 @@ task play {
     if @gpu_state != :ready { continue }
 
     graphics.resize_to_display(canvas, most_pixels: most_pixels)
-    world.aspect = F32(max(canvas.width, 1)) / F32(max(canvas.height, 1))
+    world.framing = framing_of(canvas)
     world.advance(seconds)
     scene.draw(world, canvas)
+  }
+}
+
+fn framing_of(canvas: HTMLCanvasElement) -> Framing {
+  whole = page.rect("canvas") else panic("the canvas is on the page")
+  clear = page.rect(".clearing") else panic("the clearing is on the page")
+  height = max(whole.height, 1.0)
+  Framing {
+    aspect: F32(max(canvas.width, 1)) / F32(max(canvas.height, 1)),
+    clear_top: F32(clear.y / height),
+    clear_bottom: F32((clear.y + clear.height) / height),
   }
 }
 
@@ -88,6 +103,7 @@ view Page() {
   >
     <Picture/>
     <header class="title"><h1>"Washboard Road"</h1></header>
+    <div class="clearing"></div>
     if @gpu_state == :missing {
       <p class="no-gpu" role="alert">"This page needs a browser that has WebGPU."</p>
     } else if controls.report is some(report) {

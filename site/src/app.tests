@@ -13,12 +13,12 @@ test "the first picture has a sunset, mesas, a cactus, desert and a rippled road
   tab = open_road()
   draw(tab)
 
-  (sun, sky, mesa) = (pixel(tab, 192, 65), pixel(tab, 440, 66), pixel(tab, 520, 70))
+  (sun, sky, mesa) = (pixel(tab, 192, 54), pixel(tab, 440, 55), pixel(tab, 520, 59))
   expect sun.r > 245 and sun.g > 230 and sky.g < 180
   expect Int(mesa.r) < Int(sky.r) - 40
   cactus = seen_at(tab, 33, -1.2, up: 2.3)
   expect Int(cactus.r) < Int(sky.r) - 60 and Int(cactus.g) > Int(cactus.b)
-  expect Int(pixel(tab, 320, 380).g) < Int(pixel(tab, 320, 317).g) - 25
+  expect Int(pixel(tab, 320, 369).g) < Int(pixel(tab, 320, 306).g) - 25
   expect contrast(stretch(tab, 9, 14, across: 12)) > 70
 }
 
@@ -80,6 +80,7 @@ test "a bump is lit on its left, a pothole on its right, and the blade takes bot
 test "a truck and square wheels can be mixed in, and cast shadows once they land" {
   set_time_limit(8m)
   tab = open_empty_road()
+  tab.click("More controls")
   expect tab.texts(css("output")) == ["0", "0", "0"] and tab.is_disabled("Remove a car")
   tab.click("Add a truck")
   tab.click("Add square wheels")
@@ -87,6 +88,7 @@ test "a truck and square wheels can be mixed in, and cast shadows once they land
   tab.click("Real time")
   wait(2s)
   draw(tab)
+  tab.click("More controls")
   expect tab.texts(css("output")) == ["0", "1", "1"] and tab.is_visible("Speed: 7 km/h")
 
   var twin = World()
@@ -141,6 +143,7 @@ test "the figures describe the first ripples" {
 test "riding along shows a tire, its spring and its trail from close by" {
   set_time_limit(8m)
   tab = open_road()
+  tab.click("More controls")
   tab.click("Ride along")
   wait(3s)
   tab.click("Slow motion")
@@ -160,13 +163,13 @@ test "dust hangs where the cars were, and then clears" {
   set_time_limit(8m)
   tab = open_empty_road()
   draw(tab)
-  dusty = strip(tab, 0, 640, 184, step: 8)
+  dusty = strip(tab, 0, 640, 173, step: 8)
 
   stop_drawing(tab)
   tab.click("Real time")
   wait(2s)
   draw(tab)
-  clear = strip(tab, 0, 640, 184, step: 8)
+  clear = strip(tab, 0, 640, 173, step: 8)
   dimming = List.filled_by(clear.size, k => Int(dusty[k].r) - Int(clear[k].r))
   expect dimming.count(amount => amount > 5) > 5
 }
@@ -181,7 +184,7 @@ test "in a time-lapse the traffic fades, and the ripples grow quickly" {
 
   // Nothing but a car's paint is greener or bluer than this.
   expect List
-    .filled_by(5, k => 160 + 30 * k)
+    .filled_by(5, k => 149 + 30 * k)
     .flat_map(y => strip(tab, 0, 640, y, step: 10))
     .all(color => Int(color.g) < Int(color.r) + 5 and Int(color.b) < Int(color.r) + 25)
 }
@@ -189,6 +192,7 @@ test "in a time-lapse the traffic fades, and the ripples grow quickly" {
 test "keys choose a tool, add traffic, and pause and resume" {
   set_time_limit(8m)
   tab = open_road()
+  tab.resize(1280, 720)
   for key in ["3", "t", "q", "q", "p"] { tab.press(key) }
   wait(50ms)
   expect tab.texts(css("output")) == ["7", "1", "2"]
@@ -213,6 +217,7 @@ test "the road stays paused while P is held down" {
 test "holding any shortcut's key does no more than pressing it" {
   set_time_limit(8m)
   tab = open_road()
+  tab.resize(1280, 720)
   for command in keys.commands(:normal) {
     tab.key_down(command.keys)
     wait(50ms)
@@ -296,7 +301,7 @@ test "on a phone the controls fit, and a second finger doesn't dig" {
   tab.resize(390, 800)
   wait(100ms)
   panel = tab.bounding_box(css(".panel"))
-  expect panel.x >= 0.0 and panel.x + panel.width <= 390.0 and panel.y > 600.0
+  expect panel.x >= 0.0 and panel.x + panel.width <= 390.0 and panel.y > 520.0
 
   tab.finger_down(css("canvas"), 100.0, 400.0)
   wait(50ms)
@@ -340,10 +345,10 @@ test "the blade shows on both sides of the window when it lies over the loop's s
   set_time_limit(8m)
   tab = open_empty_road()
   tab.click("Blade")
-  tab.point_at(css("canvas"), 2.0, 176.0)
+  tab.point_at(css("canvas"), 2.0, 165.0)
   draw(tab)
-  expect strip(tab, 0, 20, 180, step: 1).any(color => color.r > 200 and color.b < 90)
-  expect strip(tab, 610, 640, 146, step: 1).any(color => color.r > 200 and color.b < 90)
+  expect strip(tab, 0, 20, 169, step: 1).any(color => color.r > 200 and color.b < 90)
+  expect strip(tab, 610, 640, 135, step: 1).any(color => color.r > 200 and color.b < 90)
 }
 
 test "the picture comes back after the GPU is lost" {
@@ -352,7 +357,7 @@ test "the picture comes back after the GPU is lost" {
   tab.lose_gpu(missing_for: 1s)
   wait(3s)
   draw(tab)
-  expect pixel(tab, 192, 65).r > 245
+  expect pixel(tab, 192, 54).r > 245
 }
 
 test "a browser that has taken its GPU away isn't told that it has no WebGPU" {

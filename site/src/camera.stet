@@ -25,14 +25,34 @@ pub fn place_at_depth(point: Vec2, y: F32) -> Vec3 {
   shading.vec3(point.x - shear * (y - grid.width / 2), y, tilt * y - point.y)
 }
 
+// The window's shape. `aspect` is its width over its height. No words or controls lie between
+// `clear_top` and `clear_bottom`, which run from 0 at the window's top to 1 at its bottom.
+pub data Framing { aspect: F32, clear_top: F32 = 0, clear_bottom: F32 = 1 }
+
+// How far down the picture the gravel begins and ends, with some room to spare.
+const far_edge: F32 = -0.5
+const near_edge: F32 = tilt * grid.width + 0.3
+
+// The picture reaches at least this far up, so that the sun shows.
+const sky_top: F32 = -5
+
 // `height` is how many meters of the picture the window shows from top to bottom.
 pub data Camera { center: Vec2, height: F32 }
 
-// Shows one loop of the road if the window's shape allows, with some sky above and room for the
-// controls below. `aspect` is the window's width over its height.
-pub fn Camera.overview(aspect: F32) -> Camera {
-  height = (grid.length / aspect).clamp(21, 34)
-  Camera { center: vec2(grid.length / 2, 5.5 - min(height - 21, 4) * 0.3), height }
+// Shows one loop of the road if the window's shape allows, with some sky above. It draws back and
+// shifts as far as it must to keep the road where the window is clear.
+pub fn Camera.overview(framing: Framing) -> Camera {
+  Framing { aspect, clear_top, clear_bottom } = framing
+
+  // In a tiny window, the words and the controls may leave no room at all.
+  bottom = max(clear_bottom, clear_top + 0.1)
+  height_to_fit = max((near_edge - far_edge) / (bottom - clear_top), (near_edge - sky_top) / bottom)
+  height = max((grid.length / aspect).clamp(21, 34), height_to_fit)
+
+  liked = 5.5 - min(height - 21, 4) * 0.3
+  least = near_edge + (0.5 - bottom) * height
+  most = far_edge + (0.5 - clear_top) * height
+  Camera { center: vec2(grid.length / 2, min(max(liked, least), most)), height }
 }
 
 pub fn Camera.view(self, aspect: F32) -> Camera2d {

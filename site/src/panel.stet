@@ -1,5 +1,7 @@
 // The controls along the bottom of the window.
 import icons { Drawing, Icon }
+import widgets/floating
+import widgets/menus
 import ./controls { send }
 import ./hand { Tool }
 import ./keys
@@ -8,11 +10,23 @@ import ./traffic { most_vehicles }
 import ./vehicle { Kind }
 import ./world { Order, Pace, Speed, fastest, slowest }
 
+// These windows have no room for both the road and all of the controls, so some are folded away.
+const cramped_windows = "(max-height: 520px), (max-width: 700px) and (max-height: 740px)"
+
+var is_cramped = Window.matches_media(cramped_windows)
+
+task follow_window {
+  loop {
+    await Window.wait_for(["resize"])
+    @is_cramped = Window.matches_media(cramped_windows)
+  }
+}
+
 pub view Panel(report: Report) {
+  <p class="key-hint" id="key-hint">
+    "The arrow keys move your hand. Press Space to click, or hold it to drag."
+  </p>
   <div class="dock">
-    <p class="key-hint" id="key-hint">
-      "The arrow keys move your hand. Press Space to click, or hold it to drag."
-    </p>
     <p class="hint">
       if report.is_riding {
         {riding_hint}
@@ -20,21 +34,44 @@ pub view Panel(report: Report) {
         {hint_for(report.tool, report.are_shoulders_bare)}
       }
     </p>
-    <section class="panel" aria-label="Controls">
+    <section class="panel" class.cramped={@is_cramped} aria-label="Controls">
       <Tools chosen={report.tool}/>
-      <Stepper kind={:car} count={report.count(:car)} title="Cars" noun="a car"/>
-      <Stepper kind={:truck} count={report.count(:truck)} title="Trucks" noun="a truck"/>
-      <Stepper
-        kind={:square}
-        count={report.count(:square)}
-        title="Square wheels"
-        noun="square wheels"
-      />
-      <SpeedSlider speed={report.speed}/>
-      <Paces chosen={report.pace}/>
-      <Extras report={report}/>
+      if @is_cramped {
+        <Paces chosen={report.pace}/>
+        <FoldedControls report={report}/>
+      } else {
+        <TrafficControls report={report}/>
+        <Paces chosen={report.pace}/>
+        <Extras report={report}/>
+      }
     </section>
   </div>
+}
+
+view FoldedControls(report: Report) {
+  <menus.Popover
+    aria-label="More controls"
+    class="ghost"
+    popup_label="Traffic and more"
+    popup_class="unfolded"
+    placement={floating.Placement { side: :top, align: :end }}
+  >
+    view label() {
+      <Icon name={icons.sliders_horizontal}/>
+      "More"
+    }
+    <div class="panel">
+      <TrafficControls report={report}/>
+      <Extras report={report}/>
+    </div>
+  </menus.Popover>
+}
+
+view TrafficControls(report: Report) {
+  <Stepper kind={:car} count={report.count(:car)} title="Cars" noun="a car"/>
+  <Stepper kind={:truck} count={report.count(:truck)} title="Trucks" noun="a truck"/>
+  <Stepper kind={:square} count={report.count(:square)} title="Square wheels" noun="square wheels"/>
+  <SpeedSlider speed={report.speed}/>
 }
 
 const riding_hint =
@@ -110,6 +147,7 @@ view PaceButton(pace: Pace, chosen: Pace, label: Str, icon: Drawing) {
   <Button order={:set_pace(pace)} label={label} icon={icon} aria-pressed={pace == chosen}/>
 }
 
+// Both of these change the picture, so they fold the controls away again to show it.
 view Extras(report: Report) {
   <Group title="More">
     <Button
@@ -118,8 +156,14 @@ view Extras(report: Report) {
       icon={icons.zoom_in}
       aria-pressed={report.is_riding}
       disabled={report.fleet.is_empty()}
+      on.click={menus.close_popover()}
     />
-    <Button order={:resurface} label="New road" icon={icons.rotate_ccw}/>
+    <Button
+      order={:resurface}
+      label="New road"
+      icon={icons.rotate_ccw}
+      on.click={menus.close_popover()}
+    />
   </Group>
 }
 

@@ -1,4 +1,5 @@
-// Helpers for tests that look at the picture. The window shows 40 meters at 16 pixels each.
+// Helpers for tests that look at the picture. The window shows 40 meters at 16 pixels each, and is
+// small enough for some of the controls to be folded away.
 import shading
 import test_tabs { BrowserTab, TestColor, css, open_blank_tab, wait }
 import ./vehicle { Vehicle }
@@ -41,7 +42,7 @@ pub fn contrast(pixels: [TestColor]) -> Int {
 // camera, so that a mistake there shows.
 pub fn window_point(along: F32, across: F32, up: F32 = 0) -> (Int, Int) {
   x = shading.modulo(along + 0.42 * (across - 7.6), 40) * 16
-  y = (0.8 * across - up + 8.2) * 16
+  y = (0.8 * across - up + 7.5) * 16
   (x.to_int_clamped(0, 639), y.to_int_clamped(0, 399))
 }
 
@@ -65,6 +66,7 @@ pub fn stretch(tab: BrowserTab, from: F32, to: F32, across: F32) -> List<TestCol
 pub fn open_empty_road() -> BrowserTab {
   tab = open_road()
   tab.click("Pause")
+  tab.click("More controls")
   for _ in 0..8 { tab.click("Remove a car") }
   tab.click("New road")
   wait(50ms)

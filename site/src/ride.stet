@@ -1,6 +1,6 @@
 // Riding along: the camera closes in on the newest vehicle, and traces the path of its front wheel.
 import shading { Quad, Rgba, Vec2, Vec3, exp, mix, modulo, rgb, smoothstep, vec2, vec3 }
-import ./camera { Camera }
+import ./camera { Camera, Framing }
 import ./grid
 import ./vehicle { Vehicle }
 
@@ -53,12 +53,11 @@ fn Ride.extend_trail(edit self, vehicle: Vehicle) {
   if @trail.size > most_dots { _ = @trail.remove(0) }
 }
 
-// `aspect` is the window's width over its height.
-pub fn Ride.camera(self, aspect: F32) -> Camera {
-  far = Camera.overview(aspect)
+pub fn Ride.camera(self, framing: Framing) -> Camera {
+  far = Camera.overview(framing)
   Camera {
     center: vec2(@focus.x, mix(far.center.y, @focus.y, @closeness)),
-    height: mix(far.height, max(8, 6.5 / aspect), @closeness),
+    height: mix(far.height, max(8, 6.5 / framing.aspect), @closeness),
   }
 }
 

@@ -135,3 +135,18 @@ test "in any window, every control is within reach, and big enough for a finger"
     if is_folded { tab.press("escape") }
   }
 }
+
+test "the tap that folds the controls away uses no tool, and the next one does" {
+  set_time_limit(8m)
+  tab = open_empty_road()
+  expect not tab.is_visible("Add a truck")
+
+  tab.click("More controls")
+  expect tab.is_visible("Add a truck")
+
+  tab.finger_down(css("main"), 60.0, 200.0)
+  tab.finger_up()
+  wait(50ms)
+  expect not tab.is_visible("Add a truck") and tab.texts(css(".ledger dd")) == new_road_liters
+  expect is_gravel_at(tab, 200.0)
+}

@@ -1,7 +1,7 @@
 // Everything that changes as the viewer watches. None of it is kept on the GPU, so nothing is lost
 // if the browser takes that away.
 import shading { Camera2d, Vec2, mix, vec2 }
-import ./camera
+import ./camera { Framing }
 import ./dust { Dust }
 import ./gravel { Gravel }
 import ./grid
@@ -49,7 +49,6 @@ pub type Order =
   | toggle_ride
   | resurface
 
-// `aspect` is the window's width over its height.
 pub type World {
   pub readonly road: Road,
   pub readonly hand: Hand,
@@ -60,7 +59,7 @@ pub type World {
   pub readonly pace: Pace = :normal,
   pub readonly traffic_opacity: F32 = 1,
   pub readonly time: F32 = 0,
-  pub aspect: F32 = 1.6,
+  pub framing: Framing = Framing { aspect: 1.6 },
   pointer: Vec2 = vec2(0.5, 0.5),
 }
   // There's always a vehicle to ride along with.
@@ -81,12 +80,12 @@ pub fn World.new() -> World {
   world
 }
 
-pub fn World.view(self) -> Camera2d { @ride.camera(@aspect).view(@aspect) }
+pub fn World.view(self) -> Camera2d { @ride.camera(@framing).view(@framing.aspect) }
 
 pub fn World.obey(edit self, order: Order) {
   if order is :press(point) | :point(point) { @pointer = point }
   if order is :nudge(direction) {
-    moved = @pointer + direction * vec2(nudge_share / @aspect, nudge_share)
+    moved = @pointer + direction * vec2(nudge_share / @framing.aspect, nudge_share)
     @pointer = moved.map(shading.saturate)
   }
 
