@@ -137,7 +137,7 @@ test "the figures describe the first ripples" {
   tab = open_road()
   shown = ripple_figures(tab)
   expect tab.texts(css(".ripples dt")) == ["Ripple height", "Crest to crest", "Wheels in the air"]
-  expect 5.0 < shown[0] < 12.0 and 1.1 < shown[1] < 1.4 and 5.0 < shown[2] < 40.0
+  expect 6.0 < shown[0] < 12.0 and 1.1 < shown[1] < 1.6 and 10.0 < shown[2] < 40.0
 }
 
 test "riding along shows a tire, its spring and its trail from close by" {

@@ -22,7 +22,7 @@ const body_mass: F32 = 5
 const spring_stiffness: F32 = 120
 
 // With less damping, the longest ripples that cars dig come to a standstill.
-const spring_damping: F32 = 7.5
+const spring_damping: F32 = 8.2
 
 // This stills the body's own slow bobbing, which would otherwise dig swells several meters long.
 const body_damping: F32 = 6
