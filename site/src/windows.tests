@@ -150,3 +150,20 @@ test "the tap that folds the controls away uses no tool, and the next one does" 
   expect not tab.is_visible("Add a truck") and tab.texts(css(".ledger dd")) == new_road_liters
   expect is_gravel_at(tab, 200.0)
 }
+
+test "on an upright phone, a finger can put a bump at each end of the loop, and see it there" {
+  set_time_limit(8m)
+  (width, height) = each((390, 800), (360, 640))
+  tab = open_empty_road()
+  resize(tab, width, height)
+  lane = find_near_lane(tab)
+  for (along, liters) in [(2.0, "154,085 L"), (20.0, "154,571 L"), (38.0, "155,056 L")] {
+    expect 0.0 < lane.x(along) < F64(width)
+    tap(tab, lane.x(along), lane.y)
+    expect tab.texts(css(".ledger dd"))[0] == liters
+  }
+
+  draw(tab)
+  expect [2.0, 20.0, 38.0].all(along => lane.shows_bump(tab, along))
+  expect not lane.shows_bump(tab, 10.0)
+}
