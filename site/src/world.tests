@@ -1,4 +1,6 @@
-import shading { vec2 }
+import shading { vec2, vec3 }
+import ./blade { Position }
+import ./grid { Spot }
 import ./report { Report }
 import ./survey { Ripples }
 
@@ -216,4 +218,58 @@ test "an hour of square wheels at 36 km/h doesn't pile the road into dunes" {
   cells = world.road.gravel.cells
   expect cells.count(cell => cell.depth < 1000) * 20 <= cells.size
   expect cells.all(cell => cell.height() <= 0.5)
+}
+
+// A window, and how many pixels the words at its top and the controls at its bottom take.
+data Screen { width: Pixels, height: Pixels, top: Taken, bottom: Taken }
+type Pixels = Int where 360 <= it <= 4000
+type Taken = Int where 0 <= it <= 150
+
+fn Screen.framing(self) -> Framing {
+  Framing {
+    aspect: F32(@width) / F32(@height),
+    clear_top: F32(@top) / F32(@height),
+    clear_bottom: 1 - F32(@bottom) / F32(@height),
+  }
+}
+
+// Where the middle of a cell is first drawn, going right from the window's left edge.
+fn point_on(world: World, spot: Spot) -> Vec2 {
+  place = vec3(F32(spot.column) + 0.5, F32(spot.row) + 0.5, 0) * grid.cell_meters
+  offset = camera.project(place) - world.view().top_left
+  vec2(shading.modulo(offset.x, grid.length), offset.y) / world.view().size
+}
+
+test "in any window, every cell shows in the clear, and each tool works on the one pointed at" (
+  screen: Screen,
+  spot: Spot,
+  tool: Tool,
+  has_ridden: Bool,
+) {
+  set_time_limit(120s)
+  var world = small_world()
+  world.framing = screen.framing()
+  world.obey(:set_pace(:paused))
+  for _ in 0..if has_ridden { 2 } else { 0 } {
+    world.obey(:toggle_ride)
+    world.advance(5)
+  }
+
+  point = point_on(world, spot)
+  expect 0 <= point.x <= 1.0001
+  expect world.framing.clear_top < point.y < world.framing.clear_bottom
+
+  world.obey(:take_tool(tool))
+  var expected = Gravel()
+  if tool == :blade {
+    world.obey(:press(point - vec2(grid.cell_meters / world.view().size.x, 0)))
+    world.obey(:point(point))
+    to = Position { column: spot.column, row: spot.row }
+    blade.drag(edit expected, Position { ..to, column: spot.column - 1 }, to)
+  } else {
+    world.obey(:press(point))
+    if tool == :bump { shovel.heap(edit expected, spot) } else { shovel.dig(edit expected, spot) }
+  }
+
+  expect world.road.gravel == expected
 }
