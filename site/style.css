@@ -107,7 +107,7 @@ main:has(.unfolded) canvas { pointer-events: none; }
   .title { margin: 0.4rem 0 0 0.8rem; }
   .title h1 { font-size: 1.25rem; }
   .key-hint { font-size: 0.7rem; line-height: 1.2; }
-  .dock { gap: 0.25rem; margin-bottom: 0.25rem; font-size: 0.75rem; }
+  .dock { gap: 0.25rem; margin: 0 0.25rem 0.25rem; font-size: 0.75rem; }
   .panel { gap: 0.2rem 0.7rem; padding: 0.3rem 0.5rem 0.45rem; }
   .panel legend { margin: 0; font-size: 0.7rem; }
   .speed input { width: 6.5rem; }

@@ -39,15 +39,15 @@ const sky_top: F32 = -5
 // `height` is how many meters of the picture the window shows from top to bottom.
 pub data Camera { center: Vec2, height: F32 }
 
-// Shows one loop of the road if the window's shape allows, with some sky above. It draws back and
-// shifts as far as it must to keep the road where the window is clear.
+// Shows the whole loop of the road, with some sky above. It draws back and shifts as far as it must
+// to keep the road where the window is clear.
 pub fn Camera.overview(framing: Framing) -> Camera {
   Framing { aspect, clear_top, clear_bottom } = framing
 
   // In a tiny window, the words and the controls may leave no room at all.
   bottom = max(clear_bottom, clear_top + 0.1)
   height_to_fit = max((near_edge - far_edge) / (bottom - clear_top), (near_edge - sky_top) / bottom)
-  height = max((grid.length / aspect).clamp(21, 34), height_to_fit)
+  height = max(max(grid.length / aspect, 21), height_to_fit)
 
   liked = 5.5 - min(height - 21, 4) * 0.3
   least = near_edge + (0.5 - bottom) * height

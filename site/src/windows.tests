@@ -43,7 +43,7 @@ fn is_road_clear(tab: BrowserTab) -> Bool {
   (top, bottom) = clearing(tab)
   not is_gravel_at(tab, top + 1.0)
     and not is_gravel_at(tab, bottom - 1.0)
-    and is_gravel_at(tab, top + (bottom - top) * 0.6)
+    and is_gravel_at(tab, tab.bounding_box(css("canvas")).height / 2.0)
 }
 
 // The height of the gravel's edge, between one that's on it and one that isn't.
@@ -59,11 +59,10 @@ data Lane { y: F64, x_at_20: F64, scale: F64 }
 // The grid is drawn 12.16 meters high. The lane's middle is 8.64 down it, and sheared by 1.344.
 fn find_near_lane(tab: BrowserTab) -> Lane {
   (top, bottom) = clearing(tab)
-  inside = top + (bottom - top) * 0.6
-  far = edge(tab, inside, top)
-  scale = (edge(tab, inside, bottom) - far) / 12.16
-  middle = tab.bounding_box(css("canvas")).width / 2.0
-  Lane { y: far + 8.64 * scale, x_at_20: middle + 1.344 * scale, scale }
+  whole = tab.bounding_box(css("canvas"))
+  far = edge(tab, whole.height / 2.0, top)
+  scale = (edge(tab, whole.height / 2.0, bottom) - far) / 12.16
+  Lane { y: far + 8.64 * scale, x_at_20: whole.width / 2.0 + 1.344 * scale, scale }
 }
 
 fn Lane.x(self, along: F64) -> F64 { @x_at_20 + (along - 20.0) * @scale }
@@ -157,7 +156,7 @@ test "on an upright phone, a finger can put a bump at each end of the loop, and 
   tab = open_empty_road()
   resize(tab, width, height)
   lane = find_near_lane(tab)
-  for (along, liters) in [(2.0, "154,085 L"), (20.0, "154,571 L"), (38.0, "155,056 L")] {
+  for (along, liters) in [(2.0, "154,085 L"), (20.0, "154,570 L"), (38.0, "155,055 L")] {
     expect 0.0 < lane.x(along) < F64(width)
     tap(tab, lane.x(along), lane.y)
     expect tab.texts(css(".ledger dd"))[0] == liters

@@ -29,7 +29,7 @@ pub table Pace | rate: F32 {
   fast         | 12
 }
 
-// An arrow key moves the hand by this share of the window's height.
+// An arrow key moves the hand by this share of the window's shorter side.
 const nudge_share: F32 = 0.02
 
 // What the viewer can ask for. A point runs from (0, 0) to (1, 1) across the window. The keys have
@@ -85,7 +85,8 @@ pub fn World.view(self) -> Camera2d { @ride.camera(@framing).view(@framing.aspec
 pub fn World.obey(edit self, order: Order) {
   if order is :press(point) | :point(point) { @pointer = point }
   if order is :nudge(direction) {
-    moved = @pointer + direction * vec2(nudge_share / @framing.aspect, nudge_share)
+    shorter_side = vec2(min(1 / @framing.aspect, 1), min(@framing.aspect, 1))
+    moved = @pointer + direction * shorter_side * nudge_share
     @pointer = moved.map(shading.saturate)
   }
 

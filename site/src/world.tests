@@ -49,6 +49,16 @@ test "the arrow keys move the hand half a meter at a time, and no farther than t
   expect world.pointer == vec2(1, 1)
 }
 
+test "in an upright window, the arrow keys move the hand by less than a bump's length" {
+  var world = small_world()
+  world.framing = Framing { aspect: 0.4 }
+  start = world.place_under(world.pointer)
+  world.obey(:nudge(vec2(1, 1)))
+
+  // That's 0.8 meters each way in the picture, which is 1 across the road and so 0.38 along it.
+  expect (world.place_under(world.pointer) - start - vec2(0.38, 1)).length() < 0.001
+}
+
 test "a ride ends when the last vehicle is taken away" {
   var world = small_world()
   world.obey(:toggle_ride)
