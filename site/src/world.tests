@@ -283,3 +283,14 @@ test "in any window, every cell shows in the clear, and each tool works on the o
 
   expect world.road.gravel == expected
 }
+
+test "turning the phone while the blade is held down grades nothing" {
+  var world = small_world()
+  world.obey(:set_pace(:paused))
+  world.framing = Framing { aspect: 390.0 / 800.0 }
+  world.obey(:take_tool(:blade))
+  world.obey(:press(vec2(0.2, 0.54)))
+  world.framing = Framing { aspect: 844.0 / 390.0 }
+  world.advance(0.05)
+  expect world.road.gravel.on_blade == 0
+}
