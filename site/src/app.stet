@@ -67,7 +67,7 @@ task play {
     if @gpu_state != :ready { continue }
 
     graphics.resize_to_display(canvas, most_pixels: most_pixels)
-    world.framing = framing_of(canvas)
+    world.reframe(framing_of(canvas))
     world.advance(seconds)
     scene.draw(world, canvas)
   }

@@ -59,7 +59,7 @@ pub type World {
   pub readonly pace: Pace = :normal,
   pub readonly traffic_opacity: F32 = 1,
   pub readonly time: F32 = 0,
-  pub framing: Framing = Framing { aspect: 1.6 },
+  pub readonly framing: Framing = Framing { aspect: 1.6 },
   pointer: Vec2 = vec2(0.5, 0.5),
 }
   // There's always a vehicle to ride along with.
@@ -81,6 +81,13 @@ pub fn World.new() -> World {
 }
 
 pub fn World.view(self) -> Camera2d { @ride.camera(@framing).view(@framing.aspect) }
+
+pub fn World.reframe(edit self, framing: Framing) {
+  claim identical(@road, old @road)
+  claim if framing != old @framing { not @hand.is_pressed }
+
+  @framing = framing
+}
 
 pub fn World.obey(edit self, order: Order) {
   if order is :press(point) | :point(point) { @pointer = point }

@@ -51,7 +51,7 @@ test "the arrow keys move the hand half a meter at a time, and no farther than t
 
 test "in an upright window, the arrow keys move the hand by less than a bump's length" {
   var world = small_world()
-  world.framing = Framing { aspect: 0.4 }
+  world.reframe(Framing { aspect: 0.4 })
   start = world.place_under(world.pointer)
   world.obey(:nudge(vec2(1, 1)))
 
@@ -258,7 +258,7 @@ test "in any window, every cell shows in the clear, and each tool works on the o
 ) {
   set_time_limit(120s)
   var world = small_world()
-  world.framing = screen.framing()
+  world.reframe(screen.framing())
   world.obey(:set_pace(:paused))
   for _ in 0..if has_ridden { 2 } else { 0 } {
     world.obey(:toggle_ride)
@@ -287,10 +287,49 @@ test "in any window, every cell shows in the clear, and each tool works on the o
 test "turning the phone while the blade is held down grades nothing" {
   var world = small_world()
   world.obey(:set_pace(:paused))
-  world.framing = Framing { aspect: 390.0 / 800.0 }
+  world.reframe(Framing { aspect: 390.0 / 800.0 })
   world.obey(:take_tool(:blade))
   world.obey(:press(vec2(0.2, 0.54)))
-  world.framing = Framing { aspect: 844.0 / 390.0 }
+  world.reframe(Framing { aspect: 844.0 / 390.0 })
   world.advance(0.05)
   expect world.road.gravel.on_blade == 0
+}
+
+test "no change of window moves any gravel, whichever tool is held, and nor do the moves after it" (
+  tool: Tool,
+  first: Screen,
+  later: List<(Screen, i8, i8)>,
+) {
+  set_time_limit(120s)
+  var world = small_world()
+  world.obey(:set_pace(:paused))
+  world.reframe(first.framing())
+  world.obey(:take_tool(tool))
+  world.obey(:press(point_on(world, grid.spot(50, 108))))
+  before = copy world.road.gravel
+  for (screen, x, y) in later {
+    if screen.framing() == world.framing { continue }
+    world.reframe(screen.framing())
+    world.advance(0.05)
+    world.obey(:point(point(x, y)))
+  }
+
+  expect world.road.gravel == before
+}
+
+test "looking over the first picture with the blade, and turning the phone, moves no gravel" {
+  set_time_limit(120s)
+  var world = World()
+  before = copy world.road.gravel
+  world.obey(:set_pace(:paused))
+  world.obey(:take_tool(:blade))
+  for (width, height) in [(390, 800), (844, 390), (390, 800)] {
+    world.reframe(Screen { width, height, top: 60, bottom: 80 }.framing())
+    for column in 0..grid.columns by 20 {
+      world.obey(:point(point_on(world, grid.spot(column, 108))))
+      world.advance(0.05)
+    }
+  }
+
+  expect world.road.gravel == before and Report.of(world).liters.blade == 0
 }
