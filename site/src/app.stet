@@ -56,6 +56,9 @@ task play {
     now = await Window.next_frame()
     seconds = F32((now - last_frame).clamp(0.0, longest_frame_ms) / 1000.0)
     last_frame = now
+
+    // The orders' points are in the window as it is now.
+    world.reframe(measure_window())
     orders = controls.take_orders()
     for order in orders { world.obey(order) }
     if orders.any(order => order is not (:point(_) | :nudge(_)))
@@ -67,18 +70,17 @@ task play {
     if @gpu_state != :ready { continue }
 
     graphics.resize_to_display(canvas, most_pixels: most_pixels)
-    world.reframe(framing_of(canvas))
     world.advance(seconds)
     scene.draw(world, canvas)
   }
 }
 
-fn framing_of(canvas: HTMLCanvasElement) -> Framing {
+fn measure_window() -> Framing {
   whole = page.rect("canvas") else panic("the canvas is on the page")
   clear = page.rect(".clearing") else panic("the clearing is on the page")
   height = max(whole.height, 1.0)
   Framing {
-    aspect: F32(max(canvas.width, 1)) / F32(max(canvas.height, 1)),
+    aspect: F32(max(whole.width, 1.0) / height),
     clear_top: F32(clear.y / height),
     clear_bottom: F32((clear.y + clear.height) / height),
   }

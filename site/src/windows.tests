@@ -135,6 +135,41 @@ test "in any window, every control is within reach, and big enough for a finger"
   }
 }
 
+test "the longest hints take no more room than the others, so they don't move the road" {
+  set_time_limit(8m)
+  tab = open_empty_road()
+  tab.press("c")
+  for (width, height) in [(360, 640), (561, 640), (640, 360), (701, 521)] {
+    resize(tab, width, height)
+    room = clearing(tab)
+    for is_riding in [true, false] {
+      tab.press("r")
+      wait(50ms)
+      expect tab.has_text(css(".hint"), "trail") == is_riding and clearing(tab) == room
+    }
+  }
+}
+
+test "a blade that's held while the phone is turned is lifted, and works when it's pressed again" {
+  set_time_limit(8m)
+  tab = open_empty_road()
+  resize(tab, 390, 800)
+  tab.click("Blade")
+  tab.finger_down(css("canvas"), 50.0, 420.0)
+  wait(50ms)
+  tab.resize(844, 390)
+  tab.finger_move(css("canvas"), 400.0, 200.0)
+  tab.finger_up()
+  wait(50ms)
+  expect tab.texts(css(".ledger dd")) == new_road_liters
+
+  tab.finger_down(css("canvas"), 400.0, 200.0)
+  tab.finger_move(css("canvas"), 440.0, 200.0)
+  tab.finger_up()
+  wait(50ms)
+  expect tab.texts(css(".ledger dd"))[2] != "0 L"
+}
+
 test "the tap that folds the controls away uses no tool, and the next one does" {
   set_time_limit(8m)
   tab = open_empty_road()

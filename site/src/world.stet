@@ -82,10 +82,12 @@ pub fn World.new() -> World {
 
 pub fn World.view(self) -> Camera2d { @ride.camera(@framing).view(@framing.aspect) }
 
+// A new framing slides the road under the pointer. That mustn't be a drag, so it lifts the tool.
 pub fn World.reframe(edit self, framing: Framing) {
   claim identical(@road, old @road)
   claim if framing != old @framing { not @hand.is_pressed }
 
+  if framing != @framing { @hand.release() }
   @framing = framing
 }
 
