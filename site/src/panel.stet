@@ -11,7 +11,7 @@ import ./vehicle { Kind }
 import ./world { Order, Pace, Speed, fastest, slowest }
 
 // These windows have no room for both the road and all of the controls, so some are folded away.
-const cramped_windows = "(max-height: 520px), (max-width: 700px) and (max-height: 740px)"
+const cramped_windows = "(max-height: 520px), (max-width: 700px) and (max-height: 780px)"
 
 var is_cramped = Window.matches_media(cramped_windows)
 

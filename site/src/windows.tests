@@ -96,7 +96,7 @@ test "on a sideways phone, nothing hides the road, and a tap on the near lane le
 const windows = [
   (640, 360), (640, 520), (640, 521), (700, 360), (701, 360), (701, 521), (844, 390), (932, 430),
   (1024, 521), (1280, 600), (1280, 720), (1920, 360), (1920, 1080), (3440, 900), (360, 640),
-  (360, 740), (360, 741), (390, 800), (360, 1400), (560, 640), (561, 640), (700, 741), (768, 1024),
+  (360, 780), (360, 781), (390, 800), (360, 1400), (560, 640), (561, 640), (700, 781), (768, 1024),
 ]
 
 test "in any window, nothing lies over the road, whichever hint shows" {
