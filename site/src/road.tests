@@ -72,8 +72,9 @@ test "ripples grow from one ridge, merge into longer ones, and creep with the tr
 
 test "wheels that follow each other over ripples bounce in step" {
   set_time_limit(120s)
+  (seconds, least_columns) = each((F32(240), 320), (F32(600), 361))
   var road = busy_road()
-  road.run(600, speed: 6)
+  road.run(seconds, speed: 6)
 
   // Two cars are put on the same line, 7.3 meters apart, and the height of each one's front hub is
   // noted in every column.
@@ -92,7 +93,7 @@ test "wheels that follow each other over ripples bounce in step" {
   expect List
       .filled_by(grid.columns - 1, k => bounces[0][k] * bounces[1][k])
       .count(product => product > 0)
-    > 360
+    >= least_columns
 }
 
 test "a road that has been graded smooth ripples again within a minute" {
