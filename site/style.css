@@ -55,8 +55,8 @@ main:not(:has(canvas:focus-visible)) .key-hint { visibility: hidden; }
   display: flex;
   flex-wrap: wrap;
   justify-content: center;
-  gap: 0.4rem 1rem;
-  padding: 0.5rem 1rem 0.7rem;
+  gap: 0.4rem 0.7rem;
+  padding: 0.5rem 0.8rem 0.7rem;
   border: 1px solid rgb(255 200 150 / 0.16);
   border-radius: 14px;
   background: var(--glass);
@@ -66,17 +66,19 @@ main:not(:has(canvas:focus-visible)) .key-hint { visibility: hidden; }
 .panel fieldset { display: block; min-width: 0; margin: 0; padding: 0; border: 0; }
 .panel legend { margin: 0 0 0.2rem; padding: 0; font-size: 0.8rem; font-weight: 400; color: var(--faint); }
 .panel .segmented { gap: 0; padding: 0; background: rgb(255 220 190 / 0.09); }
-.panel button { min-height: var(--finger); color: var(--cream); }
+.panel button { flex-direction: column; gap: 1px; min-width: var(--finger); height: var(--finger); padding: 0 0.45rem; color: var(--cream); font-size: 0.8rem; line-height: 1.1; }
+.panel .lane span { width: min-content; white-space: normal; }
 .panel button[aria-pressed="true"] { background: var(--amber); color: #2a1408; }
 .terse { align-items: center; }
 .terse span { display: none; }
 .terse output { min-width: 1.3em; color: var(--cream); text-align: center; font-variant-numeric: tabular-nums; }
-.panel .terse button { min-width: var(--finger); padding-inline: 0.5rem; }
-.speed input { display: block; width: 8rem; height: var(--finger); margin: 0; accent-color: var(--amber); }
+
+/* There's room for two speeds, so that showing them doesn't move the road. */
+.panel .speed { width: 9rem; white-space: nowrap; }
+.speed input { display: block; width: 100%; height: var(--finger); margin: 0; accent-color: var(--amber); }
 
 .panel.cramped { padding: 0.2rem; }
 .cramped > fieldset > legend { position: absolute; opacity: 0; pointer-events: none; }
-.cramped button { padding-inline: 0.7rem; }
 .unfolded { --popover-width: 26rem; border-radius: 14px; background: #24121c; }
 .unfolded > [role="dialog"] { padding: 0; }
 
@@ -110,7 +112,8 @@ main:has(.unfolded) canvas { pointer-events: none; }
   .dock { gap: 0.25rem; margin: 0 0.25rem 0.25rem; font-size: 0.75rem; }
   .panel { gap: 0.2rem 0.7rem; padding: 0.3rem 0.5rem 0.45rem; }
   .panel legend { margin: 0; font-size: 0.7rem; }
-  .speed input { width: 6.5rem; }
+  .panel button { padding-inline: 0.3rem; font-size: 0.7rem; }
+  .panel .speed { width: 8rem; }
   .figures { margin: 0.4rem 0.4rem 0 0; gap: 0.9rem; padding: 0.25rem 0.6rem; font-size: 0.7rem; }
 }
 

@@ -1,5 +1,6 @@
 import math
 import ./grid { Spot }
+import ./lanes
 import ./tracks { cells_around, drive_and_watch, dug_since, rippled_road }
 import ./traffic { Traffic }
 import ./tread { Heading }
@@ -63,7 +64,7 @@ test "a driver who weaves digs only under the tires that are drawn after each st
   traffic.add(:car)
   for _ in 0..1200 {
     before = cells_around(traffic.drivers[0].vehicle, road)
-    traffic.step(edit road, 10, 1.0 / 120.0)
+    traffic.step(edit road, lanes.in_both(10), 1.0 / 120.0)
     (dug, tires) = (dug_since(before, road), finished(traffic.drivers[0].vehicle, :tire))
     expect dug.all(cell => tires.any(tire => reaches(tire, cell.spot, cell.height)))
     cells += dug.size

@@ -9,6 +9,7 @@ pub fn commands(pace: Pace) -> List<Command<Order>> {
     Command { id: :take_tool(:bump), label: "Take the shovel, for bumps", keys: "1" },
     Command { id: :take_tool(:pothole), label: "Take the shovel, for potholes", keys: "2" },
     Command { id: :take_tool(:blade), label: "Take the blade", keys: "3" },
+    Command { id: :choose_next, label: "Choose the next lane", keys: "l" },
     Command { id: :add(:car), label: "Add a car", keys: "c" },
     Command { id: :add(:truck), label: "Add a truck", keys: "t" },
     Command { id: :add(:square), label: "Add square wheels", keys: "q" },
@@ -22,7 +23,8 @@ pub fn commands(pace: Pace) -> List<Command<Order>> {
 
 // The key that gives an order, for a control's tooltip.
 pub fn key_for(order: Order) -> Text? {
-  commands(:normal).first_where(command => command.id == order)?.keys.upper_ascii()
+  keyed: Order = if order is :choose(_) { :choose_next } else { order }
+  commands(:normal).first_where(command => command.id == keyed)?.keys.upper_ascii()
 }
 
 fn toggle(wanted: Pace, present: Pace) -> Order {

@@ -5,8 +5,9 @@ import widgets/menus
 import ./controls { send }
 import ./hand { Tool }
 import ./keys
+import ./lanes { Choice }
 import ./report { Report }
-import ./traffic { most_vehicles }
+import ./traffic
 import ./vehicle { Kind }
 import ./world { Order, Pace, Speed, fastest, slowest }
 
@@ -68,10 +69,11 @@ view FoldedControls(report: Report) {
 }
 
 view TrafficControls(report: Report) {
-  <Stepper kind={:car} count={report.count(:car)} title="Cars" noun="a car"/>
-  <Stepper kind={:truck} count={report.count(:truck)} title="Trucks" noun="a truck"/>
-  <Stepper kind={:square} count={report.count(:square)} title="Square wheels" noun="square wheels"/>
-  <SpeedSlider speed={report.speed}/>
+  <Choices chosen={report.choice}/>
+  <SpeedSlider speeds={report.speeds}/>
+  <Stepper kind={:car} report={report} title="Cars" noun="a car"/>
+  <Stepper kind={:truck} report={report} title="Trucks" noun="a truck"/>
+  <Stepper kind={:square} report={report} title="Square wheels" noun="square wheels"/>
 }
 
 const riding_hint =
@@ -107,7 +109,22 @@ view Tools(chosen: Tool) {
   </Group>
 }
 
-view Stepper(kind: Kind, count: Int, title: Text, noun: Text) {
+view Choices(chosen: Choice) {
+  <Group title="Traffic in">
+    for choice in Choice.all {
+      <Button
+        order={:choose(choice)}
+        label={choice.title}
+        class="lane"
+        aria-pressed={choice == chosen}
+      />
+    }
+  </Group>
+}
+
+view Stepper(kind: Kind, report: Report, title: Text, noun: Text) {
+  count = report.count(kind)
+
   <Group title={title} is_terse={true}>
     <Button order={:remove(kind)} label="Remove {noun}" icon={icons.minus} disabled={count == 0}/>
     <output>"{count}"</output>
@@ -115,20 +132,24 @@ view Stepper(kind: Kind, count: Int, title: Text, noun: Text) {
       order={:add(kind)}
       label="Add {noun}"
       icon={icons.plus}
-      disabled={count == most_vehicles}
+      disabled={count == traffic.capacity(report.choice)}
     />
   </Group>
 }
 
-view SpeedSlider(speed: Speed) {
+// If the chosen lanes' speeds differ, both show, and the slider stands between them.
+view SpeedSlider(speeds: List<Speed>) {
+  middle = Speed(speeds.sum() / speeds.size)
+  shown = if speeds.all(speed => speed == middle) { [middle] } else { speeds }
+
   <fieldset class="speed">
-    <legend>"Speed: {speed} km/h"</legend>
+    <legend>"Speed: {shown.map(speed => "{speed}").join(" and ")} km/h"</legend>
     <input
       type="range"
       aria-label="Speed"
       min={slowest}
       max={fastest}
-      value={speed}
+      value={middle}
       on.input={send(:set_speed(value))}
     />
   </fieldset>
@@ -176,7 +197,7 @@ view Group(title: Str, is_terse: Bool = false, children: view()) {
 }
 
 // A button that gives an order. Its tooltip shows the key that does the same, if there is one.
-view Button(order: Order, label: Str, icon: Drawing, ...button) {
+view Button(order: Order, label: Str, icon: Drawing? = none, ...button) {
   <button
     aria-label={label}
     data-tip={label}
@@ -184,7 +205,7 @@ view Button(order: Order, label: Str, icon: Drawing, ...button) {
     on.click={send(order)}
     ...
   >
-    <Icon name={icon}/>
+    if icon is some(drawing) { <Icon name={drawing}/> }
     <span>{label}</span>
   </button>
 }

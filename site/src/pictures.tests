@@ -15,6 +15,22 @@ pub fn open_road() -> BrowserTab {
   tab
 }
 
+// The first picture, in a window that has room for all of the controls.
+pub fn open_wide_road() -> BrowserTab {
+  tab = open_road()
+  tab.resize(1280, 720)
+  wait(50ms)
+  tab
+}
+
+// Gives the page a frame to obey each one.
+pub fn press_buttons(tab: BrowserTab, labels: [Str]) {
+  for label in labels {
+    tab.click(label)
+    wait(50ms)
+  }
+}
+
 // Drawing is slow in a test, so it's only turned on for the two frames before a look.
 pub fn draw(tab: BrowserTab) {
   tab.set_gpu_drawing(true)

@@ -1,16 +1,18 @@
 // The settings and the figures that the page shows in words.
 import ./gravel { Ledger }
 import ./hand { Tool }
+import ./lanes { Choice }
 import ./shovel
 import ./survey { Ripples }
 import ./vehicle { Kind }
 import ./world { Pace, Speed, World }
 
-// `fleet` has the kind of each vehicle on the road, and `airborne` is a share from 0 to 1.
+// `speeds` and `fleet` are those of the chosen lanes, and `airborne` is a share from 0 to 1.
 pub data Report {
   tool: Tool,
   pace: Pace,
-  speed: Speed,
+  choice: Choice,
+  speeds: List<Speed>,
   is_riding: Bool,
   fleet: List<Kind>,
   ripples: Ripples?,
@@ -23,9 +25,10 @@ pub fn Report.of(world: World) -> Report {
   Report {
     tool: world.hand.tool,
     pace: world.pace,
-    speed: world.speed,
+    choice: world.choice,
+    speeds: world.choice.lanes().map(lane => world.speeds.of(lane)),
     is_riding: world.is_riding,
-    fleet: world.road.traffic.drivers.map(driver => driver.vehicle.kind),
+    fleet: world.road.traffic.fleet(world.choice),
     ripples: survey.measure(world.road.gravel),
     airborne: world.road.traffic.airborne,
     liters: world.road.gravel.liters(),

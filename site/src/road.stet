@@ -1,6 +1,7 @@
 // The whole simulation: the gravel and the traffic that drives on it. Nothing here is drawn.
 import ./gravel { Gravel }
 import ./grid { Row }
+import ./lanes { PerLane }
 import ./slump
 import ./traffic { Traffic }
 
@@ -14,11 +15,11 @@ pub type Road { pub gravel: Gravel, pub traffic: Traffic, next_row: Row = 0, row
 
 pub fn Road.new() -> Road { Road { gravel: Gravel(), traffic: Traffic() } }
 
-// Lets time pass, with the traffic at about `speed` meters a second.
-pub fn Road.run(edit self, seconds: F32, speed: F32) {
+// Lets time pass, with each lane's traffic at about its speed in meters a second.
+pub fn Road.run(edit self, seconds: F32, speeds: PerLane<F32>) {
   steps = (seconds / longest_step).ceil()
   for _ in 0..steps.to_int_clamped() {
-    @traffic.step(edit @gravel, speed, seconds / steps)
+    @traffic.step(edit @gravel, speeds, seconds / steps)
     @settle(seconds / steps)
   }
 }

@@ -1,4 +1,5 @@
 import ./blade { Position }
+import ./lanes { in_both }
 import ./survey { Ripples }
 import ./vehicle { Kind, Vehicle }
 import ./world
@@ -51,11 +52,11 @@ test "ripples grow from one ridge, merge into longer ones, and creep with the tr
   var road = busy_road()
   expect survey.measure(road.gravel) is none
 
-  road.run(40, speed: 6)
+  road.run(40, in_both(6))
   young = ripples_on(road)
   expect 1.1 < young.spacing < 1.4
 
-  road.run(200, speed: 6)
+  road.run(200, in_both(6))
   mature = ripples_on(road)
   expect mature.height > young.height * 1.3 and mature.spacing > young.spacing + 0.05
 
@@ -63,7 +64,7 @@ test "ripples grow from one ridge, merge into longer ones, and creep with the tr
 
   // A ripple takes about 15 seconds to creep by one column.
   before = copy road
-  road.run(30, speed: 6)
+  road.run(30, in_both(6))
   for (far, near) in [(36, 116), (44, 108), (52, 100)] {
     expect (shift_between(profile(before, far), profile(road, far)) else 0) < 0
     expect (shift_between(profile(before, near), profile(road, near)) else 0) > 0
@@ -74,7 +75,7 @@ test "wheels that follow each other over ripples bounce in step" {
   set_time_limit(120s)
   (seconds, least_columns) = each((F32(240), 320), (F32(600), 361))
   var road = busy_road()
-  road.run(seconds, speed: 6)
+  road.run(seconds, in_both(6))
 
   // Two cars are put on the same line, 7.3 meters apart, and the height of each one's front hub is
   // noted in every column.
@@ -99,27 +100,27 @@ test "wheels that follow each other over ripples bounce in step" {
 test "a road that has been graded smooth ripples again within a minute" {
   set_time_limit(120s)
   var road = busy_road()
-  road.run(120, speed: 6)
+  road.run(120, in_both(6))
   for row in [34, 56, 96, 118] {
     blade.drag(edit road.gravel, Position { column: 0, row }, Position { column: 800, row })
   }
 
   expect survey.measure(road.gravel) is none
-  road.run(60, speed: 6)
+  road.run(60, in_both(6))
   expect ripples_on(road).height > 0.06
 }
 
 test "faster traffic digs longer ripples" {
   set_time_limit(120s)
   var road = busy_road()
-  road.run(40, speed: 10)
+  road.run(40, in_both(10))
   expect 1.7 < ripples_on(road).spacing < 2.2
 }
 
 test "cars at a crawl dig none in two minutes, even beyond a ridge" {
   set_time_limit(120s)
   var road = busy_road()
-  road.run(120, speed: 2.2)
+  road.run(120, in_both(2.2))
   expect survey.measure(road.gravel) is none and road.traffic.airborne < 0.01
 }
 
@@ -127,7 +128,7 @@ test "at a crawl, cars and trucks stay on the ground, and leave a new road smoot
   set_time_limit(120s)
   var road = full_road([each(Kind.car, Kind.truck), each(Kind.car, Kind.truck)])
   for _ in 0..4 {
-    road.run(60, speed: crawl)
+    road.run(60, in_both(crawl))
     expect survey.measure(road.gravel) is none and road.traffic.airborne < 0.01
   }
 }
@@ -136,7 +137,7 @@ test "at a crawl, square wheels stamp shallow dents in a new road" {
   set_time_limit(120s)
   var road = full_road([:square])
   for _ in 0..4 {
-    road.run(60, speed: crawl)
+    road.run(60, in_both(crawl))
     expect 0.03 < ripples_on(road).height < 0.05 and road.traffic.airborne < 0.05
   }
 }
@@ -145,18 +146,18 @@ test "at a crawl, round wheels slowly dig long swells beyond a ridge, without le
   set_time_limit(120s)
   var road = full_road([each(Kind.car, Kind.truck)])
   raise_ridge(edit road.gravel)
-  road.run(480, speed: crawl)
+  road.run(480, in_both(crawl))
   expect ripples_on(road).spacing > 1.5 and road.traffic.airborne < 0.01
 }
 
 test "with no traffic, a road that has settled stays as it is" {
   var road = Road()
   road.gravel.move(grid.spot(5, 50), grid.spot(50, 50), 100_000)
-  road.run(5, speed: 6)
+  road.run(5, in_both(6))
   settled = copy road.gravel
   expect settled.height(grid.spot(50, 50)) < 0.05
 
-  road.run(2, speed: 6)
+  road.run(2, in_both(6))
   expect road.gravel == settled
 }
 
@@ -168,7 +169,7 @@ test "ten minutes of the roughest traffic leave every vehicle on its springs" {
   }
 
   for _ in 0..600 {
-    road.run(1, speed: 10)
+    road.run(1, in_both(10))
     for driver in road.traffic.drivers {
       expect driver.vehicle.axles.all(axle => -0.3 < axle.hub.height < 2)
       expect driver.vehicle.axles.all(axle => (axle.body.height - axle.hub.height).abs() < 0.8)

@@ -4,11 +4,12 @@ import math { tau }
 import shading { mix, modulo, random, sin }
 import ./gravel { Gravel }
 import ./grid
+import ./lanes { Choice, Lane, PerLane }
 import ./tread { Heading }
 import ./vehicle { Kind, Vehicle }
 
-// Four trucks in one direction always leave a gap that a fifth can land in.
-pub const most_vehicles = 10
+// Four trucks in a lane always leave a gap that a fifth can land in.
+const most_in_lane = 5
 
 // How far a driver strays from the middle of their half, and how far they drive in one weave.
 // Vehicles are 2 meters wide, so those that pass each other still have 10 cm to spare.
@@ -21,41 +22,82 @@ const urgency: F32 = 0.025
 // `weave` is the angle that a driver has reached in their wandering.
 pub data Driver { vehicle: Vehicle, weave: F32 }
 
+pub fn Driver.lane(self) -> Lane { Lane.of(@vehicle.heading) }
+
 // `airborne` is the share of the wheels that have been off the ground, over the last two seconds.
 pub type Traffic {
   pub readonly drivers: List<Driver> = [],
   pub readonly airborne: F32 = 0,
   next_id: Int = 0,
 }
-  claim @drivers.size <= most_vehicles
+  claim @drivers.count(driver => driver.lane() == :far) <= 5
+  claim @drivers.count(driver => driver.lane() == :near) <= 5
 
 pub fn Traffic.new() -> Traffic { Traffic {} }
 
-pub fn Traffic.count(self, kind: Kind) -> Int {
-  @drivers.count(driver => driver.vehicle.kind == kind)
+// How many vehicles the chosen lanes can hold.
+pub fn capacity(choice: Choice) -> Int {
+  if choice == :both { 2 * most_in_lane } else { most_in_lane }
 }
 
-// Drops a vehicle into the widest gap of the quieter direction. On a full road, it takes the place
-// of one of the commonest other kind.
-pub fn Traffic.add(edit self, kind: Kind, drop: F32 = 0) {
-  if @drivers.size == most_vehicles {
-    commonest = Kind.all.filter(other => other != kind).max_by(other => @count(other)) else return
-    if @count(commonest) == 0 { return }
-    @remove(commonest)
+// The kind of each vehicle in the chosen lanes, from the oldest to the newest.
+pub fn Traffic.fleet(self, choice: Choice) -> List<Kind> {
+  @drivers.filter(driver => choice.has(driver.lane())).map(driver => driver.vehicle.kind)
+}
+
+pub fn Traffic.count(self, kind: Kind, choice: Choice = :both) -> Int {
+  @fleet(choice).count(other => other == kind)
+}
+
+pub fn Traffic.newest(self, choice: Choice) -> Vehicle? {
+  @drivers.last_where(driver => choice.has(driver.lane()))?.vehicle
+}
+
+// Drops a vehicle into the widest gap of the quieter of the chosen lanes. If they're full, it takes
+// the place of one of their commonest other kind.
+pub fn Traffic.add(edit self, kind: Kind, choice: Choice = :both, drop: F32 = 0) {
+  claim every lane: Lane {
+    choice.has(lane) or identical(@drivers_in(lane), old @drivers_in(lane))
   }
 
-  heading: Heading = if @file(:left).size < @file(:right).size { :left } else { :right }
+  if @fleet(choice).size == capacity(choice) {
+    others = Kind.all.filter(other => other != kind)
+    commonest = others.max_by(other => @count(other, choice)) else return
+    if @count(commonest, choice) == 0 { return }
+    @remove(commonest, choice)
+  }
+
+  heading = @lane_for(choice).heading
   weave = F32(@next_id) * 1.9
   vehicle = Vehicle(@next_id, kind, heading, @free_place(heading), across_for(heading, weave), drop)
   @drivers.push(Driver { vehicle, weave })
   @next_id += 1
 }
 
-// Takes away the newest vehicle of a kind, if there is one.
-pub fn Traffic.remove(edit self, kind: Kind) {
-  newest = @drivers.find_last_where(driver => driver.vehicle.kind == kind) else return
+fn Traffic.lane_for(self, choice: Choice) -> Lane {
+  match choice {
+    :both => if @file(:left).size < @file(:right).size { :far } else { :near }
+    :far => :far
+    :near => :near
+  }
+}
+
+// Takes away the newest vehicle of a kind in the chosen lanes, if there is one.
+pub fn Traffic.remove(edit self, kind: Kind, choice: Choice = :both) {
+  claim every lane: Lane {
+    choice.has(lane) or identical(@drivers_in(lane), old @drivers_in(lane))
+  }
+
+  newest = @drivers.find_last_where(driver => {
+    driver.vehicle.kind == kind and choice.has(driver.lane())
+  }) else return
+
   _ = @drivers.remove(newest)
   if @drivers.is_empty() { @airborne = 0 }
+}
+
+pub fn Traffic.drivers_in(self, lane: Lane) -> List<Driver> {
+  @drivers.filter(driver => driver.lane() == lane)
 }
 
 fn Traffic.file(self, heading: Heading) -> List<Vehicle> {
@@ -81,14 +123,17 @@ fn Traffic.gap(self, vehicle: Vehicle, direction: F32) -> F32 {
   nearest
 }
 
-// Drives everyone on, at about `speed` meters a second.
-pub fn Traffic.step(edit self, edit gravel: Gravel, speed: F32, seconds: F32) {
+// Drives everyone on, at about their lane's speed in meters a second.
+pub fn Traffic.step(edit self, edit gravel: Gravel, speeds: PerLane<F32>, seconds: F32) {
+  // Driving changes nobody's lane.
+  claim @drivers.size == old @drivers.size
+  claim every k, driver in @drivers { driver.lane() == (old @drivers)[k].lane() }
   claim if (every driver in @drivers { driver.vehicle.is_flying() }) {
     identical(gravel, old gravel)
   }
 
   for index in 0..@drivers.size {
-    distance = speed * @haste(@drivers[index].vehicle) * seconds
+    distance = speeds.of(@drivers[index].lane()) * @haste(@drivers[index].vehicle) * seconds
     edit driver = @drivers[index]
     restlessness = 0.75 + random(driver.vehicle.id) * 0.5
     driver.weave = modulo(driver.weave + distance * restlessness * tau / weave_length, tau)

@@ -1,3 +1,4 @@
+import ./lanes { in_both }
 import ./tracks { trenched_road }
 
 fn traffic_of(kinds: [Kind]) -> Traffic {
@@ -31,49 +32,68 @@ test "on a full road, a new vehicle replaces one of the commonest other kind" {
   expect Kind.all.map(kind => traffic.count(kind)) == [0, 10, 0]
 }
 
+test "in a full lane, a new vehicle replaces one of that lane's commonest other kind, or none" {
+  var traffic = Traffic()
+  for kind in [Kind.car, Kind.square, Kind.square, Kind.square, Kind.car] {
+    traffic.add(kind, :far)
+  }
+
+  for _ in 0..4 { traffic.add(:car, :near) }
+  traffic.add(:truck, :far)
+  expect traffic.fleet(:far) == [:car, :square, :square, :car, :truck]
+
+  for _ in 0..4 { traffic.add(:truck, :far) }
+  all_trucks = copy traffic
+  traffic.add(:truck, :far)
+  expect traffic == all_trucks and traffic.fleet(:far) == List.filled(5, Kind.truck)
+  expect traffic.fleet(:near) == List.filled(4, Kind.car)
+}
+
 test "removing a kind that isn't there changes nothing" {
   var traffic = traffic_of([:car])
   traffic.remove(:truck)
   expect traffic == traffic_of([:car])
 }
 
-type Change = add(Kind) | remove(Kind)
+type Change = add(Kind, Choice) | remove(Kind, Choice)
 
 test "however quickly vehicles come and go, none lands on another" (changes: List<Change>) {
   var traffic = traffic_of(List.filled(7, Kind.truck))
   for change in changes {
     match change {
-      :add(kind) => traffic.add(kind)
-      :remove(kind) => traffic.remove(kind)
+      :add(kind, choice) => traffic.add(kind, choice)
+      :remove(kind, choice) => traffic.remove(kind, choice)
     }
 
-    expect traffic.drivers.size <= most_vehicles and not has_crash(traffic)
+    expect traffic.file(:left).size <= 5
+      and traffic.file(:right).size <= 5
+      and not has_crash(traffic)
   }
 }
 
 test "a full road of mixed traffic drives for half a minute without a crash" {
   var traffic = traffic_of(List.filled_by(10, k => Kind.all[k % 3])), road = Gravel()
   for _ in 0..30 {
-    for _ in 0..120 { traffic.step(edit road, 10, 1.0 / 120.0) }
+    for _ in 0..120 { traffic.step(edit road, in_both(10), 1.0 / 120.0) }
     expect not has_crash(traffic)
   }
 }
 
 test "the share of wheels in the air counts each vehicle, and follows the last two seconds" {
   var traffic = traffic_of([:car, :truck]), road = Gravel()
-  for _ in 0..1200 { traffic.step(edit road, 0, 1.0 / 120.0) }
+  for _ in 0..1200 { traffic.step(edit road, in_both(0), 1.0 / 120.0) }
   expect traffic.airborne < 0.001
 
   // One vehicle in three falls for two seconds, which takes the share 63% of the way to a third.
   traffic.add(:car, drop: 50)
-  for _ in 0..240 { traffic.step(edit road, 0, 1.0 / 120.0) }
+  for _ in 0..240 { traffic.step(edit road, in_both(0), 1.0 / 120.0) }
   expect (traffic.airborne - 0.211).abs() < 0.002
 }
 
 test "half of the wheels are in the air when one side of a car hangs over a trench" {
   var traffic = traffic_of([:car])
   var road = trenched_road(traffic.drivers[0].vehicle.wheel_rows()[each(0, 1)])
-  for _ in 0..2400 { traffic.step(edit road, 0, 1.0 / 120.0) }
+  for _ in 0..2400 { traffic.step(edit road, in_both(0), 1.0 / 120.0) }
   expect (traffic.airborne - 0.5).abs() < 0.001
 }
 
@@ -84,18 +104,19 @@ type Pause = Int where 0 <= it <= 240
 
 test "vehicles that come and go in moving traffic never touch, in any step" (
   changes: Changes,
-  is_fast: Bool,
+  is_fast: PerLane<Bool>,
 ) {
   set_time_limit(120s)
   var traffic = traffic_of(List.filled(8, Kind.truck)), road = Gravel()
+  speeds: PerLane<F32> = lanes.per_lane(lane => if is_fast.of(lane) { 10 } else { 2 })
   for (change, pause) in changes {
     match change {
-      :add(kind) => traffic.add(kind, drop: 2.5)
-      :remove(kind) => traffic.remove(kind)
+      :add(kind, choice) => traffic.add(kind, choice, drop: 2.5)
+      :remove(kind, choice) => traffic.remove(kind, choice)
     }
 
     for _ in 0..pause {
-      traffic.step(edit road, if is_fast { 10 } else { 2 }, 1.0 / 120.0)
+      traffic.step(edit road, speeds, 1.0 / 120.0)
       expect not has_crash(traffic)
     }
   }
@@ -104,9 +125,9 @@ test "vehicles that come and go in moving traffic never touch, in any step" (
 test "a road full of trucks has no crash, whichever drivers it gets" {
   set_time_limit(120s)
   var traffic = Traffic { next_id: each(0, 13, 40, 111, 1000) }, road = Gravel()
-  for _ in 0..most_vehicles { traffic.add(:truck) }
+  for _ in 0..10 { traffic.add(:truck) }
   for _ in 0..1800 {
-    traffic.step(edit road, 10, 1.0 / 120.0)
+    traffic.step(edit road, in_both(10), 1.0 / 120.0)
     expect not has_crash(traffic)
   }
 }

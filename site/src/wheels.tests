@@ -3,6 +3,7 @@ import shading { mix }
 import ./dust { Dust }
 import ./gravel { Gravel }
 import ./grid
+import ./lanes
 import ./ride { Ride }
 import ./shovel
 import ./tracks { rippled_road }
@@ -41,7 +42,7 @@ test "the dust, the trail and the share in the air follow each wheel, whatever i
   traffic.add(kind)
   for _ in 0..120 {
     before = copy road
-    traffic.step(edit road, F32(speed), step)
+    traffic.step(edit road, lanes.in_both(F32(speed)), step)
     vehicle = traffic.drivers[0].vehicle
     [far, near] = vehicle.wheel_rows()
 

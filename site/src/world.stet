@@ -6,6 +6,7 @@ import ./dust { Dust }
 import ./gravel { Gravel }
 import ./grid
 import ./hand { Hand, Tool }
+import ./lanes { Choice, Lane, PerLane }
 import ./ride { Ride }
 import ./road { Road }
 import ./shovel
@@ -16,7 +17,7 @@ const starting_cars = 8
 // A new vehicle falls onto the road from this height.
 const drop_height: F32 = 2.5
 
-// The traffic's speed, in kilometers an hour.
+// A lane's speed, in kilometers an hour.
 pub const slowest = 7
 pub const fastest = 36
 pub type Speed = Int where slowest <= it <= fastest
@@ -42,6 +43,8 @@ pub type Order =
   | press_here
   | release
   | leave
+  | choose(Choice)
+  | choose_next
   | add(Kind)
   | remove(Kind)
   | set_speed(Speed)
@@ -55,15 +58,18 @@ pub type World {
   pub readonly dust: Dust = Dust(),
   pub readonly ride: Ride = Ride(),
   pub readonly is_riding: Bool = false,
-  pub readonly speed: Speed = 22,
+  pub readonly choice: Choice = :both,
+  pub readonly speeds: PerLane<Speed> = PerLane { far: 22, near: 22 },
   pub readonly pace: Pace = :normal,
   pub readonly traffic_opacity: F32 = 1,
   pub readonly time: F32 = 0,
   pub readonly framing: Framing = Framing { aspect: 1.6 },
   pointer: Vec2 = vec2(0.5, 0.5),
 }
-  // There's always a vehicle to ride along with.
-  claim if @is_riding { not @road.traffic.drivers.is_empty() }
+  // There's always a vehicle in the chosen lanes to ride along with.
+  claim if @is_riding {
+    @road.traffic.drivers.any(driver => @choice.has(driver.lane()))
+  }
 
 // The traffic has a head start over a few bumps, so that the first picture shows ripples spreading.
 pub fn World.new() -> World {
@@ -92,6 +98,20 @@ pub fn World.reframe(edit self, framing: Framing) {
 }
 
 pub fn World.obey(edit self, order: Order) {
+  // What's set for one lane never changes the other's speed or vehicles.
+  claim every lane: Lane { (old @choice).has(lane) or @has_traffic_of(old self, lane) }
+
+  // No other order changes any traffic, so choosing a lane doesn't, and nor does a new road.
+  claim if order is not (:add(_) | :remove(_) | :set_speed(_)) {
+    identical(@road.traffic, old @road.traffic) and @speeds == old @speeds
+  }
+
+  claim if order is :set_speed(speed) {
+    every lane: Lane {
+      if @choice.has(lane) { @speeds.of(lane) == speed }
+    }
+  }
+
   if order is :press(point) | :point(point) { @pointer = point }
   if order is :nudge(direction) {
     shorter_side = vec2(min(1 / @framing.aspect, 1), min(@framing.aspect, 1))
@@ -105,15 +125,24 @@ pub fn World.obey(edit self, order: Order) {
     :point(_) | :nudge(_) => @hand.move_to(edit @road.gravel, @place_under(@pointer))
     :release => @hand.release()
     :leave => @hand.leave()
-    :add(kind) => @road.traffic.add(kind, drop: drop_height)
-    :remove(kind) => @road.traffic.remove(kind)
-    :set_speed(speed) => @speed = speed
+    :choose(choice) => @choice = choice
+    :choose_next => @choice = @choice.next()
+    :add(kind) => @road.traffic.add(kind, @choice, drop: drop_height)
+    :remove(kind) => @road.traffic.remove(kind, @choice)
+    :set_speed(speed) => {
+      @speeds = lanes.per_lane(lane => if @choice.has(lane) { speed } else { @speeds.of(lane) })
+    }
     :set_pace(pace) => @pace = pace
     :toggle_ride => @is_riding = not @is_riding
     :resurface => @road.gravel = Gravel()
   }
 
-  if @road.traffic.drivers.is_empty() { @is_riding = false }
+  if @road.traffic.newest(@choice) is none { @is_riding = false }
+}
+
+spec fn World.has_traffic_of(self, other: World, lane: Lane) -> Bool {
+  @speeds.of(lane) == other.speeds.of(lane)
+    and identical(@road.traffic.drivers_in(lane), other.road.traffic.drivers_in(lane))
 }
 
 fn World.place_under(self, point: Vec2) -> Vec2 {
@@ -125,8 +154,7 @@ fn World.place_under(self, point: Vec2) -> Vec2 {
 pub fn World.advance(edit self, seconds: F32) {
   @pass_time(seconds * @pace.rate)
 
-  newest = @road.traffic.drivers.last()?.vehicle
-  @ride.follow(if @is_riding { newest } else { none }, seconds)
+  @ride.follow(if @is_riding { @road.traffic.newest(@choice) } else { none }, seconds)
 
   // In a time-lapse, solid traffic would flicker and hide the ripples, so it fades to a ghost.
   opacity: F32 = if @pace == :fast and not @is_riding { 0.12 } else { 1 }
@@ -135,12 +163,17 @@ pub fn World.advance(edit self, seconds: F32) {
 }
 
 fn World.pass_time(edit self, seconds: F32) {
-  speed = @meters_a_second()
+  speeds = @meters_a_second()
   @time += seconds
-  @road.run(seconds, speed)
+  @road.run(seconds, speeds)
   @dust.drift(seconds)
   if @pace == :fast { return }
-  for driver in @road.traffic.drivers { @dust.raise(driver.vehicle, speed * seconds, speed) }
+  for driver in @road.traffic.drivers {
+    speed = speeds.of(driver.lane())
+    @dust.raise(driver.vehicle, speed * seconds, speed)
+  }
 }
 
-fn World.meters_a_second(self) -> F32 { F32(@speed) / 3.6 }
+fn World.meters_a_second(self) -> PerLane<F32> {
+  lanes.per_lane(lane => F32(@speeds.of(lane)) / 3.6)
+}

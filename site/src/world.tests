@@ -30,6 +30,17 @@ test "a car covers the distance that the speed and the pace call for" {
   expect (distance_driven(edit world, 0.1) - meters).abs() <= meters * 0.04
 }
 
+test "each lane's vehicles drive at that lane's speed" {
+  var world = small_world()
+  for order in [Order.choose(:far), Order.add(:car), Order.set_speed(9)] { world.obey(order) }
+  world.advance(1)
+
+  // Both started at 5 meters.
+  [near, far] =
+    world.road.traffic.drivers.map(driver => driver.vehicle.along) else panic("two cars")
+  expect (near - 5 - 6.11).abs() < 0.25 and (5 - far - 2.5).abs() < 0.1
+}
+
 test "a press in the middle of the window puts a bump under it" {
   var world = small_world()
   world.obey(:press(vec2(0.5, 0.5)))
@@ -78,6 +89,22 @@ test "the page never says that it's riding along on an empty road" {
 
   world.obey(:toggle_ride)
   expect not Report.of(world).is_riding
+}
+
+test "a ride follows the newest vehicle in the chosen lanes, and ends if they have none" {
+  var world = small_world()
+  for order in [Order.add(:truck), Order.set_pace(:paused), Order.toggle_ride] { world.obey(order) }
+  for (choice, is_in_far_lane) in [(Choice.both, true), (Choice.near, false), (Choice.far, true)] {
+    world.obey(:choose(choice))
+    world.advance(0.05)
+    expect (world.ride.trail[0].place.y < 7.6) == is_in_far_lane
+  }
+
+  for order in [Order.remove(:truck), Order.choose(:near), Order.toggle_ride] { world.obey(order) }
+  expect world.is_riding
+
+  world.obey(:choose(:far))
+  expect not world.is_riding
 }
 
 test "a blade that's held during a ride is carried over the loop's seam, and no farther" {
@@ -166,10 +193,18 @@ test "a bump is whole wherever the shoulders' gravel lies, and the notice says w
 }
 
 // What a viewer can do. A drag may go well beyond the window.
-type Act = tool(Tool) | drag(i8, i8, i8, i8) | more(Kind) | fewer(Kind) | speed(Speed) | ride
+type Act =
+  | choose(Choice)
+  | tool(Tool)
+  | drag(i8, i8, i8, i8)
+  | more(Kind)
+  | fewer(Kind)
+  | speed(Speed)
+  | ride
 
 fn orders_for(act: Act) -> List<Order> {
   match act {
+    :choose(choice) => [:choose(choice)]
     :tool(tool) => [:take_tool(tool)]
     :drag(x, y, to_x, to_y) => [:press(point(x, y)), :point(point(to_x, to_y)), :release]
     :more(kind) => [:add(kind)]
@@ -196,6 +231,55 @@ test "whatever the viewer does, the gravel adds up and no vehicle sinks or flies
 
   road = world.road.gravel
   expect road.cells.sum(cell => cell.depth) + road.on_blade == 400 * 152 * 300_000
+}
+
+// The traffic as the ticket describes it, with the vehicles from the oldest to the newest.
+data Model { choice: Choice, speeds: PerLane<Int>, vehicles: List<(Lane, Kind)> }
+
+fn Model.is_chosen(self, lane: Lane) -> Bool { @choice == :both or @choice.name == lane.name }
+
+fn Model.chosen(self) -> List<Kind> { @vehicles.filter(v => @is_chosen(v.0)).map(v => v.1) }
+
+fn Model.remove(edit self, kind: Kind) {
+  newest = @vehicles.find_last_where(v => @is_chosen(v.0) and v.1 == kind) else return
+  _ = @vehicles.remove(newest)
+}
+
+fn Model.add(edit self, kind: Kind) {
+  if @chosen().size == 5 * Lane.all.count(lane => @is_chosen(lane)) {
+    others = Kind.all.filter(other => other != kind and @chosen().has(other))
+    @remove(others.max_by(other => @chosen().count(k => k == other)) else return)
+  }
+
+  is_far_quieter = @vehicles.count(v => v.0 == :far) * 2 < @vehicles.size
+  is_far = @choice == :far or (@choice == :both and is_far_quieter)
+  @vehicles.push((if is_far { :far } else { :near }, kind))
+}
+
+test "the lanes' speeds and vehicles follow a plain model" (acts: List<Act>, is_full: Bool) {
+  set_time_limit(120s)
+  var world = small_world()
+  var model = Model { choice: :both, speeds: lanes.in_both(22), vehicles: [(:near, :car)] }
+  for act in List.filled(if is_full { 9 } else { 0 }, Act.more(:square)) + acts {
+    for order in orders_for(act) { world.obey(order) }
+    world.advance(0.02)
+    match act {
+      :choose(choice) => model.choice = choice
+      :more(kind) => model.add(kind)
+      :fewer(kind) => model.remove(kind)
+      :speed(speed) => {
+        if model.is_chosen(:far) { model.speeds.far = speed }
+        if model.is_chosen(:near) { model.speeds.near = speed }
+      }
+      else => {}
+    }
+
+    vehicles = world.road.traffic.drivers.map(driver => driver.vehicle)
+    expect vehicles.map(v => (if v.across < 7.6 { Lane.far } else { Lane.near }, v.kind))
+      == model.vehicles
+    expect world.speeds.far == model.speeds.far and world.speeds.near == model.speeds.near
+    expect Report.of(world).fleet == model.chosen()
+  }
 }
 
 fn ripples_after_three_minutes(take world: World, speed: Speed) -> Ripples {

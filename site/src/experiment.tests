@@ -1,0 +1,82 @@
+// The page's controls and figures for each lane.
+import test_tabs { BrowserTab, css, wait }
+import ./pictures { open_wide_road, press_buttons }
+
+with test_tabs
+
+fn counts(tab: BrowserTab) -> List<Text> { tab.texts(css("output")) }
+
+fn set_speed(tab: BrowserTab, choice: Str, speed: Int) {
+  press_buttons(tab, [choice])
+  tab.type("Speed", "{speed}")
+  wait(50ms)
+}
+
+test "trucks go to the chosen lane, and with both chosen, square wheels go to the quieter one" {
+  set_time_limit(8m)
+  tab = open_wide_road()
+  expect tab.attribute("Both lanes", "aria-pressed") == "true"
+
+  press_buttons(tab, ["Far lane"])
+  expect counts(tab) == ["4", "0", "0"]
+
+  press_buttons(tab, ["Add a truck", "Add a truck", "Add a truck"])
+  expect counts(tab) == ["2", "3", "0"]
+
+  press_buttons(tab, ["Near lane"])
+  expect counts(tab) == ["4", "0", "0"] and tab.is_disabled("Remove a truck")
+
+  press_buttons(tab, ["Both lanes"])
+  expect counts(tab) == ["6", "3", "0"]
+
+  press_buttons(tab, ["Add square wheels", "Near lane"])
+  expect counts(tab) == ["4", "0", "1"]
+}
+
+test "L chooses each lane in turn, and the vehicles' keys go to that lane" {
+  set_time_limit(8m)
+  tab = open_wide_road()
+  expect tab.attribute("Near lane", "data-tip-keys") == "L"
+  for (keys, chosen, vehicles) in [
+    ("l c", "Far lane", "5 0 0"), ("l t q", "Near lane", "3 1 1"), ("l", "Both lanes", "8 1 1"),
+  ] {
+    for key in keys.split(' ') { tab.press(key) }
+    wait(50ms)
+    expect tab.attribute(chosen, "aria-pressed") == "true" and counts(tab).join(" ") == vehicles
+    expect tab.is_disabled("Add a car") == (chosen == "Far lane")
+  }
+}
+
+test "speeds that differ both show, until the slider sets both" {
+  set_time_limit(8m)
+  tab = open_wide_road()
+  set_speed(tab, "Far lane", 14)
+  set_speed(tab, "Near lane", 36)
+  press_buttons(tab, ["Both lanes"])
+  expect tab.is_visible("Speed: 14 and 36 km/h")
+  for (lane, speed) in [("Far lane", "14"), ("Near lane", "36")] {
+    press_buttons(tab, [lane])
+    expect tab.is_visible("Speed: {speed} km/h") and tab.value("Speed") == speed
+  }
+
+  set_speed(tab, "Both lanes", 22)
+  for choice in ["Both lanes", "Far lane", "Near lane"] {
+    press_buttons(tab, [choice])
+    expect tab.is_visible("Speed: 22 km/h")
+  }
+}
+
+test "a ride ends when the chosen lane is emptied, and can't start while that alone is chosen" {
+  set_time_limit(8m)
+  tab = open_wide_road()
+  press_buttons(tab, ["Pause", "Far lane", "Ride along"] + List.filled(3, "Remove a car"))
+  expect tab.attribute("Ride along", "aria-pressed") == "true"
+
+  press_buttons(tab, ["Remove a car"])
+  tab.press("r")
+  wait(50ms)
+  expect tab.attribute("Ride along", "aria-pressed") == "false" and tab.is_disabled("Ride along")
+
+  press_buttons(tab, ["Both lanes", "Ride along"])
+  expect tab.attribute("Ride along", "aria-pressed") == "true"
+}

@@ -1,0 +1,51 @@
+// The road's two lanes, and the viewer's choice between them.
+import ./tread { Heading }
+
+// Drivers keep to the right.
+pub table Lane | title: Str  | heading: Heading {
+  far          | "Far lane"  | :left
+  near         | "Near lane" | :right
+}
+
+// The lanes that the controls for the traffic apply to.
+pub table Choice | title: Str {
+  both           | "Both lanes"
+  far            | "Far lane"
+  near           | "Near lane"
+}
+
+pub table Choice.has(self, lane: Lane) -> Bool {
+  :both | _     => true
+  :far  | :far  => true
+  :near | :near => true
+  _     | _     => false
+}
+
+pub fn Choice.lanes(self) -> List<Lane> { Lane.all.filter(lane => @has(lane)) }
+
+pub table Choice.next(self) -> Choice {
+  :both => :far
+  :far  => :near
+  :near => :both
+}
+
+pub table Lane.of(heading: Heading) -> Lane {
+  :left  => :far
+  :right => :near
+}
+
+// Something that each lane has its own of.
+pub data PerLane<T> { far: T, near: T }
+
+pub fn per_lane<T: Owned>(value_for: fn(Lane) -> T) -> PerLane<T> {
+  PerLane { far: value_for(:far), near: value_for(:near) }
+}
+
+pub fn in_both<T: Copy + Owned>(value: T) -> PerLane<T> { PerLane { far: value, near: value } }
+
+pub fn PerLane.of<T>(self, lane: Lane) -> edit T {
+  match lane {
+    :far => @far
+    :near => @near
+  }
+}
