@@ -5,6 +5,8 @@
   --cream: #fff1dc;
   --faint: #e0c3ad;
   --amber: #ffbd5e;
+  --far: #9fd4ff;
+  --near: #ffbd5e;
   --glass: rgb(34 16 26 / 0.78);
   --finger: 44px;
   --font-size: 14px;
@@ -91,6 +93,7 @@ main:has(.unfolded) canvas { pointer-events: none; }
   position: relative;
   margin: 0.8rem 0.8rem 0 0;
   display: flex;
+  align-items: end;
   gap: 1.4rem;
   padding: 0.45rem 0.9rem;
   border-radius: 12px;
@@ -99,8 +102,14 @@ main:has(.unfolded) canvas { pointer-events: none; }
   pointer-events: none;
 }
 
+.lane-table, .lane-table :is(table, thead, tr, th, td) { border: 0; background: none; box-shadow: none; color: inherit; font-size: inherit; }
+.lane-table :is(th, td) { position: static; height: auto; padding: 0 0 0 0.7rem; text-align: right; white-space: nowrap; font-weight: 600; font-variant-numeric: tabular-nums; }
+.lane-table :is(th, td):first-child { padding: 0; color: #f0d8c6; text-align: left; font-weight: 400; }
+.lane-table th:nth-child(2) { color: var(--far); }
+.lane-table th:nth-child(3) { color: var(--near); }
+
 .figures dl { display: block; margin: 0; }
-.figures div { display: flex; justify-content: space-between; gap: 0.6rem; }
+.ledger div { display: flex; justify-content: space-between; gap: 0.6rem; }
 .figures dt { margin: 0; color: #f0d8c6; font-size: inherit; font-weight: 400; }
 .figures dd { min-width: 3.4em; margin: 0; text-align: right; font-weight: 600; font-variant-numeric: tabular-nums; }
 
@@ -119,7 +128,10 @@ main:has(.unfolded) canvas { pointer-events: none; }
 
 @media (max-width: 560px) {
   main { grid-template: "title" auto "figures" auto "keys" auto "clearing" minmax(0, 1fr) "dock" auto / minmax(0, 1fr); }
-  .figures { margin-left: 0.4rem; justify-content: space-between; }
+  .figures { display: grid; gap: 0.2rem; margin-left: 0.4rem; }
+  .figures .ledger { display: flex; justify-content: space-between; }
+  .figures .ledger div { display: block; }
+  .figures dd { text-align: left; }
   .hint { display: grid; align-items: center; min-height: 2lh; box-sizing: content-box; }
 
   /* The button is as tall as both rows, so that what it unfolds covers neither. */

@@ -7,6 +7,7 @@ import cores
 import random
 import /site/src/gravel { Gravel }
 import /site/src/grid
+import /site/src/lanes { Lane, PerLane }
 import /site/src/survey
 import /site/src/vehicle { Kind }
 import /site/src/world { Speed, World, fastest, slowest }
@@ -14,7 +15,7 @@ import /site/src/world { Speed, World, fastest, slowest }
 const minutes = 240
 
 // The middle rows of the far lane and of the near one, each with the way that its traffic drives.
-const lanes = [(44, -1), (108, 1)]
+const middles = PerLane { far: (44, -1), near: (108, 1) }
 
 type Start = first_picture | new_road
 
@@ -115,15 +116,19 @@ fn creep(before: Gravel, after: Gravel, row: Int) -> Int {
 // Returns whether the run had no fault.
 fn Run.check(self) -> Bool {
   var world = @begin(), faults = Set<Text>(), most_bare = 0, highest: F32 = 0
-  is_busy = @speed >= 22 and @fleet.size >= 8
+  busy = Lane.all.filter(lane => {
+    world.speeds.of(lane) >= 22 and world.road.traffic.drivers_in(lane).size >= 4
+  })
+
   for minute in 1..=minutes {
     @watch(edit world, 5)
     road = world.road.gravel
     most_bare = max(most_bare, road.cells.count(cell => cell.depth < 1000))
     for cell in road.cells { highest = max(highest, cell.height()) }
-    if is_busy and minute >= 10 {
-      if survey.measure(road) is none { faults.add("no figures") }
-      if not lanes.all(((row, _)) => is_washboard(road, row)) { faults.add("a smooth stretch") }
+    if minute < 10 { continue }
+    for lane in busy {
+      if survey.measure(road, lane) is none { faults.add("no figures") }
+      if not is_washboard(road, middles.of(lane).0) { faults.add("a smooth stretch") }
     }
   }
 
@@ -132,14 +137,16 @@ fn Run.check(self) -> Bool {
 
   before = copy world.road.gravel
   @watch(edit world, 1)
-  if is_busy and lanes.any(((row, way)) => creep(before, world.road.gravel, row) * way <= 0) {
-    faults.add("no creep")
+  for lane in busy {
+    (row, way) = middles.of(lane)
+    if creep(before, world.road.gravel, row) * way <= 0 { faults.add("no creep") }
   }
 
   bare_percent = F64(most_bare) * 100 / F64(grid.cell_count)
   worst = "{bare_percent.to_fixed(1)}% bare, {(highest * 100).to_fixed(0)} cm high"
+  endings = Lane.all.map(lane => figures_of(before, lane)).join(" and ")
   verdict = if faults.is_empty() { "ok" } else { "FAILED ({faults.keys().join(", ")})" }
-  Console.print("{verdict}: {@title()}: at worst {worst}; ends with {figures_of(before)}")
+  Console.print("{verdict}: {@title()}: at worst {worst}; ends with {endings}")
   faults.is_empty()
 }
 
@@ -148,8 +155,8 @@ fn Run.title(self) -> Text {
   "{@speed} km/h, {counts.join(", ")}, {@start.name}"
 }
 
-fn figures_of(road: Gravel) -> Text {
-  ripples = survey.measure(road) else return "no figures"
+fn figures_of(road: Gravel, lane: Lane) -> Text {
+  ripples = survey.measure(road, lane) else return "no figures"
   "{(ripples.height * 100).to_fixed(0)} cm by {ripples.spacing.to_fixed(2)} m"
 }
 

@@ -1,8 +1,9 @@
 // These open the page with a GPU, which is all that runs its shaders, and look at the picture.
 import test_tabs { css, open_tab, wait }
+import ./lanes { Lane }
 import ./pictures {
-  brightness, click_road, contrast, door_of, draw, open_empty_road, open_road, patch, pixel,
-  point_to, ripple_figures, seen_at, stop_drawing, stretch, strip, window_point,
+  brightness, click_road, contrast, door_of, draw, lane_figures, open_empty_road, open_road, patch,
+  pixel, point_to, ripple_figures, seen_at, stop_drawing, stretch, strip, window_point,
 }
 import ./world { Order, World }
 
@@ -114,7 +115,7 @@ test "a truck and square wheels can be mixed in, and cast shadows once they land
 test "the figures follow the gravel from the shoulders to the road and onto the blade" {
   set_time_limit(8m)
   tab = open_empty_road()
-  expect tab.texts(css(".ripples dd")) == ["none", "none", "0%"]
+  for lane in Lane.all { expect lane_figures(tab, lane) == ["none", "none", "0%"] }
   expect tab.texts(css(".ledger dd")) == ["153,600 L", "28,800 L", "0 L"]
 
   // A bump is 0.3 of a cylinder that's 0.26 meters high, on an oval of 0.9 by 2.2: 485 liters.
@@ -135,9 +136,13 @@ test "the figures follow the gravel from the shoulders to the road and onto the 
 test "the figures describe the first ripples" {
   set_time_limit(8m)
   tab = open_road()
-  shown = ripple_figures(tab)
-  expect tab.texts(css(".ripples dt")) == ["Ripple height", "Crest to crest", "Wheels in the air"]
-  expect 6.0 < shown[0] < 12.0 and 1.1 < shown[1] < 1.6 and 10.0 < shown[2] < 40.0
+  titles = tab.texts(css(".figures td:first-child"))
+  expect titles == ["Ripple height", "Crest to crest", "Wheels in the air"]
+  expect tab.texts(css(".figures th"))[1..] == ["Far lane", "Near lane"]
+  for lane in Lane.all {
+    shown = ripple_figures(tab, lane)
+    expect 6.0 < shown[0] < 12.0 and 1.1 < shown[1] < 1.6 and 10.0 < shown[2] < 40.0
+  }
 }
 
 test "riding along shows a tire, its spring and its trail from close by" {
@@ -180,7 +185,7 @@ test "in a time-lapse the traffic fades, and the ripples grow quickly" {
   tab.click("Time-lapse")
   wait(10s)
   draw(tab)
-  expect ripple_figures(tab)[0] > 10.0
+  for lane in Lane.all { expect ripple_figures(tab, lane)[0] > 10.0 }
 
   // Nothing but a car's paint is greener or bluer than this.
   expect List

@@ -80,3 +80,12 @@ test "a ride ends when the chosen lane is emptied, and can't start while that al
   press_buttons(tab, ["Both lanes", "Ride along"])
   expect tab.attribute("Ride along", "aria-pressed") == "true"
 }
+
+test "each lane's figures are in its own column" {
+  set_time_limit(8m)
+  tab = open_wide_road()
+  press_buttons(tab, ["Far lane"] + List.filled(4, "Remove a car") + ["New road", "Time-lapse"])
+  wait(5s)
+  expect pictures.lane_figures(tab, :far) == ["none", "none", "0%"]
+  expect pictures.ripple_figures(tab, :near).all(figure => figure > 1.0)
+}

@@ -1,4 +1,5 @@
 // The road's two lanes, and the viewer's choice between them.
+import ./grid { Row }
 import ./tread { Heading }
 
 // Drivers keep to the right.
@@ -6,6 +7,15 @@ pub table Lane | title: Str  | heading: Heading {
   far          | "Far lane"  | :left
   near         | "Near lane" | :right
 }
+
+// The lanes meet at the road's middle, and leave out the shoulders.
+const rows_in_lane = grid.rows / 2 - grid.shoulder_rows
+
+pub fn Lane.first_row(self) -> Row {
+  if self == :far { grid.shoulder_rows } else { grid.rows / 2 }
+}
+
+pub fn Lane.end_row(self) -> Row { @first_row() + rows_in_lane }
 
 // The lanes that the controls for the traffic apply to.
 pub table Choice | title: Str {

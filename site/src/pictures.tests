@@ -2,6 +2,7 @@
 // small enough for some of the controls to be folded away.
 import shading
 import test_tabs { BrowserTab, TestColor, css, open_blank_tab, wait }
+import ./lanes { Lane }
 import ./vehicle { Vehicle }
 
 pub fn open_road() -> BrowserTab {
@@ -109,9 +110,14 @@ pub fn patch(tab: BrowserTab, left: Int, top: Int, right: Int, bottom: Int) -> L
   List.filled_by((bottom - top) / 2, k => top + 2 * k).flat_map(y => strip(tab, left, right, y))
 }
 
-// The three figures about the ripples, without their units.
-pub fn ripple_figures(tab: BrowserTab) -> List<F64> {
-  tab.texts(css(".ripples dd")).map(text => {
+// A lane's three figures, from the top down.
+pub fn lane_figures(tab: BrowserTab, lane: Lane) -> List<Text> {
+  tab.texts(css(".figures td:nth-child({if lane == :far { 2 } else { 3 }})"))
+}
+
+// The same without their units.
+pub fn ripple_figures(tab: BrowserTab, lane: Lane) -> List<F64> {
+  lane_figures(tab, lane).map(text => {
     text.cut(' ').0.replace("%", "").to_float() else panic("a figure isn't a number")
   })
 }

@@ -1,13 +1,13 @@
 // The settings and the figures that the page shows in words.
 import ./gravel { Ledger }
 import ./hand { Tool }
-import ./lanes { Choice }
+import ./lanes { Choice, PerLane }
+import ./road { Readings }
 import ./shovel
-import ./survey { Ripples }
 import ./vehicle { Kind }
 import ./world { Pace, Speed, World }
 
-// `speeds` and `fleet` are those of the chosen lanes, and `airborne` is a share from 0 to 1.
+// `speeds` and `fleet` are those of the chosen lanes.
 pub data Report {
   tool: Tool,
   pace: Pace,
@@ -15,8 +15,7 @@ pub data Report {
   speeds: List<Speed>,
   is_riding: Bool,
   fleet: List<Kind>,
-  ripples: Ripples?,
-  airborne: F32,
+  readings: PerLane<Readings>,
   liters: Ledger,
   are_shoulders_bare: Bool,
 }
@@ -29,8 +28,7 @@ pub fn Report.of(world: World) -> Report {
     speeds: world.choice.lanes().map(lane => world.speeds.of(lane)),
     is_riding: world.is_riding,
     fleet: world.road.traffic.fleet(world.choice),
-    ripples: survey.measure(world.road.gravel),
-    airborne: world.road.traffic.airborne,
+    readings: lanes.per_lane(lane => world.road.readings(lane)),
     liters: world.road.gravel.liters(),
     are_shoulders_bare: not shovel.has_enough_for_bump(world.road.gravel),
   }

@@ -1,8 +1,9 @@
 // The whole simulation: the gravel and the traffic that drives on it. Nothing here is drawn.
 import ./gravel { Gravel }
 import ./grid { Row }
-import ./lanes { PerLane }
+import ./lanes { Lane, PerLane }
 import ./slump
+import ./survey { Ripples }
 import ./traffic { Traffic }
 
 // A longer step would be too coarse for the bounce of a tire.
@@ -22,6 +23,13 @@ pub fn Road.run(edit self, seconds: F32, speeds: PerLane<F32>) {
     @traffic.step(edit @gravel, speeds, seconds / steps)
     @settle(seconds / steps)
   }
+}
+
+// A lane's three figures. `airborne` is a share from 0 to 1.
+pub data Readings { ripples: Ripples?, airborne: F32 }
+
+pub fn Road.readings(self, lane: Lane) -> Readings {
+  Readings { ripples: survey.measure(@gravel, lane), airborne: @traffic.airborne.of(lane) }
 }
 
 fn Road.settle(edit self, seconds: F32) {

@@ -29,7 +29,19 @@ fn full_road(kinds: [Kind]) -> Road {
 
 const crawl = F32(world.slowest) / 3.6
 
-fn ripples_on(road: Road) -> Ripples { survey.measure(road.gravel) else panic("it's smooth") }
+fn ripples_in(road: Road, lane: Lane) -> Ripples {
+  survey.measure(road.gravel, lane) else panic("it's smooth")
+}
+
+// This walks both lanes and the road's middle, so it finds ripples that are too few for either
+// lane's figures.
+fn any_ripples(road: Road) -> Ripples? {
+  survey.measure_rows(road.gravel, List.filled_by(16, k => 16 + 8 * k))
+}
+
+fn is_airborne_under(road: Road, share: F32) -> Bool {
+  Lane.all.all(lane => road.traffic.airborne.of(lane) < share)
+}
 
 fn profile(road: Road, row: Int) -> List<F32> {
   List.filled_by(grid.columns, column => road.gravel.height(grid.spot(column, row)))
@@ -50,17 +62,19 @@ fn shift_between(before: [F32], after: [F32]) -> Int? {
 test "ripples grow from one ridge, merge into longer ones, and creep with the traffic" {
   set_time_limit(120s)
   var road = busy_road()
-  expect survey.measure(road.gravel) is none
+  expect any_ripples(road) is none
 
   road.run(40, in_both(6))
-  young = ripples_on(road)
-  expect 1.1 < young.spacing < 1.4
+  young = lanes.per_lane(lane => ripples_in(road, lane))
+  expect 1.1 < young.far.spacing < 1.4 and 1.1 < young.near.spacing < 1.4
 
   road.run(200, in_both(6))
-  mature = ripples_on(road)
-  expect mature.height > young.height * 1.3 and mature.spacing > young.spacing + 0.05
-
-  expect 0.2 < road.traffic.airborne < 0.7
+  for lane in Lane.all {
+    mature = ripples_in(road, lane)
+    expect mature.height > young.of(lane).height * 1.3
+    expect mature.spacing > young.of(lane).spacing + 0.05
+    expect 0.2 < road.traffic.airborne.of(lane) < 0.7
+  }
 
   // A ripple takes about 15 seconds to creep by one column.
   before = copy road
@@ -105,23 +119,23 @@ test "a road that has been graded smooth ripples again within a minute" {
     blade.drag(edit road.gravel, Position { column: 0, row }, Position { column: 800, row })
   }
 
-  expect survey.measure(road.gravel) is none
+  expect any_ripples(road) is none
   road.run(60, in_both(6))
-  expect ripples_on(road).height > 0.06
+  for lane in Lane.all { expect ripples_in(road, lane).height > 0.06 }
 }
 
 test "faster traffic digs longer ripples" {
   set_time_limit(120s)
   var road = busy_road()
   road.run(40, in_both(10))
-  expect 1.7 < ripples_on(road).spacing < 2.2
+  for lane in Lane.all { expect 1.7 < ripples_in(road, lane).spacing < 2.2 }
 }
 
 test "cars at a crawl dig none in two minutes, even beyond a ridge" {
   set_time_limit(120s)
   var road = busy_road()
   road.run(120, in_both(2.2))
-  expect survey.measure(road.gravel) is none and road.traffic.airborne < 0.01
+  expect any_ripples(road) is none and is_airborne_under(road, 0.01)
 }
 
 test "at a crawl, cars and trucks stay on the ground, and leave a new road smooth for four minutes" {
@@ -129,7 +143,7 @@ test "at a crawl, cars and trucks stay on the ground, and leave a new road smoot
   var road = full_road([each(Kind.car, Kind.truck), each(Kind.car, Kind.truck)])
   for _ in 0..4 {
     road.run(60, in_both(crawl))
-    expect survey.measure(road.gravel) is none and road.traffic.airborne < 0.01
+    expect any_ripples(road) is none and is_airborne_under(road, 0.01)
   }
 }
 
@@ -138,7 +152,8 @@ test "at a crawl, square wheels stamp shallow dents in a new road" {
   var road = full_road([:square])
   for _ in 0..4 {
     road.run(60, in_both(crawl))
-    expect 0.03 < ripples_on(road).height < 0.05 and road.traffic.airborne < 0.05
+    for lane in Lane.all { expect 0.03 < ripples_in(road, lane).height < 0.05 }
+    expect is_airborne_under(road, 0.05)
   }
 }
 
@@ -147,7 +162,9 @@ test "at a crawl, round wheels slowly dig long swells beyond a ridge, without le
   var road = full_road([each(Kind.car, Kind.truck)])
   raise_ridge(edit road.gravel)
   road.run(480, in_both(crawl))
-  expect ripples_on(road).spacing > 1.5 and road.traffic.airborne < 0.01
+  swells = any_ripples(road) else panic("it's smooth")
+  expect swells.spacing > 1.5
+  expect is_airborne_under(road, 0.01)
 }
 
 test "with no traffic, a road that has settled stays as it is" {

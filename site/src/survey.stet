@@ -1,6 +1,7 @@
-// Measures the ripples on a road, as a surveyor would: by walking along some of its rows.
+// Measures the ripples in a lane, as a surveyor would: by walking along some of its rows.
 import ./gravel { Gravel }
 import ./grid
+import ./lanes { Lane }
 
 // A rise or a fall of less than this, in grains, is only roughness.
 const least_ripple = 30_000
@@ -8,16 +9,28 @@ const least_ripple = 30_000
 // A crest that's farther than this many columns from the last one begins a new patch of ripples.
 const longest_ripple = 40
 
+// The other lane's wheels throw gravel into this many rows beside the road's middle.
+const shared_rows = 10
+
 // Both are means, in meters. `height` is from a trough to the next crest.
 pub data Ripples { height: F32, spacing: F32 }
 
 // `rise` is how many grains the crest stands above the trough before it.
 data Crest { column: Int, rise: Int }
 
-// Returns none for a road that has too few ripples to speak of.
-pub fn measure(road: Gravel) -> Ripples? {
+pub fn measure(road: Gravel, lane: Lane) -> Ripples? {
+  var rows = List<Int>()
+  for row in lane.first_row() + 4..lane.end_row() by 8 {
+    if row < grid.rows / 2 - shared_rows or row >= grid.rows / 2 + shared_rows { rows.push(row) }
+  }
+
+  measure_rows(road, rows)
+}
+
+// Returns none for rows that have too few ripples to speak of.
+pub fn measure_rows(road: Gravel, rows: [Int]) -> Ripples? {
   var count = 0, total_rise = 0, total_columns = 0
-  for row in grid.shoulder_rows + 4..grid.rows - grid.shoulder_rows by 8 {
+  for row in rows {
     found = crests(road, row)
     for k, crest in found {
       last = if k > 0 { found[k - 1].column } else { found[found.size - 1].column - grid.columns }

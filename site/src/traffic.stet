@@ -24,10 +24,11 @@ pub data Driver { vehicle: Vehicle, weave: F32 }
 
 pub fn Driver.lane(self) -> Lane { Lane.of(@vehicle.heading) }
 
-// `airborne` is the share of the wheels that have been off the ground, over the last two seconds.
+// `airborne` is the share of a lane's wheels that have been off the ground, over the last two
+// seconds.
 pub type Traffic {
   pub readonly drivers: List<Driver> = [],
-  pub readonly airborne: F32 = 0,
+  pub readonly airborne: PerLane<F32> = lanes.in_both(0),
   next_id: Int = 0,
 }
   claim @drivers.count(driver => driver.lane() == :far) <= 5
@@ -92,8 +93,8 @@ pub fn Traffic.remove(edit self, kind: Kind, choice: Choice = :both) {
     driver.vehicle.kind == kind and choice.has(driver.lane())
   }) else return
 
-  _ = @drivers.remove(newest)
-  if @drivers.is_empty() { @airborne = 0 }
+  lane = @drivers.remove(newest).lane()
+  if @drivers_in(lane).is_empty() { @airborne.of(lane) = 0 }
 }
 
 pub fn Traffic.drivers_in(self, lane: Lane) -> List<Driver> {
@@ -141,8 +142,18 @@ pub fn Traffic.step(edit self, edit gravel: Gravel, speeds: PerLane<F32>, second
     driver.vehicle.drive(edit gravel, distance, seconds)
   }
 
-  flying = @drivers.sum(driver => driver.vehicle.flying_wheels())
-  @airborne = mix(@airborne, F32(flying) / F32(max(4 * @drivers.size, 1)), seconds / 2)
+  @airborne = lanes.per_lane(lane => mix(@airborne.of(lane), @share_flying(lane), seconds / 2))
+}
+
+fn Traffic.share_flying(self, lane: Lane) -> F32 {
+  var flying = 0, wheels = 0
+  for driver in @drivers {
+    if driver.lane() != lane { continue }
+    flying += driver.vehicle.flying_wheels()
+    wheels += 4
+  }
+
+  F32(flying) / F32(max(wheels, 1))
 }
 
 // Some drivers like to follow more closely than others, so the traffic isn't evenly spaced.

@@ -79,22 +79,25 @@ test "a full road of mixed traffic drives for half a minute without a crash" {
   }
 }
 
-test "the share of wheels in the air counts each vehicle, and follows the last two seconds" {
-  var traffic = traffic_of([:car, :truck]), road = Gravel()
+test "a lane's share of wheels in the air counts each of its vehicles, and follows the last two seconds" {
+  var traffic = traffic_of([:car, :car, :truck, :truck]), road = Gravel()
   for _ in 0..1200 { traffic.step(edit road, in_both(0), 1.0 / 120.0) }
-  expect traffic.airborne < 0.001
+  expect traffic.airborne.far < 0.001 and traffic.airborne.near < 0.001
 
   // One vehicle in three falls for two seconds, which takes the share 63% of the way to a third.
-  traffic.add(:car, drop: 50)
+  traffic.add(:square, :far, drop: 50)
   for _ in 0..240 { traffic.step(edit road, in_both(0), 1.0 / 120.0) }
-  expect (traffic.airborne - 0.211).abs() < 0.002
+  expect (traffic.airborne.far - 0.211).abs() < 0.002 and traffic.airborne.near < 0.001
+
+  for kind in Kind.all { traffic.remove(kind, :far) }
+  expect traffic.airborne.far == 0
 }
 
 test "half of the wheels are in the air when one side of a car hangs over a trench" {
   var traffic = traffic_of([:car])
   var road = trenched_road(traffic.drivers[0].vehicle.wheel_rows()[each(0, 1)])
   for _ in 0..2400 { traffic.step(edit road, in_both(0), 1.0 / 120.0) }
-  expect (traffic.airborne - 0.5).abs() < 0.001
+  expect (traffic.airborne.near - 0.5).abs() < 0.001
 }
 
 type Changes = List<(Change, Pause)> where it.size <= 12

@@ -60,6 +60,6 @@ test "the dust, the trail and the share in the air follow each wheel, whatever i
     ride.follow(vehicle, step)
     expect ride.trail[0].is_airborne == is_in_the_air(vehicle, 0, near, before)
     share = mix(share, F32(flying) / 4, step / 2)
-    expect (traffic.airborne - share).abs() < 0.0001
+    expect (traffic.airborne.near - share).abs() < 0.0001
   }
 }

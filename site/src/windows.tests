@@ -32,7 +32,7 @@ fn clearing(tab: BrowserTab) -> (F64, F64) {
   var top = 0.0, bottom = tab.bounding_box(css("canvas")).height
   for box in tab.bounding_boxes(css("h1, .figures, .hint, .key-hint, .panel, button, input")) {
     if box.height == 0.0 { continue }
-    if box.y < 140.0 { top = max(top, box.y + box.height) } else { bottom = min(bottom, box.y) }
+    if box.y < 180.0 { top = max(top, box.y + box.height) } else { bottom = min(bottom, box.y) }
   }
 
   (top, bottom)

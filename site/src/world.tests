@@ -282,23 +282,64 @@ test "the lanes' speeds and vehicles follow a plain model" (acts: List<Act>, is_
   }
 }
 
-fn ripples_after_three_minutes(take world: World, speed: Speed) -> Ripples {
+fn ripples_in(world: World, lane: Lane) -> Ripples {
+  Report.of(world).readings.of(lane).ripples else panic("it's smooth")
+}
+
+fn after_three_minutes(take world: World, speed: Speed) -> World {
   world.obey(:set_speed(speed))
   world.obey(:set_pace(:fast))
   world.advance(15)
-  Report.of(world).ripples else panic("it's smooth")
+  world
 }
 
 test "the first picture's ripples grow taller and longer, and longer still at speed" {
   set_time_limit(120s)
   world = World()
-  first = Report.of(world).ripples else panic("it's smooth")
-  expect 0.06 <= first.height <= 0.12 and 1.1 <= first.spacing <= 1.6
-  expect Report.of(world).airborne >= 0.1
+  (steady, hurried) = (after_three_minutes(world, 22), after_three_minutes(world, 36))
+  for lane in Lane.all {
+    first = ripples_in(world, lane)
+    expect 0.06 <= first.height <= 0.12 and 1.1 <= first.spacing <= 1.6
+    expect Report.of(world).readings.of(lane).airborne >= 0.1
 
-  later = ripples_after_three_minutes(world, 22)
-  expect later.height > first.height + 0.02 and later.spacing > first.spacing + 0.05
-  expect ripples_after_three_minutes(world, 36).spacing > later.spacing + 0.5
+    later = ripples_in(steady, lane)
+    expect later.height > first.height + 0.02 and later.spacing > first.spacing + 0.05
+    expect ripples_in(hurried, lane).spacing > later.spacing + 0.5
+  }
+}
+
+// The first picture, paused, after some more orders.
+fn first_picture(orders: [Order]) -> World {
+  var world = World()
+  world.obey(:set_pace(:paused))
+  for order in orders { world.obey(order) }
+  world
+}
+
+// Runs the time-lapse for some seconds of road time.
+fn lapse(edit world: World, seconds: Int, frames_a_second: Int = 60) {
+  world.obey(:set_pace(:fast))
+  for _ in 0..seconds * frames_a_second / 12 { world.advance(1 / F32(frames_a_second)) }
+}
+
+test "on a new road, a lane at 36 km/h gets far longer ripples than its neighbor at 14" {
+  set_time_limit(120s)
+  var world =
+    first_picture([:choose(:far), :set_speed(14), :choose(:near), :set_speed(36), :resurface])
+  lapse(edit world, 180, each(30, 60, 144))
+  expect 0.8 <= ripples_in(world, :far).spacing <= 1.2
+  expect 1.9 <= ripples_in(world, :near).spacing <= 2.7
+}
+
+test "an empty lane stays smooth beside five trucks at 36 km/h" {
+  set_time_limit(120s)
+  var world = first_picture([Order.choose(:far)] + List.filled(4, Order.remove(:car)))
+  for order in [Order.choose(:near)] + List.filled(5, Order.add(:truck)) { world.obey(order) }
+  world.obey(:set_speed(36))
+  world.obey(:resurface)
+  lapse(edit world, 600, each(30, 60, 144))
+  expect Report.of(world).readings.far == road.Readings { ripples: none, airborne: 0 }
+  expect ripples_in(world, :near).height > 0.2
 }
 
 test "an hour of square wheels at 36 km/h doesn't pile the road into dunes" {
