@@ -7,7 +7,7 @@ import cores
 import random
 import /site/src/gravel { Gravel }
 import /site/src/grid
-import /site/src/lanes { Lane, PerLane }
+import /site/src/lanes { Choice, Lane, PerLane }
 import /site/src/survey
 import /site/src/vehicle { Kind }
 import /site/src/world { Speed, World, fastest, slowest }
@@ -19,8 +19,23 @@ const middles = PerLane { far: (44, -1), near: (108, 1) }
 
 type Start = first_picture | new_road
 
+// The traffic that the viewer gives one lane, or both.
+data Setting { choice: Choice, speed: Speed, fleet: List<Kind> }
+
 // The frame rate sets the length of the simulation's steps.
-data Run { start: Start, speed: Speed, fleet: List<Kind>, frames_a_second: Int = 60 }
+data Run { start: Start, settings: List<Setting>, frames_a_second: Int = 60 }
+
+fn together(start: Start, speed: Speed, fleet: List<Kind>) -> Run {
+  Run { start, settings: [Setting { choice: :both, speed, fleet }] }
+}
+
+fn apart(start: Start, far: (Int, List<Kind>), near: (Int, List<Kind>)) -> Run {
+  settings = [
+    Setting { choice: :far, speed: far.0, fleet: far.1 },
+    Setting { choice: :near, speed: near.0, fleet: near.1 },
+  ]
+  Run { start, settings }
+}
 
 fn fleet_of(cars: Size = 0, trucks: Size = 0, squares: Size = 0) -> List<Kind> {
   List.filled(cars, Kind.car) + List.filled(trucks, Kind.truck) + List.filled(squares, Kind.square)
@@ -35,7 +50,7 @@ fn known_runs() -> List<Run> {
     (29, fleet_of(cars: 4, trucks: 3, squares: 3)),
     (22, fleet_of(cars: 8)),
     (7, fleet_of(cars: 8)),
-  ].map(((speed, fleet)) => Run { start: :first_picture, speed, fleet })
+  ].map(((speed, fleet)) => together(:first_picture, speed, fleet))
 }
 
 // A full road of one kind wears the gravel most, and eight on a new road are slowest to ripple it.
@@ -43,11 +58,11 @@ fn extreme_runs() -> List<Run> {
   var runs = List<Run>()
   for kind in Kind.all {
     for speed in [7, 9, 10, 11, 14, 18, 22, 29, 33] {
-      runs.push(Run { start: :first_picture, speed, fleet: List.filled(10, kind) })
+      runs.push(together(:first_picture, speed, List.filled(10, kind)))
     }
 
     for (speed, count) in [(22, 8), (36, 10), (36, 1)] {
-      runs.push(Run { start: :new_road, speed, fleet: List.filled(count, kind) })
+      runs.push(together(:new_road, speed, List.filled(count, kind)))
     }
   }
 
@@ -62,15 +77,56 @@ fn drawn_runs() -> List<Run> {
     count = if chance.below(4) == 0 { 1 + chance.below(7) } else { 8 + chance.below(3) }
     for _ in 0..count { fleet.push(Kind.all[chance.below(3)]) }
     start = Start.all[chance.below(2)]
-    runs.push(Run { start, speed, fleet, frames_a_second: [30, 60, 144][chance.below(3)] })
+    runs.push(Run {
+      ..together(start, speed, fleet),
+      frames_a_second: [30, 60, 144][chance.below(3)],
+    })
+  }
+
+  runs
+}
+
+// A full lane beside an empty one, where gravel can drift across, or beside its opposite. Four
+// vehicles at 22 km/h are the least that have to keep a lane rippled.
+fn uneven_runs() -> List<Run> {
+  var runs: List<Run> = [apart(:first_picture, (9, fleet_of(cars: 5)), (36, fleet_of(squares: 5)))]
+  empty = (22, fleet_of())
+  for start in Start.all { runs.push(apart(start, empty, empty)) }
+  for kind in Kind.all {
+    (four, five) = (List.filled(4, kind), List.filled(5, kind))
+    for speed in [7, 10, 14, 29] { runs.push(apart(:first_picture, (speed, copy five), empty)) }
+    runs.push(apart(:first_picture, empty, (8, five)))
+    runs.push(apart(:first_picture, empty, (36, five)))
+    runs.push(apart(:new_road, (22, four), empty))
+    runs.push(apart(:new_road, (7, five), (22, four)))
+    runs.push(apart(:first_picture, (36, five), (7, fleet_of(trucks: 5))))
+  }
+
+  runs
+}
+
+// Runs in which all of each lane's traffic is left to chance.
+fn drawn_uneven_runs() -> List<Run> {
+  var runs = List<Run>(), chance = random.new(2)
+  for _ in 0..24 {
+    var settings = List<Setting>()
+    for choice in [Choice.far, Choice.near] {
+      var fleet = List<Kind>()
+      for _ in 0..min(chance.below(8), 5) { fleet.push(Kind.all[chance.below(3)]) }
+      settings.push(Setting { choice, speed: slowest + chance.below(fastest - slowest + 1), fleet })
+    }
+
+    start = Start.all[chance.below(2)]
+    runs.push(Run { start, settings, frames_a_second: [30, 60, 144][chance.below(3)] })
   }
 
   runs
 }
 
 // Uses only the orders that a viewer can give. Cars that are wanted stay on the road.
-fn Run.begin(self) -> World {
-  var world = World(), spare_cars = world.road.traffic.count(:car)
+fn Setting.apply(self, edit world: World) {
+  world.obey(:choose(@choice))
+  spare_cars = world.road.traffic.count(:car, @choice)
   kept_cars = min(spare_cars, @fleet.count(kind => kind == :car))
   for _ in kept_cars..spare_cars { world.obey(:remove(:car)) }
   var kept = 0
@@ -78,8 +134,13 @@ fn Run.begin(self) -> World {
     if kind == :car and kept < kept_cars { kept += 1 } else { world.obey(:add(kind)) }
   }
 
-  if @start == :new_road { world.obey(:resurface) }
   world.obey(:set_speed(@speed))
+}
+
+fn Run.begin(self) -> World {
+  var world = World()
+  for setting in @settings { setting.apply(edit world) }
+  if @start == :new_road { world.obey(:resurface) }
   world.obey(:set_pace(:fast))
   world
 }
@@ -125,6 +186,8 @@ fn Run.check(self) -> Bool {
     road = world.road.gravel
     most_bare = max(most_bare, road.cells.count(cell => cell.depth < 1000))
     for cell in road.cells { highest = max(highest, cell.height()) }
+    liters = road.liters()
+    if liters.road + liters.shoulders + liters.blade != 182_400 { faults.add("lost gravel") }
     if minute < 10 { continue }
     for lane in busy {
       if survey.measure(road, lane) is none { faults.add("no figures") }
@@ -151,8 +214,12 @@ fn Run.check(self) -> Bool {
 }
 
 fn Run.title(self) -> Text {
+  "{@settings.map(setting => setting.title()).join("; ")}; {@start.name}"
+}
+
+fn Setting.title(self) -> Text {
   counts = Kind.all.map(kind => "{@fleet.count(other => other == kind)} {kind.name}")
-  "{@speed} km/h, {counts.join(", ")}, {@start.name}"
+  "{@choice.name} at {@speed} km/h, {counts.join(", ")}"
 }
 
 fn figures_of(road: Gravel, lane: Lane) -> Text {
@@ -161,7 +228,8 @@ fn figures_of(road: Gravel, lane: Lane) -> Text {
 }
 
 fn main() -> u8 {
-  passes = cores.map(known_runs() + extreme_runs() + drawn_runs(), run => run.check())
+  runs = uneven_runs() + drawn_uneven_runs() + known_runs() + extreme_runs() + drawn_runs()
+  passes = cores.map(runs, run => run.check())
   Console.print("{passes.count(has_passed => has_passed)} of {passes.size} runs passed.")
   if passes.has(false) { 1 } else { 0 }
 }
