@@ -54,6 +54,21 @@ test "the shovel's ring and the blade follow the pointer" {
   expect stretch(tab, 18, 21, across: 1).any(color => color.r > 220 and color.b < 90)
 }
 
+test "a lane that's chosen alone has a line along each edge, and nothing over its ripples" {
+  set_time_limit(8m)
+  tab = open_empty_road()
+  point_to(tab, 20, -4)
+  draw(tab)
+  ripples = [stretch(tab, 10, 14, across: 4.4), stretch(tab, 10, 14, across: 10.8)]
+  for lined in [[true, true, false], [false, true, true], [false, false, false]] {
+    tab.press("l")
+    draw(tab)
+    edges = [F32(1.2), F32(7.6), F32(14)].map(across => stretch(tab, 10, 14, across))
+    expect edges.map(pixels => pixels.count(color => color.b > 200) > 20) == lined
+    expect [stretch(tab, 10, 14, across: 4.4), stretch(tab, 10, 14, across: 10.8)] == ripples
+  }
+}
+
 test "a bump is lit on its left, a pothole on its right, and the blade takes both away" {
   set_time_limit(8m)
   tab = open_empty_road()

@@ -9,6 +9,7 @@ import ./dust { Dust, Speck }
 import ./finishes
 import ./grid
 import ./ground
+import ./lane_art
 import ./light
 import ./relief { Relief }
 import ./ride { Dot }
@@ -97,6 +98,7 @@ fn render_shadows(edit frame: Frame, slabs: gpu.Buffer<Slab>, view: Camera2d) ->
 
 fn draw_land(edit pass: RenderPass, world: World, relief: Relief, shadows: Texture, blur: F32) {
   (view, time, target) = (pass.camera, world.time, tool_art.shovel_target(world.hand))
+  chosen_edges = lane_art.edges_of(world.choice)
   pass.fill(pixel => {
     point = pixel.position_2d()
     if point.y < camera.horizon {
@@ -110,7 +112,8 @@ fn draw_land(edit pass: RenderPass, world: World, relief: Relief, shadows: Textu
     gloom = shadows.sample(pixel.uv).g
 
     // A shadow lets a little sun through, so that the ripples in it still show.
-    lit = ground.color_of(surface, 1 - shadow * 0.8, blur) * (1 - gloom * 0.72)
+    var lit = ground.color_of(surface, 1 - shadow * 0.8, blur) * (1 - gloom * 0.72)
+    if chosen_edges is some(edges) { lit += lane_art.dashes_at(surface.place.xy(), edges, blur) }
     if target is some(middle) {
       lit + tool_art.ring_at(surface.place.xy(), middle, blur)
     } else {
