@@ -92,9 +92,9 @@ main:has(.unfolded) canvas { pointer-events: none; }
   align-self: start;
   position: relative;
   margin: 0.8rem 0.8rem 0 0;
-  display: flex;
-  align-items: end;
-  gap: 1.4rem;
+  display: grid;
+  grid-template: "lanes clock" "lanes ledger" 1fr;
+  gap: 0 1.4rem;
   padding: 0.45rem 0.9rem;
   border-radius: 12px;
   background: rgb(34 16 36 / 0.55);
@@ -109,7 +109,8 @@ main:has(.unfolded) canvas { pointer-events: none; }
 .lane-table th:nth-child(3) { color: var(--near); }
 
 .figures dl { display: block; margin: 0; }
-.ledger div { display: flex; justify-content: space-between; gap: 0.6rem; }
+.figures > .lane-table { grid-area: lanes; }
+.figures dl div { display: flex; justify-content: space-between; gap: 0.6rem; }
 .figures dt { margin: 0; color: #f0d8c6; font-size: inherit; font-weight: 400; }
 .figures dd { min-width: 3.4em; margin: 0; text-align: right; font-weight: 600; font-variant-numeric: tabular-nums; }
 
@@ -123,14 +124,14 @@ main:has(.unfolded) canvas { pointer-events: none; }
   .panel legend { margin: 0; font-size: 0.7rem; }
   .panel button { padding-inline: 0.3rem; font-size: 0.7rem; }
   .panel .speed { width: 8rem; }
-  .figures { margin: 0.4rem 0.4rem 0 0; gap: 0.9rem; padding: 0.25rem 0.6rem; font-size: 0.7rem; }
+  .figures { margin: 0.4rem 0.4rem 0 0; gap: 0 0.9rem; padding: 0.25rem 0.6rem; font-size: 0.7rem; }
 }
 
 @media (max-width: 560px) {
   main { grid-template: "title" auto "figures" auto "keys" auto "clearing" minmax(0, 1fr) "dock" auto / minmax(0, 1fr); }
-  .figures { display: grid; gap: 0.2rem; margin-left: 0.4rem; }
+  .figures { grid-template: "lanes lanes" "clock ledger" / 4rem 1fr; gap: 0.2rem 0.9rem; margin-left: 0.4rem; }
   .figures .ledger { display: flex; justify-content: space-between; }
-  .figures .ledger div { display: block; }
+  .figures dl div { display: block; }
   .figures dd { text-align: left; }
   .hint { display: grid; align-items: center; min-height: 2lh; box-sizing: content-box; }
 

@@ -7,10 +7,10 @@ import cores
 import random
 import /site/src/gravel { Gravel }
 import /site/src/grid
-import /site/src/lanes { Choice, Lane, PerLane }
+import /site/src/lanes { Choice, Lane, PerLane, Speed, fastest, slowest }
 import /site/src/survey
 import /site/src/vehicle { Kind }
-import /site/src/world { Speed, World, fastest, slowest }
+import /site/src/world { World }
 
 const minutes = 240
 

@@ -50,6 +50,7 @@ task play {
   // The controls are put up before the first picture, which has to fit around them.
   var world = World()
   controls.publish(Report.of(world))
+  controls.set_clock(world.record.second())
   var last_frame = await Window.next_frame()
   var last_report = last_frame
   loop {
@@ -67,6 +68,7 @@ task play {
       last_report = now
     }
 
+    controls.set_clock(world.record.second())
     if @gpu_state != :ready { continue }
 
     graphics.resize_to_display(canvas, most_pixels: most_pixels)
@@ -109,7 +111,7 @@ view Page() {
     if @gpu_state == :missing {
       <p class="no-gpu" role="alert">"This page needs a browser that has WebGPU."</p>
     } else if controls.report is some(report) {
-      <Figures report={report}/>
+      <Figures report={report} second={controls.second}/>
       <Panel report={report}/>
     }
     if @gpu_state == :lost {

@@ -89,3 +89,18 @@ test "each lane's figures are in its own column" {
   expect pictures.lane_figures(tab, :far) == ["none", "none", "0%"]
   expect pictures.ripple_figures(tab, :near).all(figure => figure > 1.0)
 }
+
+test "the clock starts at 0:40, follows the pace, and restarts with a new road" {
+  set_time_limit(8m)
+  tab = open_wide_road()
+  expect tab.texts(css(".clock dd")) == ["0:40"]
+
+  press_buttons(tab, ["Time-lapse"])
+  wait(2s)
+  press_buttons(tab, ["Pause"])
+  wait(2s)
+  expect tab.texts(css(".clock dd")) == ["1:04"]
+
+  press_buttons(tab, ["New road"])
+  expect tab.texts(css(".clock dd")) == ["0:00"] and counts(tab) == ["8", "0", "0"]
+}

@@ -17,6 +17,11 @@ pub fn Lane.first_row(self) -> Row {
 
 pub fn Lane.end_row(self) -> Row { @first_row() + rows_in_lane }
 
+// A lane's speed, in kilometers an hour.
+pub const slowest = 7
+pub const fastest = 36
+pub type Speed = Int where slowest <= it <= fastest
+
 // The lanes that the controls for the traffic apply to.
 pub table Choice | title: Str {
   both           | "Both lanes"

@@ -5,11 +5,11 @@ import widgets/menus
 import ./controls { send }
 import ./hand { Tool }
 import ./keys
-import ./lanes { Choice }
+import ./lanes { Choice, Speed, fastest, slowest }
 import ./report { Report }
 import ./traffic
 import ./vehicle { Kind }
-import ./world { Order, Pace, Speed, fastest, slowest }
+import ./world { Order, Pace }
 
 // These windows have no room for both the road and all of the controls, so some are folded away.
 const cramped_windows = "(max-height: 520px), (max-width: 700px) and (max-height: 780px)"

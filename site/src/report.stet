@@ -1,11 +1,11 @@
 // The settings and the figures that the page shows in words.
 import ./gravel { Ledger }
 import ./hand { Tool }
-import ./lanes { Choice, PerLane }
+import ./lanes { Choice, PerLane, Speed }
 import ./road { Readings }
 import ./shovel
 import ./vehicle { Kind }
-import ./world { Pace, Speed, World }
+import ./world { Pace, World }
 
 // `speeds` and `fleet` are those of the chosen lanes.
 pub data Report {

@@ -2,7 +2,6 @@ import ./blade { Position }
 import ./lanes { in_both }
 import ./survey { Ripples }
 import ./vehicle { Kind, Vehicle }
-import ./world
 
 // Eight cars on a road that has one low ridge across it.
 fn busy_road() -> Road {
@@ -27,7 +26,7 @@ fn full_road(kinds: [Kind]) -> Road {
   road
 }
 
-const crawl = F32(world.slowest) / 3.6
+const crawl = F32(lanes.slowest) / 3.6
 
 fn ripples_in(road: Road, lane: Lane) -> Ripples {
   survey.measure(road.gravel, lane) else panic("it's smooth")

@@ -6,21 +6,18 @@ import ./dust { Dust }
 import ./gravel { Gravel }
 import ./grid
 import ./hand { Hand, Tool }
-import ./lanes { Choice, Lane, PerLane }
+import ./lanes { Choice, Lane, PerLane, Speed }
+import ./record { Record, nanoseconds_per_second }
 import ./ride { Ride }
 import ./road { Road }
 import ./shovel
 import ./vehicle { Kind }
 
 const starting_cars = 8
+const starting_speeds: PerLane<Speed> = lanes.in_both(22)
 
 // A new vehicle falls onto the road from this height.
 const drop_height: F32 = 2.5
-
-// A lane's speed, in kilometers an hour.
-pub const slowest = 7
-pub const fastest = 36
-pub type Speed = Int where slowest <= it <= fastest
 
 // `rate` is how many of the road's seconds pass in one of the viewer's.
 pub table Pace | rate: F32 {
@@ -54,12 +51,13 @@ pub type Order =
 
 pub type World {
   pub readonly road: Road,
-  pub readonly hand: Hand,
+  pub readonly record: Record,
+  pub readonly hand: Hand = Hand(),
   pub readonly dust: Dust = Dust(),
   pub readonly ride: Ride = Ride(),
   pub readonly is_riding: Bool = false,
   pub readonly choice: Choice = :both,
-  pub readonly speeds: PerLane<Speed> = PerLane { far: 22, near: 22 },
+  pub readonly speeds: PerLane<Speed> = starting_speeds,
   pub readonly pace: Pace = :normal,
   pub readonly traffic_opacity: F32 = 1,
   pub readonly time: F32 = 0,
@@ -73,18 +71,21 @@ pub type World {
 
 // The traffic has a head start over a few bumps, so that the first picture shows ripples spreading.
 pub fn World.new() -> World {
-  var world = World { road: Road(), hand: Hand() }
-  for _ in 0..starting_cars { world.road.traffic.add(:car) }
+  var road = Road()
+  for _ in 0..starting_cars { road.traffic.add(:car) }
   for (column, row) in [(60, 98), (90, 122), (330, 52), (300, 28)] {
-    shovel.heap(edit world.road.gravel, grid.spot(column, row))
+    shovel.heap(edit road.gravel, grid.spot(column, row))
   }
 
-  world.road.run(38, world.meters_a_second())
+  var world = World.on(road)
+  world.run_road(38)
 
   // The last two seconds pass a frame at a time, which leaves dust in the air.
   for _ in 0..120 { world.pass_time(1.0 / 60.0) }
   world
 }
+
+fn World.on(take road: Road) -> World { World { record: Record(road, starting_speeds), road } }
 
 pub fn World.view(self) -> Camera2d { @ride.camera(@framing).view(@framing.aspect) }
 
@@ -134,7 +135,10 @@ pub fn World.obey(edit self, order: Order) {
     }
     :set_pace(pace) => @pace = pace
     :toggle_ride => @is_riding = not @is_riding
-    :resurface => @road.gravel = Gravel()
+    :resurface => {
+      @road.gravel = Gravel()
+      @record = Record(@road, @speeds)
+    }
   }
 
   if @road.traffic.newest(@choice) is none { @is_riding = false }
@@ -165,12 +169,23 @@ pub fn World.advance(edit self, seconds: F32) {
 fn World.pass_time(edit self, seconds: F32) {
   speeds = @meters_a_second()
   @time += seconds
-  @road.run(seconds, speeds)
+  @run_road(seconds)
   @dust.drift(seconds)
   if @pace == :fast { return }
   for driver in @road.traffic.drivers {
     speed = speeds.of(driver.lane())
     @dust.raise(driver.vehicle, speed * seconds, speed)
+  }
+}
+
+// The road stops at the time of each entry for the record, however long the frame is.
+fn World.run_road(edit self, seconds: F32) {
+  var left = (F64(seconds) * F64(nanoseconds_per_second)).round().to_int_clamped()
+  while left > 0 {
+    part = min(left, @record.until_next_entry())
+    @road.run(F32(F64(part) / F64(nanoseconds_per_second)), @meters_a_second())
+    @record.pass(part, @road, @speeds)
+    left -= part
   }
 }
 

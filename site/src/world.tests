@@ -3,12 +3,13 @@ import ./blade { Position }
 import ./grid { Spot }
 import ./report { Report }
 import ./survey { Ripples }
+import ./worlds { first_picture, lapse }
 
 // One car on a level road, which is much quicker to make than a world with a head start.
 fn small_world() -> World {
-  var world = World { road: Road(), hand: Hand() }
-  world.road.traffic.add(:car)
-  world
+  var road = Road()
+  road.traffic.add(:car)
+  World.on(road)
 }
 
 fn distance_driven(edit world: World, seconds: F32) -> F32 {
@@ -306,20 +307,6 @@ test "the first picture's ripples grow taller and longer, and longer still at sp
     expect later.height > first.height + 0.02 and later.spacing > first.spacing + 0.05
     expect ripples_in(hurried, lane).spacing > later.spacing + 0.5
   }
-}
-
-// The first picture, paused, after some more orders.
-fn first_picture(orders: [Order]) -> World {
-  var world = World()
-  world.obey(:set_pace(:paused))
-  for order in orders { world.obey(order) }
-  world
-}
-
-// Runs the time-lapse for some seconds of road time.
-fn lapse(edit world: World, seconds: Int, frames_a_second: Int = 60) {
-  world.obey(:set_pace(:fast))
-  for _ in 0..seconds * frames_a_second / 12 { world.advance(1 / F32(frames_a_second)) }
 }
 
 test "on a new road, a lane at 36 km/h gets far longer ripples than its neighbor at 14" {

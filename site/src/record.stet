@@ -1,0 +1,82 @@
+// The clock, and the record that's kept by it of how each lane has changed since the road was new.
+import ./grid
+import ./lanes { Lane, PerLane, Speed }
+import ./road { Readings, Road }
+import ./vehicle { Kind }
+
+pub const seconds_apart = 5
+const most_entries = 240
+
+// The clock counts whole nanoseconds, since a float would drift from the road over a long run.
+pub const nanoseconds_per_second = 1_000_000_000
+const nanoseconds_apart = seconds_apart * nanoseconds_per_second
+
+// `heights` are those along the lane's middle, in meters.
+pub data LaneEntry { speed: Speed, fleet: List<Kind>, readings: Readings, heights: List<F32> }
+
+pub data Entry { second: Int, lanes: PerLane<LaneEntry> }
+
+// The entries are frozen, so that the page can show them without copying them.
+pub type Record { pub readonly entries: List<Frozen<Entry>>, pub readonly nanoseconds: Int }
+  claim @nanoseconds >= 0
+  // There's one entry for 0:00 and for every five seconds since, or else for the latest 240 of
+  // them.
+  claim @entries.size == min(@nanoseconds / 5_000_000_000 + 1, 240)
+  claim every k, entry in @entries {
+    entry.second == 5 * (@nanoseconds / 5_000_000_000 - (@entries.size - 1 - k))
+  }
+
+pub fn Record.new(road: Road, speeds: PerLane<Speed>) -> Record {
+  Record { entries: [Frozen.of(Entry.of(0, road, speeds))], nanoseconds: 0 }
+}
+
+// What the clock reads.
+pub fn Record.second(self) -> Int { @nanoseconds / nanoseconds_per_second }
+
+pub fn Record.until_next_entry(self) -> Int { nanoseconds_apart - @nanoseconds % nanoseconds_apart }
+
+// Moves the clock on by the time that the road has just run for. That mustn't go past the time of
+// an entry, so each one is made of the road at just that time.
+pub fn Record.pass(edit self, nanoseconds: Int, road: Road, speeds: PerLane<Speed>) {
+  proved require 0 < nanoseconds <= @until_next_entry()
+
+  claim @nanoseconds == old @nanoseconds + nanoseconds
+  claim @has_kept(old self)
+
+  @nanoseconds += nanoseconds
+  if @nanoseconds % nanoseconds_apart != 0 { return }
+
+  if @entries.size == most_entries { _ = @entries.remove(0) }
+  @entries.push(Frozen.of(Entry.of(@nanoseconds / nanoseconds_per_second, road, speeds)))
+}
+
+// Each earlier entry that's still in the record is as it was.
+pub spec fn Record.has_kept(self, earlier: Record) -> Bool {
+  every before in earlier.entries {
+    every entry in @entries {
+      if entry.second == before.second { identical(entry, before) }
+    }
+  }
+}
+
+fn Entry.of(second: Int, road: Road, speeds: PerLane<Speed>) -> Entry {
+  Entry { second, lanes: lanes.per_lane(lane => LaneEntry.of(lane, road, speeds.of(lane))) }
+}
+
+fn LaneEntry.of(lane: Lane, road: Road, speed: Speed) -> LaneEntry {
+  row = (lane.first_row() + lane.end_row()) / 2
+  LaneEntry {
+    speed,
+    fleet: road.traffic.drivers_in(lane).map(driver => driver.vehicle.kind),
+    readings: road.readings(lane),
+    heights: List.filled_by(grid.columns, column => road.gravel.height(grid.spot(column, row))),
+  }
+}
+
+// A time as the clock shows it.
+pub fn clock_text(second: Int) -> Text {
+  (hours, minutes, seconds) = (second / 3600, second / 60 % 60, (second % 60).zero_pad(2))
+  if hours == 0 { "{minutes}:{seconds}" } else { "{hours}:{minutes.zero_pad(2)}:{seconds}" }
+}
+
+expect [0, 40, 305, 3599, 3605].map(clock_text) == ["0:00", "0:40", "5:05", "59:59", "1:00:05"]

@@ -1,0 +1,79 @@
+import ./world { Order, Pace, World }
+import ./worlds { first_picture, lapse }
+
+fn times(world: World) -> List<Int> { world.record.entries.map(entry => entry.second) }
+
+fn heights_along(world: World, row: Int) -> List<F32> {
+  List.filled_by(400, column => world.road.gravel.height(grid.spot(column, row)))
+}
+
+test "the first picture reads 0:40, and has its head start on record" {
+  set_time_limit(120s)
+  world = World()
+  expect world.record.second() == 40 and times(world) == [0, 5, 10, 15, 20, 25, 30, 35, 40]
+
+  (first, last) = (world.record.entries[0], world.record.entries[8])
+  for (lane, bump) in [(Lane.far, 330), (Lane.near, 60)] {
+    expect first.lanes.of(lane).heights[bump] > 0.1 and first.lanes.of(lane).heights[200] == 0
+    expect first.lanes.of(lane).readings.ripples is none
+    expect last.lanes.of(lane).readings.ripples == world.road.readings(lane).ripples
+  }
+}
+
+test "a time-lapse to 25:02 leaves the entries from 5:05 to 25:00, at any frame rate" {
+  set_time_limit(8m)
+  var world = first_picture([])
+  lapse(edit world, 1462, each(30, 144))
+  expect (world.record.nanoseconds - 1502 * nanoseconds_per_second).abs() < 20_000_000
+  expect times(world) == List.filled_by(240, k => 305 + 5 * k)
+}
+
+test "each entry is the road as it was at its time, at any pace and frame rate" {
+  set_time_limit(8m)
+  (pace, frames_a_second) =
+    each((Pace.slow, 144), (Pace.normal, 61), (Pace.fast, 23), (Pace.fast, 144))
+  var world = first_picture([:choose(:far), :add(:truck), :set_speed(30), :set_pace(pace)])
+
+  // The twin is run to the entry's time from the start of the frame that it falls in. This keeps
+  // its own time, and finds the lanes' middles for itself.
+  frame = F64(pace.rate) / F64(frames_a_second)
+  var now = 40.0
+  for due in [45, 50] {
+    while now + frame < F64(due) + 0.00001 {
+      world.advance(1 / F32(frames_a_second))
+      now += frame
+    }
+
+    var twin = copy world
+    twin.obey(:set_pace(:normal))
+    twin.advance(F32(max(F64(due) - now, 0.0)))
+    world.advance(1 / F32(frames_a_second))
+    now += frame
+
+    entry = world.record.entries.last() else panic("there's always an entry")
+    expect entry.second == due
+    expect (entry.lanes.far.speed, entry.lanes.near.speed) == (30, 22)
+    expect entry.lanes.far.fleet == [:car, :car, :car, :car, :truck]
+    expect entry.lanes.near.fleet == [:car, :car, :car, :car]
+    for (lane, row) in [(Lane.far, 44), (Lane.near, 108)] {
+      (kept, readings) = (entry.lanes.of(lane), twin.road.readings(lane))
+      expect every k, height in heights_along(twin, row) {
+        (kept.heights[k] - height).abs() < 0.0001
+      }
+
+      expect (kept.readings.airborne - readings.airborne).abs() < 0.001
+      expect ((kept.readings.ripples?.height else 0) - (readings.ripples?.height else 1)).abs()
+        < 0.001
+    }
+  }
+}
+
+test "a new road restarts the clock and the record, and keeps the traffic" {
+  set_time_limit(120s)
+  world = first_picture([:choose(:near), :set_speed(9), :add(:square), :resurface])
+  expect world.record.second() == 0 and times(world) == [0]
+
+  near = world.record.entries[0].lanes.near
+  expect near.speed == 9 and near.fleet == [:car, :car, :car, :car, :square]
+  expect near.heights == List.filled(400, F32(0)) and near.readings.ripples is none
+}
