@@ -11,13 +11,25 @@ const most_entries = 240
 pub const nanoseconds_per_second = 1_000_000_000
 const nanoseconds_apart = seconds_apart * nanoseconds_per_second
 
-// `heights` are those along the lane's middle, in meters.
-pub data LaneEntry { speed: Speed, fleet: List<Kind>, readings: Readings, heights: List<F32> }
+// `heights` are those along the lane's middle, in meters. A lane is marked if the viewer has
+// changed its traffic or its gravel since the entry before.
+pub data LaneEntry {
+  speed: Speed,
+  fleet: List<Kind>,
+  readings: Readings,
+  heights: List<F32>,
+  is_marked: Bool,
+}
 
 pub data Entry { second: Int, lanes: PerLane<LaneEntry> }
 
-// The entries are frozen, so that the page can show them without copying them.
-pub type Record { pub readonly entries: List<Frozen<Entry>>, pub readonly nanoseconds: Int }
+// The entries are frozen, so that the page can show them without copying them. `marks` are
+// those that the next entry will have.
+pub type Record {
+  pub readonly entries: List<Frozen<Entry>>,
+  pub readonly nanoseconds: Int,
+  pub readonly marks: PerLane<Bool>,
+}
   claim @nanoseconds >= 0
   // There's one entry for 0:00 and for every five seconds since, or else for the latest 240 of
   // them.
@@ -27,8 +39,11 @@ pub type Record { pub readonly entries: List<Frozen<Entry>>, pub readonly nanose
   }
 
 pub fn Record.new(road: Road, speeds: PerLane<Speed>) -> Record {
-  Record { entries: [Frozen.of(Entry.of(0, road, speeds))], nanoseconds: 0 }
+  marks = lanes.in_both(false)
+  Record { entries: [Frozen.of(Entry.of(0, road, speeds, marks))], nanoseconds: 0, marks }
 }
+
+pub fn Record.mark(edit self, lane: Lane) { @marks.of(lane) = true }
 
 // What the clock reads.
 pub fn Record.second(self) -> Int { @nanoseconds / nanoseconds_per_second }
@@ -47,7 +62,8 @@ pub fn Record.pass(edit self, nanoseconds: Int, road: Road, speeds: PerLane<Spee
   if @nanoseconds % nanoseconds_apart != 0 { return }
 
   if @entries.size == most_entries { _ = @entries.remove(0) }
-  @entries.push(Frozen.of(Entry.of(@nanoseconds / nanoseconds_per_second, road, speeds)))
+  @entries.push(Frozen.of(Entry.of(@nanoseconds / nanoseconds_per_second, road, speeds, @marks)))
+  @marks = lanes.in_both(false)
 }
 
 // Each earlier entry that's still in the record is as it was.
@@ -59,17 +75,19 @@ pub spec fn Record.has_kept(self, earlier: Record) -> Bool {
   }
 }
 
-fn Entry.of(second: Int, road: Road, speeds: PerLane<Speed>) -> Entry {
-  Entry { second, lanes: lanes.per_lane(lane => LaneEntry.of(lane, road, speeds.of(lane))) }
+fn Entry.of(second: Int, road: Road, speeds: PerLane<Speed>, marks: PerLane<Bool>) -> Entry {
+  both = lanes.per_lane(lane => LaneEntry.of(lane, road, speeds.of(lane), marks.of(lane)))
+  Entry { second, lanes: both }
 }
 
-fn LaneEntry.of(lane: Lane, road: Road, speed: Speed) -> LaneEntry {
+fn LaneEntry.of(lane: Lane, road: Road, speed: Speed, is_marked: Bool) -> LaneEntry {
   row = (lane.first_row() + lane.end_row()) / 2
   LaneEntry {
     speed,
     fleet: road.traffic.drivers_in(lane).map(driver => driver.vehicle.kind),
     readings: road.readings(lane),
     heights: List.filled_by(grid.columns, column => road.gravel.height(grid.spot(column, row))),
+    is_marked,
   }
 }
 

@@ -1,5 +1,5 @@
 import ./world { Order, Pace, World }
-import ./worlds { first_picture, lapse }
+import ./worlds { first_picture, lapse, point_on }
 
 fn times(world: World) -> List<Int> { world.record.entries.map(entry => entry.second) }
 
@@ -11,6 +11,10 @@ test "the first picture reads 0:40, and has its head start on record" {
   set_time_limit(120s)
   world = World()
   expect world.record.second() == 40 and times(world) == [0, 5, 10, 15, 20, 25, 30, 35, 40]
+
+  expect not world.record.entries.any(
+    entry => entry.lanes.far.is_marked or entry.lanes.near.is_marked
+  )
 
   (first, last) = (world.record.entries[0], world.record.entries[8])
   for (lane, bump) in [(Lane.far, 330), (Lane.near, 60)] {
@@ -76,4 +80,31 @@ test "a new road restarts the clock and the record, and keeps the traffic" {
   near = world.record.entries[0].lanes.near
   expect near.speed == 9 and near.fleet == [:car, :car, :car, :car, :square]
   expect near.heights == List.filled(400, F32(0)) and near.readings.ripples is none
+}
+
+test "a bump shows in the next entry, which is marked in the bump's lane alone" {
+  set_time_limit(120s)
+  var world =
+    first_picture(List.filled(8, Order.remove(:car)) + [Order.resurface, Order.choose(:far)])
+  level = LaneEntry {
+    speed: 22,
+    fleet: [],
+    readings: Readings { ripples: none, airborne: 0 },
+    heights: List.filled(400, F32(0)),
+    is_marked: false,
+  }
+
+  world.obey(:press(point_on(world, grid.spot(200, 108))))
+  world.obey(:release)
+  expect times(world) == [0] and world.record.entries[0].lanes == lanes.in_both(level)
+
+  lapse(edit world, 12)
+  entries = world.record.entries
+  expect times(world) == [0, 5, 10] and entries[0].lanes == lanes.in_both(level)
+  expect entries.all(entry => entry.lanes.far == level)
+  expect entries.map(entry => entry.lanes.near.is_marked) == [false, true, false]
+  for entry in entries[1..] {
+    heights = entry.lanes.near.heights
+    expect heights[200] > 0.1 and heights.max() == heights[200]
+  }
 }

@@ -32,6 +32,10 @@ pub fn Road.readings(self, lane: Lane) -> Readings {
   Readings { ripples: survey.measure(@gravel, lane), airborne: @traffic.airborne.of(lane) }
 }
 
+pub fn Road.depths_in(self, lane: Lane) -> List<Int> {
+  @gravel.cells[lane.first_row() * grid.columns..lane.end_row() * grid.columns].map(cell => cell.depth)
+}
+
 fn Road.settle(edit self, seconds: F32) {
   @rows_due += seconds * rows_settled_per_second
   while @rows_due >= 1 {

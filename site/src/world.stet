@@ -120,10 +120,11 @@ pub fn World.obey(edit self, order: Order) {
     @pointer = moved.map(shading.saturate)
   }
 
+  traffic_before = lanes.per_lane(lane => @traffic_in(lane))
   match order {
     :take_tool(tool) => @hand.tool = tool
-    :press(_) | :press_here => @hand.press(edit @road.gravel, @place_under(@pointer))
-    :point(_) | :nudge(_) => @hand.move_to(edit @road.gravel, @place_under(@pointer))
+    :press(_) | :press_here => @use_hand(:press)
+    :point(_) | :nudge(_) => @use_hand(:move)
     :release => @hand.release()
     :leave => @hand.leave()
     :choose(choice) => @choice = choice
@@ -142,11 +143,40 @@ pub fn World.obey(edit self, order: Order) {
   }
 
   if @road.traffic.newest(@choice) is none { @is_riding = false }
+  for lane in Lane.all {
+    if @traffic_in(lane) != traffic_before.of(lane) { @record.mark(lane) }
+  }
+}
+
+// A lane's speed, and the ids of its vehicles.
+fn World.traffic_in(self, lane: Lane) -> (Speed, List<Int>) {
+  (@speeds.of(lane), @road.traffic.drivers_in(lane).map(driver => driver.vehicle.id))
 }
 
 spec fn World.has_traffic_of(self, other: World, lane: Lane) -> Bool {
   @speeds.of(lane) == other.speeds.of(lane)
     and identical(@road.traffic.drivers_in(lane), other.road.traffic.drivers_in(lane))
+}
+
+type Gesture = press | move | drift
+
+// Takes the hand to the pointer, and marks each lane whose gravel its tool changes. That's found by
+// comparing, since a tool may reach into both lanes, or have no gravel to move.
+fn World.use_hand(edit self, gesture: Gesture) {
+  is_working = gesture == :press or @hand.is_pressed
+  watched = Lane.all.filter(lane => is_working and not @record.marks.of(lane))
+  before = watched.map(lane => @road.depths_in(lane))
+
+  place = @place_under(@pointer)
+  match gesture {
+    :press => @hand.press(edit @road.gravel, place)
+    :move => @hand.move_to(edit @road.gravel, place)
+    :drift => @hand.drift_to(edit @road.gravel, place)
+  }
+
+  for k, lane in watched {
+    if @road.depths_in(lane) != before[k] { @record.mark(lane) }
+  }
 }
 
 fn World.place_under(self, point: Vec2) -> Vec2 {
@@ -163,7 +193,7 @@ pub fn World.advance(edit self, seconds: F32) {
   // In a time-lapse, solid traffic would flicker and hide the ripples, so it fades to a ghost.
   opacity: F32 = if @pace == :fast and not @is_riding { 0.12 } else { 1 }
   @traffic_opacity = mix(@traffic_opacity, opacity, min(seconds * 6, 1))
-  @hand.drift_to(edit @road.gravel, @place_under(@pointer))
+  @use_hand(:drift)
 }
 
 fn World.pass_time(edit self, seconds: F32) {

@@ -1,9 +1,9 @@
-import shading { vec2, vec3 }
+import shading { vec2 }
 import ./blade { Position }
 import ./grid { Spot }
 import ./report { Report }
 import ./survey { Ripples }
-import ./worlds { first_picture, lapse }
+import ./worlds { first_picture, lapse, point_on }
 
 // One car on a level road, which is much quicker to make than a world with a head start.
 fn small_world() -> World {
@@ -283,6 +283,57 @@ test "the lanes' speeds and vehicles follow a plain model" (acts: List<Act>, is_
   }
 }
 
+// What the viewer can change of a lane. This finds the lanes by their rows, and not by asking.
+fn state_of(world: World, lane: Lane) -> (Int, List<Kind>, List<Int>, List<gravel.Cell>) {
+  vehicles = world.road.traffic.drivers
+    .map(driver => driver.vehicle)
+    .filter(vehicle => (vehicle.across < 7.6) == (lane == :far))
+  first = if lane == :far { 12 * 400 } else { 76 * 400 }
+  (
+    world.speeds.of(lane),
+    vehicles.map(vehicle => vehicle.kind),
+    vehicles.map(vehicle => vehicle.id),
+    world.road.gravel.cells[first..first + 64 * 400],
+  )
+}
+
+type FewActs = List<Act> where it.size <= 6
+
+test "an entry marks just the lanes that were changed since the one before" (
+  acts: FewActs,
+  is_full: Bool,
+) {
+  set_time_limit(8m)
+  var world = small_world(), is_changed = lanes.in_both(false)
+  for _ in 0..if is_full { 9 } else { 0 } { world.obey(:add(:car)) }
+  world.obey(:resurface)
+  for order in acts.flat_map(orders_for) {
+    before = lanes.per_lane(lane => state_of(world, lane))
+    world.obey(order)
+    for lane in Lane.all {
+      if state_of(world, lane) != before.of(lane) { is_changed.of(lane) = true }
+    }
+  }
+
+  world.advance(10)
+  for lane in Lane.all {
+    marks = world.record.entries.map(entry => entry.lanes.of(lane).is_marked)
+    expect marks == [false, is_changed.of(lane), false]
+  }
+}
+
+test "a blade that a ride carries along marks the lane that it grades" {
+  var world = small_world()
+  world.obey(:toggle_ride)
+  for _ in 0..60 { world.advance(0.05) }
+  world.obey(:take_tool(:blade))
+  world.obey(:press(vec2(0.5, 0.6)))
+  expect world.record.marks == lanes.in_both(false)
+
+  world.advance(0.05)
+  expect world.record.marks == PerLane { far: false, near: true }
+}
+
 fn ripples_in(world: World, lane: Lane) -> Ripples {
   Report.of(world).readings.of(lane).ripples else panic("it's smooth")
 }
@@ -353,13 +404,6 @@ fn Screen.framing(self) -> Framing {
     clear_top: F32(@top) / F32(@height),
     clear_bottom: 1 - F32(@bottom) / F32(@height),
   }
-}
-
-// Where the middle of a cell is first drawn, going right from the window's left edge.
-fn point_on(world: World, spot: Spot) -> Vec2 {
-  place = vec3(F32(spot.column) + 0.5, F32(spot.row) + 0.5, 0) * grid.cell_meters
-  offset = camera.project(place) - world.view().top_left
-  vec2(shading.modulo(offset.x, grid.length), offset.y) / world.view().size
 }
 
 test "in any window, every cell shows in the clear, and each tool works on the one pointed at" (

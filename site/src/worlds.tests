@@ -1,4 +1,7 @@
 // Helpers for tests that give a world its orders, as the page would.
+import shading { Vec2, vec2, vec3 }
+import ./camera
+import ./grid { Spot }
 import ./world { Order, World }
 
 // The first picture, paused, after some more orders.
@@ -13,4 +16,11 @@ pub fn first_picture(orders: [Order]) -> World {
 pub fn lapse(edit world: World, seconds: Int, frames_a_second: Int = 60) {
   world.obey(:set_pace(:fast))
   for _ in 0..seconds * frames_a_second / 12 { world.advance(1 / F32(frames_a_second)) }
+}
+
+// Where the middle of a cell is first drawn, going right from the window's left edge.
+pub fn point_on(world: World, spot: Spot) -> Vec2 {
+  place = vec3(F32(spot.column) + 0.5, F32(spot.row) + 0.5, 0) * grid.cell_meters
+  offset = camera.project(place) - world.view().top_left
+  vec2(shading.modulo(offset.x, grid.length), offset.y) / world.view().size
 }
