@@ -8,6 +8,7 @@
   --far: #9fd4ff;
   --near: #ffbd5e;
   --glass: rgb(34 16 26 / 0.78);
+  --dusk: linear-gradient(#2b1b42, #3d1c38 55%, #5a2a24);
   --finger: 44px;
   --font-size: 14px;
   --font-heading: "Iowan Old Style", "Palatino Linotype", Georgia, serif;
@@ -30,8 +31,8 @@ main {
 
 .clearing { grid-area: clearing; }
 
-canvas { position: fixed; inset: 0; width: 100%; height: 100%; touch-action: none; cursor: crosshair; }
-canvas:focus-visible { outline: 3px solid var(--amber); outline-offset: -3px; }
+.picture { position: absolute; inset: 0; width: 100%; height: 100%; touch-action: none; cursor: crosshair; }
+.picture:focus-visible { outline: 3px solid var(--amber); outline-offset: -3px; }
 
 /* Words that lie over the picture let the pointer through to the road. */
 .title { grid-area: title; position: relative; margin: 1rem 0 0 1.4rem; pointer-events: none; }
@@ -51,7 +52,7 @@ canvas:focus-visible { outline: 3px solid var(--amber); outline-offset: -3px; }
 
 .hint, .key-hint { margin: 0; padding: 0.1rem 0.8rem; border-radius: 1rem; background: rgb(34 16 26 / 0.55); text-align: center; }
 .key-hint { grid-area: keys; place-self: start; position: relative; margin: 0.2rem 0.6rem 0; pointer-events: none; }
-main:not(:has(canvas:focus-visible)) .key-hint { visibility: hidden; }
+main:not(:has(.picture:focus-visible)) .key-hint { visibility: hidden; }
 
 .panel {
   display: flex;
@@ -73,7 +74,7 @@ main:not(:has(canvas:focus-visible)) .key-hint { visibility: hidden; }
 .panel button[aria-pressed="true"] { background: var(--amber); color: #2a1408; }
 .terse { align-items: center; }
 .terse span { display: none; }
-.terse output { min-width: 1.3em; color: var(--cream); text-align: center; font-variant-numeric: tabular-nums; }
+.terse output { min-width: 1.3em; padding: 0; color: var(--cream); text-align: center; font-variant-numeric: tabular-nums; }
 
 /* There's room for two speeds, so that showing them doesn't move the road. */
 .panel .speed { width: 9rem; white-space: nowrap; }
@@ -85,7 +86,7 @@ main:not(:has(canvas:focus-visible)) .key-hint { visibility: hidden; }
 .unfolded > [role="dialog"] { padding: 0; }
 
 /* The tap that folds the controls away doesn't use a tool. */
-main:has(.unfolded) canvas { pointer-events: none; }
+main:has(.unfolded) .picture { pointer-events: none; }
 
 .figures {
   grid-area: figures;
@@ -114,10 +115,42 @@ main:has(.unfolded) canvas { pointer-events: none; }
 .figures dt { margin: 0; color: #f0d8c6; font-size: inherit; font-weight: 400; }
 .figures dd { min-width: 3.4em; margin: 0; text-align: right; font-weight: 600; font-variant-numeric: tabular-nums; }
 
+/* The record's sheet is laid out by the shape of the room that it's given. */
+.record { container-type: size; overflow-y: auto; font-size: 0.8rem; line-height: 1.25; user-select: none; }
+.sheet { display: grid; grid-template: minmax(0, 1fr) auto / minmax(0, 1fr); gap: 0.6em 1.4em; height: 100%; padding: 0.8em 0.9em; }
+.sheet p { margin: 0; }
+.entry { display: grid; grid-template-columns: 3fr 4fr; align-content: start; gap: 0.4em 1.2em; }
+.entry td + td { width: 4.2em; }
+.picker { grid-column: 1 / -1; display: flex; flex-wrap: wrap; align-items: center; gap: 0 0.4em; }
+.picker p { display: grid; width: 5.6em; color: var(--faint); }
+.picker b { color: var(--cream); font-size: 1.5em; line-height: 1.1; font-variant-numeric: tabular-nums; }
+.picker button { width: var(--finger); height: var(--finger); padding: 0; border: 0; background: rgb(255 220 190 / 0.12); color: var(--cream); }
+.picker input { flex: 1; width: 0; height: var(--finger); margin: 0; accent-color: var(--amber); }
+
+@container (min-aspect-ratio: 4 / 3) {
+  .sheet { grid-template: minmax(0, 1fr) / minmax(0, 1fr) 17em; }
+  .entry { grid-template-columns: 1fr; }
+  .picker p { display: flex; align-items: baseline; gap: 0.4em; width: 100%; }
+}
+
+/* A large window has the record beside the picture, and a smaller one has it in its place. */
+@media (min-width: 1280px) and (min-height: 720px) {
+  main:has(.record) { --record-width: clamp(25rem, 32vw, 44rem); right: var(--record-width); }
+  .record { position: fixed; inset: 0 0 0 auto; width: var(--record-width); background: var(--dusk); }
+}
+
+@media not ((min-width: 1280px) and (min-height: 720px)) {
+  main:has(.record) { background: var(--dusk); }
+  main:has(.record) :is(.picture, .title, .figures) { visibility: hidden; }
+  main:has(.record) .hint { display: none; }
+  .record { grid-area: 1 / 1 / dock-start / -1; }
+}
+
 @media (max-width: 700px), (max-height: 520px) {
   :root { --font-size: 12px; --spacing: 3.5px; }
   .title { margin: 0.4rem 0 0 0.8rem; }
   .title h1 { font-size: 1.25rem; }
+  .record { font-size: 0.7rem; }
   .key-hint { font-size: 0.7rem; line-height: 1.2; }
   .dock { gap: 0.25rem; margin: 0 0.25rem 0.25rem; font-size: 0.75rem; }
   .panel { gap: 0.2rem 0.7rem; padding: 0.3rem 0.5rem 0.45rem; }

@@ -11,6 +11,7 @@ import ./controls
 import ./figures { Figures }
 import ./keys
 import ./panel { Panel }
+import ./record_panel { RecordPanel }
 import ./report { Report }
 import ./scene
 import ./world { Order, World }
@@ -78,7 +79,7 @@ task play {
 }
 
 fn measure_window() -> Framing {
-  whole = page.rect("canvas") else panic("the canvas is on the page")
+  whole = page.rect(".picture") else panic("the canvas is on the page")
   clear = page.rect(".clearing") else panic("the clearing is on the page")
   height = max(whole.height, 1.0)
   Framing {
@@ -112,6 +113,7 @@ view Page() {
       <p class="no-gpu" role="alert">"This page needs a browser that has WebGPU."</p>
     } else if controls.report is some(report) {
       <Figures report={report} second={controls.second}/>
+      if report.open_record is some(record) { <RecordPanel record={record}/> }
       <Panel report={report}/>
     }
     if @gpu_state == :lost {
@@ -152,6 +154,7 @@ view Picture() {
   }
 
   <canvas
+    class="picture"
     role="application"
     tabindex="0"
     aria-describedby="key-hint"

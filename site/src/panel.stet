@@ -39,11 +39,12 @@ pub view Panel(report: Report) {
       <Tools chosen={report.tool}/>
       if @is_cramped {
         <Paces chosen={report.pace}/>
+        <RecordButton report={report}/>
         <FoldedControls report={report}/>
       } else {
         <TrafficControls report={report}/>
         <Paces chosen={report.pace}/>
-        <Extras report={report}/>
+        <Extras report={report}><RecordButton report={report}/></Extras>
       }
     </section>
   </div>
@@ -169,7 +170,7 @@ view PaceButton(pace: Pace, chosen: Pace, label: Str, icon: Drawing) {
 }
 
 // Both of these change the picture, so they fold the controls away again to show it.
-view Extras(report: Report) {
+view Extras(report: Report, children: view() = view() {}) {
   <Group title="More">
     <Button
       order={:toggle_ride}
@@ -185,7 +186,18 @@ view Extras(report: Report) {
       icon={icons.rotate_ccw}
       on.click={menus.close_popover()}
     />
+    children()
   </Group>
+}
+
+view RecordButton(report: Report) {
+  <Button
+    order={:toggle_record}
+    label="Record"
+    icon={icons.chart_line}
+    class="ghost"
+    aria-pressed={report.open_record is not none}
+  />
 }
 
 // The buttons of a terse group show only their icons.

@@ -24,11 +24,12 @@ pub data LaneEntry {
 pub data Entry { second: Int, lanes: PerLane<LaneEntry> }
 
 // The entries are frozen, so that the page can show them without copying them. `marks` are
-// those that the next entry will have.
+// those that the next entry will have, and `picked` is the time of the one that was last picked.
 pub type Record {
   pub readonly entries: List<Frozen<Entry>>,
   pub readonly nanoseconds: Int,
   pub readonly marks: PerLane<Bool>,
+  pub readonly picked: Int? = none,
 }
   claim @nanoseconds >= 0
   // There's one entry for 0:00 and for every five seconds since, or else for the latest 240 of
@@ -45,6 +46,19 @@ pub fn Record.new(road: Road, speeds: PerLane<Speed>) -> Record {
 
 pub fn Record.mark(edit self, lane: Lane) { @marks.of(lane) = true }
 
+pub fn Record.pick(edit self, second: Int) {
+  if @entries.any(entry => entry.second == second) { @picked = second }
+}
+
+// The picked entry for as long as it's kept, and otherwise the latest.
+pub fn Record.shown(self) -> Frozen<Entry> {
+  claim every entry in @entries {
+    if @picked == entry.second { identical(result, entry) }
+  }
+
+  @entries.first_where(entry => @picked == entry.second) else @entries[@entries.size - 1]
+}
+
 // What the clock reads.
 pub fn Record.second(self) -> Int { @nanoseconds / nanoseconds_per_second }
 
@@ -56,7 +70,7 @@ pub fn Record.pass(edit self, nanoseconds: Int, road: Road, speeds: PerLane<Spee
   proved require 0 < nanoseconds <= @until_next_entry()
 
   claim @nanoseconds == old @nanoseconds + nanoseconds
-  claim @has_kept(old self)
+  claim @has_kept(old self) and @picked == old @picked
 
   @nanoseconds += nanoseconds
   if @nanoseconds % nanoseconds_apart != 0 { return }

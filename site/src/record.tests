@@ -30,6 +30,15 @@ test "a time-lapse to 25:02 leaves the entries from 5:05 to 25:00, at any frame 
   lapse(edit world, 1462, each(30, 144))
   expect (world.record.nanoseconds - 1502 * nanoseconds_per_second).abs() < 20_000_000
   expect times(world) == List.filled_by(240, k => 305 + 5 * k)
+
+  // A pick lasts while the entries before it are dropped, and until it's dropped itself.
+  world.obey(:pick(600))
+  picked = copy world.record.shown()
+  world.advance(5)
+  expect picked.second == 600 and world.record.shown() == picked and times(world)[0] == 365
+
+  world.advance(20)
+  expect times(world)[0] == 605 and world.record.shown().second == 1800
 }
 
 test "each entry is the road as it was at its time, at any pace and frame rate" {

@@ -2,6 +2,7 @@
 import ./gravel { Ledger }
 import ./hand { Tool }
 import ./lanes { Choice, PerLane, Speed }
+import ./record { Record }
 import ./road { Readings }
 import ./shovel
 import ./vehicle { Kind }
@@ -16,6 +17,7 @@ pub data Report {
   is_riding: Bool,
   fleet: List<Kind>,
   readings: PerLane<Readings>,
+  open_record: Record?,
   liters: Ledger,
   are_shoulders_bare: Bool,
 }
@@ -29,6 +31,7 @@ pub fn Report.of(world: World) -> Report {
     is_riding: world.is_riding,
     fleet: world.road.traffic.fleet(world.choice),
     readings: lanes.per_lane(lane => world.road.readings(lane)),
+    open_record: if world.is_record_open { world.record } else { none },
     liters: world.road.gravel.liters(),
     are_shoulders_bare: not shovel.has_enough_for_bump(world.road.gravel),
   }

@@ -124,7 +124,7 @@ test "in any window, every control is within reach, and big enough for a finger"
     is_folded = tab.is_visible("More controls")
     if is_folded { tab.click("More controls") }
     boxes = tab.bounding_boxes(css("button, input"))
-    expect boxes.size == if is_folded { 20 } else { 19 }
+    expect boxes.size == if is_folded { 21 } else { 20 }
     for box in boxes {
       expect box.width >= 44.0 and box.height >= 44.0
       expect 0.0 <= box.x <= F64(width) - box.width and 0.0 <= box.y <= F64(height) - box.height

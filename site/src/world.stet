@@ -48,6 +48,8 @@ pub type Order =
   | set_pace(Pace)
   | toggle_ride
   | resurface
+  | toggle_record
+  | pick(second: Int)
 
 pub type World {
   pub readonly road: Road,
@@ -56,6 +58,7 @@ pub type World {
   pub readonly dust: Dust = Dust(),
   pub readonly ride: Ride = Ride(),
   pub readonly is_riding: Bool = false,
+  pub readonly is_record_open: Bool = false,
   pub readonly choice: Choice = :both,
   pub readonly speeds: PerLane<Speed> = starting_speeds,
   pub readonly pace: Pace = :normal,
@@ -113,6 +116,12 @@ pub fn World.obey(edit self, order: Order) {
     }
   }
 
+  // Reading the record never changes the road, and only a new road changes the entries or the clock.
+  claim if order is :toggle_record | :pick(_) { identical(@road, old @road) }
+  claim if order is not :resurface {
+    identical(@record.entries, old @record.entries) and @record.nanoseconds == old @record.nanoseconds
+  }
+
   if order is :press(point) | :point(point) { @pointer = point }
   if order is :nudge(direction) {
     shorter_side = vec2(min(1 / @framing.aspect, 1), min(@framing.aspect, 1))
@@ -136,6 +145,8 @@ pub fn World.obey(edit self, order: Order) {
     }
     :set_pace(pace) => @pace = pace
     :toggle_ride => @is_riding = not @is_riding
+    :toggle_record => @is_record_open = not @is_record_open
+    :pick(second) => @record.pick(second)
     :resurface => {
       @road.gravel = Gravel()
       @record = Record(@road, @speeds)

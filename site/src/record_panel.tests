@@ -1,0 +1,72 @@
+// The open record, on the page.
+import test_tabs { BrowserTab, css, wait }
+import ./pictures { open_wide_road, press_buttons }
+
+with test_tabs
+
+fn picked(tab: BrowserTab) -> Text {
+  tab.texts(css(".picker p")).join("").words().list().join(" ")
+}
+
+// A lane's column of the entry's two tables.
+fn readout(tab: BrowserTab, lane: lanes.Lane) -> List<Text> {
+  tab.texts(css(".entry td:nth-child({if lane == :far { 2 } else { 3 }})"))
+}
+
+fn press_key(tab: BrowserTab, key: Str) {
+  tab.press(key)
+  wait(50ms)
+}
+
+test "the Record button and its key open and close the record" {
+  set_time_limit(8m)
+  tab = open_wide_road()
+  expect tab.attribute("Record", "data-tip-keys") == "E" and tab.count(css(".record")) == 0
+  for is_open in [true, false] {
+    press_buttons(tab, ["Record"])
+    expect tab.is_visible("Earlier entry") == is_open
+  }
+
+  for is_open in [true, false] {
+    press_key(tab, "e")
+    expect tab.is_visible("Earlier entry") == is_open
+    expect tab.attribute("Record", "aria-pressed") == "{is_open}"
+  }
+}
+
+test "keys and buttons pick an entry, which shows the traffic and the figures of its time" {
+  set_time_limit(8m)
+  tab = open_wide_road()
+  press_buttons(tab, ["Far lane", "Add a truck", "Add a truck", "Add square wheels"])
+  tab.type("Speed", "30")
+  wait(6s)
+  press_buttons(tab, ["Pause", "Record"])
+  (far, near) = (readout(tab, :far), readout(tab, :near))
+  expect picked(tab) == "Latest 0:45" and tab.is_disabled("Later entry")
+  expect far[..4] == ["30", "2", "2", "1"] and far[7] == "yes"
+  expect near[..4] == ["22", "4", "0", "0"] and near[7] == "no"
+
+  press_key(tab, "left")
+  expect picked(tab) == "Picked 0:40"
+  expect readout(tab, :far) == ["22", "4", "0", "0", "8 cm", "1.39 m", "14%", "no"]
+  expect readout(tab, :near) == ["22", "4", "0", "0", "9 cm", "1.39 m", "18%", "no"]
+
+  press_key(tab, "home")
+  expect picked(tab) == "Picked 0:00" and tab.is_disabled("Earlier entry")
+  expect readout(tab, :far)[4..] == ["none", "none", "0%", "no"]
+
+  press_buttons(tab, ["Later entry", "Later entry", "Earlier entry"])
+  expect picked(tab) == "Picked 0:05" and tab.value("Entry") == "5"
+}
+
+test "a pick outlasts closing the record, but not a new road" {
+  set_time_limit(8m)
+  tab = open_wide_road()
+  press_buttons(tab, ["Record", "Earlier entry", "Record", "Record"])
+  expect picked(tab) == "Picked 0:35"
+
+  press_buttons(tab, ["New road", "Time-lapse"])
+  wait(4.3s)
+  press_buttons(tab, ["Pause"])
+  expect picked(tab) == "Latest 0:50" and tab.value("Entry") == "50"
+}
