@@ -127,8 +127,37 @@ main:has(.unfolded) .picture { pointer-events: none; }
 .picker button { width: var(--finger); height: var(--finger); padding: 0; border: 0; background: rgb(255 220 190 / 0.12); color: var(--cream); }
 .picker input { flex: 1; width: 0; height: var(--finger); margin: 0; accent-color: var(--amber); }
 
+.plots { display: grid; grid-template: repeat(3, minmax(6em, 1fr)) auto / minmax(0, 1fr); gap: 0.5em 1em; }
+.plot { display: grid; grid-template: auto minmax(0, 1fr) 1.4em / 1.2em auto minmax(0, 1fr); margin: 0 0.6em 0 0; color: var(--faint); font-variant-numeric: tabular-nums; }
+.plot figcaption { grid-column: 1 / -1; display: flex; flex-wrap: wrap; gap: 0 0.8em; margin: 0 0 0.5em; color: inherit; font-size: inherit; }
+.plot b { color: var(--lane, var(--cream)); }
+.record .far { --lane: var(--far); }
+.record .near { --lane: var(--near); }
+.down-title { writing-mode: vertical-rl; rotate: 180deg; text-align: center; }
+.across-title { grid-column: 1 / 3; align-self: end; }
+.down-ticks, .across-ticks, .area { position: relative; }
+.down-ticks { width: 3.8em; }
+.down-ticks span { position: absolute; right: 0.4em; translate: 0 -50%; }
+.across-ticks span { position: absolute; bottom: 0; translate: -50% 0; }
+.area { background: rgb(20 8 24 / 0.55); touch-action: none; cursor: crosshair; }
+.area > * { position: absolute; pointer-events: none; }
+.area :is(svg, canvas) { width: 100%; height: 100%; overflow: visible; }
+.area path { fill: none; vector-effect: non-scaling-stroke; }
+.rules { stroke: rgb(255 220 190 / 0.18); }
+.line { stroke: var(--lane); stroke-width: 2.5; stroke-linecap: round; stroke-linejoin: round; }
+.key::before { content: ""; display: inline-block; width: 1em; margin-right: 0.3em; border-top: 2.5px solid var(--lane); vertical-align: middle; }
+.chart .cursor { height: 100%; border-left: 1px solid var(--cream); }
+
+/* The far lane's marks hang from the top of the chart, and the near lane's stand on its bottom. */
+.mark { display: inline-block; width: 0.8em; height: 0.7em; margin-right: 0.2em; background: var(--lane); }
+.mark.far { top: 0; clip-path: polygon(0 0, 100% 0, 50% 100%); }
+.mark.near { bottom: 0; clip-path: polygon(0 100%, 100% 100%, 50% 0); }
+.area .mark { translate: -50% 0; }
+
 @container (min-aspect-ratio: 4 / 3) {
   .sheet { grid-template: minmax(0, 1fr) / minmax(0, 1fr) 17em; }
+  .plots { grid-template: minmax(6em, 2fr) minmax(6em, 3fr) auto / 1fr 1fr; }
+  .chart { grid-column: 1 / -1; }
   .entry { grid-template-columns: 1fr; }
   .picker p { display: flex; align-items: baseline; gap: 0.4em; width: 100%; }
 }

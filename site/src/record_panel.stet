@@ -3,6 +3,7 @@ import icons { Icon }
 import ./controls { send }
 import ./lane_table { LaneTable, Row }
 import ./lanes
+import ./plots { Chart }
 import ./record { Entry, Record, clock_text, seconds_apart }
 
 pub view RecordPanel(record: Record) {
@@ -10,6 +11,9 @@ pub view RecordPanel(record: Record) {
 
   <section class="record" aria-label="The record">
     <div class="sheet">
+      <div class="plots">
+        <Chart entries={record.entries} shown={@entry.second}/>
+      </div>
       <div class="entry">
         <Picker record={record} second={@entry.second}/>
         <LaneTable label="The entry's traffic" rows={traffic_rows(@entry)} is_terse={true}/>

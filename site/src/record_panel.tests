@@ -70,3 +70,36 @@ test "a pick outlasts closing the record, but not a new road" {
   press_buttons(tab, ["Pause"])
   expect picked(tab) == "Latest 0:50" and tab.value("Entry") == "50"
 }
+
+// Presses a plot at some shares of its width and its height.
+fn click_plot(tab: BrowserTab, plot: Str, across: F64, down: F64) {
+  box = tab.bounding_box(css("{plot} .area"))
+  tab.point_at(css("{plot} .area"), box.width * across, box.height * down)
+  tab.pointer_down()
+  tab.pointer_up()
+  wait(50ms)
+}
+
+test "the chart has a line for each lane and its marks, and a click on it picks an entry" {
+  set_time_limit(8m)
+  tab = open_wide_road()
+  press_buttons(tab, ["Far lane"] + List.filled(4, "Remove a car") + ["New road", "Record"])
+  press_buttons(tab, ["Near lane", "Add a truck", "Time-lapse"])
+  wait(4s)
+  press_buttons(tab, ["Pause"])
+  expect tab.attribute(css(".line.far"), "d") == ""
+  expect (tab.attribute(css(".line.near"), "d") else "").starts_with("M")
+
+  // There are ten entries, and only the second is marked.
+  (area, mark) = (tab.bounding_box(css(".chart .area")), tab.bounding_box(css(".area .mark")))
+  expect tab.count(css(".area .mark.near")) == 1
+  expect (mark.x + mark.width / 2.0 - area.x - area.width * 0.15).abs() < 1.0
+
+  click_plot(tab, ".chart", 0.49, 0.5)
+  expect picked(tab) == "Picked 0:20"
+
+  // A pointer that only passes over picks nothing, and the keys go on from the click.
+  tab.point_at(css(".chart .area"), 5.0, 5.0)
+  press_key(tab, "right")
+  expect picked(tab) == "Picked 0:25"
+}
