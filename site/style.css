@@ -138,6 +138,7 @@ main:has(.unfolded) .picture { pointer-events: none; }
 .down-ticks, .across-ticks, .area { position: relative; }
 .down-ticks { width: 3.8em; }
 .down-ticks span { position: absolute; right: 0.4em; translate: 0 -50%; }
+.chart .down-ticks span:last-child { translate: 0 -85%; }
 .across-ticks span { position: absolute; bottom: 0; translate: -50% 0; }
 .area { background: rgb(20 8 24 / 0.55); touch-action: none; cursor: crosshair; }
 .area > * { position: absolute; pointer-events: none; }
@@ -146,6 +147,8 @@ main:has(.unfolded) .picture { pointer-events: none; }
 .rules { stroke: rgb(255 220 190 / 0.18); }
 .line { stroke: var(--lane); stroke-width: 2.5; stroke-linecap: round; stroke-linejoin: round; }
 .key::before { content: ""; display: inline-block; width: 1em; margin-right: 0.3em; border-top: 2.5px solid var(--lane); vertical-align: middle; }
+.guide { grid-column: 1 / -1; color: var(--faint); }
+.map .cursor { width: 100%; border-top: 1px solid var(--cream); box-shadow: 0 0 0 1px rgb(20 8 24 / 0.6); }
 .chart .cursor { height: 100%; border-left: 1px solid var(--cream); }
 
 /* The far lane's marks hang from the top of the chart, and the near lane's stand on its bottom. */

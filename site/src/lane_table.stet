@@ -25,10 +25,14 @@ pub fn rows_for(readings: PerLane<Readings>) -> List<Row> {
 }
 
 pub view LaneTable(label: Str, rows: List<Row>, is_terse: Bool = false) {
-  live columns = [data_table.column("title", "", sortable: false)]
-    + Lane.all.map(lane => {
-      data_table.column(lane.name, if is_terse { lane.short_title } else { lane.title }, sortable: false)
-    })
+  live columns = [data_table.column("title", "", sortable: false)] + Lane.all.map(lane => {
+    data_table.column(
+      lane.name,
+      if is_terse { lane.short_title } else { lane.title },
+      sortable: false,
+    )
+  })
+
   live table = data_table.table(rows, row => row.title, @columns)
 
   <data_table.Table table={@table} label={label} cards={false} class="lane-table"/>

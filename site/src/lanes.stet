@@ -4,8 +4,8 @@ import ./tread { Heading }
 
 // Drivers keep to the right.
 pub table Lane | title: Str  | short_title: Str | heading: Heading {
-  far          | "Far lane"  | "Far" | :left
-  near         | "Near lane" | "Near" | :right
+  far          | "Far lane"  | "Far"            | :left
+  near         | "Near lane" | "Near"           | :right
 }
 
 // The lanes meet at the road's middle, and leave out the shoulders.

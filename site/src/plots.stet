@@ -1,5 +1,7 @@
-// The record's chart. Pressing or dragging on it picks an entry.
+// The record's chart and its maps. Pressing or dragging on any of them picks an entry.
+import browser
 import ./controls
+import ./grid
 import ./lanes { Lane }
 import ./plotting { Tick }
 import ./record { Entry }
@@ -21,7 +23,12 @@ pub view Chart(entries: List<Frozen<Entry>>, shown: Int) {
       down={Axis { title: "cm", ticks: plotting.height_ticks(@top) }}
       on.point={pick(entries, value.x / max(value.width, 1.0))}
     >
-      <svg viewBox="0 0 100 100" preserveAspectRatio="none" role="img" aria-label="Both lanes' ripple heights over time">
+      <svg
+        viewBox="0 0 100 100"
+        preserveAspectRatio="none"
+        role="img"
+        aria-label="Both lanes' ripple heights over time"
+      >
         <path class="rules" d="M0 0H100M0 50H100M0 100H100"/>
         for lane in Lane.all {
           <path class="line {lane.name}" d={plotting.chart_line(entries, lane, @top)}/>
@@ -37,7 +44,43 @@ pub view Chart(entries: List<Frozen<Entry>>, shown: Int) {
   </figure>
 }
 
-fn pick(entries: [Frozen<Entry>], share: F64) { controls.send(:pick(plotting.second_at(entries, share))) }
+pub view LaneMap(entries: List<Frozen<Entry>>, lane: Lane, shown: Int) {
+  var picture: HTMLCanvasElement? = none
+
+  task paint {
+    run while @picture is some(canvas)
+    restart on entries
+
+    pen = canvas.get_context("2d") else panic("the map's canvas has no other context")
+    canvas.height = entries.size
+    pixels = ImageData(Uint8ClampedArray(plotting.map_pixels(entries, lane)), grid.columns)
+    pen.put_image_data(pixels, 0, 0)
+  }
+
+  <figure class="plot map {lane.name}">
+    <figcaption>
+      <b>{lane.title}</b>
+      if lane.heading == :left { "← traffic" } else { "traffic →" }
+    </figcaption>
+    <Frame
+      across={Axis { title: "Meters", ticks: plotting.loop_ticks }}
+      down={Axis { title: "Time", ticks: plotting.time_ticks(entries) }}
+      on.point={pick(entries, value.y / max(value.height, 1.0))}
+    >
+      <canvas
+        width={grid.columns}
+        role="img"
+        aria-label="{lane.title}: its crests and troughs over time"
+        on.mount={@picture = element}
+      ></canvas>
+      <i class="cursor" style.top="{plotting.share_of(entries, shown) * 100}%"></i>
+    </Frame>
+  </figure>
+}
+
+fn pick(entries: [Frozen<Entry>], share: F64) {
+  controls.send(:pick(plotting.second_at(entries, share)))
+}
 
 // A plot's axes, and the area between them. `on.point` hears a press there, and the drag after it.
 view Frame(across: Axis, down: Axis, on.point: PointerEvent, children: view()) {

@@ -63,3 +63,33 @@ pub fn marks(entries: [Frozen<Entry>], lane: Lane) -> List<F64> {
     .filter(entry => entry.lanes.of(lane).is_marked)
     .map(entry => share_of(entries, entry.second))
 }
+
+pub const loop_ticks: List<Tick> =
+  List.filled_by(5, k => Tick { share: F64(k) / 4, label: "{10 * k}" })
+
+// The red, green and blue of a map, from the deepest troughs by way of level to the tallest crests.
+const trough: [F32; 3] = [22, 8, 40]
+const level: [F32; 3] = [170, 88, 74]
+const crest: [F32; 3] = [255, 240, 196]
+
+// A cell this far from level is halfway to its end of the scale. Every map has the same scale, on
+// which both young ripples and old ones show.
+const halfway_height: F32 = 0.035
+
+// A row of pixels for each entry, each of which is a red, a green, a blue and an alpha.
+pub fn map_pixels(entries: [Frozen<Entry>], lane: Lane) -> List<u8> {
+  var bytes = List<u8>()
+  for entry in entries {
+    for height in entry.lanes.of(lane).heights {
+      strength = height.abs() / (height.abs() + halfway_height)
+      for k in 0..3 {
+        end = if height < 0 { trough[k] } else { crest[k] }
+        bytes.push(u8((level[k] + (end - level[k]) * strength).to_int_clamped(0, 255)))
+      }
+
+      bytes.push(255)
+    }
+  }
+
+  bytes
+}

@@ -1,6 +1,7 @@
 import ./record { LaneEntry }
 import ./road { Readings }
 import ./survey { Ripples }
+import ./worlds { first_picture, lapse }
 
 // Entries from `first` on, in which the near lane has ripples of these heights, or none for 0.
 fn entries_of(first: Int, heights: [Int]) -> List<Frozen<Entry>> {
@@ -44,4 +45,43 @@ test "in a record of any size, times are labeled, and each entry is picked where
     expect second_at(entries, -0.5) == entries[0].second
     expect second_at(entries, 1.5) == entries[size - 1].second
   }
+}
+
+// Whether each pixel in a row of a map is lighter than a level road's.
+fn lights(pixels: [u8], row: Int) -> List<Bool> {
+  List.filled_by(400, column => pixels[(row * 400 + column) * 4] > 170)
+}
+
+// How many pixels to the right the stripes have gone, 30 seconds farther down.
+fn slant(pixels: [u8], row: Int) -> Int? {
+  (above, below) = (lights(pixels, row), lights(pixels, row + 6))
+  List.filled_by(11, k => k - 5).max_by(shift => {
+    List
+      .filled_by(400, k => above[k] == below[(k + shift).floor_mod(400)])
+      .count(is_same => is_same)
+  })
+}
+
+test "the far map's stripes slant down to the left, and the near map's down to the right" {
+  set_time_limit(8m)
+  var world = first_picture([])
+  lapse(edit world, 1462, 30)
+  (far, near) = (map_pixels(world.record.entries, :far), map_pixels(world.record.entries, :near))
+  expect far.size == 240 * 400 * 4
+  for row in 0..230 by 10 {
+    expect (slant(far, row) else 0) < 0 and (slant(near, row) else 0) > 0
+  }
+}
+
+test "the faster lane's map has the wider stripes" {
+  set_time_limit(120s)
+  var world =
+    first_picture([:choose(:far), :set_speed(14), :choose(:near), :set_speed(36), :resurface])
+  lapse(edit world, 180)
+  stripes = lanes.per_lane(lane => {
+    row = lights(map_pixels(world.record.entries, lane), 36)
+    List.filled_by(399, k => row[k + 1] and not row[k]).count(is_edge => is_edge)
+  })
+
+  expect 14 <= stripes.near <= 22 and stripes.far > stripes.near + 8
 }

@@ -2,9 +2,12 @@
 import icons { Icon }
 import ./controls { send }
 import ./lane_table { LaneTable, Row }
-import ./lanes
-import ./plots { Chart }
+import ./lanes { Lane }
+import ./plots { Chart, LaneMap }
 import ./record { Entry, Record, clock_text, seconds_apart }
+
+const guide = "Each map has the loop running across and time running down, with crests light and "
+  + "troughs dark, so ripples that creep make slanting stripes, and those that merge make forks."
 
 pub view RecordPanel(record: Record) {
   live entry = record.shown()
@@ -13,6 +16,10 @@ pub view RecordPanel(record: Record) {
     <div class="sheet">
       <div class="plots">
         <Chart entries={record.entries} shown={@entry.second}/>
+        for lane in Lane.all {
+          <LaneMap entries={record.entries} lane={lane} shown={@entry.second}/>
+        }
+        <p class="guide">{guide}</p>
       </div>
       <div class="entry">
         <Picker record={record} second={@entry.second}/>

@@ -103,3 +103,36 @@ test "the chart has a line for each lane and its marks, and a click on it picks 
   press_key(tab, "right")
   expect picked(tab) == "Picked 0:25"
 }
+
+// The red of a lane's map, at some meters along the loop and a share of the way down.
+fn map_red(tab: BrowserTab, lane: Str, meters: F64, down: F64) -> Int {
+  box = tab.bounding_box(css(".map.{lane} canvas"))
+  tab.color_at(css(".map.{lane} canvas"), box.width * meters / 40.0, box.height * down).r
+}
+
+test "a bump is light and a pothole dark on their own lanes' maps, from the next entry down" {
+  set_time_limit(8m)
+  tab = pictures.open_empty_road()
+  pictures.click_road(tab, 20, 10.8)
+  tab.click("Pothole")
+  pictures.click_road(tab, 10, 4.4)
+  tab.resize(1280, 720)
+  press_buttons(tab, ["Record", "Time-lapse"])
+  wait(950ms)
+  press_buttons(tab, ["Pause"])
+  expect tab.texts(css(".clock dd")) == ["0:12"]
+  expect tab.texts(css(".map.far .down-ticks span")) == ["0:00", "0:05", "0:10"]
+  expect tab.texts(css(".map.far .across-ticks span")) == ["0", "10", "20", "30", "40"]
+  for down in [0.5, 0.9] {
+    expect map_red(tab, "near", 20.0, down) > 220 and map_red(tab, "near", 10.0, down) == 170
+    expect map_red(tab, "far", 10.0, down) < 70 and map_red(tab, "far", 20.0, down) == 170
+  }
+
+  expect map_red(tab, "near", 20.0, 0.1) == 170 and map_red(tab, "far", 10.0, 0.1) == 170
+
+  click_plot(tab, ".map.far", 0.9, 0.5)
+  expect picked(tab) == "Picked 0:05"
+
+  press_buttons(tab, ["New road"])
+  expect map_red(tab, "near", 20.0, 0.9) == 170 and picked(tab) == "Latest 0:00"
+}

@@ -33,7 +33,9 @@ pub fn Road.readings(self, lane: Lane) -> Readings {
 }
 
 pub fn Road.depths_in(self, lane: Lane) -> List<Int> {
-  @gravel.cells[lane.first_row() * grid.columns..lane.end_row() * grid.columns].map(cell => cell.depth)
+  @gravel.cells[lane.first_row() * grid.columns..lane.end_row() * grid.columns].map(
+    cell => cell.depth
+  )
 }
 
 fn Road.settle(edit self, seconds: F32) {

@@ -116,10 +116,12 @@ pub fn World.obey(edit self, order: Order) {
     }
   }
 
-  // Reading the record never changes the road, and only a new road changes the entries or the clock.
+  // Reading the record never changes the road, and only a new road changes the entries or the
+  // clock.
   claim if order is :toggle_record | :pick(_) { identical(@road, old @road) }
   claim if order is not :resurface {
-    identical(@record.entries, old @record.entries) and @record.nanoseconds == old @record.nanoseconds
+    identical(@record.entries, old @record.entries)
+      and @record.nanoseconds == old @record.nanoseconds
   }
 
   if order is :press(point) | :point(point) { @pointer = point }
