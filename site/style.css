@@ -69,7 +69,7 @@ main:not(:has(.picture:focus-visible)) .key-hint { visibility: hidden; }
 .panel fieldset { display: block; min-width: 0; margin: 0; padding: 0; border: 0; }
 .panel legend { margin: 0 0 0.2rem; padding: 0; font-size: 0.8rem; font-weight: 400; color: var(--faint); }
 .panel .segmented { gap: 0; padding: 0; background: rgb(255 220 190 / 0.09); }
-.panel button { flex-direction: column; gap: 1px; min-width: var(--finger); height: var(--finger); padding: 0 0.45rem; color: var(--cream); font-size: 0.8rem; line-height: 1.1; }
+.panel button { flex: auto; flex-direction: column; gap: 1px; min-width: var(--finger); height: var(--finger); padding: 0 0.45rem; color: var(--cream); font-size: 0.8rem; line-height: 1.1; }
 .panel .lane span { width: min-content; white-space: normal; }
 .panel button[aria-pressed="true"] { background: var(--amber); color: #2a1408; }
 .terse { align-items: center; }
@@ -82,6 +82,7 @@ main:not(:has(.picture:focus-visible)) .key-hint { visibility: hidden; }
 
 .panel.cramped { padding: 0.2rem; }
 .cramped > fieldset > legend { position: absolute; opacity: 0; pointer-events: none; }
+.cramped > button { background: rgb(255 220 190 / 0.09); }
 .unfolded { --popover-width: 26rem; border-radius: 14px; background: #24121c; }
 .unfolded > [role="dialog"] { padding: 0; }
 
@@ -194,13 +195,21 @@ main:has(.unfolded) .picture { pointer-events: none; }
 
 @media (max-width: 560px) {
   main { grid-template: "title" auto "figures" auto "keys" auto "clearing" minmax(0, 1fr) "dock" auto / minmax(0, 1fr); }
-  .figures { grid-template: "lanes lanes" "clock ledger" / 4rem 1fr; gap: 0.2rem 0.9rem; margin-left: 0.4rem; }
+  .figures { grid-template: "lanes" "ledger"; gap: 0.2rem; margin-left: 0.4rem; }
   .figures .ledger { display: flex; justify-content: space-between; }
-  .figures dl div { display: block; }
+  .figures .ledger div { display: block; }
+  .figures .clock { grid-area: lanes; place-self: start; }
   .figures dd { text-align: left; }
   .hint { display: grid; align-items: center; min-height: 2lh; box-sizing: content-box; }
 
-  /* The button is as tall as both rows, so that what it unfolds covers neither. */
-  .panel.cramped { display: grid; justify-items: center; }
-  .cramped > button { grid-area: 1 / 2 / span 2; height: auto; }
+  /* The controls fill two columns. The first has to hold the four buttons for time. */
+  .dock { justify-items: stretch; }
+  .panel { display: grid; grid-template-columns: minmax(calc(4 * var(--finger)), 1fr) minmax(0, 1fr); gap: 0.2rem 0.35rem; padding-inline: 0.25rem; }
+  .panel .segmented { display: flex; }
+  .panel .speed { width: auto; }
+  .panel button { padding-inline: 0.15rem; white-space: normal; }
+  .panel.cramped { grid-template-columns: 1fr 5rem; }
+
+  /* This is in the top row, so that what it unfolds covers neither. */
+  .cramped > .more { grid-area: 1 / 2; }
 }

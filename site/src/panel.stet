@@ -53,7 +53,7 @@ pub view Panel(report: Report) {
 view FoldedControls(report: Report) {
   <menus.Popover
     aria-label="More controls"
-    class="ghost"
+    class="ghost more"
     popup_label="Traffic and more"
     popup_class="unfolded"
     placement={floating.Placement { side: :top, align: :end }}

@@ -201,3 +201,22 @@ test "on an upright phone, a finger can put a bump at each end of the loop, and 
   expect [2.0, 20.0, 38.0].all(along => lane.shows_bump(tab, along))
   expect not lane.shows_bump(tab, 10.0)
 }
+
+test "on an upright phone, the controls line up in two columns, folded or not" {
+  set_time_limit(8m)
+  tab = open_empty_road()
+  for (width, height) in [(360, 640), (360, 781), (390, 800), (430, 932), (560, 640)] {
+    resize(tab, width, height)
+    is_folded = tab.is_visible("More controls")
+    if is_folded { tab.click("More controls") }
+    panels: List<Text> = if is_folded { [".cramped", ".unfolded .panel"] } else { [".panel"] }
+    for panel in panels {
+      boxes = tab.bounding_boxes(css("{panel} > button, {panel} > fieldset > :last-child"))
+      columns = Set.of(boxes.map(box => "{box.x.round()} to {(box.x + box.width).round()}"))
+      rows = Set.of(boxes.map(box => "{box.y.round()} to {(box.y + box.height).round()}"))
+      expect (width, columns.size, rows.size * 2) == (width, 2, boxes.size)
+    }
+
+    if is_folded { tab.press("escape") }
+  }
+}
