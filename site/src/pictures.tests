@@ -41,7 +41,7 @@ pub fn draw(tab: BrowserTab) {
 pub fn stop_drawing(tab: BrowserTab) { tab.set_gpu_drawing(false) }
 
 pub fn pixel(tab: BrowserTab, x: Int, y: Int) -> TestColor {
-  tab.color_at(css("canvas"), F64(x), F64(y))
+  tab.color_at(css(".picture"), F64(x), F64(y))
 }
 
 // Every `step`th pixel of a row, from `left` up to `right`.

@@ -1,9 +1,11 @@
 // The page in windows of many shapes. These find the road by tapping, as a viewer would, and not by
 // asking the camera.
 import test_tabs { BrowserTab, css, wait }
-import ./pictures { brightness, draw, open_empty_road, strip }
+import ./pictures { brightness, draw, open_empty_road, open_road, strip }
 
 with test_tabs
+
+const road = css(".picture")
 
 const new_road_liters: List<Text> = ["153,600 L", "28,800 L", "0 L"]
 
@@ -13,7 +15,7 @@ fn resize(tab: BrowserTab, width: Int, height: Int) {
 }
 
 fn tap(tab: BrowserTab, x: F64, y: F64) {
-  tab.finger_down(css("canvas"), x, y)
+  tab.finger_down(road, x, y)
   tab.finger_up()
   wait(50ms)
 }
@@ -29,8 +31,10 @@ fn is_gravel_at(tab: BrowserTab, y: F64) -> Bool {
 
 // The heights between which nothing lies over the picture.
 fn clearing(tab: BrowserTab) -> (F64, F64) {
-  var top = 0.0, bottom = tab.bounding_box(css("canvas")).height
-  for box in tab.bounding_boxes(css("h1, .figures, .hint, .key-hint, .panel, button, input")) {
+  var top = 0.0, bottom = tab.bounding_box(road).height
+  for box in tab.bounding_boxes(
+    css("h1, .figures, .hint, .key-hint, .panel, .panel :is(button, input)")
+  ) {
     if box.height == 0.0 { continue }
     if box.y < 180.0 { top = max(top, box.y + box.height) } else { bottom = min(bottom, box.y) }
   }
@@ -43,7 +47,7 @@ fn is_road_clear(tab: BrowserTab) -> Bool {
   (top, bottom) = clearing(tab)
   not is_gravel_at(tab, top + 1.0)
     and not is_gravel_at(tab, bottom - 1.0)
-    and is_gravel_at(tab, tab.bounding_box(css("canvas")).height / 2.0)
+    and is_gravel_at(tab, tab.bounding_box(road).height / 2.0)
 }
 
 // The height of the gravel's edge, between one that's on it and one that isn't.
@@ -59,7 +63,7 @@ data Lane { y: F64, x_at_20: F64, scale: F64 }
 // The grid is drawn 12.16 meters high. The lane's middle is 8.64 down it, and sheared by 1.344.
 fn find_near_lane(tab: BrowserTab) -> Lane {
   (top, bottom) = clearing(tab)
-  whole = tab.bounding_box(css("canvas"))
+  whole = tab.bounding_box(road)
   far = edge(tab, whole.height / 2.0, top)
   scale = (edge(tab, whole.height / 2.0, bottom) - far) / 12.16
   Lane { y: far + 8.64 * scale, x_at_20: whole.width / 2.0 + 1.344 * scale, scale }
@@ -109,7 +113,7 @@ test "in any window, nothing lies over the road, whichever hint shows" {
     // No hint takes any more room, and nor does the keys' hint.
     room = clearing(tab)
     for key in ["2", "3", "1"] {
-      tab.press_in(css("canvas"), key)
+      tab.press_in(road, key)
       wait(50ms)
       expect (width, height, clearing(tab)) == (width, height, room)
     }
@@ -155,16 +159,16 @@ test "a blade that's held while the phone is turned is lifted, and works when it
   tab = open_empty_road()
   resize(tab, 390, 800)
   tab.click("Blade")
-  tab.finger_down(css("canvas"), 50.0, 420.0)
+  tab.finger_down(road, 50.0, 420.0)
   wait(50ms)
   tab.resize(844, 390)
-  tab.finger_move(css("canvas"), 400.0, 200.0)
+  tab.finger_move(road, 400.0, 200.0)
   tab.finger_up()
   wait(50ms)
   expect tab.texts(css(".ledger dd")) == new_road_liters
 
-  tab.finger_down(css("canvas"), 400.0, 200.0)
-  tab.finger_move(css("canvas"), 440.0, 200.0)
+  tab.finger_down(road, 400.0, 200.0)
+  tab.finger_move(road, 440.0, 200.0)
   tab.finger_up()
   wait(50ms)
   expect tab.texts(css(".ledger dd"))[2] != "0 L"
@@ -219,4 +223,108 @@ test "on an upright phone, the controls line up in two columns, folded or not" {
 
     if is_folded { tab.press("escape") }
   }
+}
+
+fn tap_button(tab: BrowserTab, label: Str) {
+  tab.tap(label)
+  wait(50ms)
+}
+
+test "from 1280 by 720 upward, the whole road shows beside the open record, and a tool works there" {
+  set_time_limit(8m)
+  tab = open_empty_road()
+  tap_button(tab, "Record")
+  for (width, height) in [(3440, 900), (1920, 1080), (1280, 1400), (1280, 720)] {
+    resize(tab, width, height)
+    (picture, record) = (tab.bounding_box(road), tab.bounding_box(css(".record")))
+    expect picture.x == 0.0 and picture.width <= record.x + 0.1 and is_road_clear(tab)
+  }
+
+  // The loop is as wide as the picture, or narrower.
+  lane = find_near_lane(tab)
+  expect lane.scale * 40.0 < tab.bounding_box(road).width + 2.0
+
+  tab.point_at(road, lane.x(20.0), lane.y)
+  tab.pointer_down()
+  tab.pointer_up()
+  wait(50ms)
+  expect tab.texts(css(".ledger dd"))[0] == "154,085 L"
+
+  tab.point_at(road, 5.0, 5.0)
+  draw(tab)
+  expect lane.shows_bump(tab, 20.0) and not lane.shows_bump(tab, 10.0)
+}
+
+test "in any window, all of the open record shows, in words and controls that are big enough" {
+  set_time_limit(8m)
+  tab = open_road()
+  tap_button(tab, "Record")
+  for (width, height) in windows {
+    resize(tab, width, height)
+    whole = tab.bounding_box(css(".record"))
+    expect not whole.overlaps(tab.bounding_box(css(".panel")))
+    parts = tab.bounding_boxes(css(".plot, .guide, .picker, .entry table"))
+    for box in parts {
+      is_inside = whole.x <= box.x
+        and box.x + box.width <= whole.x + whole.width
+        and whole.y <= box.y
+        and box.y + box.height <= whole.y + whole.height
+      expect (width, height, is_inside, parts.count(other => other.overlaps(box)))
+        == (width, height, true, 1)
+    }
+
+    expect tab.bounding_boxes(css(".area")).all(box => box.width >= 130.0 and box.height >= 50.0)
+    expect tab.bounding_boxes(css(".picker :is(button, input)"))
+      .all(box => box.width >= 44.0 and box.height >= 44.0)
+    expect tab.bounding_boxes(css(".entry td")).all(box => box.height >= 13.0)
+  }
+}
+
+// Drags a finger from one corner of a plot to well beyond the opposite one.
+fn swipe(tab: BrowserTab, plot: Str) {
+  area = css("{plot} .area")
+  box = tab.bounding_box(area)
+  tab.finger_down(area, 2.0, 2.0)
+  for k in 1..=4 {
+    tab.finger_move(area, box.width * F64(k) * 0.26, box.height * F64(k) * 0.3)
+    wait(50ms)
+  }
+
+  tab.finger_up()
+  wait(50ms)
+}
+
+test "on a phone, the record can be read by touch with the blade in hand, and no gravel moves" {
+  set_time_limit(8m)
+  (width, height) = each((640, 360), (360, 640))
+  tab = open_road()
+  tap_button(tab, "Pause")
+  resize(tab, width, height)
+  expect tab.is_visible("0:40") and tab.is_visible("Far lane") and tab.is_visible("Near lane")
+
+  tap_button(tab, "Blade")
+  (top, bottom) = clearing(tab)
+  draw(tab)
+  before = pictures.patch(tab, 100, (top + 2.0).to_int_clamped(), 108, bottom.to_int_clamped())
+  liters = tab.texts(css(".ledger dd"))
+  pictures.stop_drawing(tab)
+
+  tap_button(tab, "Record")
+  for plot in [".chart", ".map.far", ".map.near"] {
+    tab.tap(css("{plot} .area"))
+    wait(50ms)
+    expect tab.texts(css(".picker b")) == ["0:20"]
+
+    swipe(tab, plot)
+    expect tab.texts(css(".picker b")) == ["0:40"]
+  }
+
+  for _ in 0..4 { tap_button(tab, "Earlier entry") }
+  expect tab.texts(css(".picker b")) == ["0:20"]
+
+  tap_button(tab, "Record")
+  draw(tab)
+  expect tab.texts(css(".ledger dd")) == liters and liters[2] == "0 L"
+  expect pictures.patch(tab, 100, (top + 2.0).to_int_clamped(), 108, bottom.to_int_clamped())
+    == before
 }

@@ -473,6 +473,26 @@ test "no change of window moves any gravel, whichever tool is held, and nor do t
   expect world.road.gravel == before
 }
 
+test "reading the record with the blade in hand changes neither the road nor the entries" {
+  set_time_limit(120s)
+  var world = first_picture([:take_tool(:blade), :point(vec2(0.3, 0.6))])
+  before = copy world
+  for order in [
+    Order.toggle_record,
+    Order.pick(0),
+    Order.pick(20),
+    Order.pick(99),
+    Order.toggle_record,
+  ] {
+    world.obey(order)
+    world.reframe(Framing { aspect: if world.is_record_open { 1.2 } else { 1.6 } })
+    world.advance(0.05)
+  }
+
+  expect world.record.shown().second == 20
+  expect world.road == before.road and world.record.entries == before.record.entries
+}
+
 test "looking over the first picture with the blade, and turning the phone, moves no gravel" {
   set_time_limit(120s)
   var world = World()
