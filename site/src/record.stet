@@ -71,6 +71,15 @@ pub fn Record.pass(edit self, nanoseconds: Int, road: Road, speeds: PerLane<Spee
 
   claim @nanoseconds == old @nanoseconds + nanoseconds
   claim @has_kept(old self) and @picked == old @picked
+  claim if nanoseconds < old @until_next_entry() {
+    @marks == old @marks
+  } else {
+    entry = @entries[@entries.size - 1]
+    entry.second * 1_000_000_000 == @nanoseconds
+      and entry.lanes.far.tells_of(road, 44, speeds.far, old @marks.far)
+      and entry.lanes.near.tells_of(road, 108, speeds.near, old @marks.near)
+      and not (@marks.far or @marks.near)
+  }
 
   @nanoseconds += nanoseconds
   if @nanoseconds % nanoseconds_apart != 0 { return }
@@ -80,12 +89,17 @@ pub fn Record.pass(edit self, nanoseconds: Int, road: Road, speeds: PerLane<Spee
   @marks = lanes.in_both(false)
 }
 
-// Each earlier entry that's still in the record is as it was.
+// The clock hasn't gone back, and each earlier entry that's still in the record is as it was.
 pub spec fn Record.has_kept(self, earlier: Record) -> Bool {
-  every before in earlier.entries {
-    every entry in @entries {
-      if entry.second == before.second { identical(entry, before) }
-    }
+  dropped = (@entries[0].second - earlier.entries[0].second) / 5
+  @nanoseconds >= earlier.nanoseconds and every k in dropped..earlier.entries.size {
+    identical(@entries[k - dropped], earlier.entries[k])
+  }
+}
+
+spec fn LaneEntry.tells_of(self, road: Road, row: Int, speed: Speed, is_marked: Bool) -> Bool {
+  @speed == speed and @is_marked == is_marked and @heights.size == 400 and every column in 0..400 {
+    identical(@heights[column], road.gravel.height(grid.spot(column, row)))
   }
 }
 

@@ -47,7 +47,7 @@ pub fn Traffic.fleet(self, choice: Choice) -> List<Kind> {
 }
 
 pub fn Traffic.count(self, kind: Kind, choice: Choice = :both) -> Int {
-  @fleet(choice).count(other => other == kind)
+  @drivers.count(driver => driver.vehicle.kind == kind and choice.has(driver.lane()))
 }
 
 pub fn Traffic.newest(self, choice: Choice) -> Vehicle? {
@@ -61,23 +61,23 @@ pub fn Traffic.add(edit self, kind: Kind, choice: Choice = :both, drop: F32 = 0)
     choice.has(lane) or identical(@drivers_in(lane), old @drivers_in(lane))
   }
 
-  if @fleet(choice).size == capacity(choice) {
+  if @size(@quieter(choice)) == most_in_lane {
     others = Kind.all.filter(other => other != kind)
     commonest = others.max_by(other => @count(other, choice)) else return
     if @count(commonest, choice) == 0 { return }
     @remove(commonest, choice)
   }
 
-  heading = @lane_for(choice).heading
+  heading = @quieter(choice).heading
   weave = F32(@next_id) * 1.9
   vehicle = Vehicle(@next_id, kind, heading, @free_place(heading), across_for(heading, weave), drop)
   @drivers.push(Driver { vehicle, weave })
   @next_id += 1
 }
 
-fn Traffic.lane_for(self, choice: Choice) -> Lane {
+fn Traffic.quieter(self, choice: Choice) -> Lane {
   match choice {
-    :both => if @file(:left).size < @file(:right).size { :far } else { :near }
+    :both => if @size(:far) < @size(:near) { :far } else { :near }
     :far => :far
     :near => :near
   }
@@ -96,6 +96,8 @@ pub fn Traffic.remove(edit self, kind: Kind, choice: Choice = :both) {
   lane = @drivers.remove(newest).lane()
   if @drivers_in(lane).is_empty() { @airborne.of(lane) = 0 }
 }
+
+fn Traffic.size(self, lane: Lane) -> Int { @drivers.count(driver => driver.lane() == lane) }
 
 pub fn Traffic.drivers_in(self, lane: Lane) -> List<Driver> {
   @drivers.filter(driver => driver.lane() == lane)

@@ -103,7 +103,8 @@ pub fn World.reframe(edit self, framing: Framing) {
 
 pub fn World.obey(edit self, order: Order) {
   // What's set for one lane never changes the other's speed or vehicles.
-  claim every lane: Lane { (old @choice).has(lane) or @has_traffic_of(old self, lane) }
+  claim if old @choice == :far { @has_traffic_of(old self, :near) }
+  claim if old @choice == :near { @has_traffic_of(old self, :far) }
 
   // No other order changes any traffic, so choosing a lane doesn't, and nor does a new road.
   claim if order is not (:add(_) | :remove(_) | :set_speed(_)) {
@@ -199,6 +200,8 @@ fn World.place_under(self, point: Vec2) -> Vec2 {
 
 // Moves on by the time since the last frame.
 pub fn World.advance(edit self, seconds: F32) {
+  claim @record.has_kept(old @record) and @speeds == old @speeds
+
   @pass_time(seconds * @pace.rate)
 
   @ride.follow(if @is_riding { @road.traffic.newest(@choice) } else { none }, seconds)
@@ -223,8 +226,12 @@ fn World.pass_time(edit self, seconds: F32) {
 
 // The road stops at the time of each entry for the record, however long the frame is.
 fn World.run_road(edit self, seconds: F32) {
+  claim @record.has_kept(old @record)
+
   var left = (F64(seconds) * F64(nanoseconds_per_second)).round().to_int_clamped()
   while left > 0 {
+    invariant @record.has_kept(old @record)
+
     part = min(left, @record.until_next_entry())
     @road.run(F32(F64(part) / F64(nanoseconds_per_second)), @meters_a_second())
     @record.pass(part, @road, @speeds)
