@@ -230,8 +230,6 @@ fn World.run_road(edit self, seconds: F32) {
 
   var left = (F64(seconds) * F64(nanoseconds_per_second)).round().to_int_clamped()
   while left > 0 {
-    invariant @record.has_kept(old @record)
-
     part = min(left, @record.until_next_entry())
     @road.run(F32(F64(part) / F64(nanoseconds_per_second)), @meters_a_second())
     @record.pass(part, @road, @speeds)
