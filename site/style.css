@@ -117,7 +117,7 @@ main:has(.unfolded) .picture { pointer-events: none; }
 .figures dd { min-width: 3.4em; margin: 0; text-align: right; font-weight: 600; font-variant-numeric: tabular-nums; }
 
 /* The record's sheet is laid out by the shape of the room that it's given. */
-.record { container-type: size; overflow-y: auto; font-size: 0.8rem; line-height: 1.25; user-select: none; }
+.record { container-type: size; overflow: hidden auto; font-size: 0.8rem; line-height: 1.25; user-select: none; }
 .sheet { display: grid; grid-template: minmax(0, 1fr) auto / minmax(0, 1fr); gap: 0.6em 1.4em; height: 100%; padding: 0.8em 0.9em; }
 .sheet p { margin: 0; }
 .entry { display: grid; grid-template-columns: 3fr 4fr; align-content: start; gap: 0.4em 1.2em; }
@@ -129,7 +129,7 @@ main:has(.unfolded) .picture { pointer-events: none; }
 .picker input { flex: 1; width: 0; height: var(--finger); margin: 0; accent-color: var(--amber); }
 
 .plots { display: grid; grid-template: repeat(3, minmax(6em, 1fr)) auto / minmax(0, 1fr); gap: 0.5em 1em; }
-.plot { display: grid; grid-template: auto minmax(0, 1fr) 1.4em / 1.2em auto minmax(0, 1fr); margin: 0 0.6em 0 0; color: var(--faint); font-variant-numeric: tabular-nums; }
+.plot { display: grid; grid-template: auto minmax(0, 1fr) 1.6em / 1.2em auto minmax(0, 1fr); margin: 0 0.9em 0 0; color: var(--faint); font-variant-numeric: tabular-nums; }
 .plot figcaption { grid-column: 1 / -1; display: flex; flex-wrap: wrap; gap: 0 0.8em; margin: 0 0 0.5em; color: inherit; font-size: inherit; }
 .plot b { color: var(--lane, var(--cream)); }
 .record .far { --lane: var(--far); }
