@@ -35,5 +35,6 @@ pub view LaneTable(label: Str, rows: List<Row>, is_terse: Bool = false) {
 
   live table = data_table.table(rows, row => row.title, @columns)
 
-  <data_table.Table table={@table} label={label} cards={false} class="lane-table"/>
+  // It never scrolls, so Tab needn't stop at it.
+  <data_table.Table table={@table} label={label} cards={false} class="lane-table" tabindex="-1"/>
 }
