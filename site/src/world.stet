@@ -200,7 +200,8 @@ fn World.place_under(self, point: Vec2) -> Vec2 {
 
 // Moves on by the time since the last frame.
 pub fn World.advance(edit self, seconds: F32) {
-  claim @record.has_kept(old @record) and @speeds == old @speeds
+  claim @record.has_kept(old @record) and @record.picked == old @record.picked
+  claim @speeds == old @speeds
 
   @pass_time(seconds * @pace.rate)
 
