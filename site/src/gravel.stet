@@ -9,7 +9,7 @@ pub const level_depth = 300_000
 pub const supply = level_depth * grid.cell_count
 
 pub const fully_packed = 150
-const new_road_packing = 60
+pub const new_road_packing = 60
 
 // This much fresh gravel buries a cell's crust, and leaves it completely loose.
 const burying_depth = 100_000
