@@ -140,6 +140,7 @@ fn Setting.apply(self, edit world: World) {
 fn Run.begin(self) -> World {
   var world = World()
   for setting in @settings { setting.apply(edit world) }
+  world.obey(:choose(:both))
   if @start == :new_road { world.obey(:resurface) }
   world.obey(:set_pace(:fast))
   world

@@ -84,7 +84,8 @@ test "a ride ends when the chosen lane is emptied, and can't start while that al
 test "each lane's figures are in its own column" {
   set_time_limit(8m)
   tab = open_wide_road()
-  press_buttons(tab, ["Far lane"] + List.filled(4, "Remove a car") + ["New road", "Time-lapse"])
+  press_buttons(tab, ["Far lane"] + List.filled(4, "Remove a car"))
+  press_buttons(tab, ["Both lanes", "New road", "Time-lapse"])
   wait(5s)
   expect pictures.lane_figures(tab, :far) == ["none", "none", "0%"]
   expect pictures.ripple_figures(tab, :near).all(figure => figure > 1.0)

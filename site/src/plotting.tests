@@ -1,7 +1,7 @@
 import ./record { LaneEntry }
 import ./road { Readings }
 import ./survey { Ripples }
-import ./worlds { first_picture, lapse }
+import ./worlds { first_picture, lapse, lay_new_road }
 
 // Entries from `first` on, in which the near lane has ripples of these heights, or none for 0.
 fn entries_of(first: Int, heights: [Int]) -> List<Frozen<Entry>> {
@@ -75,8 +75,8 @@ test "the far map's stripes slant down to the left, and the near map's down to t
 
 test "the faster lane's map has the wider stripes" {
   set_time_limit(120s)
-  var world =
-    first_picture([:choose(:far), :set_speed(14), :choose(:near), :set_speed(36), :resurface])
+  var world = first_picture([:choose(:far), :set_speed(14), :choose(:near), :set_speed(36)])
+  lay_new_road(edit world)
   lapse(edit world, 180)
   stripes = lanes.per_lane(lane => {
     row = lights(map_pixels(world.record.entries, lane), 36)

@@ -83,7 +83,7 @@ test "each entry is the road as it was at its time, at any pace and frame rate" 
 
 test "a new road restarts the clock and the record, and keeps the traffic" {
   set_time_limit(120s)
-  world = first_picture([:choose(:near), :set_speed(9), :add(:square), :resurface])
+  world = first_picture([:choose(:near), :set_speed(9), :add(:square), :choose(:both), :resurface])
   expect world.record.second() == 0 and times(world) == [0]
 
   near = world.record.entries[0].lanes.near

@@ -83,7 +83,8 @@ fn click_plot(tab: BrowserTab, plot: Str, across: F64, down: F64) {
 test "the chart has a line for each lane and its marks, and a click on it picks an entry" {
   set_time_limit(8m)
   tab = open_wide_road()
-  press_buttons(tab, ["Far lane"] + List.filled(4, "Remove a car") + ["New road", "Record"])
+  press_buttons(tab, ["Far lane"] + List.filled(4, "Remove a car"))
+  press_buttons(tab, ["Both lanes", "New road", "Record"])
   press_buttons(tab, ["Near lane", "Add a truck", "Time-lapse"])
   wait(4s)
   press_buttons(tab, ["Pause"])

@@ -1,5 +1,5 @@
 // The whole simulation: the gravel and the traffic that drives on it. Nothing here is drawn.
-import ./gravel { Gravel }
+import ./gravel { Cell, Gravel }
 import ./grid { Row }
 import ./lanes { Lane, PerLane }
 import ./slump
@@ -32,11 +32,11 @@ pub fn Road.readings(self, lane: Lane) -> Readings {
   Readings { ripples: survey.measure(@gravel, lane), airborne: @traffic.airborne.of(lane) }
 }
 
-pub fn Road.depths_in(self, lane: Lane) -> List<Int> {
-  @gravel.cells[lane.first_row() * grid.columns..lane.end_row() * grid.columns].map(
-    cell => cell.depth
-  )
+pub fn Road.cells_in(self, lane: Lane) -> [Cell] {
+  @gravel.cells[lane.first_row() * grid.columns..lane.end_row() * grid.columns]
 }
+
+pub fn Road.depths_in(self, lane: Lane) -> List<Int> { @cells_in(lane).map(cell => cell.depth) }
 
 fn Road.settle(edit self, seconds: F32) {
   @rows_due += seconds * rows_settled_per_second

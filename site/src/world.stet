@@ -3,10 +3,11 @@
 import shading { Camera2d, Vec2, mix, vec2 }
 import ./camera { Framing }
 import ./dust { Dust }
-import ./gravel { Gravel }
+import ./gravel { Cell, Gravel }
 import ./grid
 import ./hand { Hand, Tool }
 import ./lanes { Choice, Lane, PerLane, Speed }
+import ./paving
 import ./record { Record, nanoseconds_per_second }
 import ./ride { Ride }
 import ./road { Road }
@@ -150,9 +151,13 @@ pub fn World.obey(edit self, order: Order) {
     :toggle_ride => @is_riding = not @is_riding
     :toggle_record => @is_record_open = not @is_record_open
     :pick(second) => @record.pick(second)
-    :resurface => {
-      @road.gravel = Gravel()
-      @record = Record(@road, @speeds)
+    :resurface => match @choice {
+      :both => {
+        @road.gravel = Gravel()
+        @record = Record(@road, @speeds)
+      }
+      :far => @lay_lane(:far)
+      :near => @lay_lane(:near)
     }
   }
 
@@ -160,6 +165,12 @@ pub fn World.obey(edit self, order: Order) {
   for lane in Lane.all {
     if @traffic_in(lane) != traffic_before.of(lane) { @record.mark(lane) }
   }
+}
+
+fn World.lay_lane(edit self, lane: Lane) {
+  before: List<Cell> = copy @road.cells_in(lane)
+  paving.lay_lane(edit @road.gravel, lane)
+  if @road.cells_in(lane) != before { @record.mark(lane) }
 }
 
 // A lane's speed, and the ids of its vehicles.

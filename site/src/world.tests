@@ -3,7 +3,7 @@ import ./blade { Position }
 import ./grid { Spot }
 import ./report { Report }
 import ./survey { Ripples }
-import ./worlds { first_picture, lapse, point_on }
+import ./worlds { first_picture, lapse, lay_new_road, point_on }
 
 // One car on a level road, which is much quicker to make than a world with a head start.
 fn small_world() -> World {
@@ -202,6 +202,7 @@ type Act =
   | fewer(Kind)
   | speed(Speed)
   | ride
+  | new_lane(Lane)
 
 fn orders_for(act: Act) -> List<Order> {
   match act {
@@ -212,7 +213,12 @@ fn orders_for(act: Act) -> List<Order> {
     :fewer(kind) => [:remove(kind)]
     :speed(speed) => [:set_speed(speed)]
     :ride => [:toggle_ride]
+    :new_lane(lane) => [:choose(choice_of(lane)), :resurface]
   }
+}
+
+fn choice_of(lane: Lane) -> Choice {
+  if lane == :far { :far } else { :near }
 }
 
 fn point(x: i8, y: i8) -> Vec2 { vec2(0.5 + F32(x) / 100, 0.55 + F32(y) / 200) }
@@ -266,6 +272,7 @@ test "the lanes' speeds and vehicles follow a plain model" (acts: List<Act>, is_
     world.advance(0.02)
     match act {
       :choose(choice) => model.choice = choice
+      :new_lane(lane) => model.choice = choice_of(lane)
       :more(kind) => model.add(kind)
       :fewer(kind) => model.remove(kind)
       :speed(speed) => {
@@ -362,8 +369,8 @@ test "the first picture's ripples grow taller and longer, and longer still at sp
 
 test "on a new road, a lane at 36 km/h gets far longer ripples than its neighbor at 14" {
   set_time_limit(120s)
-  var world =
-    first_picture([:choose(:far), :set_speed(14), :choose(:near), :set_speed(36), :resurface])
+  var world = first_picture([:choose(:far), :set_speed(14), :choose(:near), :set_speed(36)])
+  lay_new_road(edit world)
   lapse(edit world, 180, each(30, 60, 144))
   expect 0.8 <= ripples_in(world, :far).spacing <= 1.2
   expect 1.9 <= ripples_in(world, :near).spacing <= 2.7
@@ -374,7 +381,7 @@ test "an empty lane stays smooth beside five trucks at 36 km/h" {
   var world = first_picture([Order.choose(:far)] + List.filled(4, Order.remove(:car)))
   for order in [Order.choose(:near)] + List.filled(5, Order.add(:truck)) { world.obey(order) }
   world.obey(:set_speed(36))
-  world.obey(:resurface)
+  lay_new_road(edit world)
   lapse(edit world, 600, each(30, 60, 144))
   expect Report.of(world).readings.far == road.Readings { ripples: none, airborne: 0 }
   expect ripples_in(world, :near).height > 0.2

@@ -12,6 +12,12 @@ pub fn first_picture(orders: [Order]) -> World {
   world
 }
 
+// The order lays just one lane unless both are chosen.
+pub fn lay_new_road(edit world: World) {
+  world.obey(:choose(:both))
+  world.obey(:resurface)
+}
+
 // Runs the time-lapse for some seconds of road time.
 pub fn lapse(edit world: World, seconds: Int, frames_a_second: Int = 60) {
   world.obey(:set_pace(:fast))
