@@ -80,6 +80,9 @@ main:not(:has(.picture:focus-visible)) .key-hint { visibility: hidden; }
 .panel .speed { width: 9rem; white-space: nowrap; }
 .speed input { display: block; width: 100%; height: var(--finger); margin: 0; accent-color: var(--amber); }
 
+/* Nor does this button move it, as its words change with the choice of lane. */
+.panel .resurface { width: 5.5em; }
+
 .panel.cramped { padding: 0.2rem; }
 .cramped > fieldset > legend { position: absolute; opacity: 0; pointer-events: none; }
 .cramped > button { background: rgb(255 220 190 / 0.09); }

@@ -91,6 +91,35 @@ test "each lane's figures are in its own column" {
   expect pictures.ripple_figures(tab, :near).all(figure => figure > 1.0)
 }
 
+test "the button for a new road, and its tooltip, follow the choice of lane without moving" {
+  set_time_limit(8m)
+  tab = open_wide_road()
+  box = tab.bounding_box("New road")
+  for label in ["New road", "New lane", "New lane", "New road"] {
+    tab.hover("Ride along")
+    tab.hover(label)
+    wait(400ms)
+    expect tab.texts(css(".resurface, [role=tooltip]")) == [label, "{label} N"]
+    expect tab.bounding_box(label) == box
+
+    tab.press("l")
+    wait(50ms)
+  }
+}
+
+test "N lays the chosen lane afresh, and the other's figures, the clock and the pick stay" {
+  set_time_limit(8m)
+  tab = open_wide_road()
+  press_buttons(tab, ["Pause", "Record", "Earlier entry", "Near lane"])
+  far = pictures.lane_figures(tab, :far)
+  tab.press("n")
+  wait(50ms)
+  expect pictures.lane_figures(tab, :near)[..2] == ["none", "none"]
+  expect pictures.lane_figures(tab, :far) == far and not far.has("none")
+  expect tab.texts(css(".clock dd, .picker b")) == ["0:40", "0:35"]
+  expect ["Pause", "Near lane"].all(label => tab.attribute(label, "aria-pressed") == "true")
+}
+
 test "the clock starts at 0:40, follows the pace, and restarts with a new road" {
   set_time_limit(8m)
   tab = open_wide_road()

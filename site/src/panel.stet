@@ -182,8 +182,9 @@ view Extras(report: Report, children: view() = view() {}) {
     />
     <Button
       order={:resurface}
-      label="New road"
+      label={if report.choice == :both { "New road" } else { "New lane" }}
       icon={icons.rotate_ccw}
+      class="resurface"
       on.click={menus.close_popover()}
     />
     children()

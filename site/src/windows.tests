@@ -230,6 +230,32 @@ fn tap_button(tab: BrowserTab, label: Str) {
   wait(50ms)
 }
 
+test "on a phone, a finger can lay the far lane afresh, which folds the controls away" {
+  set_time_limit(8m)
+  tab = open_empty_road()
+  resize(tab, 360, 640)
+  near = find_near_lane(tab)
+
+  // The far lane's middle is 5.12 meters higher in the picture, and sheared 2.688 to the left.
+  far = Lane { ..near, y: near.y - 5.12 * near.scale, x_at_20: near.x(20.0 - 2.688) }
+  tap(tab, near.x(20.0), near.y)
+  for along in [10.0, 13.0, 16.0] { tap(tab, far.x(along), far.y) }
+  tap_button(tab, "Pothole")
+  for along in [25.0, 28.0, 31.0] { tap(tab, far.x(along), far.y) }
+  draw(tab)
+  expect far.shows_bump(tab, 13.0) and pictures.lane_figures(tab, :far)[1] != "none"
+
+  pictures.stop_drawing(tab)
+  for label in ["More controls", "Far lane", "New lane"] { tap_button(tab, label) }
+  expect not tab.is_visible("New lane") and not tab.is_visible("Add a truck")
+  expect pictures.lane_figures(tab, :far) == ["none", "none", "0%"]
+  expect tab.texts(css(".ledger dd")) == ["154,085 L", "28,315 L", "0 L"]
+
+  draw(tab)
+  expect near.shows_bump(tab, 20.0) and not near.shows_bump(tab, 10.0)
+  expect [10.0, 13.0, 16.0].all(along => not far.shows_bump(tab, along))
+}
+
 test "from 1280 by 720 upward, the whole road shows beside the open record, and a tool works there" {
   set_time_limit(8m)
   tab = open_empty_road()
