@@ -209,7 +209,7 @@ main:has(.unfolded) .picture { pointer-events: none; }
   .dock { justify-items: stretch; }
   .panel { display: grid; grid-template-columns: minmax(calc(4 * var(--finger)), 1fr) minmax(0, 1fr); gap: 0.2rem 0.35rem; padding-inline: 0.25rem; }
   .panel .segmented { display: flex; }
-  .panel .speed { width: auto; }
+  .panel :is(.speed, .resurface) { width: auto; }
   .panel button { padding-inline: 0.15rem; white-space: normal; }
   .panel.cramped { grid-template-columns: 1fr 5rem; }
 
