@@ -49,12 +49,12 @@ test "a heap on a shoulder is the first to be skimmed, and a hole the first to b
 
 // Tips the shoulders' gravel, and the top of the far lane's, into the near lane.
 fn starve_far_lane(edit road: Gravel, left_on_shoulders: Size, taken_from_lane: Size) {
-  for k, spot in shoulder_spots {
-    road.move(spot, grid.spot(k, 76 + k / 400), 300_000 - left_on_shoulders)
+  for k in 0..24 * 400 {
+    road.move(shoulder_spot(k), spot_at(76 * 400 + k), 300_000 - left_on_shoulders)
   }
 
-  for spot in spots_in(12, 76) {
-    road.move(spot, grid.spot(spot.column, spot.row + 64), taken_from_lane)
+  for k in 12 * 400..76 * 400 {
+    road.move(spot_at(k), spot_at(k + 64 * 400), taken_from_lane)
   }
 }
 

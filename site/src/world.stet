@@ -121,9 +121,16 @@ pub fn World.obey(edit self, order: Order) {
   // Reading the record never changes the road, and only a new road changes the entries or the
   // clock.
   claim if order is :toggle_record | :pick(_) { identical(@road, old @road) }
-  claim if order is not :resurface {
+  claim if order is not :resurface or old @choice != :both {
     identical(@record.entries, old @record.entries)
       and @record.nanoseconds == old @record.nanoseconds
+  }
+
+  // With one lane chosen, just that one is laid afresh, and the viewer carries on as before.
+  claim if order is :resurface and old @choice != :both {
+    paving.is_laid(old @road.gravel, @road.gravel, if old @choice == :far { :far } else { :near })
+      and identical(self, World { ..old self, road: @road, record: @record })
+      and @record.picked == old @record.picked
   }
 
   if order is :press(point) | :point(point) { @pointer = point }
