@@ -46,6 +46,7 @@ fn strip(edit gravel: Gravel, start: Size, end: Size) {
   claim is_same_outside(old gravel, gravel, start, end)
 
   for index in start..end {
+    // The blade has gained all that the cells so far held.
     invariant gravel.on_blade
       == old gravel.on_blade + (old gravel).cells[start..index].sum(cell => cell.depth)
     invariant every k in start..index { gravel.cells[k].depth == 0 }
