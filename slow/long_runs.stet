@@ -22,8 +22,11 @@ type Start = first_picture | new_road
 // The traffic that the viewer gives one lane, or both.
 data Setting { choice: Choice, speed: Speed, fleet: List<Kind> }
 
+// The viewer presses "New lane" for one lane, each time that it's this many minutes old.
+data Tries { choice: Choice, minutes: Int }
+
 // The frame rate sets the length of the simulation's steps.
-data Run { start: Start, settings: List<Setting>, frames_a_second: Int = 60 }
+data Run { start: Start, settings: List<Setting>, frames_a_second: Int = 60, tries: Tries? = none }
 
 fn together(start: Start, speed: Speed, fleet: List<Kind>) -> Run {
   Run { start, settings: [Setting { choice: :both, speed, fleet }] }
@@ -123,6 +126,32 @@ fn drawn_uneven_runs() -> List<Run> {
   runs
 }
 
+// Each new lane sends the gravel that has crossed the road's middle to the shoulders, or makes it
+// up from them, so over hours they might be heaped or stripped.
+fn yardstick_runs() -> List<Run> {
+  var runs = List<Run>()
+  empty = (22, fleet_of())
+  for kind in Kind.all {
+    steady = (22, List.filled(4, kind))
+    hurried = (36, List.filled(5, kind))
+    crawling = (7, List.filled(5, kind))
+    for (tried, yardstick, age) in [
+      (copy empty, hurried, 1),
+      (copy empty, crawling, 1),
+      (hurried, copy empty, 3),
+      (crawling, steady, 3),
+      (steady, hurried, 20),
+    ] {
+      far_tries = Tries { choice: :far, minutes: age }
+      runs.push(Run { ..apart(:first_picture, tried, yardstick), tries: far_tries })
+      near_tries = Tries { choice: :near, minutes: age }
+      runs.push(Run { ..apart(:new_road, yardstick, tried), tries: near_tries })
+    }
+  }
+
+  runs
+}
+
 // Uses only the orders that a viewer can give. Cars that are wanted stay on the road.
 fn Setting.apply(self, edit world: World) {
   world.obey(:choose(@choice))
@@ -144,6 +173,12 @@ fn Run.begin(self) -> World {
   if @start == :new_road { world.obey(:resurface) }
   world.obey(:set_pace(:fast))
   world
+}
+
+// How many minutes ago a lane was new, at the end of this minute.
+fn Run.age_of(self, lane: Lane, minute: Int) -> Int {
+  tries = @tries else return minute
+  if tries.choice.has(lane) { (minute - 1) % tries.minutes + 1 } else { minute }
 }
 
 // The time-lapse shows twelve seconds of the road in each of the viewer's.
@@ -183,14 +218,19 @@ fn Run.check(self) -> Bool {
   })
 
   for minute in 1..=minutes {
+    if @tries is some(tries) and minute > 1 and (minute - 1) % tries.minutes == 0 {
+      world.obey(:choose(tries.choice))
+      world.obey(:resurface)
+    }
+
     @watch(edit world, 5)
     road = world.road.gravel
     most_bare = max(most_bare, road.cells.count(cell => cell.depth < 1000))
     for cell in road.cells { highest = max(highest, cell.height()) }
     liters = road.liters()
     if liters.road + liters.shoulders + liters.blade != 182_400 { faults.add("lost gravel") }
-    if minute < 10 { continue }
     for lane in busy {
+      if @age_of(lane, minute) < 10 { continue }
       if survey.measure(road, lane) is none { faults.add("no figures") }
       if not is_washboard(road, middles.of(lane).0) { faults.add("a smooth stretch") }
     }
@@ -202,6 +242,7 @@ fn Run.check(self) -> Bool {
   before = copy world.road.gravel
   @watch(edit world, 1)
   for lane in busy {
+    if @age_of(lane, minutes) < 10 { continue }
     (row, way) = middles.of(lane)
     if creep(before, world.road.gravel, row) * way <= 0 { faults.add("no creep") }
   }
@@ -215,7 +256,8 @@ fn Run.check(self) -> Bool {
 }
 
 fn Run.title(self) -> Text {
-  "{@settings.map(setting => setting.title()).join("; ")}; {@start.name}"
+  tries = @tries.map(tries => "; new {tries.choice.name} lane every {tries.minutes} min") else ""
+  "{@settings.map(setting => setting.title()).join("; ")}; {@start.name}{tries}"
 }
 
 fn Setting.title(self) -> Text {
@@ -229,7 +271,12 @@ fn figures_of(road: Gravel, lane: Lane) -> Text {
 }
 
 fn main() -> u8 {
-  runs = uneven_runs() + drawn_uneven_runs() + known_runs() + extreme_runs() + drawn_runs()
+  runs = yardstick_runs()
+    + uneven_runs()
+    + drawn_uneven_runs()
+    + known_runs()
+    + extreme_runs()
+    + drawn_runs()
   passes = cores.map(runs, run => run.check())
   Console.print("{passes.count(has_passed => has_passed)} of {passes.size} runs passed.")
   if passes.has(false) { 1 } else { 0 }
