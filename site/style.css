@@ -16,6 +16,10 @@
 
 html, body { margin: 0; height: 100%; overflow: hidden; background: #24121c; }
 
+/* A browser takes a stroke that has nothing to scroll for Back, Forward or Reload, which would lose
+   the road. Leave `overscroll-behavior` to the root: on a box inside, it made Chromium miss this. */
+html { overscroll-behavior: none; touch-action: pinch-zoom; }
+
 /* The camera keeps the road in the clearing. Hints keep their room, so that it doesn't move. */
 main {
   position: fixed;
