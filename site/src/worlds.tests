@@ -1,6 +1,6 @@
 // Helpers for tests that give a world its orders, as the page would.
 import shading { Vec2, vec2, vec3 }
-import ./camera
+import ./camera { Framing }
 import ./grid { Spot }
 import ./world { Order, World }
 
@@ -29,4 +29,37 @@ pub fn point_on(world: World, spot: Spot) -> Vec2 {
   place = vec3(F32(spot.column) + 0.5, F32(spot.row) + 0.5, 0) * grid.cell_meters
   offset = camera.project(place) - world.view().top_left
   vec2(shading.modulo(offset.x, grid.length), offset.y) / world.view().size
+}
+
+// A picture of this many pixels, and the room that the page's words and controls leave in it.
+pub data Picture { width: F32, height: F32, clear_top: F32, clear_bottom: F32 }
+
+pub const laptop = Picture { width: 1280, height: 720, clear_top: 100, clear_bottom: 593 }
+
+// A new road with the first picture's cars, paused.
+pub fn new_road_in(picture: Picture) -> World {
+  var world = first_picture([:resurface])
+  world.reframe(picture.framing())
+  world
+}
+
+pub fn Picture.framing(self) -> Framing {
+  Framing {
+    aspect: @width / @height,
+    clear_top: @clear_top / @height,
+    clear_bottom: @clear_bottom / @height,
+  }
+}
+
+// Presses at the first of some pixels, goes to each of the others in this many moves, and lets go.
+pub fn Picture.drag(self, edit world: World, pixels: [Vec2], moves: Int) {
+  size = vec2(@width, @height)
+  world.obey(:press(pixels[0] / size))
+  for leg in 1..pixels.size {
+    for move in 1..=moves {
+      world.obey(:point(pixels[leg - 1].mix(pixels[leg], F32(move) / F32(moves)) / size))
+    }
+  }
+
+  world.obey(:release)
 }
