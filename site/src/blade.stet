@@ -26,6 +26,8 @@ pub fn drag(edit gravel: Gravel, from: Position, to: Position) {
     is_between(from, to, spot) or gravel.at(spot) == (old gravel).at(spot)
   }
 
+  claim is_no_deeper(old gravel, gravel)
+
   (right, down) = (to.column - from.column, to.row - from.row)
   steps = max(right.abs(), down.abs())
   for step in 1..=steps {
@@ -41,11 +43,28 @@ spec fn is_between(from: Position, to: Position, spot: Spot) -> Bool {
     and min(from.row, to.row) - half_width <= spot.row <= max(from.row, to.row) + half_width
 }
 
-fn grade(edit gravel: Gravel, middle: Spot) {
-  claim every spot: Spot {
-    (spot.column == middle.column and (spot.row - middle.row).abs() <= half_width)
-      or gravel.at(spot) == (old gravel).at(spot)
+// No cell is left lower than the lowest one was, unless that's within 1.5 cm of a level road.
+spec fn is_no_deeper(before: Gravel, after: Gravel) -> Bool {
+  every floor in 0..=285_000 {
+    if is_covered_to(before, floor) { is_covered_to(after, floor) }
   }
+}
+
+spec fn is_covered_to(gravel: Gravel, floor: Int) -> Bool {
+  every spot: Spot { gravel.depth(spot) >= floor }
+}
+
+fn grade(edit gravel: Gravel, middle: Spot) {
+  // However the road lies, all that's under the blade is left flat and loose, and the rest alone.
+  claim every spot: Spot {
+    if spot.column == middle.column and (spot.row - middle.row).abs() <= half_width {
+      gravel.depth(spot) == gravel.depth(middle) and gravel.at(spot).packing <= 25
+    } else {
+      gravel.at(spot) == (old gravel).at(spot)
+    }
+  }
+
+  claim is_no_deeper(old gravel, gravel)
 
   edge = level_depth - empty_cut + gravel.on_blade / grains_per_rise
   for row in max(middle.row - half_width, 0)..min(middle.row + half_width + 1, grid.rows) {
