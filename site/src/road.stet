@@ -36,8 +36,6 @@ pub fn Road.cells_in(self, lane: Lane) -> [Cell] {
   @gravel.cells[lane.first_row() * grid.columns..lane.end_row() * grid.columns]
 }
 
-pub fn Road.depths_in(self, lane: Lane) -> List<Int> { @cells_in(lane).map(cell => cell.depth) }
-
 fn Road.settle(edit self, seconds: F32) {
   @rows_due += seconds * rows_settled_per_second
   while @rows_due >= 1 {

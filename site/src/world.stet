@@ -197,7 +197,7 @@ type Gesture = press | move | drift
 fn World.use_hand(edit self, gesture: Gesture) {
   is_working = gesture == :press or @hand.is_pressed
   watched = Lane.all.filter(lane => is_working and not @record.marks.of(lane))
-  before = watched.map(lane => @road.depths_in(lane))
+  before = watched.map(lane => @road.cells_in(lane).list())
 
   place = @place_under(@pointer)
   match gesture {
@@ -207,7 +207,7 @@ fn World.use_hand(edit self, gesture: Gesture) {
   }
 
   for k, lane in watched {
-    if @road.depths_in(lane) != before[k] { @record.mark(lane) }
+    if @road.cells_in(lane) != before[k] { @record.mark(lane) }
   }
 }
 

@@ -341,6 +341,21 @@ test "a blade that a ride carries along marks the lane that it grades" {
   expect world.record.marks == PerLane { far: false, near: true }
 }
 
+test "a blade that only loosens a low, flat lane marks it" {
+  var world = small_world()
+  for row in 76..140 {
+    for column in 0..grid.columns {
+      world.road.gravel.move(grid.spot(column, row), grid.spot(column, 0), 100_000)
+    }
+  }
+
+  world.obey(:take_tool(:blade))
+  world.obey(:press(point_on(world, grid.spot(100, 108))))
+  world.obey(:point(point_on(world, grid.spot(200, 108))))
+  expect world.road.gravel.at(grid.spot(150, 108)) == Cell { depth: 200_000, packing: 25 }
+  expect world.record.marks == PerLane { far: false, near: true }
+}
+
 fn ripples_in(world: World, lane: Lane) -> Ripples {
   Report.of(world).readings.of(lane).ripples else panic("it's smooth")
 }
