@@ -281,6 +281,26 @@ test "from 1280 by 720 upward, the whole road shows beside the open record, and 
   expect lane.shows_bump(tab, 20.0) and not lane.shows_bump(tab, 10.0)
 }
 
+test "by mouse or touch, a shovel stops over the record, and goes on when it comes back" {
+  set_time_limit(8m)
+  is_finger = each(false, true)
+  tab = open_empty_road()
+  resize(tab, 1280, 720)
+  tap_button(tab, "Record")
+  if is_finger {
+    tab.finger_down(road, 850.0, 440.0)
+  } else {
+    tab.point_at(road, 850.0, 440.0)
+    tab.pointer_down()
+  }
+
+  for (x, y, bumps) in [(1250.0, 440.0, 1), (1250.0, 340.0, 1), (850.0, 340.0, 2)] {
+    if is_finger { tab.finger_move(road, x, y) } else { tab.point_at(road, x, y) }
+    wait(450ms)
+    expect tab.texts(css(".ledger dd"))[0] == "{(153_600 + 485 * bumps).with_commas()} L"
+  }
+}
+
 test "in any window, all of the open record shows, in words and controls that are big enough" {
   set_time_limit(8m)
   tab = open_road()

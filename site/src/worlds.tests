@@ -35,6 +35,7 @@ pub fn point_on(world: World, spot: Spot) -> Vec2 {
 pub data Picture { width: F32, height: F32, clear_top: F32, clear_bottom: F32 }
 
 pub const laptop = Picture { width: 1280, height: 720, clear_top: 100, clear_bottom: 593 }
+pub const beside_record = Picture { width: 870, height: 720, clear_top: 100, clear_bottom: 521 }
 
 // A new road with the first picture's cars, paused.
 pub fn new_road_in(picture: Picture) -> World {
