@@ -1,17 +1,15 @@
 // Drags that go off the picture.
-import shading { Vec2, vec2 }
-import ./camera
-import ./gravel { Gravel }
+import shading { vec2 }
+import ./gravel { Cell }
 import ./grid { Spot }
 import ./survey
 import ./world { World }
-import ./worlds { beside_record, new_road_in }
+import ./worlds { beside_record, cell_under, new_road_in }
 
 // The cell that's drawn at a pixel of the picture beside the record.
 fn spot_at(world: World, x: F32, y: F32) -> Spot {
-  view = world.view()
-  place = camera.place_at_height(view.top_left + vec2(x / 870, y / 720) * view.size, 0)
-  grid.spot(grid.cell_at(place.x), grid.cell_at(place.y))
+  (column, row) = cell_under(world, vec2(x / 870, y / 720))
+  grid.spot(column, row)
 }
 
 fn is_graded(world: World, x: F32, y: F32) -> Bool {
@@ -54,7 +52,7 @@ test "a blade that goes out and comes back grades two strips, and not the edge b
   // The blade reaches 39 pixels up and down.
   for row in spot_at(world, 0, 342).row..=spot_at(world, 0, 398).row {
     expect every column in 0..grid.columns {
-      world.road.gravel.at(grid.spot(column, row)) == gravel.Cell { depth: 300_000, packing: 60 }
+      world.road.gravel.at(grid.spot(column, row)) == Cell { depth: 300_000, packing: 60 }
     }
   }
 }

@@ -72,6 +72,16 @@ pub type World {
   claim if @is_riding {
     @road.traffic.drivers.any(driver => @choice.has(driver.lane()))
   }
+  // While the pointer is off the picture, the hand is nowhere on the road.
+  claim if is_beyond_an_edge(@pointer, @pointer) { @hand.place is none }
+
+// Both points are off the picture, on the same side of it.
+spec fn is_beyond_an_edge(one: Vec2, other: Vec2) -> Bool {
+  (one.x < 0 and other.x < 0)
+    or (one.x > 1 and other.x > 1)
+    or (one.y < 0 and other.y < 0)
+    or (one.y > 1 and other.y > 1)
+}
 
 // The traffic has a head start over a few bumps, so that the first picture shows ripples spreading.
 pub fn World.new() -> World {
@@ -131,6 +141,12 @@ pub fn World.obey(edit self, order: Order) {
     paving.is_laid(old @road.gravel, @road.gravel, if old @choice == :far { :far } else { :near })
       and identical(self, World { ..old self, road: @road, record: @record })
       and @record.picked == old @record.picked
+  }
+
+  // No tool works off the picture. Only the blade works on the pointer's way to it or from it.
+  claim if order is :press(point) | :point(point) {
+    spec start = if order is :point(_) and old @hand.tool == :blade { old @pointer } else { point }
+    if is_beyond_an_edge(start, point) { identical(@road, old @road) }
   }
 
   if order is :press(point) | :point(point) { @pointer = point }

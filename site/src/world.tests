@@ -3,7 +3,7 @@ import ./blade { Position }
 import ./grid { Spot }
 import ./report { Report }
 import ./survey { Ripples }
-import ./worlds { first_picture, lapse, lay_new_road, point_on }
+import ./worlds { cell_under, first_picture, lapse, lay_new_road, point_on }
 
 // One car on a level road, which is much quicker to make than a world with a head start.
 fn small_world() -> World {
@@ -460,6 +460,74 @@ test "in any window, every cell shows in the clear, and each tool works on the o
   }
 
   expect world.road.gravel == expected
+}
+
+// A point on the picture, and one that may be off it, in hundredths of its width and its height.
+type Inside = Int where 0 <= it <= 100
+type Around = Int where -60 <= it <= 160
+
+fn hundredths(x: Int, y: Int) -> Vec2 { vec2(F32(x), F32(y)) / 100 }
+
+// The points along a line, less than a cell apart.
+fn points_between(world: World, from: Vec2, to: Vec2) -> List<Vec2> {
+  count = (((to - from) * world.view().size).length() * 20).to_int_clamped()
+  List.filled_by(count, k => from + (to - from) * (F32(k + 1) / F32(count)))
+}
+
+fn is_inside(point: Vec2, margin: Vec2) -> Bool {
+  margin.x <= point.x <= 1 - margin.x and margin.y <= point.y <= 1 - margin.y
+}
+
+test "a tool works only where the pointer has been on the picture, and the blade all along there" (
+  screen: Screen,
+  tool: Tool,
+  is_riding: Bool,
+  start: (Inside, Inside),
+  stops: [(Around, Around); 3],
+) {
+  set_time_limit(8m)
+  var world = small_world()
+  world.reframe(screen.framing())
+  world.obey(:set_pace(:paused))
+  world.obey(:take_tool(tool))
+
+  // On a ride, the road runs off the picture's top and bottom too.
+  if is_riding { world.obey(:toggle_ride) }
+  world.advance(5)
+  var path = [hundredths(start.0, start.1)].list()
+  world.obey(:press(path[0]))
+  for (x, y) in stops {
+    if tool == :blade {
+      path += points_between(world, world.pointer, hundredths(x, y))
+    } else {
+      path.push(hundredths(x, y))
+    }
+
+    world.obey(:point(hundredths(x, y)))
+    world.advance(0.05)
+  }
+
+  // A tool moves in whole cells, so it may be a cell or two from the pointer's line.
+  (road, cell_size) = (world.road.gravel, vec2(0.1, 0.1) / world.view().size)
+  reach = if tool == :blade { 2 } else { 9 }
+  var is_near = List.filled(grid.cell_count, false)
+  for point in path.filter(point => is_inside(point, cell_size * -0.5)) {
+    (column, row) = cell_under(world, point)
+    if tool == :blade and path.size > 9 and is_inside(point, cell_size * 3) and 2 <= row < 150 {
+      expect any right in -1..=1 { road.at(grid.spot(column + right, row)).packing == 25 }
+    }
+
+    for down in max(row - 24, 0)..min(row + 25, grid.rows) {
+      for right in -reach..=reach { is_near[grid.spot(column + right, down).index()] = true }
+    }
+  }
+
+  // A shovel fetches gravel from all along the shoulders, or throws it there.
+  expect every index, cell in road.cells {
+    is_near[index]
+      or cell == Cell { depth: 300_000, packing: 60 }
+      or (tool != :blade and grid.spot(0, index / grid.columns).is_on_shoulder())
+  }
 }
 
 test "turning the phone while the blade is held down grades nothing" {

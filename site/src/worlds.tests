@@ -31,6 +31,13 @@ pub fn point_on(world: World, spot: Spot) -> Vec2 {
   vec2(shading.modulo(offset.x, grid.length), offset.y) / world.view().size
 }
 
+// The column and the row that are drawn at a point of the picture.
+pub fn cell_under(world: World, point: Vec2) -> (Int, Int) {
+  view = world.view()
+  place = camera.place_at_height(view.top_left + point * view.size, 0)
+  (grid.cell_at(place.x), grid.cell_at(place.y))
+}
+
 // A picture of this many pixels, and the room that the page's words and controls leave in it.
 pub data Picture { width: F32, height: F32, clear_top: F32, clear_bottom: F32 }
 
