@@ -89,7 +89,7 @@ fn measure_window() -> Framing {
   }
 }
 
-// Where the pointer is, from (0, 0) to (1, 1) across the window.
+// Where the pointer is, from (0, 0) to (1, 1) across the picture. A drag may take it beyond that.
 fn point_of(event: PointerEvent) -> Vec2 {
   vec2(F32(event.x / max(event.width, 1.0)), F32(event.y / max(event.height, 1.0)))
 }

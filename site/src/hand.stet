@@ -48,6 +48,16 @@ pub fn Hand.move_to(edit self, edit gravel: Gravel, place: Vec2) {
   }
 }
 
+// The hand comes onto the picture here, so a blade that's held goes on from this place.
+pub fn Hand.come_in_at(edit self, edge: Vec2) { @place = edge }
+
+// The hand goes off the picture, and stays pressed. A blade grades as far as the edge, but a shovel
+// does nothing there, since half of its work would show at the loop's other end.
+pub fn Hand.go_out_at(edit self, edit gravel: Gravel, edge: Vec2?) {
+  if @tool == :blade and edge is some(place) { @move_to(edit gravel, place) }
+  @place = none
+}
+
 // Follows the road as it slides under a pointer that's held still. The camera jumps by a lap where
 // the loop closes, and that isn't a drag.
 pub fn Hand.drift_to(edit self, edit gravel: Gravel, place: Vec2) {

@@ -31,7 +31,7 @@ pub table Pace | rate: F32 {
 // An arrow key moves the hand by this share of the window's shorter side.
 const nudge_share: F32 = 0.02
 
-// What the viewer can ask for. A point runs from (0, 0) to (1, 1) across the window. The keys have
+// What the viewer can ask for. A point runs from (0, 0) to (1, 1) across the picture. The keys have
 // no point to give, so they `nudge` the hand in a direction, and `press_here` wherever it is.
 pub type Order =
   | take_tool(Tool)
@@ -149,18 +149,13 @@ pub fn World.obey(edit self, order: Order) {
     if is_beyond_an_edge(start, point) { identical(@road, old @road) }
   }
 
-  if order is :press(point) | :point(point) { @pointer = point }
-  if order is :nudge(direction) {
-    shorter_side = vec2(min(1 / @framing.aspect, 1), min(@framing.aspect, 1))
-    moved = @pointer + direction * shorter_side * nudge_share
-    @pointer = moved.map(shading.saturate)
-  }
-
   traffic_before = lanes.per_lane(lane => @traffic_in(lane))
   match order {
     :take_tool(tool) => @hand.tool = tool
-    :press(_) | :press_here => @use_hand(:press)
-    :point(_) | :nudge(_) => @use_hand(:move)
+    :press(point) => @use_hand(:press, point)
+    :press_here => @use_hand(:press, @pointer)
+    :point(point) => @use_hand(:move, point)
+    :nudge(direction) => @use_hand(:move, @nudged(direction))
     :release => @hand.release()
     :leave => @hand.leave()
     :choose(choice) => @choice = choice
@@ -206,20 +201,32 @@ spec fn World.has_traffic_of(self, other: World, lane: Lane) -> Bool {
     and identical(@road.traffic.drivers_in(lane), other.road.traffic.drivers_in(lane))
 }
 
+fn World.nudged(self, direction: Vec2) -> Vec2 {
+  shorter_side = vec2(min(1 / @framing.aspect, 1), min(@framing.aspect, 1))
+  (@pointer + direction * shorter_side * nudge_share).map(shading.saturate)
+}
+
 type Gesture = press | move | drift
 
-// Takes the hand to the pointer, and marks each lane whose gravel its tool changes. That's found by
+// Takes the hand to a point, and marks each lane whose gravel its tool changes. That's found by
 // comparing, since a tool may reach into both lanes, or have no gravel to move.
-fn World.use_hand(edit self, gesture: Gesture) {
+fn World.use_hand(edit self, gesture: Gesture, point: Vec2) {
   is_working = gesture == :press or @hand.is_pressed
   watched = Lane.all.filter(lane => is_working and not @record.marks.of(lane))
   before = watched.map(lane => @road.cells_in(lane).list())
 
-  place = @place_under(@pointer)
-  match gesture {
-    :press => @hand.press(edit @road.gravel, place)
-    :move => @hand.move_to(edit @road.gravel, place)
-    :drift => @hand.drift_to(edit @road.gravel, place)
+  place = @place_under(point)
+  part = camera.part_on_picture(@pointer, point)
+  (start, end) = (part.map(ends => @place_under(ends.0)), part.map(ends => @place_under(ends.1)))
+  if not camera.is_on_picture(@pointer) and start is some(edge) { @hand.come_in_at(edge) }
+
+  @pointer = point
+  match (gesture, camera.is_on_picture(point)) {
+    (:press, true) => @hand.press(edit @road.gravel, place)
+    (:move, true) => @hand.move_to(edit @road.gravel, place)
+    (:drift, true) => @hand.drift_to(edit @road.gravel, place)
+    (:move, false) => @hand.go_out_at(edit @road.gravel, end)
+    (_, false) => @hand.go_out_at(edit @road.gravel, none)
   }
 
   for k, lane in watched {
@@ -244,7 +251,7 @@ pub fn World.advance(edit self, seconds: F32) {
   // In a time-lapse, solid traffic would flicker and hide the ripples, so it fades to a ghost.
   opacity: F32 = if @pace == :fast and not @is_riding { 0.12 } else { 1 }
   @traffic_opacity = mix(@traffic_opacity, opacity, min(seconds * 6, 1))
-  @use_hand(:drift)
+  @use_hand(:drift, @pointer)
 }
 
 fn World.pass_time(edit self, seconds: F32) {
