@@ -301,6 +301,33 @@ test "by mouse or touch, a shovel stops over the record, and goes on when it com
   }
 }
 
+// The traffic, the pace, the tool and the gravel, whichever of them the window shows.
+fn settings(tab: BrowserTab) -> List<Text> {
+  tab.texts(css("output, .speed legend, .ledger dd"))
+    + ["Bump", "Pause"].map(label => tab.attribute(label, "aria-pressed") else "")
+}
+
+test "four clicks in one place open and close the record twice, and change nothing else" {
+  set_time_limit(8m)
+  tab = open_road()
+  tap_button(tab, "Pause")
+  for (width, height) in [
+    (1280, 720), (1366, 768), (1536, 864), (1920, 1080), (844, 390), (360, 640),
+  ] {
+    resize(tab, width, height)
+    before = settings(tab)
+    tab.hover("Record")
+    for is_open in [true, false, true, false] {
+      tab.pointer_down()
+      tab.pointer_up()
+      wait(100ms)
+      expect (width, tab.is_visible("Earlier entry")) == (width, is_open)
+    }
+
+    expect settings(tab) == before
+  }
+}
+
 test "in any window, all of the open record shows, in words and controls that are big enough" {
   set_time_limit(8m)
   tab = open_road()
