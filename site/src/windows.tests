@@ -328,6 +328,28 @@ test "four clicks in one place open and close the record twice, and change nothi
   }
 }
 
+test "in any window, no press moves a control from under the pointer, or puts anything over it" {
+  set_time_limit(8m)
+  tab = open_road()
+  tap_button(tab, "Pause")
+  controls = css(".panel :is(button, input)")
+  large = [(1279, 720), (1280, 719), (1280, 1400), (1700, 900), (2560, 1440)]
+  for (width, height) in windows[..] + large {
+    resize(tab, width, height)
+    before = tab.bounding_boxes(controls)
+
+    // These are the keys for the record, and for the others that change the page's words.
+    for key in ["e", "3", "l", "r", "e", "r", "l", "l", "1"] {
+      tab.press(key)
+      wait(50ms)
+      expect (width, height, key, tab.bounding_boxes(controls)) == (width, height, key, before)
+
+      // Hovering fails if anything lies over the button.
+      if key == "e" { tab.hover("Record") }
+    }
+  }
+}
+
 test "in any window, all of the open record shows, in words and controls that are big enough" {
   set_time_limit(8m)
   tab = open_road()
