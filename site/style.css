@@ -173,14 +173,21 @@ main:has(.unfolded) .picture { pointer-events: none; }
   .picker p { display: flex; align-items: baseline; gap: 0.4em; width: 100%; }
 }
 
-/* A large window has the record beside the picture, and a smaller one has it in its place. */
+/* A large window has the record beside the picture, and a smaller one has it in its place. Either
+   way the controls keep the window's whole width, so that opening it moves none of them. */
+main:has(.record) { background: var(--dusk); }
+
 @media (min-width: 1280px) and (min-height: 720px) {
-  main:has(.record) { --record-width: clamp(25rem, 32vw, 44rem); right: var(--record-width); }
-  .record { position: fixed; inset: 0 0 0 auto; width: var(--record-width); background: var(--dusk); }
+  main:has(.record) { --record-width: clamp(25rem, 32vw, 44rem); grid-template-columns: minmax(0, 1fr) auto var(--record-width); }
+  main:has(.record) .picture { width: calc(100% - var(--record-width)); }
+  main:has(.record) .dock { grid-column: 1 / -1; }
+
+  /* The hint stays on the picture, and the record reaches down beside it. */
+  main:has(.record) .hint { margin-right: var(--record-width); }
+  .record { grid-area: 1 / 3 / dock-start; margin-bottom: -1.5rem; }
 }
 
 @media not ((min-width: 1280px) and (min-height: 720px)) {
-  main:has(.record) { background: var(--dusk); }
   main:has(.record) :is(.picture, .title, .figures) { visibility: hidden; }
   main:has(.record) .hint { display: none; }
   .record { grid-area: 1 / 1 / dock-start / -1; }

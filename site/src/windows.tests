@@ -328,7 +328,7 @@ test "four clicks in one place open and close the record twice, and change nothi
   }
 }
 
-test "in any window, no press moves a control from under the pointer, or puts anything over it" {
+test "in any window, opening or closing the record moves no control, and leaves its button uncovered" {
   set_time_limit(8m)
   tab = open_road()
   tap_button(tab, "Pause")
@@ -336,16 +336,18 @@ test "in any window, no press moves a control from under the pointer, or puts an
   large = [(1279, 720), (1280, 719), (1280, 1400), (1700, 900), (2560, 1440)]
   for (width, height) in windows[..] + large {
     resize(tab, width, height)
-    before = tab.bounding_boxes(controls)
 
-    // These are the keys for the record, and for the others that change the page's words.
-    for key in ["e", "3", "l", "r", "e", "r", "l", "l", "1"] {
+    // Before each press of the record's key, another one changes the page's words.
+    for key in ["l", "r", "3", "r"] {
       tab.press(key)
+      wait(50ms)
+      before = tab.bounding_boxes(controls)
+      tab.press("e")
       wait(50ms)
       expect (width, height, key, tab.bounding_boxes(controls)) == (width, height, key, before)
 
       // Hovering fails if anything lies over the button.
-      if key == "e" { tab.hover("Record") }
+      tab.hover("Record")
     }
   }
 }

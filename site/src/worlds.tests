@@ -42,7 +42,7 @@ pub fn cell_under(world: World, point: Vec2) -> (Int, Int) {
 pub data Picture { width: F32, height: F32, clear_top: F32, clear_bottom: F32 }
 
 pub const laptop = Picture { width: 1280, height: 720, clear_top: 100, clear_bottom: 593 }
-pub const beside_record = Picture { width: 870, height: 720, clear_top: 100, clear_bottom: 521 }
+pub const beside_record = Picture { width: 870, height: 720, clear_top: 100, clear_bottom: 593 }
 
 // A new road with the first picture's cars, paused.
 pub fn new_road_in(picture: Picture) -> World {
