@@ -179,6 +179,24 @@ test "riding along shows a tire, its spring and its trail from close by" {
   expect trail.any(color => Int(color.b) > Int(color.r) + 60)
 }
 
+test "three seconds after a ride, the picture is as it was, even if the frames come slowly" {
+  set_time_limit(8m)
+  tab = open_road()
+  tab.click("Pause")
+  draw(tab)
+  before = strip(tab, 0, 640, 250, step: 8)
+
+  stop_drawing(tab)
+  tab.press("r")
+  wait(3s)
+  tab.set_frame_rate(4)
+  tab.press("r")
+  wait(2.5s)
+  tab.set_gpu_drawing(true)
+  wait(500ms)
+  expect strip(tab, 0, 640, 250, step: 8) == before
+}
+
 test "dust hangs where the cars were, and then clears" {
   set_time_limit(8m)
   tab = open_empty_road()
