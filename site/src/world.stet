@@ -143,6 +143,9 @@ pub fn World.obey(edit self, order: Order) {
       and @record.picked == old @record.picked
   }
 
+  // However a ride ends, it lifts the tool.
+  claim if old @is_riding and not @is_riding { not @hand.is_pressed }
+
   // No tool works off the picture. Only the blade works on the pointer's way to it or from it.
   claim if order is :press(point) | :point(point) {
     spec start = if order is :point(_) and old @hand.tool == :blade { old @pointer } else { point }

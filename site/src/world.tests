@@ -123,6 +123,52 @@ test "a blade that's held during a ride is carried over the loop's seam, and no 
   expect packings == [60, 25, 25, 25, 60, 60]
 }
 
+type Ending = button | last_vehicle_removed | empty_lane_chosen
+type RideFrames = Int where 1 <= it <= 200
+type FrameRate = Int where 20 <= it <= 144
+
+test "however a ride ends, the picture glides back in three seconds, and drags no tool with it" (
+  screen: Screen,
+  frames: RideFrames,
+  ending: Ending,
+  pace: Pace,
+  rate: FrameRate,
+  tool: Tool,
+  is_pressed_again: Bool,
+) {
+  set_time_limit(8m)
+  var world = small_world()
+  world.reframe(screen.framing())
+  whole_loop = world.view()
+  for order in [Order.take_tool(tool), Order.toggle_ride] { world.obey(order) }
+  for _ in 0..frames { world.advance(0.05) }
+
+  world.obey(:set_pace(pace))
+  world.obey(:press(vec2(0.3, 0.5)))
+  world.obey(match ending {
+    :button => :toggle_ride
+    :last_vehicle_removed => :remove(:car)
+    :empty_lane_chosen => :choose(:far)
+  })
+
+  expect not world.is_riding and not world.hand.is_pressed
+  if is_pressed_again { world.obey(:press(vec2(0.7, 0.5))) }
+
+  // The twin's hand is taken away where this one is held still.
+  var twin = copy world
+  twin.obey(:leave)
+  for _ in 0..3 * rate {
+    before = world.ride.camera(world.framing).center.x
+    world.advance(1 / F32(rate))
+    twin.advance(1 / F32(rate))
+    expect grid.shortest_way(before, world.ride.camera(world.framing).center.x).abs()
+      < 80 / F32(rate)
+  }
+
+  expect world.view() == whole_loop
+  expect world.road.gravel == twin.road.gravel
+}
+
 test "a new road is level" {
   var world = small_world()
   world.obey(:press(vec2(0.5, 0.5)))
