@@ -496,10 +496,12 @@ test "in any window, every cell shows in the clear, and each tool works on the o
   world.obey(:take_tool(tool))
   var expected = Gravel()
   if tool == :blade {
-    world.obey(:press(point - vec2(grid.cell_meters / world.view().size.x, 0)))
+    // The blade comes from the next cell toward the picture's middle.
+    side = if point.x < 0.5 { 1 } else { -1 }
+    world.obey(:press(point + vec2(F32(side) * grid.cell_meters / world.view().size.x, 0)))
     world.obey(:point(point))
     to = Position { column: spot.column, row: spot.row }
-    blade.drag(edit expected, Position { ..to, column: spot.column - 1 }, to)
+    blade.drag(edit expected, Position { ..to, column: spot.column + side }, to)
   } else {
     world.obey(:press(point))
     if tool == :bump { shovel.heap(edit expected, spot) } else { shovel.dig(edit expected, spot) }
