@@ -57,6 +57,7 @@ task play {
   loop {
     now = await Window.next_frame()
     seconds = F32((now - last_frame).clamp(0.0, longest_frame_ms) / 1000.0)
+    skipped = F32(max(now - last_frame - longest_frame_ms, 0.0) / 1000.0)
     last_frame = now
 
     // The orders' points are in the window as it is now.
@@ -73,7 +74,7 @@ task play {
     if @gpu_state != :ready { continue }
 
     graphics.resize_to_display(canvas, most_pixels: most_pixels)
-    world.advance(seconds)
+    world.advance(seconds, skipped: skipped)
     scene.draw(world, canvas)
   }
 }

@@ -58,13 +58,20 @@ pub fn Hand.go_out_at(edit self, edit gravel: Gravel, edge: Vec2?) {
   @place = none
 }
 
-// Follows the road as it slides under a pointer that's held still. The camera jumps by a lap where
-// the loop closes, and that isn't a drag.
+// On a ride, the road slides under a pointer that's held still, and that drags the tool. The camera
+// jumps by a lap where the loop closes, and that isn't a drag.
 pub fn Hand.drift_to(edit self, edit gravel: Gravel, place: Vec2) {
   from = @place else return
   laps = ((place.x - from.x) / grid.length).round()
   @place = from + vec2(laps * grid.length, 0)
   @move_to(edit gravel, place)
+}
+
+// As the picture glides back from a ride, the hand stays under the pointer and does no work.
+pub fn Hand.glide_to(edit self, place: Vec2) {
+  from = @place else return
+  @last_shoveled += place - from
+  @place = place
 }
 
 fn Hand.steer(edit self, right: F32) {

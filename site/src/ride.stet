@@ -23,7 +23,7 @@ pub type Ride {
 
 pub fn Ride.new() -> Ride { Ride {} }
 
-// With no vehicle to follow, the camera pulls back from wherever it has got to.
+// With no vehicle to follow, the camera glides back to where it was before any ride.
 pub fn Ride.follow(edit self, chosen: Vehicle?, seconds: F32) {
   easing = 1 - exp(seconds * -4)
   @closeness = mix(@closeness, if chosen is none { 0 } else { 1 }, easing)
@@ -37,6 +37,11 @@ pub fn Ride.follow(edit self, chosen: Vehicle?, seconds: F32) {
     @lag *= 1 - easing
     @focus = vec2(modulo(target.x + @lag.x, grid.length), target.y + @lag.y)
     @extend_trail(vehicle)
+  } else {
+    @focus.x = mix(@focus.x, grid.length / 2, easing)
+
+    // Easing alone never gets there, so it skips the last few millimeters.
+    if @closeness < 0.0002 and (@focus.x - grid.length / 2).abs() < 0.004 { self = Ride() }
   }
 
   @followed = chosen?.id

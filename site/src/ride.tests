@@ -4,7 +4,7 @@ const laptop = Framing { aspect: 1.6 }
 
 fn car_at(along: F32) -> Vehicle { Vehicle(0, :car, :right, along, 7.6, 0) }
 
-test "the camera closes in on a vehicle, and stays where it was left when the ride ends" {
+test "the camera closes in on a vehicle, and goes back when the ride ends" {
   var ride = Ride()
   expect ride.camera(laptop) == Camera.overview(laptop)
 
@@ -12,7 +12,7 @@ test "the camera closes in on a vehicle, and stays where it was left when the ri
   expect (ride.camera(laptop).center.x - 29.4).abs() < 0.01 and ride.camera(laptop).height < 8.01
 
   ride.follow(none, 5)
-  expect (ride.camera(laptop).center.x - 29.4).abs() < 0.01 and ride.camera(laptop).height > 24.99
+  expect ride.camera(laptop) == Camera.overview(laptop)
   expect ride.trail.is_empty()
 }
 

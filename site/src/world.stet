@@ -152,6 +152,7 @@ pub fn World.obey(edit self, order: Order) {
     if is_beyond_an_edge(start, point) { identical(@road, old @road) }
   }
 
+  was_riding = @is_riding
   traffic_before = lanes.per_lane(lane => @traffic_in(lane))
   match order {
     :take_tool(tool) => @hand.tool = tool
@@ -183,6 +184,7 @@ pub fn World.obey(edit self, order: Order) {
   }
 
   if @road.traffic.newest(@choice) is none { @is_riding = false }
+  if was_riding and not @is_riding { @hand.release() }
   for lane in Lane.all {
     if @traffic_in(lane) != traffic_before.of(lane) { @record.mark(lane) }
   }
@@ -242,19 +244,21 @@ fn World.place_under(self, point: Vec2) -> Vec2 {
   camera.place_at_height(view.top_left + point * view.size, 0).xy()
 }
 
-// Moves on by the time since the last frame.
-pub fn World.advance(edit self, seconds: F32) {
+// Moves on by the time since the last frame. If that was long ago, the road leaves out some
+// `skipped` seconds, but the camera doesn't, so slow frames don't keep it from gliding back in
+// time.
+pub fn World.advance(edit self, seconds: F32, skipped: F32 = 0) {
   claim @record.has_kept(old @record) and @record.picked == old @record.picked
   claim @speeds == old @speeds
 
   @pass_time(seconds * @pace.rate)
 
-  @ride.follow(if @is_riding { @road.traffic.newest(@choice) } else { none }, seconds)
+  @ride.follow(if @is_riding { @road.traffic.newest(@choice) } else { none }, seconds + skipped)
 
   // In a time-lapse, solid traffic would flicker and hide the ripples, so it fades to a ghost.
   opacity: F32 = if @pace == :fast and not @is_riding { 0.12 } else { 1 }
   @traffic_opacity = mix(@traffic_opacity, opacity, min(seconds * 6, 1))
-  @use_hand(:drift, @pointer)
+  if @is_riding { @use_hand(:drift, @pointer) } else { @hand.glide_to(@place_under(@pointer)) }
 }
 
 fn World.pass_time(edit self, seconds: F32) {
