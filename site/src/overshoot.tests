@@ -19,14 +19,14 @@ fn is_graded(world: World, x: F32, y: F32) -> Bool {
 test "a blade that overshoots onto the record grades to the picture's edge, and no farther" {
   set_time_limit(120s)
   var world = new_road_in(beside_record)
-  for x in 40..=340 by 60 { beside_record.drag(edit world, [vec2(F32(x), 457)], 1) }
+  for x in 40..=340 by 60 { beside_record.drag(edit world, [vec2(F32(x), 440)], 1) }
   before = copy world.road.gravel
   ripples = survey.measure(before, :near) else panic("the bumps read as none")
   expect ripples.height.to_fixed(2) == "0.17" and ripples.spacing.to_fixed(2) == "2.76"
 
   world.obey(:take_tool(:blade))
-  beside_record.drag(edit world, [vec2(700, 457), vec2(1250, 457)], each(1, 7, 550))
-  expect every x in 704..870 { is_graded(world, F32(x), 457) }
+  beside_record.drag(edit world, [vec2(700, 440), vec2(1250, 440)], each(1, 7, 550))
+  expect every x in 704..870 { is_graded(world, F32(x), 440) }
   expect every index, cell in before.cells {
     cell.depth <= 300_000 or world.road.gravel.cells[index] == cell
   }
@@ -37,7 +37,7 @@ test "a blade that overshoots onto the record grades to the picture's edge, and 
 test "a shovel that overshoots onto the record leaves one bump" {
   set_time_limit(120s)
   var world = new_road_in(beside_record)
-  beside_record.drag(edit world, [vec2(850, 417), vec2(1250, 417)], each(1, 40))
+  beside_record.drag(edit world, [vec2(850, 400), vec2(1250, 400)], each(1, 40))
   expect world.road.gravel.liters().road == 154_085
 }
 
@@ -45,13 +45,13 @@ test "a blade that goes out and comes back grades two strips, and not the edge b
   set_time_limit(120s)
   var world = new_road_in(beside_record)
   world.obey(:take_tool(:blade))
-  path = [vec2(700, 457), vec2(1000, 457), vec2(1000, 317), vec2(800, 317)]
+  path = [vec2(700, 440), vec2(1000, 440), vec2(1000, 300), vec2(800, 300)]
   beside_record.drag(edit world, path, each(1, 50))
-  expect every x in 704..868 { is_graded(world, F32(x), 457) }
-  expect every x in 804..868 { is_graded(world, F32(x), 317) }
+  expect every x in 704..868 { is_graded(world, F32(x), 440) }
+  expect every x in 804..868 { is_graded(world, F32(x), 300) }
 
   // The blade reaches 39 pixels up and down.
-  for row in spot_at(world, 0, 359).row..=spot_at(world, 0, 415).row {
+  for row in spot_at(world, 0, 342).row..=spot_at(world, 0, 398).row {
     expect every column in 0..grid.columns {
       world.road.gravel.at(grid.spot(column, row)) == Cell { depth: 300_000, packing: 60 }
     }
