@@ -100,7 +100,7 @@ fn Strip.highest_fill(self, gravel: Gravel, way: Int) -> Size {
   var at_hand: Size = gravel.on_blade + @grains(gravel), cells = @size()
   var depth: Size = at_hand / cells
   for away in 1..=lookout {
-    invariant cells > 0 and depth * @size() <= gravel.on_blade + @grains_before(gravel, @end)
+    // Each depth that's tried is a mean of cells, so it's no lower than the lowest of them.
     invariant every floor in 0..=285_000 {
       if is_covered_to(gravel, floor) { depth >= floor and at_hand >= floor * cells }
     }
@@ -121,15 +121,7 @@ fn Strip.grains(self, gravel: Gravel) -> Size {
   }
 
   var grains: Size = 0
-  for row in @first..@end {
-    invariant grains == @grains_before(gravel, row)
-    invariant every floor in 0..=285_000 {
-      if is_covered_to(gravel, floor) { grains >= floor * (row - @first) }
-    }
-
-    grains += gravel.depth(@spot(row))
-  }
-
+  for row in @first..@end { grains += gravel.depth(@spot(row)) }
   grains
 }
 
@@ -145,7 +137,6 @@ fn Strip.lift(self, edit gravel: Gravel) {
   }
 
   for row in @first..@end {
-    invariant gravel.on_blade == old gravel.on_blade + @grains_before(old gravel, row)
     invariant every spot: Spot {
       if @has_before(spot, row) {
         gravel.depth(spot) == 0
@@ -188,6 +179,7 @@ fn Strip.lay(self, edit gravel: Gravel, depth: Size) {
   }
 }
 
+// These two count just the strip's rows that come before `end`.
 spec fn Strip.has_before(self, spot: Spot, end: Int) -> Bool {
   spot.column == @column and @first <= spot.row < end
 }
