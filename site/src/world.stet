@@ -216,10 +216,14 @@ type Gesture = press | move | drift
 // Takes the hand to a point, and marks each lane whose gravel its tool changes. That's found by
 // comparing, since a tool may reach into both lanes, or have no gravel to move.
 fn World.use_hand(edit self, gesture: Gesture, point: Vec2) {
+  // Neither a press, by the pointer or the keys, nor a ride works a tool that's off the picture.
+  claim if gesture != :move and is_beyond_an_edge(point, point) { identical(@road, old @road) }
+
   is_working = gesture == :press or @hand.is_pressed
   watched = Lane.all.filter(lane => is_working and not @record.marks.of(lane))
   before = watched.map(lane => @road.cells_in(lane).list())
 
+  // The pointer's line may come in over one edge of the picture, and go out over another.
   place = @place_under(point)
   part = camera.part_on_picture(@pointer, point)
   (start, end) = (part.map(ends => @place_under(ends.0)), part.map(ends => @place_under(ends.1)))
@@ -244,9 +248,8 @@ fn World.place_under(self, point: Vec2) -> Vec2 {
   camera.place_at_height(view.top_left + point * view.size, 0).xy()
 }
 
-// Moves on by the time since the last frame. If that was long ago, the road leaves out some
-// `skipped` seconds, but the camera doesn't, so slow frames don't keep it from gliding back in
-// time.
+// Moves on by the time since the last frame. After a slow frame, the road leaves out some `skipped`
+// seconds. The camera doesn't, so that it still glides back from a ride within three.
 pub fn World.advance(edit self, seconds: F32, skipped: F32 = 0) {
   claim @record.has_kept(old @record) and @record.picked == old @record.picked
   claim @speeds == old @speeds
