@@ -95,6 +95,11 @@ fn point_of(event: PointerEvent) -> Vec2 {
   vec2(F32(event.x / max(event.width, 1.0)), F32(event.y / max(event.height, 1.0)))
 }
 
+// The browser numbers a mouse's buttons from the left, and counts a finger as the left one.
+fn is_tool_button(button: Int) -> Bool { button == 0 }
+
+expect [0, 1, 2].map(is_tool_button) == [true, false, false]
+
 view Page() {
   var listener = shortcuts.Listener()
   live commands = keys.commands(controls.report?.pace else :normal)
@@ -133,7 +138,7 @@ view Picture() {
   fn is_hand(event: PointerEvent) -> Bool { @held_by is none or @held_by == event.id }
 
   fn press(event: PointerEvent) {
-    if event.button != 0 or not is_hand(event) { return }
+    if not is_tool_button(event.button) or not is_hand(event) { return }
     @held_by = event.id
     controls.send(:press(point_of(event)))
   }

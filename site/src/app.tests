@@ -242,6 +242,18 @@ test "keys choose a tool, add traffic, and pause and resume" {
   expect tab.attribute("Real time", "aria-pressed") == "true"
 }
 
+test "a pace's key chooses that pace, or real time if it's chosen already" {
+  set_time_limit(8m)
+  tab = pictures.open_wide_new_road()
+  for (key, pace) in [
+    ("f", "Time-lapse"), ("p", "Pause"), ("p", "Real time"), ("s", "Slow motion"),
+    ("s", "Real time"), ("f", "Time-lapse"), ("f", "Real time"),
+  ] {
+    pictures.press_key(tab, key)
+    expect tab.attribute(css(".terse [aria-pressed=true]"), "aria-label") == pace
+  }
+}
+
 test "the road stays paused while P is held down" {
   set_time_limit(8m)
   tab = open_road()

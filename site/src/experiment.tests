@@ -1,6 +1,6 @@
 // The page's controls and figures for each lane.
 import test_tabs { BrowserTab, css, wait }
-import ./pictures { open_wide_road, press_buttons }
+import ./pictures { open_wide_new_road, open_wide_road, press_buttons, press_key }
 
 with test_tabs
 
@@ -45,6 +45,26 @@ test "L chooses each lane in turn, and the vehicles' keys go to that lane" {
     expect tab.attribute(chosen, "aria-pressed") == "true" and counts(tab).join(" ") == vehicles
     expect tab.is_disabled("Add a car") == (chosen == "Far lane")
   }
+}
+
+test "when cars and trucks tie as a full lane's commonest other kind, a car goes" {
+  set_time_limit(8m)
+  tab = open_wide_new_road()
+  press_buttons(tab, ["Far lane"])
+  for key in ["t", "t", "q"] { press_key(tab, key) }
+  expect counts(tab) == ["2", "2", "1"]
+
+  press_key(tab, "q")
+  expect counts(tab) == ["1", "2", "2"]
+}
+
+test "the slider stands halfway between two speeds, rounded down" {
+  set_time_limit(8m)
+  tab = open_wide_new_road()
+  set_speed(tab, "Far lane", 14)
+  set_speed(tab, "Near lane", 35)
+  press_buttons(tab, ["Both lanes"])
+  expect tab.is_visible("Speed: 14 and 35 km/h") and tab.value("Speed") == "24"
 }
 
 test "speeds that differ both show, until the slider sets both" {
@@ -118,6 +138,17 @@ test "N lays the chosen lane afresh, and the other's figures, the clock and the 
   expect pictures.lane_figures(tab, :far) == far and not far.has("none")
   expect tab.texts(css(".clock dd, .picker b")) == ["0:40", "0:35"]
   expect ["Pause", "Near lane"].all(label => tab.attribute(label, "aria-pressed") == "true")
+}
+
+test "N goes by a choice that was made in the same frame, before the page could show it" {
+  set_time_limit(8m)
+  tab = open_wide_road()
+  press_buttons(tab, ["Pause"])
+  near = pictures.lane_figures(tab, :near)
+  tab.press("l")
+  press_key(tab, "n")
+  expect pictures.lane_figures(tab, :far)[..2] == ["none", "none"]
+  expect pictures.lane_figures(tab, :near) == near and tab.texts(css(".clock dd")) == ["0:40"]
 }
 
 test "the clock starts at 0:40, follows the pace, and restarts with a new road" {

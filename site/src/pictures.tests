@@ -24,6 +24,13 @@ pub fn open_wide_road() -> BrowserTab {
   tab
 }
 
+// A paused new road in that window, with the first picture's cars.
+pub fn open_wide_new_road() -> BrowserTab {
+  tab = open_wide_road()
+  press_buttons(tab, ["Pause", "New road"])
+  tab
+}
+
 // Gives the page a frame to obey each one.
 pub fn press_buttons(tab: BrowserTab, labels: [Str]) {
   for label in labels {
@@ -31,6 +38,24 @@ pub fn press_buttons(tab: BrowserTab, labels: [Str]) {
     wait(50ms)
   }
 }
+
+pub fn press_key(tab: BrowserTab, key: Str) {
+  tab.press(key)
+  wait(50ms)
+}
+
+// Clicks a pixel of the picture with the mouse.
+pub fn click_at(tab: BrowserTab, x: F64, y: F64) {
+  tab.point_at(css(".picture"), x, y)
+  tab.pointer_down()
+  tab.pointer_up()
+  wait(50ms)
+}
+
+// The gravel on the road, on the shoulders and on the blade.
+pub fn liters(tab: BrowserTab) -> List<Text> { tab.texts(css(".ledger dd")) }
+
+pub const new_road_liters: List<Text> = ["153,600 L", "28,800 L", "0 L"]
 
 // Drawing is slow in a test, so it's only turned on for the two frames before a look.
 pub fn draw(tab: BrowserTab) {

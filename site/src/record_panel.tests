@@ -1,6 +1,6 @@
 // The open record, on the page.
 import test_tabs { BrowserTab, css, wait }
-import ./pictures { open_wide_road, press_buttons }
+import ./pictures { click_at, open_wide_new_road, open_wide_road, press_buttons, press_key }
 
 with test_tabs
 
@@ -11,11 +11,6 @@ fn picked(tab: BrowserTab) -> Text {
 // A lane's column of the entry's two tables.
 fn readout(tab: BrowserTab, lane: lanes.Lane) -> List<Text> {
   tab.texts(css(".entry td:nth-child({if lane == :far { 2 } else { 3 }})"))
-}
-
-fn press_key(tab: BrowserTab, key: Str) {
-  tab.press(key)
-  wait(50ms)
 }
 
 test "the Record button and its key open and close the record" {
@@ -57,6 +52,17 @@ test "keys and buttons pick an entry, which shows the traffic and the figures of
 
   press_buttons(tab, ["Later entry", "Later entry", "Earlier entry"])
   expect picked(tab) == "Picked 0:05" and tab.value("Entry") == "5"
+}
+
+test "a bump across the road's middle marks both lanes" {
+  set_time_limit(8m)
+  tab = open_wide_new_road()
+  click_at(tab, 640.0, 380.0)
+  press_buttons(tab, ["Real time"])
+  wait(6s)
+  press_buttons(tab, ["Pause", "Record"])
+  expect picked(tab) == "Latest 0:05"
+  expect readout(tab, :far)[7] == "yes" and readout(tab, :near)[7] == "yes"
 }
 
 test "a pick outlasts closing the record, but not a new road" {

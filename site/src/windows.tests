@@ -1,13 +1,11 @@
 // The page in windows of many shapes. These find the road by tapping, as a viewer would, and not by
 // asking the camera.
 import test_tabs { BrowserTab, css, wait }
-import ./pictures { brightness, draw, open_empty_road, open_road, strip }
+import ./pictures { brightness, draw, new_road_liters, open_empty_road, open_road, strip }
 
 with test_tabs
 
 const road = css(".picture")
-
-const new_road_liters: List<Text> = ["153,600 L", "28,800 L", "0 L"]
 
 fn resize(tab: BrowserTab, width: Int, height: Int) {
   tab.resize(width, height)
