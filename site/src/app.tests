@@ -1,7 +1,7 @@
 // These open the page with a GPU, which is all that runs its shaders, and look at the picture.
 import test_tabs { css, open_tab, wait }
 import ./lanes { Lane }
-import ./pictures {
+import ./helpers/pictures {
   brightness, click_road, contrast, door_of, draw, lane_figures, open_empty_road, open_road, patch,
   pixel, point_to, ripple_figures, seen_at, stop_drawing, stretch, strip, window_point,
 }

@@ -1,7 +1,7 @@
 import math
 import ./grid { Spot }
 import ./lanes
-import ./tracks { cells_around, drive_and_watch, dug_since, rippled_road }
+import ./helpers/tracks { cells_around, drive_and_watch, dug_since, rippled_road }
 import ./traffic { Traffic }
 import ./tread { Heading }
 import ./vehicle { Kind }

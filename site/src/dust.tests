@@ -1,4 +1,4 @@
-import ./tracks { trenched_road }
+import ./helpers/tracks { trenched_road }
 import ./gravel { Gravel }
 
 fn drive_for(edit car: Vehicle, edit dust: Dust, steps: Int) {

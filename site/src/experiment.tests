@@ -1,6 +1,6 @@
 // The page's controls and figures for each lane.
 import test_tabs { BrowserTab, css, wait }
-import ./pictures { open_wide_new_road, open_wide_road, press_buttons, press_key }
+import ./helpers/pictures { open_wide_new_road, open_wide_road, press_buttons, press_key }
 
 with test_tabs
 

@@ -6,7 +6,7 @@ import ./gravel { Gravel }
 import ./grid { Column }
 import ./survey
 import ./world { World }
-import ./worlds { first_picture, lapse, laptop, new_road_in }
+import ./helpers/viewer { first_picture, lapse, laptop, new_road_in }
 
 fn drag_across(edit world: World, heights: [F32]) {
   for y in heights { laptop.drag(edit world, [vec2(0, y), vec2(1279, y)], 128) }

@@ -1,6 +1,6 @@
 // The tools on the page, worked by the mouse.
 import test_tabs { BrowserTab, css, wait }
-import ./pictures {
+import ./helpers/pictures {
   click_at, liters, new_road_liters, open_wide_new_road, press_buttons, press_key,
 }
 

@@ -5,7 +5,7 @@ import ./hand { Tool }
 import ./lanes { Choice, Lane }
 import ./report { Report }
 import ./world { Order, Pace, World }
-import ./worlds { first_picture, lapse, point_on }
+import ./helpers/viewer { first_picture, lapse, point_on }
 
 // The rows along the lanes' middles.
 const far_row = 44

@@ -4,7 +4,7 @@ import ./gravel { Cell }
 import ./grid { Spot }
 import ./survey
 import ./world { World }
-import ./worlds { beside_record, cell_under, new_road_in }
+import ./helpers/viewer { beside_record, cell_under, new_road_in }
 
 // The cell that's drawn at a pixel of the picture beside the record.
 fn spot_at(world: World, x: F32, y: F32) -> Spot {

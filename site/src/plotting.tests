@@ -1,7 +1,7 @@
 import ./record { LaneEntry }
 import ./road { Readings }
 import ./survey { Ripples }
-import ./worlds { first_picture, lapse, lay_new_road }
+import ./helpers/viewer { first_picture, lapse, lay_new_road }
 
 // Entries from `first` on, in which the near lane has ripples of these heights, or none for 0.
 fn entries_of(first: Int, heights: [Int]) -> List<Frozen<Entry>> {

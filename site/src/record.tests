@@ -1,5 +1,5 @@
 import ./world { Order, Pace, World }
-import ./worlds { first_picture, lapse, point_on }
+import ./helpers/viewer { first_picture, lapse, point_on }
 
 fn times(world: World) -> List<Int> { world.record.entries.map(entry => entry.second) }
 

@@ -1,6 +1,6 @@
 // The open record, on the page.
 import test_tabs { BrowserTab, css, wait }
-import ./pictures { click_at, open_wide_new_road, open_wide_road, press_buttons, press_key }
+import ./helpers/pictures { click_at, open_wide_new_road, open_wide_road, press_buttons, press_key }
 
 with test_tabs
 

@@ -1,4 +1,4 @@
-import ./tracks { drive_and_watch, is_beside, rippled_road, trenched_road }
+import ./helpers/tracks { drive_and_watch, is_beside, rippled_road, trenched_road }
 
 const laptop = Framing { aspect: 1.6 }
 

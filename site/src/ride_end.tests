@@ -2,7 +2,7 @@
 import shading { vec2 }
 import ./gravel { Gravel }
 import ./world { Order, Pace, World }
-import ./worlds { beside_record, laptop, new_road_in }
+import ./helpers/viewer { beside_record, laptop, new_road_in }
 
 fn watch(edit world: World, seconds: Int) {
   for _ in 0..seconds * 60 { world.advance(1.0 / 60.0) }

@@ -1,5 +1,5 @@
 import ./lanes { in_both }
-import ./tracks { trenched_road }
+import ./helpers/tracks { trenched_road }
 
 fn traffic_of(kinds: [Kind]) -> Traffic {
   var traffic = Traffic()

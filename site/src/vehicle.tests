@@ -1,4 +1,4 @@
-import ./tracks { drive_and_watch, is_beside, rippled_road }
+import ./helpers/tracks { drive_and_watch, is_beside, rippled_road }
 
 const step_seconds: F32 = 1.0 / 120.0
 

@@ -6,7 +6,7 @@ import ./grid
 import ./lanes
 import ./ride { Ride }
 import ./shovel
-import ./tracks { rippled_road }
+import ./helpers/tracks { rippled_road }
 import ./traffic { Traffic }
 import ./vehicle { Kind, Vehicle }
 

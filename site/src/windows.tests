@@ -1,7 +1,7 @@
 // The page in windows of many shapes. These find the road by tapping, as a viewer would, and not by
 // asking the camera.
 import test_tabs { BrowserTab, css, wait }
-import ./pictures { brightness, draw, new_road_liters, open_empty_road, open_road, strip }
+import ./helpers/pictures { brightness, draw, new_road_liters, open_empty_road, open_road, strip }
 
 with test_tabs
 

@@ -3,7 +3,7 @@ import ./blade { Position }
 import ./grid { Spot }
 import ./report { Report }
 import ./survey { Ripples }
-import ./worlds { cell_under, first_picture, lapse, lay_new_road, point_on }
+import ./helpers/viewer { cell_under, first_picture, lapse, lay_new_road, point_on }
 
 // One car on a level road, which is much quicker to make than a world with a head start.
 fn small_world() -> World {

@@ -1,8 +1,8 @@
 // Helpers for tests that give a world its orders, as the page would.
 import shading { Vec2, vec2, vec3 }
-import ./camera { Framing }
-import ./grid { Spot }
-import ./world { Order, World }
+import ../camera { Framing }
+import ../grid { Spot }
+import ../world { Order, World }
 
 // The first picture, paused, after some more orders.
 pub fn first_picture(orders: [Order]) -> World {

@@ -1,9 +1,9 @@
 // Helpers for tests that follow a vehicle over a rough road, a step at a time.
 import math { tau }
 import shading { sin }
-import ./gravel { Cell, Gravel }
-import ./grid { Spot }
-import ./vehicle { Vehicle }
+import ../gravel { Cell, Gravel }
+import ../grid { Spot }
+import ../vehicle { Vehicle }
 
 // Ripples that are 16 cm high, and this many columns apart. They cross the road at a slant, so that
 // no two rows under a tire are alike.

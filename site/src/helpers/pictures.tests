@@ -2,8 +2,8 @@
 // small enough for some of the controls to be folded away.
 import shading
 import test_tabs { BrowserTab, TestColor, css, open_blank_tab, wait }
-import ./lanes { Lane }
-import ./vehicle { Vehicle }
+import ../lanes { Lane }
+import ../vehicle { Vehicle }
 
 pub fn open_road() -> BrowserTab {
   tab = open_blank_tab()
