@@ -1,12 +1,7 @@
+import ./helpers/gauges { roughness }
 import ./shovel
 
 fn at(column: Line) -> Position { Position { column, row: 70 } }
-
-// The difference between the highest and the lowest cell of a stretch of one row.
-fn roughness(road: Gravel, row: Int) -> F32 {
-  heights = List.filled_by(60, k => road.height(grid.spot(190 + k, row)))
-  (heights.max() else 0) - (heights.min() else 0)
-}
 
 test "the blade cuts down a bump and fills a pothole, and leaves other rows alone" {
   var road = Gravel()
@@ -15,8 +10,8 @@ test "the blade cuts down a bump and fills a pothole, and leaves other rows alon
   shovel.heap(edit road, grid.spot(215, 116))
   drag(edit road, at(100), at(260))
 
-  expect roughness(road, 70) < 0.025
-  expect roughness(road, 116) > 0.25
+  expect roughness(road, 70, 190) < 0.025
+  expect roughness(road, 116, 190) > 0.25
   expect road.at(grid.spot(200, 70)).packing == graded_packing
 }
 

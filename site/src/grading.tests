@@ -4,6 +4,7 @@ import shading { sin, vec2 }
 import ./blade { Position }
 import ./gravel { Gravel }
 import ./grid { Column }
+import ./helpers/gauges { cells_of, ripples_in }
 import ./survey
 import ./world { World }
 import ./helpers/viewer { first_picture, lapse, laptop, new_road_in }
@@ -18,22 +19,20 @@ fn grade_near_lane(edit world: World, rounds: Int) {
   for _ in 0..rounds { drag_across(edit world, [420, 460, 500]) }
 }
 
-fn near_ripples(world: World) -> F32? { survey.measure(world.road.gravel, :near)?.height }
-
 test "two rounds of the blade smooth a lane that potholes have left low" {
   set_time_limit(4m)
   var world = new_road_in(laptop)
   world.obey(:take_tool(:pothole))
   drag_across(edit world, [430, 490, 460])
   lapse(edit world, 301)
-  expect 0.12 < (near_ripples(world) else 0) < 0.18
+  expect 0.12 < ripples_in(world.road.gravel, :near).height < 0.18
 
   grade_near_lane(edit world, 2)
-  expect near_ripples(world) is none
+  expect survey.measure(world.road.gravel, :near) is none
 
   grade_near_lane(edit world, 3)
   liters = world.road.gravel.liters()
-  expect near_ripples(world) is none and liters.blade < 1000
+  expect survey.measure(world.road.gravel, :near) is none and liters.blade < 1000
   expect liters.road + liters.shoulders + liters.blade == 182_400
 }
 
@@ -42,13 +41,13 @@ test "two rounds smooth a lane that four hours at 36 km/h have worn, and it ripp
   var world = first_picture([:set_speed(36)])
   world.reframe(laptop.framing())
   lapse(edit world, 4 * 3600, frames_a_second: 1)
-  expect 0.26 < (near_ripples(world) else 0) < 0.3
+  expect 0.26 < ripples_in(world.road.gravel, :near).height < 0.3
 
   grade_near_lane(edit world, 2)
-  expect near_ripples(world) is none
+  expect survey.measure(world.road.gravel, :near) is none
 
   lapse(edit world, 60)
-  expect near_ripples(world) is not none
+  expect survey.measure(world.road.gravel, :near) is not none
 }
 
 // A near lane that lies at one depth up to a column and at another beyond it, with ripples all
@@ -103,8 +102,6 @@ fn Round.grade(self, edit road: Gravel) {
   }
 }
 
-fn near_cells(road: Gravel) -> [gravel.Cell] { road.cells[76 * 400..140 * 400] }
-
 test "two rounds leave any rippled lane smooth and loose, and so does a third" (
   wear: Wear,
   on_blade: Liters,
@@ -116,7 +113,7 @@ test "two rounds leave any rippled lane smooth and loose, and so does a third" (
 
   for round in rounds[..2] { round.grade(edit road) }
   expect survey.measure(road, :near) is none
-  expect near_cells(road).all(cell => cell.packing <= 25)
+  expect cells_of(road, :near).all(cell => cell.packing <= 25)
 
   rounds[2].grade(edit road)
   expect survey.measure(road, :near) is none
@@ -136,6 +133,6 @@ test "more strokes don't dig a smooth lane ever deeper, however low it lies" {
     blade.drag(edit road, Position { column: 0, row: 108 }, Position { column: columns, row: 108 })
   }
 
-  expect near_cells(road).all(cell => cell.depth >= min(depth * 10_000, 285_000))
+  expect cells_of(road, :near).all(cell => cell.depth >= min(depth * 10_000, 285_000))
   expect road.liters().blade <= 450
 }

@@ -1,3 +1,5 @@
+import ./helpers/gauges { cells_near }
+
 fn holding(tool: Tool) -> Hand { Hand { tool } }
 
 test "a tool does nothing until it's pressed, or after it's let go" {
@@ -79,23 +81,17 @@ test "the blade grades all along the pointer's line, and nowhere else" (from: Pl
   set_time_limit(120s)
   road = swiped(from.middle(), to.middle())
 
+  line = List.filled_by(601, k => from.middle().mix(to.middle(), F32(k) / 600))
+  path = line.map(at => (Int(grid.cell_at(at.x)), Int(grid.cell_at(at.y))))
+
   // The blade moves in whole cells, so it may be a cell or two from the line.
-  var is_near = List.filled(grid.cell_count, false)
-  for k in 0..=600 {
-    at = from.middle().mix(to.middle(), F32(k) / 600)
-    (column, row) = (grid.cell_at(at.x), grid.cell_at(at.y))
+  for (column, row) in path {
     if 2 <= row < grid.rows - 2 and from != to {
       expect any right in -1..=1 { is_graded(road, column + right, row) }
     }
-
-    if row < -2 or row >= grid.rows + 2 { continue }
-    for right in -2..=2 {
-      for down in -24..=24 {
-        is_near[grid.spot(column + right, row + down).index()] = true
-      }
-    }
   }
 
+  is_near = cells_near(path.filter(((_, row)) => -2 <= row < grid.rows + 2), 2)
   expect every index, cell in road.cells { is_near[index] or cell == untouched }
 }
 

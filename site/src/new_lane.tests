@@ -3,6 +3,7 @@ import ./gravel { Cell, Gravel }
 import ./grid
 import ./hand { Tool }
 import ./lanes { Choice, Lane }
+import ./helpers/gauges { cells_of, ripples_in }
 import ./report { Report }
 import ./world { Order, Pace, World }
 import ./helpers/viewer { first_picture, lapse, point_on }
@@ -11,13 +12,8 @@ import ./helpers/viewer { first_picture, lapse, point_on }
 const far_row = 44
 const near_row = 108
 
-fn cells_of(world: World, lane: Lane) -> List<Cell> {
-  first = if lane == :far { 12 * 400 } else { 76 * 400 }
-  world.road.gravel.cells[first..first + 64 * 400]
-}
-
 fn is_new(world: World, lane: Lane) -> Bool {
-  cells_of(world, lane).all(cell => cell == Cell { depth: 300_000, packing: 60 })
+  cells_of(world.road.gravel, lane).all(cell => cell == Cell { depth: 300_000, packing: 60 })
 }
 
 fn click(edit world: World, tool: Tool, meters: Int, row: Int) {
@@ -51,17 +47,16 @@ fn marks(world: World, lane: Lane) -> List<Bool> {
   world.record.entries.map(entry => entry.lanes.of(lane).is_marked)
 }
 
-fn spacing(world: World, lane: Lane) -> F32? { Report.of(world).readings.of(lane).ripples?.spacing }
-
 test "on the dented road, a new far lane is as on a new road, and the near lane keeps its bump" {
   set_time_limit(120s)
   var world = dented_road()
-  expect spacing(world, :far).map(meters => meters.to_fixed(2)) == "3.00"
+  expect ripples_in(world.road.gravel, :far).spacing.to_fixed(2) == "3.00"
 
-  near = cells_of(world, :near)
+  near = cells_of(world.road.gravel, :near)
   resurface(edit world, :far)
-  expect is_new(world, :far) and spacing(world, :far) is none
-  expect cells_of(world, :near) == near and world.road.gravel.height(grid.spot(200, 108)) > 0.25
+  expect is_new(world, :far) and Report.of(world).readings.far.ripples is none
+  expect cells_of(world.road.gravel, :near) == near
+    and world.road.gravel.height(grid.spot(200, 108)) > 0.25
   expect world.pace == :paused and world.choice == :far
 
   // All that the shoulders still lack is the near lane's bump.
@@ -102,7 +97,8 @@ test "a new lane that changes only the packing leaves a mark" {
   var world = empty_road()
   click(edit world, :bump, 20, near_row)
   click(edit world, :pothole, 20, near_row)
-  expect cells_of(world, :near).all(cell => cell.depth == 300_000) and not is_new(world, :near)
+  expect cells_of(world.road.gravel, :near).all(cell => cell.depth == 300_000)
+    and not is_new(world, :near)
 
   run_for(edit world, 7)
   resurface(edit world, :near)
@@ -128,8 +124,8 @@ test "a ride and each lane's traffic go on through a new lane, which ripples to 
 
   lapse(edit world, 180, each(30, 60, 144))
   expect world.is_riding
-  expect 0.8 <= (spacing(world, :far) else 0) <= 1.2
-  expect 1.9 <= (spacing(world, :near) else 0) <= 2.7
+  expect 0.8 <= ripples_in(world.road.gravel, :far).spacing <= 1.2
+  expect 1.9 <= ripples_in(world.road.gravel, :near).spacing <= 2.7
 }
 
 test "with both lanes chosen, the dented road is all new, and so are its clock and its record" {
@@ -153,7 +149,8 @@ test "at any pace, a rippled lane is new at once, and a loaded blade that's held
     var world = copy rippled
     world.obey(:set_pace(pace))
     resurface(edit world, choice)
-    expect is_new(world, lane) and cells_of(world, other) == cells_of(rippled, other)
+    expect is_new(world, lane)
+      and cells_of(world.road.gravel, other) == cells_of(rippled.road.gravel, other)
     expect world.road.traffic == rippled.road.traffic and world.pace == pace
     expect world.hand == rippled.hand and world.road.gravel.on_blade == rippled.road.gravel.on_blade
   }

@@ -1,13 +1,9 @@
 import ./blade { Position }
 import ./gravel { Cell }
+import ./helpers/gauges { cells_of }
 import ./shovel
 
-// These find the lanes and the shoulders by their rows, and not by asking.
-fn cells_of(road: Gravel, lane: Lane) -> List<Cell> {
-  first = if lane == :far { 12 * 400 } else { 76 * 400 }
-  road.cells[first..first + 64 * 400]
-}
-
+// This finds the shoulders by their rows, and not by asking.
 fn shoulders_of(road: Gravel) -> List<Int> {
   (road.cells[..12 * 400] + road.cells[140 * 400..]).map(cell => cell.depth)
 }

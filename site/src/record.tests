@@ -1,11 +1,8 @@
+import ./helpers/gauges { heights_along }
 import ./world { Order, Pace, World }
 import ./helpers/viewer { first_picture, lapse, point_on }
 
 fn times(world: World) -> List<Int> { world.record.entries.map(entry => entry.second) }
-
-fn heights_along(world: World, row: Int) -> List<F32> {
-  List.filled_by(400, column => world.road.gravel.height(grid.spot(column, row)))
-}
 
 test "the first picture reads 0:40, and has its head start on record" {
   set_time_limit(120s)
@@ -70,7 +67,7 @@ test "each entry is the road as it was at its time, at any pace and frame rate" 
     expect entry.lanes.near.fleet == [:car, :car, :car, :car]
     for (lane, row) in [(Lane.far, 44), (Lane.near, 108)] {
       (kept, readings) = (entry.lanes.of(lane), twin.road.readings(lane))
-      expect every k, height in heights_along(twin, row) {
+      expect every k, height in heights_along(twin.road.gravel, row) {
         (kept.heights[k] - height).abs() < 0.0001
       }
 

@@ -1,27 +1,27 @@
 import ./helpers/tracks { drive_and_watch, is_beside, rippled_road, trenched_road }
 
-const laptop = Framing { aspect: 1.6 }
+const framing = Framing { aspect: 1.6 }
 
 fn car_at(along: F32) -> Vehicle { Vehicle(0, :car, :right, along, 7.6, 0) }
 
 test "the camera closes in on a vehicle, and goes back when the ride ends" {
   var ride = Ride()
-  expect ride.camera(laptop) == Camera.overview(laptop)
+  expect ride.camera(framing) == Camera.overview(framing)
 
   ride.follow(car_at(30), 5)
-  expect (ride.camera(laptop).center.x - 29.4).abs() < 0.01 and ride.camera(laptop).height < 8.01
+  expect (ride.camera(framing).center.x - 29.4).abs() < 0.01 and ride.camera(framing).height < 8.01
 
   ride.follow(none, 5)
-  expect ride.camera(laptop) == Camera.overview(laptop)
+  expect ride.camera(framing) == Camera.overview(framing)
   expect ride.trail.is_empty()
 }
 
 test "the camera never jumps, even where the loop closes" {
   var ride = Ride()
   for frame in 0..600 {
-    before = ride.camera(laptop).center.x
+    before = ride.camera(framing).center.x
     ride.follow(car_at(modulo(30 + F32(frame) * 0.1, 40)), 1.0 / 60.0)
-    expect grid.shortest_way(before, ride.camera(laptop).center.x).abs() < 0.7
+    expect grid.shortest_way(before, ride.camera(framing).center.x).abs() < 0.7
   }
 
   expect ride.trail.size == most_dots

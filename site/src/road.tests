@@ -1,4 +1,5 @@
 import ./blade { Position }
+import ./helpers/gauges { heights_along, ripples_in }
 import ./lanes { in_both }
 import ./survey { Ripples }
 import ./vehicle { Kind, Vehicle }
@@ -28,10 +29,6 @@ fn full_road(kinds: [Kind]) -> Road {
 
 const crawl = F32(lanes.slowest) / 3.6
 
-fn ripples_in(road: Road, lane: Lane) -> Ripples {
-  survey.measure(road.gravel, lane) else panic("it's smooth")
-}
-
 // This walks both lanes and the road's middle, so it finds ripples that are too few for either
 // lane's figures.
 fn any_ripples(road: Road) -> Ripples? {
@@ -40,10 +37,6 @@ fn any_ripples(road: Road) -> Ripples? {
 
 fn is_airborne_under(road: Road, share: F32) -> Bool {
   Lane.all.all(lane => road.traffic.airborne.of(lane) < share)
-}
-
-fn profile(road: Road, row: Int) -> List<F32> {
-  List.filled_by(grid.columns, column => road.gravel.height(grid.spot(column, row)))
 }
 
 // The number of columns by which `after` best matches `before` when it's shifted.
@@ -64,23 +57,23 @@ test "ripples grow from one ridge, merge into longer ones, and creep with the tr
   expect any_ripples(road) is none
 
   road.run(40, in_both(6))
-  young = lanes.per_lane(lane => ripples_in(road, lane))
+  young = lanes.per_lane(lane => ripples_in(road.gravel, lane))
   expect 1.1 < young.far.spacing < 1.4 and 1.1 < young.near.spacing < 1.4
 
   road.run(200, in_both(6))
   for lane in Lane.all {
-    mature = ripples_in(road, lane)
+    mature = ripples_in(road.gravel, lane)
     expect mature.height > young.of(lane).height * 1.3
     expect mature.spacing > young.of(lane).spacing + 0.05
     expect 0.2 < road.traffic.airborne.of(lane) < 0.7
   }
 
   // A ripple takes about 15 seconds to creep by one column.
-  before = copy road
+  before = copy road.gravel
   road.run(30, in_both(6))
-  for (far, near) in [(36, 116), (44, 108), (52, 100)] {
-    expect (shift_between(profile(before, far), profile(road, far)) else 0) < 0
-    expect (shift_between(profile(before, near), profile(road, near)) else 0) > 0
+  for (row, way) in [(36, -1), (44, -1), (52, -1), (100, 1), (108, 1), (116, 1)] {
+    shift = shift_between(heights_along(before, row), heights_along(road.gravel, row)) else 0
+    expect shift * way > 0
   }
 }
 
@@ -120,14 +113,14 @@ test "a road that has been graded smooth ripples again within a minute" {
 
   expect any_ripples(road) is none
   road.run(60, in_both(6))
-  for lane in Lane.all { expect ripples_in(road, lane).height > 0.06 }
+  for lane in Lane.all { expect ripples_in(road.gravel, lane).height > 0.06 }
 }
 
 test "faster traffic digs longer ripples" {
   set_time_limit(120s)
   var road = busy_road()
   road.run(40, in_both(10))
-  for lane in Lane.all { expect 1.7 < ripples_in(road, lane).spacing < 2.2 }
+  for lane in Lane.all { expect 1.7 < ripples_in(road.gravel, lane).spacing < 2.2 }
 }
 
 test "cars at a crawl dig none in two minutes, even beyond a ridge" {
@@ -151,7 +144,7 @@ test "at a crawl, square wheels stamp shallow dents in a new road" {
   var road = full_road([:square])
   for _ in 0..4 {
     road.run(60, in_both(crawl))
-    for lane in Lane.all { expect 0.03 < ripples_in(road, lane).height < 0.05 }
+    for lane in Lane.all { expect 0.03 < ripples_in(road.gravel, lane).height < 0.05 }
     expect is_airborne_under(road, 0.05)
   }
 }

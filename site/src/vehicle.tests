@@ -1,3 +1,4 @@
+import ./helpers/gauges { roughness }
 import ./helpers/tracks { drive_and_watch, is_beside, rippled_road }
 
 const step_seconds: F32 = 1.0 / 120.0
@@ -6,12 +7,6 @@ fn parked(kind: Kind, drop: F32 = 0) -> Vehicle { Vehicle(0, kind, :right, 5, 7.
 
 fn drive_for(edit vehicle: Vehicle, edit road: Gravel, steps: Int, speed: F32) {
   for _ in 0..steps { vehicle.drive(edit road, speed * step_seconds, step_seconds) }
-}
-
-// The difference between the highest and the lowest cell of a stretch of the near wheels' track.
-fn roughness(road: Gravel) -> F32 {
-  heights = List.filled_by(60, k => road.height(grid.spot(200 + k, 82)))
-  (heights.max() else 0) - (heights.min() else 0)
 }
 
 test "a vehicle that's dropped comes to rest on its tires" {
@@ -36,7 +31,9 @@ test "round wheels leave a level road smooth, and square ones dent it" {
   var car = parked(:car), smooth = Gravel(), square = parked(:square), dented = Gravel()
   drive_for(edit car, edit smooth, 500, speed: 6)
   drive_for(edit square, edit dented, 500, speed: 6)
-  expect roughness(smooth) < 0.002 and roughness(dented) > 0.01
+
+  // The near wheels' track is along row 82.
+  expect roughness(smooth, 82, 200) < 0.002 and roughness(dented, 82, 200) > 0.01
 }
 
 test "a truck moves more gravel than a car" {

@@ -2,8 +2,8 @@ import shading { vec2 }
 import ./blade { Position }
 import ./grid { Spot }
 import ./report { Report }
-import ./survey { Ripples }
-import ./helpers/viewer { cell_under, first_picture, lapse, lay_new_road, point_on }
+import ./helpers/gauges { cells_near, cells_of, ripples_in }
+import ./helpers/viewer { Picture, cell_under, first_picture, lapse, lay_new_road, point_on }
 
 // One car on a level road, which is much quicker to make than a world with a head start.
 fn small_world() -> World {
@@ -128,7 +128,7 @@ type RideFrames = Int where 1 <= it <= 200
 type FrameRate = Int where 20 <= it <= 144
 
 test "however a ride ends, the picture glides back in three seconds, and drags no tool with it" (
-  screen: Screen,
+  picture: Picture,
   frames: RideFrames,
   ending: Ending,
   pace: Pace,
@@ -138,7 +138,7 @@ test "however a ride ends, the picture glides back in three seconds, and drags n
 ) {
   set_time_limit(8m)
   var world = small_world()
-  world.reframe(screen.framing())
+  world.reframe(picture.framing())
   whole_loop = world.view()
   for order in [Order.take_tool(tool), Order.toggle_ride] { world.obey(order) }
   for _ in 0..frames { world.advance(0.05) }
@@ -286,7 +286,7 @@ test "whatever the viewer does, the gravel adds up and no vehicle sinks or flies
   expect road.cells.sum(cell => cell.depth) + road.on_blade == 400 * 152 * 300_000
 }
 
-// The traffic as the ticket describes it, with the vehicles from the oldest to the newest.
+// The traffic as README.md describes it, with the vehicles from the oldest to the newest.
 data Model { choice: Choice, speeds: PerLane<Int>, vehicles: List<(Lane, Kind)> }
 
 fn Model.is_chosen(self, lane: Lane) -> Bool { @choice == :both or @choice.name == lane.name }
@@ -336,17 +336,16 @@ test "the lanes' speeds and vehicles follow a plain model" (acts: List<Act>, is_
   }
 }
 
-// What the viewer can change of a lane. This finds the lanes by their rows, and not by asking.
+// What the viewer can change of a lane. This finds the vehicles by where they are.
 fn state_of(world: World, lane: Lane) -> (Int, List<Kind>, List<Int>, List<gravel.Cell>) {
   vehicles = world.road.traffic.drivers
     .map(driver => driver.vehicle)
     .filter(vehicle => (vehicle.across < 7.6) == (lane == :far))
-  first = if lane == :far { 12 * 400 } else { 76 * 400 }
   (
     world.speeds.of(lane),
     vehicles.map(vehicle => vehicle.kind),
     vehicles.map(vehicle => vehicle.id),
-    world.road.gravel.cells[first..first + 64 * 400],
+    cells_of(world.road.gravel, lane),
   )
 }
 
@@ -402,10 +401,6 @@ test "a blade that only loosens a low, flat lane marks it" {
   expect world.record.marks == PerLane { far: false, near: true }
 }
 
-fn ripples_in(world: World, lane: Lane) -> Ripples {
-  Report.of(world).readings.of(lane).ripples else panic("it's smooth")
-}
-
 fn after_three_minutes(take world: World, speed: Speed) -> World {
   world.obey(:set_speed(speed))
   world.obey(:set_pace(:fast))
@@ -418,13 +413,15 @@ test "the first picture's ripples grow taller and longer, and longer still at sp
   world = World()
   (steady, hurried) = (after_three_minutes(world, 22), after_three_minutes(world, 36))
   for lane in Lane.all {
-    first = ripples_in(world, lane)
+    first = ripples_in(world.road.gravel, lane)
     expect 0.06 <= first.height <= 0.12 and 1.1 <= first.spacing <= 1.6
-    expect Report.of(world).readings.of(lane).airborne >= 0.1
 
-    later = ripples_in(steady, lane)
+    shown = Report.of(world).readings.of(lane)
+    expect shown.ripples == first and shown.airborne >= 0.1
+
+    later = ripples_in(steady.road.gravel, lane)
     expect later.height > first.height + 0.02 and later.spacing > first.spacing + 0.05
-    expect ripples_in(hurried, lane).spacing > later.spacing + 0.5
+    expect ripples_in(hurried.road.gravel, lane).spacing > later.spacing + 0.5
   }
 }
 
@@ -433,8 +430,8 @@ test "on a new road, a lane at 36 km/h gets far longer ripples than its neighbor
   var world = first_picture([:choose(:far), :set_speed(14), :choose(:near), :set_speed(36)])
   lay_new_road(edit world)
   lapse(edit world, 180, each(30, 60, 144))
-  expect 0.8 <= ripples_in(world, :far).spacing <= 1.2
-  expect 1.9 <= ripples_in(world, :near).spacing <= 2.7
+  expect 0.8 <= ripples_in(world.road.gravel, :far).spacing <= 1.2
+  expect 1.9 <= ripples_in(world.road.gravel, :near).spacing <= 2.7
 }
 
 test "an empty lane stays smooth beside five trucks at 36 km/h" {
@@ -445,7 +442,7 @@ test "an empty lane stays smooth beside five trucks at 36 km/h" {
   lay_new_road(edit world)
   lapse(edit world, 600, each(30, 60, 144))
   expect Report.of(world).readings.far == road.Readings { ripples: none, airborne: 0 }
-  expect ripples_in(world, :near).height > 0.2
+  expect ripples_in(world.road.gravel, :near).height > 0.2
 }
 
 test "an hour of square wheels at 36 km/h doesn't pile the road into dunes" {
@@ -461,28 +458,15 @@ test "an hour of square wheels at 36 km/h doesn't pile the road into dunes" {
   expect cells.all(cell => cell.height() <= 0.5)
 }
 
-// A window, and how many pixels the words at its top and the controls at its bottom take.
-data Screen { width: Pixels, height: Pixels, top: Taken, bottom: Taken }
-type Pixels = Int where 360 <= it <= 4000
-type Taken = Int where 0 <= it <= 150
-
-fn Screen.framing(self) -> Framing {
-  Framing {
-    aspect: F32(@width) / F32(@height),
-    clear_top: F32(@top) / F32(@height),
-    clear_bottom: 1 - F32(@bottom) / F32(@height),
-  }
-}
-
 test "in any window, every cell shows in the clear, and each tool works on the one pointed at" (
-  screen: Screen,
+  picture: Picture,
   spot: Spot,
   tool: Tool,
   has_ridden: Bool,
 ) {
   set_time_limit(120s)
   var world = small_world()
-  world.reframe(screen.framing())
+  world.reframe(picture.framing())
   world.obey(:set_pace(:paused))
   for _ in 0..if has_ridden { 2 } else { 0 } {
     world.obey(:toggle_ride)
@@ -527,7 +511,7 @@ fn is_inside(point: Vec2, margin: Vec2) -> Bool {
 }
 
 test "a tool works only where the pointer has been on the picture, and the blade all along there" (
-  screen: Screen,
+  picture: Picture,
   tool: Tool,
   is_riding: Bool,
   start: (Inside, Inside),
@@ -535,7 +519,7 @@ test "a tool works only where the pointer has been on the picture, and the blade
 ) {
   set_time_limit(8m)
   var world = small_world()
-  world.reframe(screen.framing())
+  world.reframe(picture.framing())
   world.obey(:set_pace(:paused))
   world.obey(:take_tool(tool))
 
@@ -557,18 +541,16 @@ test "a tool works only where the pointer has been on the picture, and the blade
 
   // A tool moves in whole cells, so it may be a cell or two from the pointer's line.
   (road, cell_size) = (world.road.gravel, vec2(0.1, 0.1) / world.view().size)
-  reach = if tool == :blade { 2 } else { 9 }
-  var is_near = List.filled(grid.cell_count, false)
-  for point in path.filter(point => is_inside(point, cell_size * -0.5)) {
+  for point in path.filter(point => is_inside(point, cell_size * 3)) {
     (column, row) = cell_under(world, point)
-    if tool == :blade and path.size > 9 and is_inside(point, cell_size * 3) and 2 <= row < 150 {
+    if tool == :blade and path.size > 9 and 2 <= row < 150 {
       expect any right in -1..=1 { road.at(grid.spot(column + right, row)).packing == 25 }
     }
-
-    for down in max(row - 24, 0)..min(row + 25, grid.rows) {
-      for right in -reach..=reach { is_near[grid.spot(column + right, down).index()] = true }
-    }
   }
+
+  on_picture = path.filter(point => is_inside(point, cell_size * -0.5))
+  reach = if tool == :blade { 2 } else { 9 }
+  is_near = cells_near(on_picture.map(point => cell_under(world, point)), reach)
 
   // A shovel fetches gravel from all along the shoulders, or throws it there.
   expect every index, cell in road.cells {
@@ -591,8 +573,8 @@ test "turning the phone while the blade is held down grades nothing" {
 
 test "no change of window moves any gravel, whichever tool is held, and nor do the moves after it" (
   tool: Tool,
-  first: Screen,
-  later: List<(Screen, i8, i8)>,
+  first: Picture,
+  later: List<(Picture, i8, i8)>,
 ) {
   set_time_limit(120s)
   var world = small_world()
@@ -601,9 +583,9 @@ test "no change of window moves any gravel, whichever tool is held, and nor do t
   world.obey(:take_tool(tool))
   world.obey(:press(point_on(world, grid.spot(50, 108))))
   before = copy world.road.gravel
-  for (screen, x, y) in later {
-    if screen.framing() == world.framing { continue }
-    world.reframe(screen.framing())
+  for (picture, x, y) in later {
+    if picture.framing() == world.framing { continue }
+    world.reframe(picture.framing())
     world.advance(0.05)
     world.obey(:point(point(x, y)))
   }
@@ -638,7 +620,7 @@ test "looking over the first picture with the blade, and turning the phone, move
   world.obey(:set_pace(:paused))
   world.obey(:take_tool(:blade))
   for (width, height) in [(390, 800), (844, 390), (390, 800)] {
-    world.reframe(Screen { width, height, top: 60, bottom: 80 }.framing())
+    world.reframe(Picture { width, height, top: 60, bottom: 80 }.framing())
     for column in 0..grid.columns by 20 {
       world.obey(:point(point_on(world, grid.spot(column, 108))))
       world.advance(0.05)

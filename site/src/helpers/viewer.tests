@@ -24,7 +24,7 @@ pub fn lapse(edit world: World, seconds: Int, frames_a_second: Int = 60) {
   for _ in 0..seconds * frames_a_second / 12 { world.advance(1 / F32(frames_a_second)) }
 }
 
-// Where the middle of a cell is first drawn, going right from the window's left edge.
+// Where the middle of a cell is first drawn, going right from the picture's left edge.
 pub fn point_on(world: World, spot: Spot) -> Vec2 {
   place = vec3(F32(spot.column) + 0.5, F32(spot.row) + 0.5, 0) * grid.cell_meters
   offset = camera.project(place) - world.view().top_left
@@ -38,11 +38,13 @@ pub fn cell_under(world: World, point: Vec2) -> (Int, Int) {
   (grid.cell_at(place.x), grid.cell_at(place.y))
 }
 
-// A picture of this many pixels, and the room that the page's words and controls leave in it.
-pub data Picture { width: F32, height: F32, clear_top: F32, clear_bottom: F32 }
+// A picture's size, and how many pixels the words at its top and the controls at its bottom take.
+pub data Picture { width: Pixels, height: Pixels, top: Taken, bottom: Taken }
+pub type Pixels = Int where 360 <= it <= 4000
+pub type Taken = Int where 0 <= it <= 150
 
-pub const laptop = Picture { width: 1280, height: 720, clear_top: 100, clear_bottom: 593 }
-pub const beside_record = Picture { width: 870, height: 720, clear_top: 100, clear_bottom: 593 }
+pub const laptop = Picture { width: 1280, height: 720, top: 100, bottom: 127 }
+pub const beside_record = Picture { width: 870, height: 720, top: 100, bottom: 127 }
 
 // A new road with the first picture's cars, paused.
 pub fn new_road_in(picture: Picture) -> World {
@@ -53,15 +55,15 @@ pub fn new_road_in(picture: Picture) -> World {
 
 pub fn Picture.framing(self) -> Framing {
   Framing {
-    aspect: @width / @height,
-    clear_top: @clear_top / @height,
-    clear_bottom: @clear_bottom / @height,
+    aspect: F32(@width) / F32(@height),
+    clear_top: F32(@top) / F32(@height),
+    clear_bottom: F32(@height - @bottom) / F32(@height),
   }
 }
 
 // Presses at the first of some pixels, goes to each of the others in this many moves, and lets go.
 pub fn Picture.drag(self, edit world: World, pixels: [Vec2], moves: Int) {
-  size = vec2(@width, @height)
+  size = vec2(F32(@width), F32(@height))
   world.obey(:press(pixels[0] / size))
   for leg in 1..pixels.size {
     for move in 1..=moves {
