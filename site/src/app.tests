@@ -2,8 +2,9 @@
 import test_tabs { css, open_tab, wait }
 import ./lanes { Lane }
 import ./helpers/pictures {
-  brightness, click_road, contrast, door_of, draw, lane_figures, open_empty_road, open_road, patch,
-  pixel, point_to, ripple_figures, seen_at, stop_drawing, stretch, strip, window_point,
+  brightness, click_road, contrast, counts, door_of, draw, lane_figures, liters, open_empty_road,
+  open_road, patch, pixel, point_to, ripple_figures, seen_at, stop_drawing, stretch, strip,
+  window_point,
 }
 import ./world { Order, World }
 
@@ -97,7 +98,7 @@ test "a truck and square wheels can be mixed in, and cast shadows once they land
   set_time_limit(8m)
   tab = open_empty_road()
   tab.click("More controls")
-  expect tab.texts(css("output")) == ["0", "0", "0"] and tab.is_disabled("Remove a car")
+  expect counts(tab) == ["0", "0", "0"] and tab.is_disabled("Remove a car")
   tab.click("Add a truck")
   tab.click("Add square wheels")
   tab.type("Speed", "7")
@@ -105,7 +106,7 @@ test "a truck and square wheels can be mixed in, and cast shadows once they land
   wait(2s)
   draw(tab)
   tab.click("More controls")
-  expect tab.texts(css("output")) == ["0", "1", "1"] and tab.is_visible("Speed: 7 km/h")
+  expect counts(tab) == ["0", "1", "1"] and tab.is_visible("Speed: 7 km/h")
 
   var twin = World()
   for _ in 0..8 { twin.obey(:remove(:car)) }
@@ -131,12 +132,12 @@ test "the figures follow the gravel from the shoulders to the road and onto the 
   set_time_limit(8m)
   tab = open_empty_road()
   for lane in Lane.all { expect lane_figures(tab, lane) == ["none", "none", "0%"] }
-  expect tab.texts(css(".ledger dd")) == ["153,600 L", "28,800 L", "0 L"]
+  expect liters(tab) == ["153,600 L", "28,800 L", "0 L"]
 
   // A bump is 0.3 of a cylinder that's 0.26 meters high, on an oval of 0.9 by 2.2: 485 liters.
   click_road(tab, 15, 3.5)
   wait(50ms)
-  expect tab.texts(css(".ledger dd")) == ["154,085 L", "28,315 L", "0 L"]
+  expect liters(tab) == ["154,085 L", "28,315 L", "0 L"]
 
   // At each of ten columns, the blade gains 1.5% of what it lacks of 450 liters: 63 in all.
   tab.click("Blade")
@@ -145,7 +146,7 @@ test "the figures follow the gravel from the shoulders to the road and onto the 
   point_to(tab, 26, 3.5)
   tab.pointer_up()
   wait(50ms)
-  expect tab.texts(css(".ledger dd")) == ["154,022 L", "28,315 L", "63 L"]
+  expect liters(tab) == ["154,022 L", "28,315 L", "63 L"]
 }
 
 test "the figures describe the first ripples" {
@@ -233,7 +234,7 @@ test "keys choose a tool, add traffic, and pause and resume" {
   tab.resize(1280, 720)
   for key in ["3", "t", "q", "q", "p"] { tab.press(key) }
   wait(50ms)
-  expect tab.texts(css("output")) == ["7", "1", "2"]
+  expect counts(tab) == ["7", "1", "2"]
   expect ["Blade", "Pause"].all(label => tab.attribute(label, "aria-pressed") == "true")
   expect tab.attribute("Pause", "data-tip-keys") == "P"
 
@@ -292,7 +293,7 @@ test "a bump can be added with only the keyboard" {
   expect tab.is_focused(css("canvas"))
   tab.press("space")
   wait(50ms)
-  expect tab.texts(css(".ledger dd")) == ["154,085 L", "28,315 L", "0 L"]
+  expect liters(tab) == ["154,085 L", "28,315 L", "0 L"]
 }
 
 test "each tool does the same by the keys as by the mouse" {
@@ -311,7 +312,7 @@ test "each tool does the same by the keys as by the mouse" {
   tab.key_up("space")
   for _ in 0..6 { tab.press("left") }
   wait(50ms)
-  by_keys = tab.texts(css(".ledger dd"))
+  by_keys = liters(tab)
   expect by_keys[0] != "153,600 L"
 
   tab.press("n")
@@ -325,7 +326,7 @@ test "each tool does the same by the keys as by the mouse" {
 
   tab.pointer_up()
   wait(50ms)
-  expect tab.texts(css(".ledger dd")) == by_keys
+  expect liters(tab) == by_keys
 }
 
 test "the keys are explained while the road has the focus, and the blade lifts when it loses it" {
@@ -342,7 +343,7 @@ test "the keys are explained while the road has the focus, and the blade lifts w
   tab.press("shift+tab")
   tab.press("right")
   wait(50ms)
-  expect tab.texts(css(".ledger dd"))[2] == "0 L"
+  expect liters(tab)[2] == "0 L"
 }
 
 test "on a phone the controls fit, and a second finger doesn't dig" {
@@ -355,12 +356,12 @@ test "on a phone the controls fit, and a second finger doesn't dig" {
 
   tab.finger_down(css("canvas"), 100.0, 400.0)
   wait(50ms)
-  after_one = tab.texts(css(".ledger dd"))
+  after_one = liters(tab)
   expect after_one[0] == "154,085 L"
 
   tab.finger_down(css("canvas"), 300.0, 400.0, finger: 2)
   wait(500ms)
-  expect tab.texts(css(".ledger dd")) == after_one
+  expect liters(tab) == after_one
 }
 
 test "the page says so when the shoulders have no gravel left for a bump" {
@@ -428,12 +429,12 @@ test "however long the GPU is away, the page says that it's waiting, and keeps t
   for _ in 0..seconds * 2 - 1 {
     wait(500ms)
     expect tab.is_visible(notice) and tab.count(css("[role=alert]")) == 1
-    expect tab.texts(css(".ledger dd")) == ["154,085 L", "28,315 L", "0 L"]
+    expect liters(tab) == ["154,085 L", "28,315 L", "0 L"]
   }
 
   wait(3s)
   expect tab.count(css("[role=alert]")) == 0
-  expect tab.texts(css(".ledger dd")) == ["154,085 L", "28,315 L", "0 L"]
+  expect liters(tab) == ["154,085 L", "28,315 L", "0 L"]
 }
 
 test "a browser with no GPU is told what it needs" {

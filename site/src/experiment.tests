@@ -1,10 +1,8 @@
 // The page's controls and figures for each lane.
 import test_tabs { BrowserTab, css, wait }
-import ./helpers/pictures { open_wide_new_road, open_wide_road, press_buttons, press_key }
+import ./helpers/pictures { counts, open_wide_new_road, open_wide_road, press_buttons, press_key }
 
 with test_tabs
-
-fn counts(tab: BrowserTab) -> List<Text> { tab.texts(css("output")) }
 
 fn set_speed(tab: BrowserTab, choice: Str, speed: Int) {
   press_buttons(tab, [choice])

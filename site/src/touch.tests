@@ -1,27 +1,19 @@
 // Strokes of a finger, which the browser mustn't take for its own gestures.
-import test_tabs { BrowserTab, css, open_blank_tab, wait }
+import test_tabs { BrowserTab, css, wait }
+import ./helpers/pictures { tab_with_gpu, tap_button }
 
 with test_tabs
 
 // The tab has a page before this one and a page after it, so that Back and Forward go somewhere.
 fn arrive(width: Int, height: Int) -> BrowserTab {
-  tab = open_blank_tab()
-  tab.add_gpu()
+  tab = tab_with_gpu(width, height)
   tab.add_touch_screen()
-  tab.resize(width, height)
-  tab.set_frame_rate(20)
-  tab.set_gpu_drawing(false)
   for address in ["/?before", "/", "/?after"] { tab.visit(address) }
   tab.back()
   wait(2s)
   tap_button(tab, "Pause")
   tap_button(tab, "Blade")
   tab
-}
-
-fn tap_button(tab: BrowserTab, label: Str) {
-  tab.tap(label)
-  wait(50ms)
 }
 
 fn stroke(tab: BrowserTab, x: F64, y: F64, right: F64, down: F64 = 0.0) {

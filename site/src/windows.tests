@@ -1,7 +1,9 @@
 // The page in windows of many shapes. These find the road by tapping, as a viewer would, and not by
 // asking the camera.
 import test_tabs { BrowserTab, css, wait }
-import ./helpers/pictures { brightness, draw, new_road_liters, open_empty_road, open_road, strip }
+import ./helpers/pictures {
+  brightness, draw, liters, new_road_liters, open_empty_road, open_road, strip, tap_button,
+}
 
 with test_tabs
 
@@ -21,7 +23,7 @@ fn tap(tab: BrowserTab, x: F64, y: F64) {
 // Whether a tap at this height leaves a bump. The road has to be new, and is left new.
 fn is_gravel_at(tab: BrowserTab, y: F64) -> Bool {
   tap(tab, 100.0, y)
-  if tab.texts(css(".ledger dd")) == new_road_liters { return false }
+  if liters(tab) == new_road_liters { return false }
   tab.press("n")
   wait(50ms)
   true
@@ -55,27 +57,27 @@ fn edge(tab: BrowserTab, inside: F64, outside: F64) -> F64 {
   if is_gravel_at(tab, middle) { edge(tab, middle, outside) } else { edge(tab, inside, middle) }
 }
 
-// Where the middle of the near lane is in the window, and how many pixels make a meter.
-data Lane { y: F64, x_at_20: F64, scale: F64 }
+// Where the middle of a lane is in the window, and how many pixels make a meter.
+data DrawnLane { y: F64, x_at_20: F64, scale: F64 }
 
 // The grid is drawn 12.16 meters high. The lane's middle is 8.64 down it, and sheared by 1.344.
-fn find_near_lane(tab: BrowserTab) -> Lane {
+fn find_near_lane(tab: BrowserTab) -> DrawnLane {
   (top, bottom) = clearing(tab)
   whole = tab.bounding_box(road)
   far = edge(tab, whole.height / 2.0, top)
   scale = (edge(tab, whole.height / 2.0, bottom) - far) / 12.16
-  Lane { y: far + 8.64 * scale, x_at_20: whole.width / 2.0 + 1.344 * scale, scale }
+  DrawnLane { y: far + 8.64 * scale, x_at_20: whole.width / 2.0 + 1.344 * scale, scale }
 }
 
-fn Lane.x(self, along: F64) -> F64 { @x_at_20 + (along - 20.0) * @scale }
+fn DrawnLane.x(self, along: F64) -> F64 { @x_at_20 + (along - 20.0) * @scale }
 
-fn Lane.brightness(self, tab: BrowserTab, from: F64, to: F64) -> Int {
+fn DrawnLane.brightness(self, tab: BrowserTab, from: F64, to: F64) -> Int {
   (left, right) = (@x(from).round().to_int_clamped(), @x(to).round().to_int_clamped())
   brightness(strip(tab, left, right, @y.to_int_clamped(), step: 1))
 }
 
 // A bump is lit on its left, and shaded on its right.
-fn Lane.shows_bump(self, tab: BrowserTab, along: F64) -> Bool {
+fn DrawnLane.shows_bump(self, tab: BrowserTab, along: F64) -> Bool {
   @brightness(tab, along - 0.6, along - 0.2) > @brightness(tab, along + 0.2, along + 0.6) + 40
 }
 
@@ -88,7 +90,7 @@ test "on a sideways phone, nothing hides the road, and a tap on the near lane le
 
   lane = find_near_lane(tab)
   tap(tab, lane.x(20.0), lane.y)
-  expect tab.texts(css(".ledger dd")) == ["154,085 L", "28,315 L", "0 L"]
+  expect liters(tab) == ["154,085 L", "28,315 L", "0 L"]
 
   draw(tab)
   expect lane.shows_bump(tab, 20.0) and not lane.shows_bump(tab, 10.0)
@@ -163,13 +165,13 @@ test "a blade that's held while the phone is turned is lifted, and works when it
   tab.finger_move(road, 400.0, 200.0)
   tab.finger_up()
   wait(50ms)
-  expect tab.texts(css(".ledger dd")) == new_road_liters
+  expect liters(tab) == new_road_liters
 
   tab.finger_down(road, 400.0, 200.0)
   tab.finger_move(road, 440.0, 200.0)
   tab.finger_up()
   wait(50ms)
-  expect tab.texts(css(".ledger dd"))[2] != "0 L"
+  expect liters(tab)[2] != "0 L"
 }
 
 test "the tap that folds the controls away uses no tool, and the next one does" {
@@ -183,7 +185,7 @@ test "the tap that folds the controls away uses no tool, and the next one does" 
   tab.finger_down(css("main"), 60.0, 200.0)
   tab.finger_up()
   wait(50ms)
-  expect not tab.is_visible("Add a truck") and tab.texts(css(".ledger dd")) == new_road_liters
+  expect not tab.is_visible("Add a truck") and liters(tab) == new_road_liters
   expect is_gravel_at(tab, 200.0)
 }
 
@@ -193,10 +195,10 @@ test "on an upright phone, a finger can put a bump at each end of the loop, and 
   tab = open_empty_road()
   resize(tab, width, height)
   lane = find_near_lane(tab)
-  for (along, liters) in [(2.0, "154,085 L"), (20.0, "154,570 L"), (38.0, "155,055 L")] {
+  for (along, on_road) in [(2.0, "154,085 L"), (20.0, "154,570 L"), (38.0, "155,055 L")] {
     expect 0.0 < lane.x(along) < F64(width)
     tap(tab, lane.x(along), lane.y)
-    expect tab.texts(css(".ledger dd"))[0] == liters
+    expect liters(tab)[0] == on_road
   }
 
   draw(tab)
@@ -223,11 +225,6 @@ test "on an upright phone, the controls line up in two columns, folded or not" {
   }
 }
 
-fn tap_button(tab: BrowserTab, label: Str) {
-  tab.tap(label)
-  wait(50ms)
-}
-
 test "on a phone, a finger can lay the far lane afresh, which folds the controls away" {
   set_time_limit(8m)
   tab = open_empty_road()
@@ -235,7 +232,7 @@ test "on a phone, a finger can lay the far lane afresh, which folds the controls
   near = find_near_lane(tab)
 
   // The far lane's middle is 5.12 meters higher in the picture, and sheared 2.688 to the left.
-  far = Lane { ..near, y: near.y - 5.12 * near.scale, x_at_20: near.x(20.0 - 2.688) }
+  far = DrawnLane { ..near, y: near.y - 5.12 * near.scale, x_at_20: near.x(20.0 - 2.688) }
   tap(tab, near.x(20.0), near.y)
   for along in [10.0, 13.0, 16.0] { tap(tab, far.x(along), far.y) }
   tap_button(tab, "Pothole")
@@ -247,7 +244,7 @@ test "on a phone, a finger can lay the far lane afresh, which folds the controls
   for label in ["More controls", "Far lane", "New lane"] { tap_button(tab, label) }
   expect not tab.is_visible("New lane") and not tab.is_visible("Add a truck")
   expect pictures.lane_figures(tab, :far) == ["none", "none", "0%"]
-  expect tab.texts(css(".ledger dd")) == ["154,085 L", "28,315 L", "0 L"]
+  expect liters(tab) == ["154,085 L", "28,315 L", "0 L"]
 
   draw(tab)
   expect near.shows_bump(tab, 20.0) and not near.shows_bump(tab, 10.0)
@@ -272,7 +269,7 @@ test "from 1280 by 720 upward, the whole road shows beside the open record, and 
   tab.pointer_down()
   tab.pointer_up()
   wait(50ms)
-  expect tab.texts(css(".ledger dd"))[0] == "154,085 L"
+  expect liters(tab)[0] == "154,085 L"
 
   tab.point_at(road, 5.0, 5.0)
   draw(tab)
@@ -295,7 +292,7 @@ test "by mouse or touch, a shovel stops over the record, and goes on when it com
   for (x, y, bumps) in [(1250.0, 440.0, 1), (1250.0, 340.0, 1), (850.0, 340.0, 2)] {
     if is_finger { tab.finger_move(road, x, y) } else { tab.point_at(road, x, y) }
     wait(450ms)
-    expect tab.texts(css(".ledger dd"))[0] == "{(153_600 + 485 * bumps).with_commas()} L"
+    expect liters(tab)[0] == "{(153_600 + 485 * bumps).with_commas()} L"
   }
 }
 
@@ -401,7 +398,7 @@ test "on a phone, the record can be read by touch with the blade in hand, and no
   (top, bottom) = clearing(tab)
   draw(tab)
   before = pictures.patch(tab, 100, (top + 2.0).to_int_clamped(), 108, bottom.to_int_clamped())
-  liters = tab.texts(css(".ledger dd"))
+  liters_before = liters(tab)
   pictures.stop_drawing(tab)
 
   tap_button(tab, "Record")
@@ -419,7 +416,7 @@ test "on a phone, the record can be read by touch with the blade in hand, and no
 
   tap_button(tab, "Record")
   draw(tab)
-  expect tab.texts(css(".ledger dd")) == liters and liters[2] == "0 L"
+  expect liters(tab) == liters_before and liters_before[2] == "0 L"
   expect pictures.patch(tab, 100, (top + 2.0).to_int_clamped(), 108, bottom.to_int_clamped())
     == before
 }

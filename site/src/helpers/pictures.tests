@@ -1,16 +1,23 @@
-// Helpers for tests that look at the picture. The window shows 40 meters at 16 pixels each, and is
-// small enough for some of the controls to be folded away.
+// Helpers for tests that open the page, work its controls and look at its picture.
 import shading
 import test_tabs { BrowserTab, TestColor, css, open_blank_tab, wait }
 import ../lanes { Lane }
 import ../vehicle { Vehicle }
 
-pub fn open_road() -> BrowserTab {
+// A tab that's ready for the page, but hasn't been to it yet.
+pub fn tab_with_gpu(width: Int, height: Int) -> BrowserTab {
   tab = open_blank_tab()
   tab.add_gpu()
-  tab.resize(640, 400)
+  tab.resize(width, height)
   tab.set_frame_rate(20)
   tab.set_gpu_drawing(false)
+  tab
+}
+
+// The first picture, in a window that shows 40 meters at 16 pixels each. It's small enough for some
+// of the controls to be folded away.
+pub fn open_road() -> BrowserTab {
+  tab = tab_with_gpu(640, 400)
   tab.visit("/")
   wait(100ms)
   tab
@@ -39,6 +46,11 @@ pub fn press_buttons(tab: BrowserTab, labels: [Str]) {
   }
 }
 
+pub fn tap_button(tab: BrowserTab, label: Str) {
+  tab.tap(label)
+  wait(50ms)
+}
+
 pub fn press_key(tab: BrowserTab, key: Str) {
   tab.press(key)
   wait(50ms)
@@ -51,6 +63,9 @@ pub fn click_at(tab: BrowserTab, x: F64, y: F64) {
   tab.pointer_up()
   wait(50ms)
 }
+
+// The chosen lanes' cars, trucks and vehicles with square wheels.
+pub fn counts(tab: BrowserTab) -> List<Text> { tab.texts(css("output")) }
 
 // The gravel on the road, on the shoulders and on the blade.
 pub fn liters(tab: BrowserTab) -> List<Text> { tab.texts(css(".ledger dd")) }
