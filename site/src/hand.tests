@@ -1,5 +1,3 @@
-import ./helpers/gauges { cells_near }
-
 fn holding(tool: Tool) -> Hand { Hand { tool } }
 
 test "a tool does nothing until it's pressed, or after it's let go" {
@@ -40,59 +38,6 @@ test "the blade isn't dragged between one press and the next" {
   hand.press(edit road, vec2(15, 7))
   hand.move_to(edit road, vec2(15, 7))
   expect road == Gravel()
-}
-
-// A new road, after the blade has been dragged over it in a single move of the pointer.
-fn swiped(from: Vec2, to: Vec2) -> Gravel {
-  var hand = holding(:blade), road = Gravel()
-  hand.press(edit road, from)
-  hand.move_to(edit road, to)
-  road
-}
-
-const untouched = Gravel().at(grid.spot(0, 0))
-
-fn is_graded(road: Gravel, column: Int, row: Int) -> Bool {
-  road.at(grid.spot(column, row)) != untouched
-}
-
-test "a swipe of more than half the loop grades the road that it crossed, and not the rest" {
-  road = swiped(vec2(5, 7), vec2(30, 7))
-  expect [20, 180, 350].map(column => is_graded(road, column, 70)) == [false, true, false]
-}
-
-test "a swipe that ends in the desert grades the road as far as its edge" {
-  expect is_graded(swiped(vec2(5, 7), vec2(15, 17)), 100, 120)
-}
-
-test "a swipe that starts in the sky grades nothing before it reaches the road" {
-  road = swiped(vec2(5, -9), vec2(15, 1))
-  expect [100, 145].map(column => is_graded(road, column, 5)) == [false, true]
-}
-
-// A place that a wide window shows, in whole meters. It may be in the sky or the desert.
-data Place { along: Along, across: Across }
-type Along = Int where -8 <= it <= 48
-type Across = Int where -8 <= it <= 23
-
-fn Place.middle(self) -> Vec2 { vec2(F32(@along), F32(@across)) + 0.05 }
-
-test "the blade grades all along the pointer's line, and nowhere else" (from: Place, to: Place) {
-  set_time_limit(120s)
-  road = swiped(from.middle(), to.middle())
-
-  line = List.filled_by(601, k => from.middle().mix(to.middle(), F32(k) / 600))
-  path = line.map(at => (Int(grid.cell_at(at.x)), Int(grid.cell_at(at.y))))
-
-  // The blade moves in whole cells, so it may be a cell or two from the line.
-  for (column, row) in path {
-    if 2 <= row < grid.rows - 2 and from != to {
-      expect any right in -1..=1 { is_graded(road, column + right, row) }
-    }
-  }
-
-  is_near = cells_near(path.filter(((_, row)) => -2 <= row < grid.rows + 2), 2)
-  expect every index, cell in road.cells { is_near[index] or cell == untouched }
 }
 
 // Some moves of the pointer in one direction, which are each of this many millimeters.

@@ -99,7 +99,8 @@ pub fn World.new() -> World {
   world
 }
 
-fn World.on(take road: Road) -> World { World { record: Record(road, starting_speeds), road } }
+// A world whose clock starts now, on this road.
+pub fn World.on(take road: Road) -> World { World { record: Record(road, starting_speeds), road } }
 
 pub fn World.view(self) -> Camera2d { @ride.camera(@framing).view(@framing.aspect) }
 

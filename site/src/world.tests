@@ -3,13 +3,8 @@ import ./blade { Position }
 import ./grid { Spot }
 import ./report { Report }
 import ./helpers/gauges { cells_near, cells_of, ripples_in }
-import ./helpers/viewer { Picture, cell_under, first_picture, lapse, lay_new_road, point_on }
-
-// One car on a level road, which is much quicker to make than a world with a head start.
-fn small_world() -> World {
-  var road = Road()
-  road.traffic.add(:car)
-  World.on(road)
+import ./helpers/viewer {
+  Picture, cell_under, first_picture, lapse, lay_new_road, point_on, small_world,
 }
 
 fn distance_driven(edit world: World, seconds: F32) -> F32 {
@@ -69,104 +64,6 @@ test "in an upright window, the arrow keys move the hand by less than a bump's l
 
   // That's 0.8 meters each way in the picture, which is 1 across the road and so 0.38 along it.
   expect (world.place_under(world.pointer) - start - vec2(0.38, 1)).length() < 0.001
-}
-
-test "a ride ends when the last vehicle is taken away" {
-  var world = small_world()
-  world.obey(:toggle_ride)
-  world.advance(0.05)
-  expect world.is_riding
-
-  world.obey(:remove(:car))
-  world.advance(0.05)
-  expect not world.is_riding
-}
-
-test "the page never says that it's riding along on an empty road" {
-  var world = small_world()
-  world.obey(:toggle_ride)
-  world.obey(:remove(:car))
-  expect not Report.of(world).is_riding
-
-  world.obey(:toggle_ride)
-  expect not Report.of(world).is_riding
-}
-
-test "a ride follows the newest vehicle in the chosen lanes, and ends if they have none" {
-  var world = small_world()
-  for order in [Order.add(:truck), Order.set_pace(:paused), Order.toggle_ride] { world.obey(order) }
-  for (choice, is_in_far_lane) in [(Choice.both, true), (Choice.near, false), (Choice.far, true)] {
-    world.obey(:choose(choice))
-    world.advance(0.05)
-    expect (world.ride.trail[0].place.y < 7.6) == is_in_far_lane
-  }
-
-  for order in [Order.remove(:truck), Order.choose(:near), Order.toggle_ride] { world.obey(order) }
-  expect world.is_riding
-
-  world.obey(:choose(:far))
-  expect not world.is_riding
-}
-
-test "a blade that's held during a ride is carried over the loop's seam, and no farther" {
-  var world = small_world()
-  world.obey(:set_speed(36))
-  world.obey(:toggle_ride)
-  for _ in 0..60 { world.advance(0.05) }
-
-  // The car is now near column 350, and the blade is put down at column 364, in the other lane.
-  world.obey(:take_tool(:blade))
-  world.obey(:press(vec2(0.5, 0)))
-  for _ in 0..20 { world.advance(0.05) }
-  packings =
-    [300, 399, 0, 20, 100, 200].map(column => world.road.gravel.at(grid.spot(column, 58)).packing)
-  expect packings == [60, 25, 25, 25, 60, 60]
-}
-
-type Ending = button | last_vehicle_removed | empty_lane_chosen
-type RideFrames = Int where 1 <= it <= 200
-type FrameRate = Int where 20 <= it <= 144
-
-test "however a ride ends, the picture glides back in three seconds, and drags no tool with it" (
-  picture: Picture,
-  frames: RideFrames,
-  ending: Ending,
-  pace: Pace,
-  rate: FrameRate,
-  tool: Tool,
-  is_pressed_again: Bool,
-) {
-  set_time_limit(8m)
-  var world = small_world()
-  world.reframe(picture.framing())
-  whole_loop = world.view()
-  for order in [Order.take_tool(tool), Order.toggle_ride] { world.obey(order) }
-  for _ in 0..frames { world.advance(0.05) }
-
-  world.obey(:set_pace(pace))
-  world.obey(:press(vec2(0.3, 0.5)))
-  world.obey(match ending {
-    :button => :toggle_ride
-    :last_vehicle_removed => :remove(:car)
-    :empty_lane_chosen => :choose(:far)
-  })
-
-  expect not world.is_riding and not world.hand.is_pressed
-  if is_pressed_again { world.obey(:press(vec2(0.7, 0.5))) }
-
-  // The twin's hand is taken away where this one is held still.
-  var twin = copy world
-  twin.obey(:leave)
-  for _ in 0..3 * rate {
-    before = world.ride.camera(world.framing).center.x
-    world.advance(1 / F32(rate))
-    twin.advance(1 / F32(rate))
-    expect grid.shortest_way(before, world.ride.camera(world.framing).center.x).abs()
-      < 80 / F32(rate)
-  }
-
-  expect world.view() == whole_loop
-  expect world.road.gravel == twin.road.gravel
 }
 
 test "a new road is level" {

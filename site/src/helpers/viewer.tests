@@ -2,6 +2,7 @@
 import shading { Vec2, vec2, vec3 }
 import ../camera { Framing }
 import ../grid { Spot }
+import ../road { Road }
 import ../world { Order, World }
 
 // The first picture, paused, after some more orders.
@@ -10,6 +11,13 @@ pub fn first_picture(orders: [Order]) -> World {
   world.obey(:set_pace(:paused))
   for order in orders { world.obey(order) }
   world
+}
+
+// One car on a level road, which is much quicker to make than a world with a head start.
+pub fn small_world() -> World {
+  var road = Road()
+  road.traffic.add(:car)
+  World.on(road)
 }
 
 // The order lays just one lane unless both are chosen.
