@@ -3,9 +3,9 @@ import ./gravel { Gravel }
 import ./hand { Tool }
 import ./helpers/tracks { drive_and_watch, is_beside, rippled_road, trenched_road }
 import ./helpers/viewer { Picture, beside_record, laptop, new_road_in, small_world }
+import ./lanes { Choice }
 import ./report { Report }
 import ./world { Order, Pace, World }
-import ./lanes { Choice }
 
 const framing = Framing { aspect: 1.6 }
 

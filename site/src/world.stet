@@ -66,7 +66,7 @@ pub type World {
   pub readonly traffic_opacity: F32 = 1,
   pub readonly time: F32 = 0,
   pub readonly framing: Framing = Framing { aspect: 1.6 },
-  pointer: Vec2 = vec2(0.5, 0.5),
+  pub readonly pointer: Vec2 = vec2(0.5, 0.5),
 }
   // There's always a vehicle in the chosen lanes to ride along with.
   claim if @is_riding {

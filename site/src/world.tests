@@ -4,7 +4,7 @@ import ./grid { Spot }
 import ./report { Report }
 import ./helpers/gauges { cells_near, cells_of, ripples_in }
 import ./helpers/viewer {
-  Picture, cell_under, first_picture, lapse, lay_new_road, point_on, small_world,
+  point_around, Picture, cell_under, first_picture, lapse, lay_new_road, point_on, small_world,
 }
 
 fn distance_driven(edit world: World, seconds: F32) -> F32 {
@@ -35,35 +35,6 @@ test "each lane's vehicles drive at that lane's speed" {
   [near, far] =
     world.road.traffic.drivers.map(driver => driver.vehicle.along) else panic("two cars")
   expect (near - 5 - 6.11).abs() < 0.25 and (5 - far - 2.5).abs() < 0.1
-}
-
-test "a press in the middle of the window puts a bump under it" {
-  var world = small_world()
-  world.obey(:press(vec2(0.5, 0.5)))
-
-  // That's 4.3 meters down the picture, which is 5.4 across the road and so 0.9 to the right.
-  expect world.road.gravel.height(grid.spot(209, 53)) > 0.25
-}
-
-test "the arrow keys move the hand half a meter at a time, and no farther than the window's edge" {
-  var world = small_world()
-  for _ in 0..4 { world.obey(:nudge(vec2(-1, 0))) }
-  world.obey(:press_here)
-  world.obey(:release)
-  expect world.road.gravel.height(grid.spot(189, 53)) > 0.25
-
-  for _ in 0..99 { world.obey(:nudge(vec2(1, 1))) }
-  expect world.pointer == vec2(1, 1)
-}
-
-test "in an upright window, the arrow keys move the hand by less than a bump's length" {
-  var world = small_world()
-  world.reframe(Framing { aspect: 0.4 })
-  start = world.place_under(world.pointer)
-  world.obey(:nudge(vec2(1, 1)))
-
-  // That's 0.8 meters each way in the picture, which is 1 across the road and so 0.38 along it.
-  expect (world.place_under(world.pointer) - start - vec2(0.38, 1)).length() < 0.001
 }
 
 test "a new road is level" {
@@ -151,7 +122,11 @@ fn orders_for(act: Act) -> List<Order> {
   match act {
     :choose(choice) => [:choose(choice)]
     :tool(tool) => [:take_tool(tool)]
-    :drag(x, y, to_x, to_y) => [:press(point(x, y)), :point(point(to_x, to_y)), :release]
+    :drag(x, y, to_x, to_y) => [
+      :press(point_around(x, y)),
+      :point(point_around(to_x, to_y)),
+      :release,
+    ]
     :more(kind) => [:add(kind)]
     :fewer(kind) => [:remove(kind)]
     :speed(speed) => [:set_speed(speed)]
@@ -163,8 +138,6 @@ fn orders_for(act: Act) -> List<Order> {
 fn choice_of(lane: Lane) -> Choice {
   if lane == :far { :far } else { :near }
 }
-
-fn point(x: i8, y: i8) -> Vec2 { vec2(0.5 + F32(x) / 100, 0.55 + F32(y) / 200) }
 
 test "whatever the viewer does, the gravel adds up and no vehicle sinks or flies off" (
   acts: List<Act>,
@@ -355,141 +328,6 @@ test "an hour of square wheels at 36 km/h doesn't pile the road into dunes" {
   expect cells.all(cell => cell.height() <= 0.5)
 }
 
-test "in any window, every cell shows in the clear, and each tool works on the one pointed at" (
-  picture: Picture,
-  spot: Spot,
-  tool: Tool,
-  has_ridden: Bool,
-) {
-  set_time_limit(120s)
-  var world = small_world()
-  world.reframe(picture.framing())
-  world.obey(:set_pace(:paused))
-  for _ in 0..if has_ridden { 2 } else { 0 } {
-    world.obey(:toggle_ride)
-    world.advance(5)
-  }
-
-  point = point_on(world, spot)
-  expect 0 <= point.x <= 1.0001
-  expect world.framing.clear_top < point.y < world.framing.clear_bottom
-
-  world.obey(:take_tool(tool))
-  var expected = Gravel()
-  if tool == :blade {
-    // The blade comes from the next cell toward the picture's middle.
-    side = if point.x < 0.5 { 1 } else { -1 }
-    world.obey(:press(point + vec2(F32(side) * grid.cell_meters / world.view().size.x, 0)))
-    world.obey(:point(point))
-    to = Position { column: spot.column, row: spot.row }
-    blade.drag(edit expected, Position { ..to, column: spot.column + side }, to)
-  } else {
-    world.obey(:press(point))
-    if tool == :bump { shovel.heap(edit expected, spot) } else { shovel.dig(edit expected, spot) }
-  }
-
-  expect world.road.gravel == expected
-}
-
-// A point on the picture, and one that may be off it, in hundredths of its width and its height.
-type Inside = Int where 0 <= it <= 100
-type Around = Int where -60 <= it <= 160
-
-fn hundredths(x: Int, y: Int) -> Vec2 { vec2(F32(x), F32(y)) / 100 }
-
-// The points along a line, less than a cell apart.
-fn points_between(world: World, from: Vec2, to: Vec2) -> List<Vec2> {
-  count = (((to - from) * world.view().size).length() * 20).to_int_clamped()
-  List.filled_by(count, k => from + (to - from) * (F32(k + 1) / F32(count)))
-}
-
-fn is_inside(point: Vec2, margin: Vec2) -> Bool {
-  margin.x <= point.x <= 1 - margin.x and margin.y <= point.y <= 1 - margin.y
-}
-
-test "a tool works only where the pointer has been on the picture, and the blade all along there" (
-  picture: Picture,
-  tool: Tool,
-  is_riding: Bool,
-  start: (Inside, Inside),
-  stops: [(Around, Around); 3],
-) {
-  set_time_limit(8m)
-  var world = small_world()
-  world.reframe(picture.framing())
-  world.obey(:set_pace(:paused))
-  world.obey(:take_tool(tool))
-
-  // On a ride, the road runs off the picture's top and bottom too.
-  if is_riding { world.obey(:toggle_ride) }
-  world.advance(5)
-  var path = [hundredths(start.0, start.1)].list()
-  world.obey(:press(path[0]))
-  for (x, y) in stops {
-    if tool == :blade {
-      path += points_between(world, world.pointer, hundredths(x, y))
-    } else {
-      path.push(hundredths(x, y))
-    }
-
-    world.obey(:point(hundredths(x, y)))
-    world.advance(0.05)
-  }
-
-  // A tool moves in whole cells, so it may be a cell or two from the pointer's line.
-  (road, cell_size) = (world.road.gravel, vec2(0.1, 0.1) / world.view().size)
-  for point in path.filter(point => is_inside(point, cell_size * 3)) {
-    (column, row) = cell_under(world, point)
-    if tool == :blade and path.size > 9 and 2 <= row < 150 {
-      expect any right in -1..=1 { road.at(grid.spot(column + right, row)).packing == 25 }
-    }
-  }
-
-  on_picture = path.filter(point => is_inside(point, cell_size * -0.5))
-  reach = if tool == :blade { 2 } else { 9 }
-  is_near = cells_near(on_picture.map(point => cell_under(world, point)), reach)
-
-  // A shovel fetches gravel from all along the shoulders, or throws it there.
-  expect every index, cell in road.cells {
-    is_near[index]
-      or cell == Cell { depth: 300_000, packing: 60 }
-      or (tool != :blade and grid.spot(0, index / grid.columns).is_on_shoulder())
-  }
-}
-
-test "turning the phone while the blade is held down grades nothing" {
-  var world = small_world()
-  world.obey(:set_pace(:paused))
-  world.reframe(Framing { aspect: 390.0 / 800.0 })
-  world.obey(:take_tool(:blade))
-  world.obey(:press(vec2(0.2, 0.54)))
-  world.reframe(Framing { aspect: 844.0 / 390.0 })
-  world.advance(0.05)
-  expect world.road.gravel.on_blade == 0
-}
-
-test "no change of window moves any gravel, whichever tool is held, and nor do the moves after it" (
-  tool: Tool,
-  first: Picture,
-  later: List<(Picture, i8, i8)>,
-) {
-  set_time_limit(120s)
-  var world = small_world()
-  world.obey(:set_pace(:paused))
-  world.reframe(first.framing())
-  world.obey(:take_tool(tool))
-  world.obey(:press(point_on(world, grid.spot(50, 108))))
-  before = copy world.road.gravel
-  for (picture, x, y) in later {
-    if picture.framing() == world.framing { continue }
-    world.reframe(picture.framing())
-    world.advance(0.05)
-    world.obey(:point(point(x, y)))
-  }
-
-  expect world.road.gravel == before
-}
-
 test "reading the record with the blade in hand changes neither the road nor the entries" {
   set_time_limit(120s)
   var world = first_picture([:take_tool(:blade), :point(vec2(0.3, 0.6))])
@@ -508,21 +346,4 @@ test "reading the record with the blade in hand changes neither the road nor the
 
   expect world.record.shown().second == 20
   expect world.road == before.road and world.record.entries == before.record.entries
-}
-
-test "looking over the first picture with the blade, and turning the phone, moves no gravel" {
-  set_time_limit(120s)
-  var world = World()
-  before = copy world.road.gravel
-  world.obey(:set_pace(:paused))
-  world.obey(:take_tool(:blade))
-  for (width, height) in [(390, 800), (844, 390), (390, 800)] {
-    world.reframe(Picture { width, height, top: 60, bottom: 80 }.framing())
-    for column in 0..grid.columns by 20 {
-      world.obey(:point(point_on(world, grid.spot(column, 108))))
-      world.advance(0.05)
-    }
-  }
-
-  expect world.road.gravel == before and Report.of(world).liters.blade == 0
 }

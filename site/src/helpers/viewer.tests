@@ -39,10 +39,15 @@ pub fn point_on(world: World, spot: Spot) -> Vec2 {
   vec2(shading.modulo(offset.x, grid.length), offset.y) / world.view().size
 }
 
-// The column and the row that are drawn at a point of the picture.
-pub fn cell_under(world: World, point: Vec2) -> (Int, Int) {
+// The place on level ground that's drawn at a point of the picture.
+pub fn place_under(world: World, point: Vec2) -> Vec2 {
   view = world.view()
-  place = camera.place_at_height(view.top_left + point * view.size, 0)
+  camera.place_at_height(view.top_left + point * view.size, 0).xy()
+}
+
+// The same as a column and a row.
+pub fn cell_under(world: World, point: Vec2) -> (Int, Int) {
+  place = place_under(world, point)
   (grid.cell_at(place.x), grid.cell_at(place.y))
 }
 
@@ -81,3 +86,6 @@ pub fn Picture.drag(self, edit world: World, pixels: [Vec2], moves: Int) {
 
   world.obey(:release)
 }
+
+// A point that may be well off the picture.
+pub fn point_around(x: i8, y: i8) -> Vec2 { vec2(0.5 + F32(x) / 100, 0.55 + F32(y) / 200) }
