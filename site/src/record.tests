@@ -1,6 +1,8 @@
+import shading { vec2 }
+import ./camera { Framing }
 import ./helpers/gauges { heights_along }
-import ./world { Order, Pace, World }
 import ./helpers/viewer { first_picture, lapse, point_on }
+import ./world { Order, Pace, World }
 
 fn times(world: World) -> List<Int> { world.record.entries.map(entry => entry.second) }
 
@@ -113,4 +115,24 @@ test "a bump shows in the next entry, which is marked in the bump's lane alone" 
     heights = entry.lanes.near.heights
     expect heights[200] > 0.1 and heights.max() == heights[200]
   }
+}
+
+test "reading the record with the blade in hand changes neither the road nor the entries" {
+  set_time_limit(120s)
+  var world = first_picture([:take_tool(:blade), :point(vec2(0.3, 0.6))])
+  before = copy world
+  for order in [
+    Order.toggle_record,
+    Order.pick(0),
+    Order.pick(20),
+    Order.pick(99),
+    Order.toggle_record,
+  ] {
+    world.obey(order)
+    world.reframe(Framing { aspect: if world.is_record_open { 1.2 } else { 1.6 } })
+    world.advance(0.05)
+  }
+
+  expect world.record.shown().second == 20
+  expect world.road == before.road and world.record.entries == before.record.entries
 }

@@ -1,6 +1,8 @@
-// The open record, on the page.
+// The clock and the open record, on the page.
 import test_tabs { BrowserTab, css, wait }
-import ./helpers/pictures { click_at, open_wide_new_road, open_wide_road, press_buttons, press_key }
+import ./helpers/pictures {
+  click_at, counts, open_wide_new_road, open_wide_road, press_buttons, press_key,
+}
 
 with test_tabs
 
@@ -11,6 +13,21 @@ fn picked(tab: BrowserTab) -> Text {
 // A lane's column of the entry's two tables.
 fn readout(tab: BrowserTab, lane: lanes.Lane) -> List<Text> {
   tab.texts(css(".entry td:nth-child({if lane == :far { 2 } else { 3 }})"))
+}
+
+test "the clock starts at 0:40, follows the pace, and restarts with a new road" {
+  set_time_limit(8m)
+  tab = open_wide_road()
+  expect tab.texts(css(".clock dd")) == ["0:40"]
+
+  press_buttons(tab, ["Time-lapse"])
+  wait(2s)
+  press_buttons(tab, ["Pause"])
+  wait(2s)
+  expect tab.texts(css(".clock dd")) == ["1:04"]
+
+  press_buttons(tab, ["New road"])
+  expect tab.texts(css(".clock dd")) == ["0:00"] and counts(tab) == ["8", "0", "0"]
 }
 
 test "the Record button and its key open and close the record" {

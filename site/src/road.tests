@@ -1,8 +1,12 @@
+// How ripples grow, merge and creep under each kind of traffic.
 import ./blade { Position }
 import ./helpers/gauges { heights_along, ripples_in }
-import ./lanes { in_both }
+import ./helpers/viewer { first_picture, lapse, lay_new_road }
+import ./lanes { Speed, in_both }
+import ./report { Report }
 import ./survey { Ripples }
 import ./vehicle { Kind, Vehicle }
+import ./world { Order, World }
 
 // Eight cars on a road that has one low ridge across it.
 fn busy_road() -> Road {
@@ -184,4 +188,61 @@ test "ten minutes of the roughest traffic leave every vehicle on its springs" {
       expect driver.vehicle.axles.all(axle => (axle.body.height - axle.hub.height).abs() < 0.8)
     }
   }
+}
+
+fn after_three_minutes(take world: World, speed: Speed) -> World {
+  world.obey(:set_speed(speed))
+  world.obey(:set_pace(:fast))
+  world.advance(15)
+  world
+}
+
+test "the first picture's ripples grow taller and longer, and longer still at speed" {
+  set_time_limit(120s)
+  world = World()
+  (steady, hurried) = (after_three_minutes(world, 22), after_three_minutes(world, 36))
+  for lane in Lane.all {
+    first = ripples_in(world.road.gravel, lane)
+    expect 0.06 <= first.height <= 0.12 and 1.1 <= first.spacing <= 1.6
+
+    shown = Report.of(world).readings.of(lane)
+    expect shown.ripples == first and shown.airborne >= 0.1
+
+    later = ripples_in(steady.road.gravel, lane)
+    expect later.height > first.height + 0.02 and later.spacing > first.spacing + 0.05
+    expect ripples_in(hurried.road.gravel, lane).spacing > later.spacing + 0.5
+  }
+}
+
+test "on a new road, a lane at 36 km/h gets far longer ripples than its neighbor at 14" {
+  set_time_limit(120s)
+  var world = first_picture([:choose(:far), :set_speed(14), :choose(:near), :set_speed(36)])
+  lay_new_road(edit world)
+  lapse(edit world, 180, each(30, 60, 144))
+  expect 0.8 <= ripples_in(world.road.gravel, :far).spacing <= 1.2
+  expect 1.9 <= ripples_in(world.road.gravel, :near).spacing <= 2.7
+}
+
+test "an empty lane stays smooth beside five trucks at 36 km/h" {
+  set_time_limit(120s)
+  var world = first_picture([Order.choose(:far)] + List.filled(4, Order.remove(:car)))
+  for order in [Order.choose(:near)] + List.filled(5, Order.add(:truck)) { world.obey(order) }
+  world.obey(:set_speed(36))
+  lay_new_road(edit world)
+  lapse(edit world, 600, each(30, 60, 144))
+  expect Report.of(world).readings.far == Readings { ripples: none, airborne: 0 }
+  expect ripples_in(world.road.gravel, :near).height > 0.2
+}
+
+test "an hour of square wheels at 36 km/h doesn't pile the road into dunes" {
+  set_time_limit(8m)
+  var world = World()
+  for _ in 0..10 { world.obey(:add(:square)) }
+  world.obey(:set_speed(36))
+  world.obey(:set_pace(:fast))
+  world.advance(300)
+
+  cells = world.road.gravel.cells
+  expect cells.count(cell => cell.depth < 1000) * 20 <= cells.size
+  expect cells.all(cell => cell.height() <= 0.5)
 }

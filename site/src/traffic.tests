@@ -1,5 +1,8 @@
-import ./lanes { in_both }
 import ./helpers/tracks { trenched_road }
+import ./helpers/viewer { Act, choice_of, orders_for, small_world }
+import ./lanes { in_both }
+import ./report { Report }
+import ./world { Order }
 
 fn traffic_of(kinds: [Kind]) -> Traffic {
   var traffic = Traffic()
@@ -140,5 +143,66 @@ test "however a driver weaves, their tires keep to their own half of the road" {
     weave = F32(k) * tau / 360
     expect 1.2 + 1 < across_for(:left, weave) < 7.6 - 1
     expect 7.6 + 1 < across_for(:right, weave) < 14 - 1
+  }
+}
+
+test "each lane's vehicles drive at that lane's speed" {
+  var world = small_world()
+  for order in [Order.choose(:far), Order.add(:car), Order.set_speed(9)] { world.obey(order) }
+  world.advance(1)
+
+  // Both started at 5 meters.
+  [near, far] =
+    world.road.traffic.drivers.map(driver => driver.vehicle.along) else panic("two cars")
+  expect (near - 5 - 6.11).abs() < 0.25 and (5 - far - 2.5).abs() < 0.1
+}
+
+// The traffic as README.md describes it, with the vehicles from the oldest to the newest.
+data Model { choice: Choice, speeds: PerLane<Int>, vehicles: List<(Lane, Kind)> }
+
+fn Model.is_chosen(self, lane: Lane) -> Bool { @choice == :both or @choice.name == lane.name }
+
+fn Model.chosen(self) -> List<Kind> { @vehicles.filter(v => @is_chosen(v.0)).map(v => v.1) }
+
+fn Model.remove(edit self, kind: Kind) {
+  newest = @vehicles.find_last_where(v => @is_chosen(v.0) and v.1 == kind) else return
+  _ = @vehicles.remove(newest)
+}
+
+fn Model.add(edit self, kind: Kind) {
+  if @chosen().size == 5 * Lane.all.count(lane => @is_chosen(lane)) {
+    others = Kind.all.filter(other => other != kind and @chosen().has(other))
+    @remove(others.max_by(other => @chosen().count(k => k == other)) else return)
+  }
+
+  is_far_quieter = @vehicles.count(v => v.0 == :far) * 2 < @vehicles.size
+  is_far = @choice == :far or (@choice == :both and is_far_quieter)
+  @vehicles.push((if is_far { :far } else { :near }, kind))
+}
+
+test "the lanes' speeds and vehicles follow a plain model" (acts: List<Act>, is_full: Bool) {
+  set_time_limit(120s)
+  var world = small_world()
+  var model = Model { choice: :both, speeds: lanes.in_both(22), vehicles: [(:near, :car)] }
+  for act in List.filled(if is_full { 9 } else { 0 }, Act.more(:square)) + acts {
+    for order in orders_for(act) { world.obey(order) }
+    world.advance(0.02)
+    match act {
+      :choose(choice) => model.choice = choice
+      :new_lane(lane) => model.choice = choice_of(lane)
+      :more(kind) => model.add(kind)
+      :fewer(kind) => model.remove(kind)
+      :speed(speed) => {
+        if model.is_chosen(:far) { model.speeds.far = speed }
+        if model.is_chosen(:near) { model.speeds.near = speed }
+      }
+      else => {}
+    }
+
+    vehicles = world.road.traffic.drivers.map(driver => driver.vehicle)
+    expect vehicles.map(v => (if v.across < 7.6 { Lane.far } else { Lane.near }, v.kind))
+      == model.vehicles
+    expect world.speeds.far == model.speeds.far and world.speeds.near == model.speeds.near
+    expect Report.of(world).fleet == model.chosen()
   }
 }

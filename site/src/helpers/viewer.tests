@@ -2,7 +2,10 @@
 import shading { Vec2, vec2, vec3 }
 import ../camera { Framing }
 import ../grid { Spot }
+import ../hand { Tool }
+import ../lanes { Choice, Lane, Speed }
 import ../road { Road }
+import ../vehicle { Kind }
 import ../world { Order, World }
 
 // The first picture, paused, after some more orders.
@@ -89,3 +92,35 @@ pub fn Picture.drag(self, edit world: World, pixels: [Vec2], moves: Int) {
 
 // A point that may be well off the picture.
 pub fn point_around(x: i8, y: i8) -> Vec2 { vec2(0.5 + F32(x) / 100, 0.55 + F32(y) / 200) }
+
+// What a viewer can do. A drag may go well beyond the picture.
+pub type Act =
+  | choose(Choice)
+  | tool(Tool)
+  | drag(i8, i8, i8, i8)
+  | more(Kind)
+  | fewer(Kind)
+  | speed(Speed)
+  | ride
+  | new_lane(Lane)
+
+pub fn orders_for(act: Act) -> List<Order> {
+  match act {
+    :choose(choice) => [:choose(choice)]
+    :tool(tool) => [:take_tool(tool)]
+    :drag(x, y, to_x, to_y) => [
+      :press(point_around(x, y)),
+      :point(point_around(to_x, to_y)),
+      :release,
+    ]
+    :more(kind) => [:add(kind)]
+    :fewer(kind) => [:remove(kind)]
+    :speed(speed) => [:set_speed(speed)]
+    :ride => [:toggle_ride]
+    :new_lane(lane) => [:choose(choice_of(lane)), :resurface]
+  }
+}
+
+pub fn choice_of(lane: Lane) -> Choice {
+  if lane == :far { :far } else { :near }
+}

@@ -148,18 +148,3 @@ test "N goes by a choice that was made in the same frame, before the page could 
   expect pictures.lane_figures(tab, :far)[..2] == ["none", "none"]
   expect pictures.lane_figures(tab, :near) == near and tab.texts(css(".clock dd")) == ["0:40"]
 }
-
-test "the clock starts at 0:40, follows the pace, and restarts with a new road" {
-  set_time_limit(8m)
-  tab = open_wide_road()
-  expect tab.texts(css(".clock dd")) == ["0:40"]
-
-  press_buttons(tab, ["Time-lapse"])
-  wait(2s)
-  press_buttons(tab, ["Pause"])
-  wait(2s)
-  expect tab.texts(css(".clock dd")) == ["1:04"]
-
-  press_buttons(tab, ["New road"])
-  expect tab.texts(css(".clock dd")) == ["0:00"] and counts(tab) == ["8", "0", "0"]
-}
