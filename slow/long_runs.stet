@@ -23,7 +23,7 @@ type Start = first_picture | new_road
 data Setting { choice: Choice, speed: Speed, fleet: List<Kind> }
 
 // The viewer presses "New lane" for one lane, each time that it's this many minutes old.
-data Tries { choice: Choice, minutes: Int }
+data Tries { lane: Lane, minutes: Int }
 
 // The frame rate sets the length of the simulation's steps.
 data Run { start: Start, settings: List<Setting>, frames_a_second: Int = 60, tries: Tries? = none }
@@ -34,8 +34,8 @@ fn together(start: Start, speed: Speed, fleet: List<Kind>) -> Run {
 
 fn apart(start: Start, far: (Int, List<Kind>), near: (Int, List<Kind>)) -> Run {
   settings = [
-    Setting { choice: :far, speed: far.0, fleet: far.1 },
-    Setting { choice: :near, speed: near.0, fleet: near.1 },
+    Setting { choice: :only(:far), speed: far.0, fleet: far.1 },
+    Setting { choice: :only(:near), speed: near.0, fleet: near.1 },
   ]
   Run { start, settings }
 }
@@ -113,10 +113,11 @@ fn drawn_uneven_runs() -> List<Run> {
   var runs = List<Run>(), chance = random.new(2)
   for _ in 0..24 {
     var settings = List<Setting>()
-    for choice in [Choice.far, Choice.near] {
+    for lane in Lane.all {
       var fleet = List<Kind>()
       for _ in 0..min(chance.below(8), 5) { fleet.push(Kind.all[chance.below(3)]) }
-      settings.push(Setting { choice, speed: slowest + chance.below(fastest - slowest + 1), fleet })
+      speed = slowest + chance.below(fastest - slowest + 1)
+      settings.push(Setting { choice: :only(lane), speed, fleet })
     }
 
     start = Start.all[chance.below(2)]
@@ -142,9 +143,9 @@ fn yardstick_runs() -> List<Run> {
       (crawling, steady, 3),
       (steady, hurried, 20),
     ] {
-      far_tries = Tries { choice: :far, minutes: age }
+      far_tries = Tries { lane: :far, minutes: age }
       runs.push(Run { ..apart(:first_picture, tried, yardstick), tries: far_tries })
-      near_tries = Tries { choice: :near, minutes: age }
+      near_tries = Tries { lane: :near, minutes: age }
       runs.push(Run { ..apart(:new_road, yardstick, tried), tries: near_tries })
     }
   }
@@ -178,7 +179,7 @@ fn Run.begin(self) -> World {
 // How many minutes ago a lane was new, at the end of this minute.
 fn Run.age_of(self, lane: Lane, minute: Int) -> Int {
   tries = @tries else return minute
-  if tries.choice.has(lane) { (minute - 1) % tries.minutes + 1 } else { minute }
+  if tries.lane == lane { (minute - 1) % tries.minutes + 1 } else { minute }
 }
 
 // The time-lapse shows twelve seconds of the road in each of the viewer's.
@@ -214,12 +215,12 @@ fn creep(before: Gravel, after: Gravel, row: Int) -> Int {
 fn Run.check(self) -> Bool {
   var world = @begin(), faults = Set<Text>(), most_bare = 0, highest: F32 = 0
   busy = Lane.all.filter(lane => {
-    world.speeds.of(lane) >= 22 and world.road.traffic.drivers_in(lane).size >= 4
+    world.speeds.of(lane) >= 22 and world.road.traffic.drivers_in(:only(lane)).size >= 4
   })
 
   for minute in 1..=minutes {
     if @tries is some(tries) and minute > 1 and (minute - 1) % tries.minutes == 0 {
-      world.obey(:choose(tries.choice))
+      world.obey(:choose(:only(tries.lane)))
       world.obey(:resurface)
     }
 
@@ -256,13 +257,13 @@ fn Run.check(self) -> Bool {
 }
 
 fn Run.title(self) -> Text {
-  tries = @tries.map(tries => "; new {tries.choice.name} lane every {tries.minutes} min") else ""
+  tries = @tries.map(tries => "; new {tries.lane.name} lane every {tries.minutes} min") else ""
   "{@settings.map(setting => setting.title()).join("; ")}; {@start.name}{tries}"
 }
 
 fn Setting.title(self) -> Text {
   counts = Kind.all.map(kind => "{@fleet.count(other => other == kind)} {kind.name}")
-  "{@choice.name} at {@speed} km/h, {counts.join(", ")}"
+  "{@choice.title()} at {@speed} km/h, {counts.join(", ")}"
 }
 
 fn figures_of(road: Gravel, lane: Lane) -> Text {

@@ -8,7 +8,7 @@ const dash_spacing: F32 = 1.25
 
 // How far across the road the two edges are, of a lane that's chosen alone.
 pub fn edges_of(choice: Choice) -> Vec2? {
-  [lane] = choice.lanes() else return none
+  :only(lane) = choice else return none
   vec2(F32(lane.first_row()), F32(lane.end_row())) * grid.cell_meters
 }
 

@@ -2,10 +2,16 @@
 import ./grid { Row }
 import ./tread { Heading }
 
-// Drivers keep to the right.
+// Drivers keep to the right, so a lane says which way its vehicles face. Only the vehicles and
+// their wheels go by that heading, since they know nothing of lanes.
 pub table Lane | title: Str  | short_title: Str | heading: Heading {
   far          | "Far lane"  | "Far"            | :left
   near         | "Near lane" | "Near"           | :right
+}
+
+pub table Lane.of(heading: Heading) -> Lane {
+  :left  => :far
+  :right => :near
 }
 
 // The lanes meet at the road's middle, and leave out the shoulders.
@@ -23,30 +29,27 @@ pub const fastest = 36
 pub type Speed = Int where slowest <= it <= fastest
 
 // The lanes that the controls for the traffic apply to.
-pub table Choice | title: Str {
-  both           | "Both lanes"
-  far            | "Far lane"
-  near           | "Near lane"
+pub type Choice = both | only(Lane)
+
+// In the order that the page offers them.
+pub const choices: List<Choice> = [:both, :only(:far), :only(:near)]
+
+pub table Choice.title(self) -> Str {
+  :both       => "Both lanes"
+  :only(lane) => lane.title
 }
 
 pub table Choice.has(self, lane: Lane) -> Bool {
-  :both | _     => true
-  :far  | :far  => true
-  :near | :near => true
-  _     | _     => false
+  :both         | _ => true
+  :only(chosen) | _ => chosen == lane
 }
 
 pub fn Choice.lanes(self) -> List<Lane> { Lane.all.filter(lane => @has(lane)) }
 
 pub table Choice.next(self) -> Choice {
-  :both => :far
-  :far  => :near
-  :near => :both
-}
-
-pub table Lane.of(heading: Heading) -> Lane {
-  :left  => :far
-  :right => :near
+  :both        => :only(:far)
+  :only(:far)  => :only(:near)
+  :only(:near) => :both
 }
 
 // Something that each lane has its own of.

@@ -112,10 +112,10 @@ view Tools(chosen: Tool) {
 
 view Choices(chosen: Choice) {
   <Group title="Traffic in">
-    for choice in Choice.all {
+    for k, choice in lanes.choices key k {
       <Button
         order={:choose(choice)}
-        label={choice.title}
+        label={choice.title()}
         class="lane"
         aria-pressed={choice == chosen}
       />

@@ -5,7 +5,6 @@ import ./gravel { Cell, Ledger }
 import ./hand { Tool }
 import ./helpers/gauges { cells_of, ripples_in }
 import ./helpers/viewer { first_picture, lapse, point_on, small_world }
-import ./lanes { Choice }
 import ./report { Report }
 import ./shovel
 import ./world { Order, Pace, World }
@@ -132,8 +131,8 @@ fn click(edit world: World, tool: Tool, meters: Int, row: Int) {
   for order in [Order.take_tool(tool), Order.press(point), Order.release] { world.obey(order) }
 }
 
-fn resurface(edit world: World, choice: Choice) {
-  world.obey(:choose(choice))
+fn press_new_lane(edit world: World, lane: Lane) {
+  world.obey(:choose(:only(lane)))
   world.obey(:resurface)
 }
 
@@ -164,11 +163,11 @@ test "on the dented road, a new far lane is as on a new road, and the near lane 
   expect ripples_in(world.road.gravel, :far).spacing.to_fixed(2) == "3.00"
 
   near = cells_of(world.road.gravel, :near)
-  resurface(edit world, :far)
+  press_new_lane(edit world, :far)
   expect is_new(world, :far) and Report.of(world).readings.far.ripples is none
   expect cells_of(world.road.gravel, :near) == near
     and world.road.gravel.height(grid.spot(200, 108)) > 0.25
-  expect world.pace == :paused and world.choice == :far
+  expect world.pace == :paused and world.choice == :only(:far)
 
   // All that the shoulders still lack is the near lane's bump.
   expect world.road.gravel.liters() == Ledger { road: 154_085, shoulders: 28_315, blade: 0 }
@@ -180,7 +179,7 @@ test "the clock, the record and the pick go on through a new lane, which the nex
   run_for(edit world, 12)
   world.obey(:pick(5))
   earlier = copy world.record.entries
-  resurface(edit world, :far)
+  press_new_lane(edit world, :far)
   expect world.record.second() == 12 and world.record.shown().second == 5
 
   run_for(edit world, 10)
@@ -197,7 +196,7 @@ test "the clock, the record and the pick go on through a new lane, which the nex
 test "a new lane that changes nothing leaves no mark, and leaves the shoulders alone" {
   set_time_limit(120s)
   var world = empty_road()
-  resurface(edit world, :near)
+  press_new_lane(edit world, :near)
   run_for(edit world, 7)
   expect marks(world, :far) == [false, false] and marks(world, :near) == [false, false]
   expect world.road.gravel == Gravel()
@@ -212,7 +211,7 @@ test "a new lane that changes only the packing leaves a mark" {
     and not is_new(world, :near)
 
   run_for(edit world, 7)
-  resurface(edit world, :near)
+  press_new_lane(edit world, :near)
   run_for(edit world, 5)
   expect is_new(world, :near) and marks(world, :near) == [false, true, true]
 }
@@ -222,15 +221,17 @@ test "a ride and each lane's traffic go on through a new lane, which ripples to 
   var world = first_picture([:resurface])
   click(edit world, :bump, 10, far_row)
   click(edit world, :pothole, 25, far_row)
-  for order in [Order.choose(:near), Order.set_speed(36), Order.choose(:far), Order.set_speed(14)] {
+  for order in [
+    Order.choose(:only(:near)), Order.set_speed(36), Order.choose(:only(:far)), Order.set_speed(14),
+  ] {
     world.obey(order)
   }
 
   world.obey(:toggle_ride)
   world.obey(:resurface)
   expect world.is_riding and (world.speeds.far, world.speeds.near) == (14, 36)
-  for choice in [Choice.far, Choice.near] {
-    expect world.road.traffic.fleet(choice) == [:car, :car, :car, :car]
+  for lane in Lane.all {
+    expect world.road.traffic.fleet(:only(lane)) == [:car, :car, :car, :car]
   }
 
   lapse(edit world, 180, each(30, 60, 144))
@@ -250,8 +251,7 @@ test "with both lanes chosen, the dented road is all new, and so are its clock a
 
 test "at any pace, a rippled lane is new at once, and a loaded blade that's held stays as it was" {
   set_time_limit(120s)
-  (choice, lane, other) =
-    each((Choice.far, Lane.far, Lane.near), (Choice.near, Lane.near, Lane.far))
+  (lane, other) = each((Lane.far, Lane.near), (Lane.near, Lane.far))
   var rippled = first_picture([:take_tool(:blade)])
   rippled.obey(:press(point_on(rippled, grid.spot(100, 76))))
   rippled.obey(:point(point_on(rippled, grid.spot(200, 76))))
@@ -259,7 +259,7 @@ test "at any pace, a rippled lane is new at once, and a loaded blade that's held
   for pace in Pace.all {
     var world = copy rippled
     world.obey(:set_pace(pace))
-    resurface(edit world, choice)
+    press_new_lane(edit world, lane)
     expect is_new(world, lane)
       and cells_of(world.road.gravel, other) == cells_of(rippled.road.gravel, other)
     expect world.road.traffic == rippled.road.traffic and world.pace == pace

@@ -75,7 +75,8 @@ test "the far map's stripes slant down to the left, and the near map's down to t
 
 test "the faster lane's map has the wider stripes" {
   set_time_limit(120s)
-  var world = first_picture([:choose(:far), :set_speed(14), :choose(:near), :set_speed(36)])
+  var world =
+    first_picture([:choose(:only(:far)), :set_speed(14), :choose(:only(:near)), :set_speed(36)])
   lay_new_road(edit world)
   lapse(edit world, 180)
   stripes = lanes.per_lane(lane => {

@@ -112,7 +112,7 @@ fn LaneEntry.of(lane: Lane, road: Road, speed: Speed, is_marked: Bool) -> LaneEn
   row = (lane.first_row() + lane.end_row()) / 2
   LaneEntry {
     speed,
-    fleet: road.traffic.drivers_in(lane).map(driver => driver.vehicle.kind),
+    fleet: road.traffic.fleet(:only(lane)),
     readings: road.readings(lane),
     heights: List.filled_by(grid.columns, column => road.gravel.height(grid.spot(column, row))),
     is_marked,

@@ -44,7 +44,7 @@ test "each entry is the road as it was at its time, at any pace and frame rate" 
   set_time_limit(8m)
   (pace, frames_a_second) =
     each((Pace.slow, 144), (Pace.normal, 61), (Pace.fast, 23), (Pace.fast, 144))
-  var world = first_picture([:choose(:far), :add(:truck), :set_speed(30), :set_pace(pace)])
+  var world = first_picture([:choose(:only(:far)), :add(:truck), :set_speed(30), :set_pace(pace)])
 
   // The twin is run to the entry's time from the start of the frame that it falls in. This keeps
   // its own time, and finds the lanes' middles for itself.
@@ -82,7 +82,8 @@ test "each entry is the road as it was at its time, at any pace and frame rate" 
 
 test "a new road restarts the clock and the record, and keeps the traffic" {
   set_time_limit(120s)
-  world = first_picture([:choose(:near), :set_speed(9), :add(:square), :choose(:both), :resurface])
+  world =
+    first_picture([:choose(:only(:near)), :set_speed(9), :add(:square), :choose(:both), :resurface])
   expect world.record.second() == 0 and times(world) == [0]
 
   near = world.record.entries[0].lanes.near
@@ -93,7 +94,7 @@ test "a new road restarts the clock and the record, and keeps the traffic" {
 test "a bump shows in the next entry, which is marked in the bump's lane alone" {
   set_time_limit(120s)
   var world =
-    first_picture(List.filled(8, Order.remove(:car)) + [Order.resurface, Order.choose(:far)])
+    first_picture(List.filled(8, Order.remove(:car)) + [Order.resurface, Order.choose(:only(:far))])
   level = LaneEntry {
     speed: 22,
     fleet: [],

@@ -92,16 +92,23 @@ test "the page never says that it's riding along on an empty road" {
 test "a ride follows the newest vehicle in the chosen lanes, and ends if they have none" {
   var world = small_world()
   for order in [Order.add(:truck), Order.set_pace(:paused), Order.toggle_ride] { world.obey(order) }
-  for (choice, is_in_far_lane) in [(Choice.both, true), (Choice.near, false), (Choice.far, true)] {
+  for (choice, is_in_far_lane) in [
+    (Choice.both, true),
+    (Choice.only(:near), false),
+    (Choice.only(:far), true),
+  ] {
     world.obey(:choose(choice))
     world.advance(0.05)
     expect (world.ride.trail[0].place.y < 7.6) == is_in_far_lane
   }
 
-  for order in [Order.remove(:truck), Order.choose(:near), Order.toggle_ride] { world.obey(order) }
+  for order in [Order.remove(:truck), Order.choose(:only(:near)), Order.toggle_ride] {
+    world.obey(order)
+  }
+
   expect world.is_riding
 
-  world.obey(:choose(:far))
+  world.obey(:choose(:only(:far)))
   expect not world.is_riding
 }
 
@@ -145,7 +152,7 @@ test "however a ride ends, the picture glides back in three seconds, and drags n
   world.obey(match ending {
     :button => :toggle_ride
     :last_vehicle_removed => :remove(:car)
-    :empty_lane_chosen => :choose(:far)
+    :empty_lane_chosen => :choose(:only(:far))
   })
 
   expect not world.is_riding and not world.hand.is_pressed

@@ -216,7 +216,8 @@ test "the first picture's ripples grow taller and longer, and longer still at sp
 
 test "on a new road, a lane at 36 km/h gets far longer ripples than its neighbor at 14" {
   set_time_limit(120s)
-  var world = first_picture([:choose(:far), :set_speed(14), :choose(:near), :set_speed(36)])
+  var world =
+    first_picture([:choose(:only(:far)), :set_speed(14), :choose(:only(:near)), :set_speed(36)])
   lay_new_road(edit world)
   lapse(edit world, 180, each(30, 60, 144))
   expect 0.8 <= ripples_in(world.road.gravel, :far).spacing <= 1.2
@@ -225,8 +226,11 @@ test "on a new road, a lane at 36 km/h gets far longer ripples than its neighbor
 
 test "an empty lane stays smooth beside five trucks at 36 km/h" {
   set_time_limit(120s)
-  var world = first_picture([Order.choose(:far)] + List.filled(4, Order.remove(:car)))
-  for order in [Order.choose(:near)] + List.filled(5, Order.add(:truck)) { world.obey(order) }
+  var world = first_picture([Order.choose(:only(:far))] + List.filled(4, Order.remove(:car)))
+  for order in [Order.choose(:only(:near))] + List.filled(5, Order.add(:truck)) {
+    world.obey(order)
+  }
+
   world.obey(:set_speed(36))
   lay_new_road(edit world)
   lapse(edit world, 600, each(30, 60, 144))

@@ -1,11 +1,10 @@
-// Two files of vehicles that go round the loop in opposite directions. Drivers keep their distance,
+// Two lanes of vehicles that go round the loop in opposite directions. Drivers keep their distance,
 // and each wanders from side to side of their own half, so that no row is spared for long.
 import math { tau }
 import shading { mix, modulo, random, sin }
 import ./gravel { Gravel }
 import ./grid
 import ./lanes { Choice, Lane, PerLane }
-import ./tread { Heading }
 import ./vehicle { Kind, Vehicle }
 
 // Four trucks in a lane always leave a gap that a fifth can land in.
@@ -41,9 +40,18 @@ pub fn capacity(choice: Choice) -> Int {
   if choice == :both { 2 * most_in_lane } else { most_in_lane }
 }
 
-// The kind of each vehicle in the chosen lanes, from the oldest to the newest.
+// Those in one lane or in both, from the oldest to the newest.
+pub fn Traffic.drivers_in(self, choice: Choice) -> List<Driver> {
+  claim result.size == Lane.all.sum(lane => {
+    if choice.has(lane) { @drivers.count(driver => driver.lane() == lane) } else { 0 }
+  })
+
+  @drivers.filter(driver => choice.has(driver.lane()))
+}
+
+// The kinds of their vehicles.
 pub fn Traffic.fleet(self, choice: Choice) -> List<Kind> {
-  @drivers.filter(driver => choice.has(driver.lane())).map(driver => driver.vehicle.kind)
+  @drivers_in(choice).map(driver => driver.vehicle.kind)
 }
 
 pub fn Traffic.count(self, kind: Kind, choice: Choice = :both) -> Int {
@@ -58,35 +66,33 @@ pub fn Traffic.newest(self, choice: Choice) -> Vehicle? {
 // the place of one of their commonest other kind.
 pub fn Traffic.add(edit self, kind: Kind, choice: Choice = :both, drop: F32 = 0) {
   claim every lane: Lane {
-    choice.has(lane) or identical(@drivers_in(lane), old @drivers_in(lane))
+    choice.has(lane) or identical(@drivers_in(:only(lane)), old @drivers_in(:only(lane)))
   }
 
-  if @size(@quieter(choice)) == most_in_lane {
+  if @drivers_in(choice).size == capacity(choice) {
     others = Kind.all.filter(other => other != kind)
     commonest = others.max_by(other => @count(other, choice)) else return
     if @count(commonest, choice) == 0 { return }
     @remove(commonest, choice)
   }
 
-  heading = @quieter(choice).heading
+  lane = @quieter(choice)
   weave = F32(@next_id) * 1.9
-  vehicle = Vehicle(@next_id, kind, heading, @free_place(heading), across_for(heading, weave), drop)
+  vehicle = Vehicle(@next_id, kind, lane.heading, @free_place(lane), across_for(lane, weave), drop)
   @drivers.push(Driver { vehicle, weave })
   @next_id += 1
 }
 
+// Of the chosen lanes, the one with fewer vehicles. A tie goes to the near lane.
 fn Traffic.quieter(self, choice: Choice) -> Lane {
-  match choice {
-    :both => if @size(:far) < @size(:near) { :far } else { :near }
-    :far => :far
-    :near => :near
-  }
+  if choice is :only(lane) { return lane }
+  if @drivers_in(:only(:far)).size < @drivers_in(:only(:near)).size { :far } else { :near }
 }
 
 // Takes away the newest vehicle of a kind in the chosen lanes, if there is one.
 pub fn Traffic.remove(edit self, kind: Kind, choice: Choice = :both) {
   claim every lane: Lane {
-    choice.has(lane) or identical(@drivers_in(lane), old @drivers_in(lane))
+    choice.has(lane) or identical(@drivers_in(:only(lane)), old @drivers_in(:only(lane)))
   }
 
   newest = @drivers.find_last_where(driver => {
@@ -94,31 +100,25 @@ pub fn Traffic.remove(edit self, kind: Kind, choice: Choice = :both) {
   }) else return
 
   lane = @drivers.remove(newest).lane()
-  if @drivers_in(lane).is_empty() { @airborne.of(lane) = 0 }
+  if @drivers_in(:only(lane)).is_empty() { @airborne.of(lane) = 0 }
 }
 
-fn Traffic.size(self, lane: Lane) -> Int { @drivers.count(driver => driver.lane() == lane) }
-
-pub fn Traffic.drivers_in(self, lane: Lane) -> List<Driver> {
-  @drivers.filter(driver => driver.lane() == lane)
+// How far along the road the middle of a lane's widest gap is.
+fn Traffic.free_place(self, lane: Lane) -> F32 {
+  forward = F32(lane.heading.sign)
+  last = @drivers_in(:only(lane)).max_by(driver => @gap(driver, forward)) else return 5
+  room = @gap(last, forward)
+  modulo(last.vehicle.along + forward * (last.vehicle.kind.length + room) / 2, grid.length)
 }
 
-fn Traffic.file(self, heading: Heading) -> List<Vehicle> {
-  @drivers.map(driver => driver.vehicle).filter(vehicle => vehicle.heading == heading)
-}
-
-fn Traffic.free_place(self, heading: Heading) -> F32 {
-  last = @file(heading).max_by(vehicle => @gap(vehicle, vehicle.forward())) else return 5
-  room = @gap(last, last.forward())
-  modulo(last.along + last.forward() * (last.kind.length + room) / 2, grid.length)
-}
-
-// The clear road between a vehicle and the next in its file, looking right for 1 or left for -1.
-fn Traffic.gap(self, vehicle: Vehicle, direction: F32) -> F32 {
+// The clear road between a driver and the next in their lane, looking right for 1 or left for -1.
+fn Traffic.gap(self, driver: Driver, direction: F32) -> F32 {
+  vehicle = driver.vehicle
+  lane = driver.lane()
   var nearest = grid.length - vehicle.kind.length
-  for driver in @drivers {
-    other = driver.vehicle
-    if other.id == vehicle.id or other.heading != vehicle.heading { continue }
+  for neighbor in @drivers {
+    other = neighbor.vehicle
+    if other.id == vehicle.id or neighbor.lane() != lane { continue }
     apart = modulo((other.along - vehicle.along) * direction, grid.length)
     nearest = min(nearest, apart - (vehicle.kind.length + other.kind.length) / 2)
   }
@@ -136,11 +136,11 @@ pub fn Traffic.step(edit self, edit gravel: Gravel, speeds: PerLane<F32>, second
   }
 
   for index in 0..@drivers.size {
-    distance = speeds.of(@drivers[index].lane()) * @haste(@drivers[index].vehicle) * seconds
+    distance = speeds.of(@drivers[index].lane()) * @haste(@drivers[index]) * seconds
     edit driver = @drivers[index]
     restlessness = 0.75 + random(driver.vehicle.id) * 0.5
     driver.weave = modulo(driver.weave + distance * restlessness * tau / weave_length, tau)
-    driver.vehicle.across = across_for(driver.vehicle.heading, driver.weave)
+    driver.vehicle.across = across_for(driver.lane(), driver.weave)
     driver.vehicle.drive(edit gravel, distance, seconds)
   }
 
@@ -159,16 +159,17 @@ fn Traffic.share_flying(self, lane: Lane) -> F32 {
 }
 
 // Some drivers like to follow more closely than others, so the traffic isn't evenly spaced.
-fn Traffic.haste(self, vehicle: Vehicle) -> F32 {
-  eagerness = (random(vehicle.id + 500) - 0.5) * 3
-  spare_room = @gap(vehicle, vehicle.forward()) - @gap(vehicle, -vehicle.forward())
+fn Traffic.haste(self, driver: Driver) -> F32 {
+  eagerness = (random(driver.vehicle.id + 500) - 0.5) * 3
+  forward = driver.vehicle.forward()
+  spare_room = @gap(driver, forward) - @gap(driver, -forward)
   1 + ((spare_room + eagerness) * urgency).clamp(-0.2, 0.2)
 }
 
 // Drivers keep to the right. The weave is a zigzag with rounded corners, which spends about as long
 // on each row, where a sine would linger at the edges.
-fn across_for(heading: Heading, weave: F32) -> F32 {
+fn across_for(lane: Lane, weave: F32) -> F32 {
   half_road = grid.width / 2 - F32(grid.shoulder_rows) * grid.cell_meters
   zigzag = (sin(weave) - sin(3 * weave) / 9) * 0.9
-  grid.width / 2 + F32(heading.sign) * half_road / 2 + zigzag * wander
+  grid.width / 2 + F32(lane.heading.sign) * half_road / 2 + zigzag * wander
 }

@@ -1,13 +1,18 @@
 import ./helpers/tracks { trenched_road }
-import ./helpers/viewer { Act, choice_of, orders_for, small_world }
+import ./helpers/viewer { Act, orders_for, small_world }
 import ./lanes { in_both }
 import ./report { Report }
+import ./tread { Heading }
 import ./world { Order }
 
 fn traffic_of(kinds: [Kind]) -> Traffic {
   var traffic = Traffic()
   for kind in kinds { traffic.add(kind) }
   traffic
+}
+
+fn facing(traffic: Traffic, heading: Heading) -> List<Vehicle> {
+  traffic.drivers.map(driver => driver.vehicle).filter(vehicle => vehicle.heading == heading)
 }
 
 // This doesn't use `gap`, so that a mistake there can't hide a crash.
@@ -21,9 +26,9 @@ fn has_crash(traffic: Traffic) -> Bool {
 
 test "vehicles are shared between the two directions, and keep to the right" {
   traffic = traffic_of([:car, :car, :truck, :square])
-  expect traffic.file(:left).size == 2 and traffic.file(:right).size == 2
-  expect traffic.file(:left).all(vehicle => vehicle.across < grid.width / 2)
-  expect traffic.file(:right).all(vehicle => vehicle.across > grid.width / 2)
+  expect facing(traffic, :left).size == 2 and facing(traffic, :right).size == 2
+  expect facing(traffic, :left).all(vehicle => vehicle.across < grid.width / 2)
+  expect facing(traffic, :right).all(vehicle => vehicle.across > grid.width / 2)
 }
 
 test "on a full road, a new vehicle replaces one of the commonest other kind" {
@@ -38,18 +43,18 @@ test "on a full road, a new vehicle replaces one of the commonest other kind" {
 test "in a full lane, a new vehicle replaces one of that lane's commonest other kind, or none" {
   var traffic = Traffic()
   for kind in [Kind.car, Kind.square, Kind.square, Kind.square, Kind.car] {
-    traffic.add(kind, :far)
+    traffic.add(kind, :only(:far))
   }
 
-  for _ in 0..4 { traffic.add(:car, :near) }
-  traffic.add(:truck, :far)
-  expect traffic.fleet(:far) == [:car, :square, :square, :car, :truck]
+  for _ in 0..4 { traffic.add(:car, :only(:near)) }
+  traffic.add(:truck, :only(:far))
+  expect traffic.fleet(:only(:far)) == [:car, :square, :square, :car, :truck]
 
-  for _ in 0..4 { traffic.add(:truck, :far) }
+  for _ in 0..4 { traffic.add(:truck, :only(:far)) }
   all_trucks = copy traffic
-  traffic.add(:truck, :far)
-  expect traffic == all_trucks and traffic.fleet(:far) == List.filled(5, Kind.truck)
-  expect traffic.fleet(:near) == List.filled(4, Kind.car)
+  traffic.add(:truck, :only(:far))
+  expect traffic == all_trucks and traffic.fleet(:only(:far)) == List.filled(5, Kind.truck)
+  expect traffic.fleet(:only(:near)) == List.filled(4, Kind.car)
 }
 
 test "removing a kind that isn't there changes nothing" {
@@ -68,8 +73,8 @@ test "however quickly vehicles come and go, none lands on another" (changes: Lis
       :remove(kind, choice) => traffic.remove(kind, choice)
     }
 
-    expect traffic.file(:left).size <= 5
-      and traffic.file(:right).size <= 5
+    expect facing(traffic, :left).size <= 5
+      and facing(traffic, :right).size <= 5
       and not has_crash(traffic)
   }
 }
@@ -88,11 +93,11 @@ test "a lane's share of wheels in the air counts each of its vehicles, and follo
   expect traffic.airborne.far < 0.001 and traffic.airborne.near < 0.001
 
   // One vehicle in three falls for two seconds, which takes the share 63% of the way to a third.
-  traffic.add(:square, :far, drop: 50)
+  traffic.add(:square, :only(:far), drop: 50)
   for _ in 0..240 { traffic.step(edit road, in_both(0), 1.0 / 120.0) }
   expect (traffic.airborne.far - 0.211).abs() < 0.002 and traffic.airborne.near < 0.001
 
-  for kind in Kind.all { traffic.remove(kind, :far) }
+  for kind in Kind.all { traffic.remove(kind, :only(:far)) }
   expect traffic.airborne.far == 0
 }
 
@@ -141,14 +146,17 @@ test "a road full of trucks has no crash, whichever drivers it gets" {
 test "however a driver weaves, their tires keep to their own half of the road" {
   for k in 0..360 {
     weave = F32(k) * tau / 360
-    expect 1.2 + 1 < across_for(:left, weave) < 7.6 - 1
-    expect 7.6 + 1 < across_for(:right, weave) < 14 - 1
+    expect 1.2 + 1 < across_for(:far, weave) < 7.6 - 1
+    expect 7.6 + 1 < across_for(:near, weave) < 14 - 1
   }
 }
 
 test "each lane's vehicles drive at that lane's speed" {
   var world = small_world()
-  for order in [Order.choose(:far), Order.add(:car), Order.set_speed(9)] { world.obey(order) }
+  for order in [Order.choose(:only(:far)), Order.add(:car), Order.set_speed(9)] {
+    world.obey(order)
+  }
+
   world.advance(1)
 
   // Both started at 5 meters.
@@ -160,7 +168,7 @@ test "each lane's vehicles drive at that lane's speed" {
 // The traffic as README.md describes it, with the vehicles from the oldest to the newest.
 data Model { choice: Choice, speeds: PerLane<Int>, vehicles: List<(Lane, Kind)> }
 
-fn Model.is_chosen(self, lane: Lane) -> Bool { @choice == :both or @choice.name == lane.name }
+fn Model.is_chosen(self, lane: Lane) -> Bool { @choice == :both or @choice == :only(lane) }
 
 fn Model.chosen(self) -> List<Kind> { @vehicles.filter(v => @is_chosen(v.0)).map(v => v.1) }
 
@@ -176,7 +184,7 @@ fn Model.add(edit self, kind: Kind) {
   }
 
   is_far_quieter = @vehicles.count(v => v.0 == :far) * 2 < @vehicles.size
-  is_far = @choice == :far or (@choice == :both and is_far_quieter)
+  is_far = @choice == :only(:far) or (@choice == :both and is_far_quieter)
   @vehicles.push((if is_far { :far } else { :near }, kind))
 }
 
@@ -189,7 +197,7 @@ test "the lanes' speeds and vehicles follow a plain model" (acts: List<Act>, is_
     world.advance(0.02)
     match act {
       :choose(choice) => model.choice = choice
-      :new_lane(lane) => model.choice = choice_of(lane)
+      :new_lane(lane) => model.choice = :only(lane)
       :more(kind) => model.add(kind)
       :fewer(kind) => model.remove(kind)
       :speed(speed) => {

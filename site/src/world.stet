@@ -115,8 +115,8 @@ pub fn World.reframe(edit self, framing: Framing) {
 
 pub fn World.obey(edit self, order: Order) {
   // What's set for one lane never changes the other's speed or vehicles.
-  claim if old @choice == :far { @has_traffic_of(old self, :near) }
-  claim if old @choice == :near { @has_traffic_of(old self, :far) }
+  claim if old @choice == :only(:far) { @has_traffic_of(old self, :near) }
+  claim if old @choice == :only(:near) { @has_traffic_of(old self, :far) }
 
   // No other order changes any traffic, so choosing a lane doesn't, and nor does a new road.
   claim if order is not (:add(_) | :remove(_) | :set_speed(_)) {
@@ -138,8 +138,8 @@ pub fn World.obey(edit self, order: Order) {
   }
 
   // With one lane chosen, just that one is laid afresh, and the viewer carries on as before.
-  claim if order is :resurface and old @choice != :both {
-    paving.is_laid(old @road.gravel, @road.gravel, if old @choice == :far { :far } else { :near })
+  claim if order is :resurface and old @choice is :only(lane) {
+    paving.is_laid(old @road.gravel, @road.gravel, lane)
       and identical(self, World { ..old self, road: @road, record: @record })
       and @record.picked == old @record.picked
   }
@@ -179,8 +179,7 @@ pub fn World.obey(edit self, order: Order) {
         @road.gravel = Gravel()
         @record = Record(@road, @speeds)
       }
-      :far => @lay_lane(:far)
-      :near => @lay_lane(:near)
+      :only(lane) => @lay_lane(lane)
     }
   }
 
@@ -199,12 +198,12 @@ fn World.lay_lane(edit self, lane: Lane) {
 
 // A lane's speed, and the ids of its vehicles.
 fn World.traffic_in(self, lane: Lane) -> (Speed, List<Int>) {
-  (@speeds.of(lane), @road.traffic.drivers_in(lane).map(driver => driver.vehicle.id))
+  (@speeds.of(lane), @road.traffic.drivers_in(:only(lane)).map(driver => driver.vehicle.id))
 }
 
 spec fn World.has_traffic_of(self, other: World, lane: Lane) -> Bool {
   @speeds.of(lane) == other.speeds.of(lane)
-    and identical(@road.traffic.drivers_in(lane), other.road.traffic.drivers_in(lane))
+    and identical(@road.traffic.drivers_in(:only(lane)), other.road.traffic.drivers_in(:only(lane)))
 }
 
 fn World.nudged(self, direction: Vec2) -> Vec2 {

@@ -117,10 +117,6 @@ pub fn orders_for(act: Act) -> List<Order> {
     :fewer(kind) => [:remove(kind)]
     :speed(speed) => [:set_speed(speed)]
     :ride => [:toggle_ride]
-    :new_lane(lane) => [:choose(choice_of(lane)), :resurface]
+    :new_lane(lane) => [:choose(:only(lane)), :resurface]
   }
-}
-
-pub fn choice_of(lane: Lane) -> Choice {
-  if lane == :far { :far } else { :near }
 }
