@@ -229,13 +229,13 @@ test "a ride and each lane's traffic go on through a new lane, which ripples to 
 
   world.obey(:toggle_ride)
   world.obey(:resurface)
-  expect world.is_riding and (world.speeds.far, world.speeds.near) == (14, 36)
+  expect world.ride.is_on and (world.speeds.far, world.speeds.near) == (14, 36)
   for lane in Lane.all {
     expect world.road.traffic.fleet(:only(lane)) == [:car, :car, :car, :car]
   }
 
   lapse(edit world, 180, each(30, 60, 144))
-  expect world.is_riding
+  expect world.ride.is_on
   expect 0.8 <= ripples_in(world.road.gravel, :far).spacing <= 1.2
   expect 1.9 <= ripples_in(world.road.gravel, :near).spacing <= 2.7
 }

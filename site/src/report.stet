@@ -28,7 +28,7 @@ pub fn Report.of(world: World) -> Report {
     pace: world.pace,
     choice: world.choice,
     speeds: world.choice.lanes().map(lane => world.speeds.of(lane)),
-    is_riding: world.is_riding,
+    is_riding: world.ride.is_on,
     fleet: world.road.traffic.fleet(world.choice),
     readings: lanes.per_lane(lane => world.road.readings(lane)),
     open_record: if world.is_record_open { world.record } else { none },

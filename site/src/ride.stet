@@ -2,6 +2,8 @@
 import shading { Quad, Rgba, Vec2, Vec3, exp, mix, modulo, rgb, smoothstep, vec2, vec3 }
 import ./camera { Camera, Framing }
 import ./grid
+import ./lanes { Choice }
+import ./traffic { Traffic }
 import ./vehicle { Vehicle }
 
 // The trail has a dot each time that the wheel has gone this far, up to a limit.
@@ -14,6 +16,7 @@ pub data Dot { place: Vec3, is_airborne: Bool }
 // `focus` is the point of the picture that a close view is centered on, and `lag` is how far it
 // still is from the vehicle. `closeness` goes from 0 for the whole road to 1 for the close view.
 pub type Ride {
+  pub readonly is_on: Bool = false,
   pub readonly closeness: F32 = 0,
   pub readonly trail: List<Dot> = [],
   followed: Int? = none,
@@ -23,29 +26,49 @@ pub type Ride {
 
 pub fn Ride.new() -> Ride { Ride {} }
 
-// With no vehicle to follow, the camera glides back to where it was before any ride.
-pub fn Ride.follow(edit self, chosen: Vehicle?, seconds: F32) {
-  easing = 1 - exp(seconds * -4)
-  @closeness = mix(@closeness, if chosen is none { 0 } else { 1 }, easing)
-  if chosen?.id != @followed { @trail.clear() }
-  if chosen is some(vehicle) {
-    target = camera.project(vec3(vehicle.along - vehicle.forward() * 0.6, vehicle.across, 0.2))
-    if vehicle.id != @followed {
-      @lag = vec2(grid.shortest_way(target.x, @focus.x), @focus.y - target.y)
-    }
+pub fn Ride.start(edit self) { @is_on = true }
 
-    @lag *= 1 - easing
-    @focus = vec2(modulo(target.x + @lag.x, grid.length), target.y + @lag.y)
-    @extend_trail(vehicle)
+pub fn Ride.end(edit self) { @is_on = false }
+
+// Moves the camera on by some of the viewer's seconds.
+pub fn Ride.advance(edit self, traffic: Traffic, choice: Choice, seconds: F32) {
+  if @is_on and traffic.newest(choice) is some(vehicle) {
+    @follow(vehicle, seconds)
   } else {
-    @focus.x = mix(@focus.x, grid.length / 2, easing)
+    @glide_back(seconds)
+  }
+}
 
-    // Easing alone never gets there, so it skips the last few millimeters.
-    if @closeness < 0.0002 and (@focus.x - grid.length / 2).abs() < 0.004 { self = Ride() }
+pub fn Ride.follow(edit self, vehicle: Vehicle, seconds: F32) {
+  target = camera.project(vec3(vehicle.along - vehicle.forward() * 0.6, vehicle.across, 0.2))
+  if vehicle.id != @followed {
+    @followed = vehicle.id
+    @lag = vec2(grid.shortest_way(target.x, @focus.x), @focus.y - target.y)
+    @trail.clear()
   }
 
-  @followed = chosen?.id
+  share = easing(seconds)
+  @closeness = mix(@closeness, 1, share)
+  @lag *= 1 - share
+  @focus = vec2(modulo(target.x + @lag.x, grid.length), target.y + @lag.y)
+  @extend_trail(vehicle)
 }
+
+// Takes the camera toward where it was before any ride, and then leaves it there.
+fn Ride.glide_back(edit self, seconds: F32) {
+  @followed = none
+  @trail.clear()
+
+  share = easing(seconds)
+  @closeness = mix(@closeness, 0, share)
+  @focus.x = mix(@focus.x, grid.length / 2, share)
+
+  // Easing alone never gets there, so it skips the last few millimeters.
+  if @closeness < 0.0002 and (@focus.x - grid.length / 2).abs() < 0.004 { self = Ride() }
+}
+
+// The share of its remaining way that the camera covers in this time.
+fn easing(seconds: F32) -> F32 { 1 - exp(seconds * -4) }
 
 // The trail is the near front wheel's, since the body hides the far one.
 fn Ride.extend_trail(edit self, vehicle: Vehicle) {

@@ -18,7 +18,7 @@ test "the camera closes in on a vehicle, and goes back when the ride ends" {
   ride.follow(car_at(30), 5)
   expect (ride.camera(framing).center.x - 29.4).abs() < 0.01 and ride.camera(framing).height < 8.01
 
-  ride.follow(none, 5)
+  ride.glide_back(5)
   expect ride.camera(framing) == Camera.overview(framing)
   expect ride.trail.is_empty()
 }
@@ -72,11 +72,11 @@ test "a ride ends when the last vehicle is taken away" {
   var world = small_world()
   world.obey(:toggle_ride)
   world.advance(0.05)
-  expect world.is_riding
+  expect world.ride.is_on
 
   world.obey(:remove(:car))
   world.advance(0.05)
-  expect not world.is_riding
+  expect not world.ride.is_on
 }
 
 test "the page never says that it's riding along on an empty road" {
@@ -106,10 +106,10 @@ test "a ride follows the newest vehicle in the chosen lanes, and ends if they ha
     world.obey(order)
   }
 
-  expect world.is_riding
+  expect world.ride.is_on
 
   world.obey(:choose(:only(:far)))
-  expect not world.is_riding
+  expect not world.ride.is_on
 }
 
 test "a blade that's held during a ride is carried over the loop's seam, and no farther" {
@@ -155,7 +155,7 @@ test "however a ride ends, the picture glides back in three seconds, and drags n
     :empty_lane_chosen => :choose(:only(:far))
   })
 
-  expect not world.is_riding and not world.hand.is_pressed
+  expect not world.ride.is_on and not world.hand.is_pressed
   if is_pressed_again { world.obey(:press(vec2(0.7, 0.5))) }
 
   // The twin's hand is taken away where this one is held still.

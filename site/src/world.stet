@@ -58,7 +58,6 @@ pub type World {
   pub readonly hand: Hand = Hand(),
   pub readonly dust: Dust = Dust(),
   pub readonly ride: Ride = Ride(),
-  pub readonly is_riding: Bool = false,
   pub readonly is_record_open: Bool = false,
   pub readonly choice: Choice = :both,
   pub readonly speeds: PerLane<Speed> = starting_speeds,
@@ -69,7 +68,7 @@ pub type World {
   pub readonly pointer: Vec2 = vec2(0.5, 0.5),
 }
   // There's always a vehicle in the chosen lanes to ride along with.
-  claim if @is_riding {
+  claim if @ride.is_on {
     @road.traffic.drivers.any(driver => @choice.has(driver.lane()))
   }
   // While the pointer is off the picture, the hand is nowhere on the road.
@@ -145,7 +144,7 @@ pub fn World.obey(edit self, order: Order) {
   }
 
   // However a ride ends, it lifts the tool.
-  claim if old @is_riding and not @is_riding { not @hand.is_pressed }
+  claim if old @ride.is_on and not @ride.is_on { not @hand.is_pressed }
 
   // No tool works off the picture. Only the blade works on the pointer's way to it or from it.
   claim if order is :press(point) | :point(point) {
@@ -153,7 +152,6 @@ pub fn World.obey(edit self, order: Order) {
     if is_beyond_an_edge(start, point) { identical(@road, old @road) }
   }
 
-  was_riding = @is_riding
   traffic_before = lanes.per_lane(lane => @traffic_in(lane))
   match order {
     :take_tool(tool) => @hand.tool = tool
@@ -163,15 +161,15 @@ pub fn World.obey(edit self, order: Order) {
     :nudge(direction) => @use_hand(:move, @nudged(direction))
     :release => @hand.release()
     :leave => @hand.leave()
-    :choose(choice) => @choice = choice
-    :choose_next => @choice = @choice.next()
+    :choose(choice) => @choose(choice)
+    :choose_next => @choose(@choice.next())
     :add(kind) => @road.traffic.add(kind, @choice, drop: drop_height)
-    :remove(kind) => @road.traffic.remove(kind, @choice)
+    :remove(kind) => @remove_vehicle(kind)
     :set_speed(speed) => {
       @speeds = lanes.per_lane(lane => if @choice.has(lane) { speed } else { @speeds.of(lane) })
     }
     :set_pace(pace) => @pace = pace
-    :toggle_ride => @is_riding = not @is_riding
+    :toggle_ride => if @ride.is_on { @end_ride() } else { @start_ride() }
     :toggle_record => @is_record_open = not @is_record_open
     :pick(second) => @record.pick(second)
     :resurface => match @choice {
@@ -183,11 +181,30 @@ pub fn World.obey(edit self, order: Order) {
     }
   }
 
-  if @road.traffic.newest(@choice) is none { @is_riding = false }
-  if was_riding and not @is_riding { @hand.release() }
   for lane in Lane.all {
     if @traffic_in(lane) != traffic_before.of(lane) { @record.mark(lane) }
   }
+}
+
+fn World.choose(edit self, choice: Choice) {
+  if @road.traffic.newest(choice) is none { @end_ride() }
+  @choice = choice
+}
+
+fn World.remove_vehicle(edit self, kind: Kind) {
+  is_last = @road.traffic.fleet(@choice) == [kind]
+  if is_last { @end_ride() }
+  @road.traffic.remove(kind, @choice)
+}
+
+fn World.start_ride(edit self) {
+  if @road.traffic.newest(@choice) is not none { @ride.start() }
+}
+
+// A tool that the ride was dragging along is lifted.
+fn World.end_ride(edit self) {
+  if @ride.is_on { @hand.release() }
+  @ride.end()
 }
 
 fn World.lay_lane(edit self, lane: Lane) {
@@ -255,13 +272,12 @@ pub fn World.advance(edit self, seconds: F32, skipped: F32 = 0) {
   claim @speeds == old @speeds
 
   @pass_time(seconds * @pace.rate)
-
-  @ride.follow(if @is_riding { @road.traffic.newest(@choice) } else { none }, seconds + skipped)
+  @ride.advance(@road.traffic, @choice, seconds + skipped)
 
   // In a time-lapse, solid traffic would flicker and hide the ripples, so it fades to a ghost.
-  opacity: F32 = if @pace == :fast and not @is_riding { 0.12 } else { 1 }
+  opacity: F32 = if @pace == :fast and not @ride.is_on { 0.12 } else { 1 }
   @traffic_opacity = mix(@traffic_opacity, opacity, min(seconds * 6, 1))
-  if @is_riding { @use_hand(:drift, @pointer) } else { @hand.glide_to(@place_under(@pointer)) }
+  if @ride.is_on { @use_hand(:drift, @pointer) } else { @hand.glide_to(@place_under(@pointer)) }
 }
 
 fn World.pass_time(edit self, seconds: F32) {
