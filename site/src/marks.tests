@@ -1,10 +1,8 @@
-// Which lanes the record marks as changed by the viewer.
 import shading { vec2 }
-import ./gravel { Cell }
 import ./grid
+import ./hand { Tool }
 import ./helpers/gauges { cells_of }
 import ./helpers/viewer { Act, orders_for, point_on, small_world }
-import ./lanes { Lane, PerLane }
 import ./vehicle { Kind }
 import ./world { World, arrange_gravel }
 
@@ -44,6 +42,15 @@ test "an entry marks just the lanes that were changed since the one before" (
     marks = world.record.entries.map(entry => entry.lanes.of(lane).is_marked)
     expect marks == [false, is_changed.of(lane), false]
   }
+}
+
+test "a tool that the keys work marks its lane" {
+  var world = small_world()
+  world.obey(:take_tool(each(Tool.bump, Tool.blade)))
+  world.obey(:point(point_on(world, grid.spot(100, 108))))
+  world.obey(:press_here)
+  world.obey(:nudge(vec2(1, 0)))
+  expect world.record.marks == PerLane { far: false, near: true }
 }
 
 test "a blade that a ride carries along marks the lane that it grades" {

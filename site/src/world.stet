@@ -3,10 +3,11 @@
 import shading { Camera2d, Vec2, mix, vec2 }
 import ./camera { Framing }
 import ./dust { Dust }
-import ./gravel { Cell, Gravel }
+import ./gravel { Gravel }
 import ./grid
 import ./hand { Hand, Tool }
 import ./lanes { Choice, Lane, PerLane, Speed }
+import ./marks { Watch, Watched }
 import ./paving
 import ./record { Record, nanoseconds_per_second }
 import ./ride { Ride }
@@ -152,7 +153,7 @@ pub fn World.obey(edit self, order: Order) {
     if is_beyond_an_edge(start, point) { identical(@road, old @road) }
   }
 
-  traffic_before = lanes.per_lane(lane => @traffic_in(lane))
+  watch = Watch(@road, @speeds, @record, lane => @may_change(order, lane))
   match order {
     :take_tool(tool) => @hand.tool = tool
     :press(point) => @use_hand(:press, point)
@@ -177,12 +178,21 @@ pub fn World.obey(edit self, order: Order) {
         @road.gravel = Gravel()
         @record = Record(@road, @speeds)
       }
-      :only(lane) => @lay_lane(lane)
+      :only(lane) => paving.lay_lane(edit @road.gravel, lane)
     }
   }
 
-  for lane in Lane.all {
-    if @traffic_in(lane) != traffic_before.of(lane) { @record.mark(lane) }
+  watch.mark_changes(@road, @speeds, edit @record)
+}
+
+// What an order may change in a lane. A new road is left out, since its record starts unmarked.
+fn World.may_change(self, order: Order, lane: Lane) -> Watched {
+  match order {
+    :add(_) | :remove(_) | :set_speed(_) => :traffic
+    :press(_) | :press_here => :gravel
+    :point(_) | :nudge(_) if @hand.is_pressed => :gravel
+    :resurface if @choice == :only(lane) => :gravel
+    else => :nothing
   }
 }
 
@@ -207,17 +217,6 @@ fn World.end_ride(edit self) {
   @ride.end()
 }
 
-fn World.lay_lane(edit self, lane: Lane) {
-  before: List<Cell> = copy @road.cells_in(lane)
-  paving.lay_lane(edit @road.gravel, lane)
-  if @road.cells_in(lane) != before { @record.mark(lane) }
-}
-
-// A lane's speed, and the ids of its vehicles.
-fn World.traffic_in(self, lane: Lane) -> (Speed, List<Int>) {
-  (@speeds.of(lane), @road.traffic.drivers_in(:only(lane)).map(driver => driver.vehicle.id))
-}
-
 spec fn World.has_traffic_of(self, other: World, lane: Lane) -> Bool {
   @speeds.of(lane) == other.speeds.of(lane)
     and identical(@road.traffic.drivers_in(:only(lane)), other.road.traffic.drivers_in(:only(lane)))
@@ -230,15 +229,10 @@ fn World.nudged(self, direction: Vec2) -> Vec2 {
 
 type Gesture = press | move | drift
 
-// Takes the hand to a point, and marks each lane whose gravel its tool changes. That's found by
-// comparing, since a tool may reach into both lanes, or have no gravel to move.
+// Takes the hand to a point.
 fn World.use_hand(edit self, gesture: Gesture, point: Vec2) {
   // Neither a press, by the pointer or the keys, nor a ride works a tool that's off the picture.
   claim if gesture != :move and is_beyond_an_edge(point, point) { identical(@road, old @road) }
-
-  is_working = gesture == :press or @hand.is_pressed
-  watched = Lane.all.filter(lane => is_working and not @record.marks.of(lane))
-  before = watched.map(lane => @road.cells_in(lane).list())
 
   // The pointer's line may come in over one edge of the picture, and go out over another.
   place = @place_under(point)
@@ -253,10 +247,6 @@ fn World.use_hand(edit self, gesture: Gesture, point: Vec2) {
     (:drift, true) => @hand.drift_to(edit @road.gravel, place)
     (:move, false) => @hand.go_out_at(edit @road.gravel, end)
     (_, false) => @hand.go_out_at(edit @road.gravel, none)
-  }
-
-  for k, lane in watched {
-    if @road.cells_in(lane) != before[k] { @record.mark(lane) }
   }
 }
 
@@ -277,7 +267,11 @@ pub fn World.advance(edit self, seconds: F32, skipped: F32 = 0) {
   // In a time-lapse, solid traffic would flicker and hide the ripples, so it fades to a ghost.
   opacity: F32 = if @pace == :fast and not @ride.is_on { 0.12 } else { 1 }
   @traffic_opacity = mix(@traffic_opacity, opacity, min(seconds * 6, 1))
+
+  watched: Watched = if @ride.is_on and @hand.is_pressed { :gravel } else { :nothing }
+  watch = Watch(@road, @speeds, @record, _ => watched)
   if @ride.is_on { @use_hand(:drift, @pointer) } else { @hand.glide_to(@place_under(@pointer)) }
+  watch.mark_changes(@road, @speeds, edit @record)
 }
 
 fn World.pass_time(edit self, seconds: F32) {
