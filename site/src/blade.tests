@@ -2,8 +2,8 @@
 // lane.
 import math { tau }
 import shading { Vec2, sin, vec2 }
-import ./hand { Hand }
 import ./helpers/gauges { cells_near, cells_of, ripples_in, roughness }
+import ./helpers/hands { holding, move_over, press_at }
 import ./helpers/viewer { first_picture, lapse, laptop, new_road_in }
 import ./shovel
 import ./survey
@@ -51,10 +51,9 @@ test "a blade that's held still does nothing" {
 
 // A new road, after the blade has been dragged over it in a single move of the pointer.
 fn swiped(from: Vec2, to: Vec2) -> Gravel {
-  var hand = Hand(), road = Gravel()
-  hand.tool = :blade
-  hand.press(edit road, from)
-  hand.move_to(edit road, to)
+  var hand = holding(:blade), road = Gravel()
+  press_at(edit hand, edit road, from)
+  move_over(edit hand, edit road, to)
   road
 }
 

@@ -66,23 +66,3 @@ pub fn laps(view: Camera2d, left: F32, right: F32) -> List<F32> {
   last = ((view.top_left.x + view.size.x - left) / grid.length).floor().to_int_clamped(-9, 9)
   List.filled_by(max(last - first + 1, 0), k => F32(first + k) * grid.length)
 }
-
-// Points run from (0, 0) to (1, 1) across the picture, and a pointer that's held may go beyond it.
-pub fn is_on_picture(point: Vec2) -> Bool { 0 <= point.x <= 1 and 0 <= point.y <= 1 }
-
-// Where a line's part that's on the picture begins and ends, if it has one.
-pub fn part_on_picture(from: Vec2, to: Vec2) -> (Vec2, Vec2)? {
-  (across, down) = (try shares_inside(from.x, to.x), try shares_inside(from.y, to.y))
-  (first, last) = (max(across.0, down.0), min(across.1, down.1))
-  if first > last { none } else { (from.mix(to, first), from.mix(to, last)) }
-}
-
-// The shares of the way from one number to another at which it comes between 0 and 1, and leaves.
-fn shares_inside(from: F32, to: F32) -> (F32, F32)? {
-  if (from < 0 and to < 0) or (from > 1 and to > 1) { return none }
-  if from == to { return (0, 1) }
-  ((shading.saturate(from) - from) / (to - from), (shading.saturate(to) - from) / (to - from))
-}
-
-expect part_on_picture(vec2(-1, 0), vec2(3, 1)) == (vec2(0, 0.25), vec2(1, 0.5))
-expect part_on_picture(vec2(0.5, -1), vec2(2, 0.5)) is none

@@ -2,32 +2,31 @@
 import ./camera { Framing }
 import ./gravel { Cell }
 import ./helpers/gauges { cells_near }
-import ./helpers/viewer {
-  Picture, beside_record, cell_under, new_road_in, place_under, small_world,
-}
+import ./helpers/hands { holding, move_over, press_at }
+import ./helpers/viewer { Picture, beside_record, cell_under, new_road_in, small_world }
 import ./survey
 import ./world { World }
 
-fn holding(tool: Tool) -> Hand { Hand { tool } }
-
 test "a tool does nothing until it's pressed, or after it's let go" {
   var hand = holding(each(Tool.bump, Tool.pothole, Tool.blade)), road = Gravel()
-  hand.move_to(edit road, vec2(5, 7))
-  hand.move_to(edit road, vec2(15, 7))
+  move_over(edit hand, edit road, vec2(5, 7))
+  move_over(edit hand, edit road, vec2(15, 7))
   expect road == Gravel()
 
-  hand.press(edit road, vec2(15, 7))
-  hand.move_to(edit road, vec2(16, 7))
+  press_at(edit hand, edit road, vec2(15, 7))
+  move_over(edit hand, edit road, vec2(16, 7))
   hand.release()
   worked = copy road
-  hand.move_to(edit road, vec2(25, 7))
+  move_over(edit hand, edit road, vec2(25, 7))
   expect road == worked and road != Gravel()
 }
 
 test "a dragged shovel leaves a row of separate bumps" {
   var hand = holding(:bump), road = Gravel()
-  hand.press(edit road, vec2(10.05, 7.05))
-  for k in 1..=10 { hand.move_to(edit road, vec2(10.05 + F32(k) * 0.5, 7.05)) }
+  press_at(edit hand, edit road, vec2(10.05, 7.05))
+  for k in 1..=10 {
+    move_over(edit hand, edit road, vec2(10.05 + F32(k) * 0.5, 7.05))
+  }
 
   heights = [100, 112, 125, 137, 150].map(column => road.height(grid.spot(column, 70)).to_fixed(2))
   expect heights == ["0.26", "0.00", "0.26", "0.00", "0.26"]
@@ -36,17 +35,17 @@ test "a dragged shovel leaves a row of separate bumps" {
 test "a press in the sky or the desert moves no gravel" {
   var hand = holding(each(Tool.bump, Tool.pothole, Tool.blade)), road = Gravel()
   across = each(F32(-6), F32(19))
-  hand.press(edit road, vec2(10, across))
-  hand.move_to(edit road, vec2(20, across))
+  press_at(edit hand, edit road, vec2(10, across))
+  move_over(edit hand, edit road, vec2(20, across))
   expect road == Gravel()
 }
 
 test "the blade isn't dragged between one press and the next" {
   var hand = holding(:blade), road = Gravel()
-  hand.press(edit road, vec2(5, 7))
+  press_at(edit hand, edit road, vec2(5, 7))
   hand.release()
-  hand.press(edit road, vec2(15, 7))
-  hand.move_to(edit road, vec2(15, 7))
+  press_at(edit hand, edit road, vec2(15, 7))
+  move_over(edit hand, edit road, vec2(15, 7))
   expect road == Gravel()
 }
 
@@ -57,12 +56,12 @@ type Millimeters = Int where 1 <= it <= 30_000
 
 test "the hand faces the way of any stroke of 5 cm, in moves of any size" (strokes: [Stroke; 4]) {
   var hand = holding(:blade), road = Gravel(), along: F32 = 20
-  hand.move_to(edit road, vec2(along, 7))
+  move_over(edit hand, edit road, vec2(along, 7))
   for stroke in strokes {
     way: F32 = if stroke.is_right { 1 } else { -1 }
     for _ in 0..stroke.moves {
       along += way * F32(stroke.millimeters) / 1000
-      hand.move_to(edit road, vec2(along, 7))
+      move_over(edit hand, edit road, vec2(along, 7))
     }
 
     if stroke.moves * stroke.millimeters >= 50 { expect hand.heading == way }
@@ -72,7 +71,7 @@ test "the hand faces the way of any stroke of 5 cm, in moves of any size" (strok
 test "a hand that trembles doesn't turn the blade" {
   var hand = holding(:blade), road = Gravel()
   for k in 0..20 {
-    hand.move_to(edit road, vec2(20 - F32(k % 2) * 0.03, 7))
+    move_over(edit hand, edit road, vec2(20 - F32(k % 2) * 0.03, 7))
     expect hand.heading == 1
   }
 }
@@ -93,17 +92,17 @@ test "the arrow keys move the hand half a meter at a time, and no farther than t
   expect world.road.gravel.height(grid.spot(189, 53)) > 0.25
 
   for _ in 0..99 { world.obey(:nudge(vec2(1, 1))) }
-  expect world.pointer == vec2(1, 1)
+  expect world.hand.pointer == vec2(1, 1)
 }
 
 test "in an upright window, the arrow keys move the hand by less than a bump's length" {
   var world = small_world()
   world.reframe(Framing { aspect: 0.4 })
-  start = place_under(world, world.pointer)
+  start = place_under(world.view(), world.hand.pointer)
   world.obey(:nudge(vec2(1, 1)))
 
   // That's 0.8 meters each way in the picture, which is 1 across the road and so 0.38 along it.
-  expect (place_under(world, world.pointer) - start - vec2(0.38, 1)).length() < 0.001
+  expect (place_under(world.view(), world.hand.pointer) - start - vec2(0.38, 1)).length() < 0.001
 }
 
 // A point on the picture, and one that may be off it, in hundredths of its width and its height.
@@ -142,7 +141,7 @@ test "a tool works only where the pointer has been on the picture, and the blade
   world.obey(:press(path[0]))
   for (x, y) in stops {
     if tool == :blade {
-      path += points_between(world, world.pointer, hundredths(x, y))
+      path += points_between(world, world.hand.pointer, hundredths(x, y))
     } else {
       path.push(hundredths(x, y))
     }

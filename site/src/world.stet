@@ -1,11 +1,11 @@
 // Everything that changes as the viewer watches. None of it is kept on the GPU, so nothing is lost
 // if the browser takes that away.
-import shading { Camera2d, Vec2, mix, vec2 }
+import shading { Camera2d, Vec2, mix }
 import ./camera { Framing }
 import ./dust { Dust }
 import ./gravel { Gravel }
 import ./grid
-import ./hand { Hand, Tool }
+import ./hand { Hand, Tool, is_beyond_an_edge }
 import ./lanes { Choice, Lane, PerLane, Speed }
 import ./marks { Watch, Watched }
 import ./paving
@@ -28,9 +28,6 @@ pub table Pace | rate: F32 {
   normal       | 1
   fast         | 12
 }
-
-// An arrow key moves the hand by this share of the window's shorter side.
-const nudge_share: F32 = 0.02
 
 // What the viewer can ask for. A point runs from (0, 0) to (1, 1) across the picture. The keys have
 // no point to give, so they `nudge` the hand in a direction, and `press_here` wherever it is.
@@ -66,22 +63,11 @@ pub type World {
   pub readonly traffic_opacity: F32 = 1,
   pub readonly time: F32 = 0,
   pub readonly framing: Framing = Framing { aspect: 1.6 },
-  pub readonly pointer: Vec2 = vec2(0.5, 0.5),
 }
   // There's always a vehicle in the chosen lanes to ride along with.
   claim if @ride.is_on {
     @road.traffic.drivers.any(driver => @choice.has(driver.lane()))
   }
-  // While the pointer is off the picture, the hand is nowhere on the road.
-  claim if is_beyond_an_edge(@pointer, @pointer) { @hand.place is none }
-
-// Both points are off the picture, on the same side of it.
-spec fn is_beyond_an_edge(one: Vec2, other: Vec2) -> Bool {
-  (one.x < 0 and other.x < 0)
-    or (one.x > 1 and other.x > 1)
-    or (one.y < 0 and other.y < 0)
-    or (one.y > 1 and other.y > 1)
-}
 
 // The traffic has a head start over a few bumps, so that the first picture shows ripples spreading.
 pub fn World.new() -> World {
@@ -149,17 +135,23 @@ pub fn World.obey(edit self, order: Order) {
 
   // No tool works off the picture. Only the blade works on the pointer's way to it or from it.
   claim if order is :press(point) | :point(point) {
-    spec start = if order is :point(_) and old @hand.tool == :blade { old @pointer } else { point }
+    spec start = if order is :point(_) and old @hand.tool == :blade { old @hand.pointer } else { point }
     if is_beyond_an_edge(start, point) { identical(@road, old @road) }
+  }
+
+  claim if order is :press_here and is_beyond_an_edge(old @hand.pointer, old @hand.pointer) {
+    identical(@road, old @road)
   }
 
   watch = Watch(@road, @speeds, @record, lane => @may_change(order, lane))
   match order {
     :take_tool(tool) => @hand.tool = tool
-    :press(point) => @use_hand(:press, point)
-    :press_here => @use_hand(:press, @pointer)
-    :point(point) => @use_hand(:move, point)
-    :nudge(direction) => @use_hand(:move, @nudged(direction))
+    :press(point) => @hand.press(edit @road.gravel, @view(), point)
+    :press_here => @hand.press(edit @road.gravel, @view(), @hand.pointer)
+    :point(point) => @hand.move_to(edit @road.gravel, @view(), point)
+    :nudge(direction) => {
+      @hand.move_to(edit @road.gravel, @view(), @hand.nudged(direction, @framing.aspect))
+    }
     :release => @hand.release()
     :leave => @hand.leave()
     :choose(choice) => @choose(choice)
@@ -222,39 +214,6 @@ spec fn World.has_traffic_of(self, other: World, lane: Lane) -> Bool {
     and identical(@road.traffic.drivers_in(:only(lane)), other.road.traffic.drivers_in(:only(lane)))
 }
 
-fn World.nudged(self, direction: Vec2) -> Vec2 {
-  shorter_side = vec2(min(1 / @framing.aspect, 1), min(@framing.aspect, 1))
-  (@pointer + direction * shorter_side * nudge_share).map(shading.saturate)
-}
-
-type Gesture = press | move | drift
-
-// Takes the hand to a point.
-fn World.use_hand(edit self, gesture: Gesture, point: Vec2) {
-  // Neither a press, by the pointer or the keys, nor a ride works a tool that's off the picture.
-  claim if gesture != :move and is_beyond_an_edge(point, point) { identical(@road, old @road) }
-
-  // The pointer's line may come in over one edge of the picture, and go out over another.
-  place = @place_under(point)
-  part = camera.part_on_picture(@pointer, point)
-  (start, end) = (part.map(ends => @place_under(ends.0)), part.map(ends => @place_under(ends.1)))
-  if not camera.is_on_picture(@pointer) and start is some(edge) { @hand.come_in_at(edge) }
-
-  @pointer = point
-  match (gesture, camera.is_on_picture(point)) {
-    (:press, true) => @hand.press(edit @road.gravel, place)
-    (:move, true) => @hand.move_to(edit @road.gravel, place)
-    (:drift, true) => @hand.drift_to(edit @road.gravel, place)
-    (:move, false) => @hand.go_out_at(edit @road.gravel, end)
-    (_, false) => @hand.go_out_at(edit @road.gravel, none)
-  }
-}
-
-fn World.place_under(self, point: Vec2) -> Vec2 {
-  view = @view()
-  camera.place_at_height(view.top_left + point * view.size, 0).xy()
-}
-
 // Moves on by the time since the last frame. After a slow frame, the road leaves out some `skipped`
 // seconds. The camera doesn't, so that it still glides back from a ride within three.
 pub fn World.advance(edit self, seconds: F32, skipped: F32 = 0) {
@@ -267,10 +226,16 @@ pub fn World.advance(edit self, seconds: F32, skipped: F32 = 0) {
   // In a time-lapse, solid traffic would flicker and hide the ripples, so it fades to a ghost.
   opacity: F32 = if @pace == :fast and not @ride.is_on { 0.12 } else { 1 }
   @traffic_opacity = mix(@traffic_opacity, opacity, min(seconds * 6, 1))
+  @keep_hand_under_pointer()
+}
+
+fn World.keep_hand_under_pointer(edit self) {
+  // Not even a ride works a tool that's off the picture.
+  claim if is_beyond_an_edge(@hand.pointer, @hand.pointer) { identical(@road, old @road) }
 
   watched: Watched = if @ride.is_on and @hand.is_pressed { :gravel } else { :nothing }
   watch = Watch(@road, @speeds, @record, _ => watched)
-  if @ride.is_on { @use_hand(:drift, @pointer) } else { @hand.glide_to(@place_under(@pointer)) }
+  @hand.keep_under_pointer(edit @road.gravel, @view(), @ride.is_on)
   watch.mark_changes(@road, @speeds, edit @record)
 }
 

@@ -42,15 +42,10 @@ pub fn point_on(world: World, spot: Spot) -> Vec2 {
   vec2(shading.modulo(offset.x, grid.length), offset.y) / world.view().size
 }
 
-// The place on level ground that's drawn at a point of the picture.
-pub fn place_under(world: World, point: Vec2) -> Vec2 {
-  view = world.view()
-  camera.place_at_height(view.top_left + point * view.size, 0).xy()
-}
-
-// The same as a column and a row.
+// The column and the row that are drawn at a point of the picture.
 pub fn cell_under(world: World, point: Vec2) -> (Int, Int) {
-  place = place_under(world, point)
+  view = world.view()
+  place = camera.place_at_height(view.top_left + point * view.size, 0)
   (grid.cell_at(place.x), grid.cell_at(place.y))
 }
 
