@@ -60,8 +60,8 @@ task play {
     skipped = F32(max(now - last_frame - longest_frame_ms, 0.0) / 1000.0)
     last_frame = now
 
-    // The orders' points are in the window as it is now.
-    world.reframe(measure_window())
+    // The orders' points are in the picture as it is now.
+    world.reframe(measure_picture())
     orders = controls.take_orders()
     for order in orders { world.obey(order) }
     if orders.any(order => order is not (:point(_) | :nudge(_)))
@@ -79,7 +79,7 @@ task play {
   }
 }
 
-fn measure_window() -> Framing {
+fn measure_picture() -> Framing {
   whole = page.rect(".picture") else panic("the canvas is on the page")
   clear = page.rect(".clearing") else panic("the clearing is on the page")
   height = max(whole.height, 1.0)

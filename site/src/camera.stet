@@ -25,8 +25,9 @@ pub fn place_at_depth(point: Vec2, y: F32) -> Vec3 {
   shading.vec3(point.x - shear * (y - grid.width / 2), y, tilt * y - point.y)
 }
 
-// The window's shape. `aspect` is its width over its height. No words or controls lie between
-// `clear_top` and `clear_bottom`, which run from 0 at the window's top to 1 at its bottom.
+// The picture's shape, which is narrower than the window's while the record is open beside it.
+// `aspect` is its width over its height. No words or controls lie between `clear_top` and
+// `clear_bottom`, which run from 0 at the picture's top to 1 at its bottom.
 pub data Framing { aspect: F32, clear_top: F32 = 0, clear_bottom: F32 = 1 }
 
 // How far down the picture the gravel begins and ends, with some room to spare.
@@ -36,11 +37,11 @@ const near_edge: F32 = tilt * grid.width + 0.3
 // The picture reaches at least this far up, so that the sun shows.
 const sky_top: F32 = -5
 
-// `height` is how many meters of the picture the window shows from top to bottom.
+// `height` is how many meters the picture shows from top to bottom.
 pub data Camera { center: Vec2, height: F32 }
 
 // Shows the whole loop of the road, with some sky above. It draws back and shifts as far as it must
-// to keep the road where the window is clear.
+// to keep the road where the picture is clear.
 pub fn Camera.overview(framing: Framing) -> Camera {
   Framing { aspect, clear_top, clear_bottom } = framing
 

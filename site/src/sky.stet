@@ -41,7 +41,7 @@ fn open_sky(at: Vec2, sun: Vec2, time: F32) -> Rgb {
     + disc
 }
 
-// `x` is measured from the sun, so that no mesa hides it whatever the window's width.
+// `x` is measured from the sun, so that no mesa hides it whatever the picture's width.
 data Mesa { x: F32, half_width: F32, height: F32 }
 
 const mesas: [Mesa; _] = [

@@ -135,7 +135,12 @@ pub fn World.obey(edit self, order: Order) {
 
   // No tool works off the picture. Only the blade works on the pointer's way to it or from it.
   claim if order is :press(point) | :point(point) {
-    spec start = if order is :point(_) and old @hand.tool == :blade { old @hand.pointer } else { point }
+    spec start = if order is :point(_) and old @hand.tool == :blade {
+      old @hand.pointer
+    } else {
+      point
+    }
+
     if is_beyond_an_edge(start, point) { identical(@road, old @road) }
   }
 
