@@ -85,7 +85,7 @@ main:not(:has(.picture:focus-visible)) .key-hint { visibility: hidden; }
 .speed input { display: block; width: 100%; height: var(--finger); margin: 0; accent-color: var(--amber); }
 
 /* Nor does this button move it, as its words change with the choice of lane. */
-.panel .resurface { width: 5.5em; }
+.panel .new-road-or-lane { width: 5.5em; }
 
 .panel.cramped { padding: 0.2rem; }
 .cramped > fieldset > legend { position: absolute; opacity: 0; pointer-events: none; }
@@ -220,7 +220,7 @@ main:has(.record) { background: var(--dusk); }
   .dock { justify-items: stretch; }
   .panel { display: grid; grid-template-columns: minmax(calc(4 * var(--finger)), 1fr) minmax(0, 1fr); gap: 0.2rem 0.35rem; padding-inline: 0.25rem; }
   .panel .segmented { display: flex; }
-  .panel :is(.speed, .resurface) { width: auto; }
+  .panel :is(.speed, .new-road-or-lane) { width: auto; }
   .panel button { padding-inline: 0.15rem; white-space: normal; }
   .panel.cramped { grid-template-columns: 1fr 5rem; }
 

@@ -171,7 +171,7 @@ fn Run.begin(self) -> World {
   var world = World()
   for setting in @settings { setting.apply(edit world) }
   world.obey(:choose(:both))
-  if @start == :new_road { world.obey(:resurface) }
+  if @start == :new_road { world.obey(:new_road_or_lane) }
   world.obey(:set_pace(:fast))
   world
 }
@@ -221,7 +221,7 @@ fn Run.check(self) -> Bool {
   for minute in 1..=minutes {
     if @tries is some(tries) and minute > 1 and (minute - 1) % tries.minutes == 0 {
       world.obey(:choose(:only(tries.lane)))
-      world.obey(:resurface)
+      world.obey(:new_road_or_lane)
     }
 
     @watch(edit world, 5)

@@ -110,7 +110,7 @@ test "a truck and square wheels can be mixed in, and cast shadows once they land
 
   var twin = World()
   for _ in 0..8 { twin.obey(:remove(:car)) }
-  for order in [Order.resurface, Order.add(:truck), Order.add(:square), Order.set_speed(7)] {
+  for order in [Order.new_road_or_lane, Order.add(:truck), Order.add(:square), Order.set_speed(7)] {
     twin.obey(order)
   }
 

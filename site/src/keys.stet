@@ -17,7 +17,7 @@ pub fn commands(pace: Pace) -> List<Command<Order>> {
     Command { id: toggle(:slow, pace), label: "Slow motion", keys: "s" },
     Command { id: toggle(:fast, pace), label: "Time-lapse", keys: "f" },
     Command { id: :toggle_ride, label: "Ride along", keys: "r" },
-    Command { id: :resurface, label: "New road, or new lane", keys: "n" },
+    Command { id: :new_road_or_lane, label: "New road, or new lane", keys: "n" },
     Command { id: :toggle_record, label: "Open or close the record", keys: "e" },
   ]
 }

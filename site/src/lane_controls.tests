@@ -117,7 +117,7 @@ test "the button for a new road, and its tooltip, follow the choice of lane with
     tab.hover("Ride along")
     tab.hover(label)
     wait(400ms)
-    expect tab.texts(css(".resurface, [role=tooltip]")) == [label, "{label} N"]
+    expect tab.texts(css(".new-road-or-lane, [role=tooltip]")) == [label, "{label} N"]
     expect tab.bounding_box(label) == box
 
     tab.press("l")

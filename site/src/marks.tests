@@ -28,7 +28,7 @@ test "an entry marks just the lanes that were changed since the one before" (
   set_time_limit(8m)
   var world = small_world(), is_changed = lanes.in_both(false)
   for _ in 0..if is_full { 9 } else { 0 } { world.obey(:add(:car)) }
-  world.obey(:resurface)
+  world.obey(:new_road_or_lane)
   for order in acts.flat_map(orders_for) {
     before = lanes.per_lane(lane => state_of(world, lane))
     world.obey(order)

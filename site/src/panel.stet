@@ -181,10 +181,10 @@ view Extras(report: Report, children: view() = view() {}) {
       on.click={menus.close_popover()}
     />
     <Button
-      order={:resurface}
+      order={:new_road_or_lane}
       label={if report.choice == :both { "New road" } else { "New lane" }}
       icon={icons.rotate_ccw}
-      class="resurface"
+      class="new-road-or-lane"
       on.click={menus.close_popover()}
     />
     children()

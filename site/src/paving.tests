@@ -133,7 +133,7 @@ fn click(edit world: World, tool: Tool, meters: Int, row: Int) {
 
 fn press_new_lane(edit world: World, lane: Lane) {
   world.obey(:choose(:only(lane)))
-  world.obey(:resurface)
+  world.obey(:new_road_or_lane)
 }
 
 fn run_for(edit world: World, seconds: Int) {
@@ -142,7 +142,7 @@ fn run_for(edit world: World, seconds: Int) {
 }
 
 fn empty_road() -> World {
-  first_picture(List.filled(8, Order.remove(:car)) + [Order.resurface])
+  first_picture(List.filled(8, Order.remove(:car)) + [Order.new_road_or_lane])
 }
 
 fn dented_road() -> World {
@@ -218,7 +218,7 @@ test "a new lane that changes only the packing leaves a mark" {
 
 test "a ride and each lane's traffic go on through a new lane, which ripples to suit its speed" {
   set_time_limit(120s)
-  var world = first_picture([:resurface])
+  var world = first_picture([:new_road_or_lane])
   click(edit world, :bump, 10, far_row)
   click(edit world, :pothole, 25, far_row)
   for order in [
@@ -228,7 +228,7 @@ test "a ride and each lane's traffic go on through a new lane, which ripples to 
   }
 
   world.obey(:toggle_ride)
-  world.obey(:resurface)
+  world.obey(:new_road_or_lane)
   expect world.ride.is_on and (world.speeds.far, world.speeds.near) == (14, 36)
   for lane in Lane.all {
     expect world.road.traffic.fleet(:only(lane)) == [:car, :car, :car, :car]
@@ -244,7 +244,7 @@ test "with both lanes chosen, the dented road is all new, and so are its clock a
   set_time_limit(120s)
   var world = dented_road()
   run_for(edit world, 12)
-  world.obey(:resurface)
+  world.obey(:new_road_or_lane)
   expect world.road.gravel == Gravel()
   expect world.record.second() == 0 and world.record.entries.size == 1
 }
@@ -270,6 +270,6 @@ test "at any pace, a rippled lane is new at once, and a loaded blade that's held
 test "a new road is level" {
   var world = small_world()
   world.obey(:press(vec2(0.5, 0.5)))
-  world.obey(:resurface)
+  world.obey(:new_road_or_lane)
   expect world.road.gravel == Gravel()
 }

@@ -82,8 +82,9 @@ test "each entry is the road as it was at its time, at any pace and frame rate" 
 
 test "a new road restarts the clock and the record, and keeps the traffic" {
   set_time_limit(120s)
-  world =
-    first_picture([:choose(:only(:near)), :set_speed(9), :add(:square), :choose(:both), :resurface])
+  world = first_picture([
+    :choose(:only(:near)), :set_speed(9), :add(:square), :choose(:both), :new_road_or_lane,
+  ])
   expect world.record.second() == 0 and times(world) == [0]
 
   near = world.record.entries[0].lanes.near
@@ -93,8 +94,9 @@ test "a new road restarts the clock and the record, and keeps the traffic" {
 
 test "a bump shows in the next entry, which is marked in the bump's lane alone" {
   set_time_limit(120s)
-  var world =
-    first_picture(List.filled(8, Order.remove(:car)) + [Order.resurface, Order.choose(:only(:far))])
+  var world = first_picture(
+    List.filled(8, Order.remove(:car)) + [Order.new_road_or_lane, Order.choose(:only(:far))]
+  )
   level = LaneEntry {
     speed: 22,
     fleet: [],

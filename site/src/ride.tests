@@ -180,7 +180,7 @@ fn watch(edit world: World, seconds: Int) {
 // Clicks the middle of the near lane on a new road, and finds the bump's column on the lane's map.
 fn bump_on_map(edit world: World) -> Int {
   for _ in 0..8 { world.obey(:remove(:car)) }
-  world.obey(:resurface)
+  world.obey(:new_road_or_lane)
   beside_record.drag(edit world, [vec2(435, 454)], 1)
   world.obey(:set_pace(:fast))
   world.advance(0.45)

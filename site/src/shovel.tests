@@ -62,7 +62,7 @@ test "the notice that the shoulders are bare goes when the road is new" {
   use_up_shoulders(edit world)
   expect Report.of(world).are_shoulders_bare
 
-  world.obey(:resurface)
+  world.obey(:new_road_or_lane)
   expect not Report.of(world).are_shoulders_bare
 }
 

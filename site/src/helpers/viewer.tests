@@ -26,7 +26,7 @@ pub fn small_world() -> World {
 // The order lays just one lane unless both are chosen.
 pub fn lay_new_road(edit world: World) {
   world.obey(:choose(:both))
-  world.obey(:resurface)
+  world.obey(:new_road_or_lane)
 }
 
 // Runs the time-lapse for some seconds of road time.
@@ -59,7 +59,7 @@ pub const beside_record = Picture { width: 870, height: 720, top: 100, bottom: 1
 
 // A new road with the first picture's cars, paused.
 pub fn new_road_in(picture: Picture) -> World {
-  var world = first_picture([:resurface])
+  var world = first_picture([:new_road_or_lane])
   world.reframe(picture.framing())
   world
 }
@@ -112,6 +112,6 @@ pub fn orders_for(act: Act) -> List<Order> {
     :fewer(kind) => [:remove(kind)]
     :speed(speed) => [:set_speed(speed)]
     :ride => [:toggle_ride]
-    :new_lane(lane) => [:choose(:only(lane)), :resurface]
+    :new_lane(lane) => [:choose(:only(lane)), :new_road_or_lane]
   }
 }
