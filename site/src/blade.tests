@@ -2,6 +2,7 @@
 // lane.
 import math { tau }
 import shading { Vec2, sin, vec2 }
+import ./grid { Column }
 import ./helpers/gauges { cells_near, cells_of, ripples_in, roughness }
 import ./helpers/hands { holding, move_over, press_at }
 import ./helpers/viewer { first_picture, lapse, laptop, new_road_in }

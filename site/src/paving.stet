@@ -1,8 +1,9 @@
 // Lays one lane afresh. The other lane keeps its gravel, so what this one lacks is fetched from the
 // shoulders, and what it has to spare is left on them.
 import ./gravel { Grains, Gravel, level_depth, new_road_packing }
-import ./grid { Spot }
+import ./grid { Column, Spot }
 import ./lanes { Lane }
+import ./strip { Strip }
 
 // The shoulders are skimmed and filled a millimeter at a time.
 const layer = 1000
@@ -13,13 +14,13 @@ pub fn lay_lane(edit gravel: Gravel, lane: Lane) {
   claim is_laid(old gravel, gravel, lane)
 
   load = gravel.on_blade
-  (start, end) = (lane.first_row() * grid.columns, lane.end_row() * grid.columns)
-  strip(edit gravel, start, end)
+  lift_lane(edit gravel, lane)
 
+  cells = strip_of(lane, 0).size() * grid.columns
   at_hand = gravel.on_blade - load + gravel.ledger().shoulders
-  depth = min(at_hand / (end - start), level_depth)
-  skim_shoulders(edit gravel, load + (end - start) * depth)
-  pave(edit gravel, start, end, depth)
+  depth = min(at_hand / cells, level_depth)
+  skim_shoulders(edit gravel, load + cells * depth)
+  pave(edit gravel, lane, depth)
   fill_shoulders(edit gravel, load)
 }
 
@@ -36,48 +37,62 @@ pub spec fn is_laid(before: Gravel, after: Gravel, lane: Lane) -> Bool {
     and every k in other_first..other_first + 64 * 400 { after.cells[k] == before.cells[k] }
 }
 
-// Scrapes the cells from `start` up to `end` bare.
-fn strip(edit gravel: Gravel, start: Size, end: Size) {
-  require start <= end <= grid.cell_count
+fn strip_of(lane: Lane, column: Column) -> Strip {
+  Strip { column, first: lane.first_row(), end: lane.end_row() }
+}
 
+// Takes all of the lane's gravel onto the blade.
+fn lift_lane(edit gravel: Gravel, lane: Lane) {
+  spec start = first_cell(lane)
+  spec end = start + 64 * 400
   claim gravel.on_blade
     == old gravel.on_blade + old gravel.cells[start..end].sum(cell => cell.depth)
-  claim every k in start..end { gravel.cells[k].depth == 0 }
-  claim is_same_outside(old gravel, gravel, start, end)
+  claim is_filled(old gravel, gravel, lane, 400, 0)
 
-  for index in start..end {
-    // The blade has gained all that the cells so far held.
-    invariant gravel.on_blade
-      == old gravel.on_blade + (old gravel).cells[start..index].sum(cell => cell.depth)
-    invariant every k in start..index { gravel.cells[k].depth == 0 }
-    invariant is_same_outside(old gravel, gravel, start, index)
+  for column in 0..grid.columns {
+    invariant is_filled(old gravel, gravel, lane, column, 0)
 
-    gravel.scrape(spot_at(index), gravel.cells[index].depth)
+    strip_of(lane, column).lift(edit gravel)
+  }
+
+  // No grain is lost, so the blade has gained all that the lane held.
+  prove gravel.cells[..start] == (old gravel).cells[..start]
+  prove gravel.cells[end..] == (old gravel).cells[end..]
+  prove gravel.cells[start..end].sum(cell => cell.depth) == 0
+}
+
+// Covers the bare lane again, and packs it.
+fn pave(edit gravel: Gravel, lane: Lane, depth: Grains) {
+  spec start = first_cell(lane)
+  spec end = start + 64 * 400
+  proved require gravel.on_blade >= 64 * 400 * depth
+  proved require every k in start..end { gravel.cells[k].depth == 0 }
+
+  claim gravel.on_blade == old gravel.on_blade - 64 * 400 * depth
+  claim is_filled(old gravel, gravel, lane, 400, depth)
+  claim every k in start..end { gravel.cells[k].packing == 60 }
+
+  for column in 0..grid.columns {
+    invariant gravel.on_blade == old gravel.on_blade - 64 * column * depth
+    invariant is_filled(old gravel, gravel, lane, column, depth)
+    invariant every k in start..end { k % 400 >= column or gravel.cells[k].packing == 60 }
+
+    strip_of(lane, column).lay(edit gravel, depth, new_road_packing)
   }
 }
 
-// Covers those bare cells again, and packs them.
-fn pave(edit gravel: Gravel, start: Size, end: Size, depth: Grains) {
-  require start <= end <= grid.cell_count and gravel.on_blade >= (end - start) * depth
-  proved require every k in start..end { gravel.cells[k].depth == 0 }
+spec fn first_cell(lane: Lane) -> Int {
+  if lane == :far { 12 * 400 } else { 76 * 400 }
+}
 
-  claim gravel.on_blade == old gravel.on_blade - (end - start) * depth
-  claim every k in start..end {
-    gravel.cells[k].depth == depth and gravel.cells[k].packing == 60
-  }
-
-  claim is_same_outside(old gravel, gravel, start, end)
-
-  for index in start..end {
-    invariant gravel.on_blade == old gravel.on_blade - (index - start) * depth
-    invariant every k in start..index {
-      gravel.cells[k].depth == depth and gravel.cells[k].packing == 60
+// The lane's first so many columns are at this depth, and every other cell is as it was.
+spec fn is_filled(before: Gravel, after: Gravel, lane: Lane, columns: Int, depth: Int) -> Bool {
+  every k in 0..grid.cell_count {
+    if first_cell(lane) <= k < first_cell(lane) + 64 * 400 and k % 400 < columns {
+      after.cells[k].depth == depth
+    } else {
+      after.cells[k] == before.cells[k]
     }
-
-    invariant is_same_outside(old gravel, gravel, start, index)
-
-    gravel.spread(spot_at(index), depth)
-    gravel.set_packing(spot_at(index), new_road_packing)
   }
 }
 
@@ -122,10 +137,6 @@ fn fill_shoulders(edit gravel: Gravel, kept: Grains) {
       if grains > 0 { gravel.spread(spot, grains) }
     }
   }
-}
-
-spec fn is_same_outside(before: Gravel, after: Gravel, start: Int, end: Int) -> Bool {
-  every k in 0..grid.cell_count { start <= k < end or after.cells[k] == before.cells[k] }
 }
 
 spec fn has_same_lanes(before: Gravel, after: Gravel) -> Bool {

@@ -7,7 +7,8 @@ import ./lanes { Lane }
 const least_ripple = 30_000
 
 // A crest that's farther than this many columns from the last one begins a new patch of ripples.
-const longest_ripple = 40
+// The blade looks this far for troughs, so that it smooths whatever would be measured.
+pub const longest_ripple = 40
 
 // The other lane's wheels throw gravel into this many rows beside the road's middle.
 const shared_rows = 10
