@@ -43,6 +43,14 @@ pub fn Spot.index(self) -> Int { @row * columns + @column }
 
 pub fn Spot.is_on_shoulder(self) -> Bool { @row < shoulder_rows or @row >= rows - shoulder_rows }
 
+// The rows of both shoulders are numbered as one, from the far edge of the grid to the near one.
+pub const rows_in_shoulders = 2 * shoulder_rows
+
+pub fn shoulder_row(number: Int) -> Row {
+  if number < shoulder_rows { number } else { rows - rows_in_shoulders + number }
+}
+
+expect [0, 11, 12, 23].map(shoulder_row) == [0, 11, 140, 151]
 expect spot(-1, -1) == Spot { column: 399, row: 0 }
 expect spot(400, 152) == Spot { column: 0, row: 151 }
 expect shortest_way(39, 1) == 2 and shortest_way(1, 39) == -2

@@ -149,13 +149,15 @@ spec fn is_skimmed(gravel: Gravel, count: Int, level: Int) -> Bool {
     and every k in 140 * 400..128 * 400 + count { gravel.cells[k].depth <= level }
 }
 
-const shoulder_cells = 2 * grid.shoulder_rows * grid.columns
+const shoulder_cells = grid.rows_in_shoulders * grid.columns
 
-// The far shoulder's cells are counted first, and then the near one's.
+// The shoulders' cells are counted along each of their rows in turn.
 fn shoulder_spot(number: Size) -> Spot {
-  spot_at(
-    if number < shoulder_cells / 2 { number } else { grid.cell_count - shoulder_cells + number }
-  )
+  require number < shoulder_cells
+
+  claim result.index() == if number < 12 * 400 { number } else { number + 128 * 400 }
+
+  Spot { column: number % grid.columns, row: grid.shoulder_row(number / grid.columns) }
 }
 
 fn shoulder_depths(gravel: Gravel) -> List<Int> {
@@ -164,10 +166,4 @@ fn shoulder_depths(gravel: Gravel) -> List<Int> {
   claim every k in 140 * 400..152 * 400 { result[k - 128 * 400] == gravel.cells[k].depth }
 
   List.filled_by(shoulder_cells, number => gravel.depth(shoulder_spot(number)))
-}
-
-fn spot_at(index: Size) -> Spot {
-  claim result.index() == index
-
-  Spot { column: index % grid.columns, row: index / grid.columns }
 }

@@ -49,6 +49,8 @@ test "a heap on a shoulder is the first to be skimmed, and a hole the first to b
   expect shoulders_of(road).all(depth => (depth - 300_000).abs() < 1000)
 }
 
+fn spot_at(index: Int) -> Spot { grid.spot(index % 400, index / 400) }
+
 // Tips the shoulders' gravel, and the top of the far lane's, into the near lane.
 fn starve_far_lane(edit road: Gravel, left_on_shoulders: Size, taken_from_lane: Size) {
   for k in 0..24 * 400 {

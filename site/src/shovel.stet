@@ -27,12 +27,12 @@ pub fn heap(edit gravel: Gravel, middle: Spot) {
     shovelful = max(min(grains, highest_pile - gravel.depth(spot)), 0) / shovelfuls
     wanted = gravel.depth(spot) + shovelful * shovelfuls
     for k in 0..shovelfuls {
-      gravel.move(shoulder_spot(middle, number, k), spot, shovelful)
+      gravel.move(shovelful_spot(middle, number, k), spot, shovelful)
     }
 
     // What those cells lacked is made up by emptying the shoulders' cells in turn.
     while gravel.depth(spot) < wanted and emptied < shovelfuls * grid.columns {
-      source = shoulder_spot(middle, emptied / shovelfuls, emptied % shovelfuls)
+      source = shovelful_spot(middle, emptied / shovelfuls, emptied % shovelfuls)
       gravel.move(source, spot, wanted - gravel.depth(spot))
       if gravel.depth(source) == 0 { emptied += 1 }
     }
@@ -46,7 +46,7 @@ pub fn dig(edit gravel: Gravel, middle: Spot) {
   for number, (spot, grains) in oval(middle) {
     shovelful = min(grains, gravel.depth(spot)) / shovelfuls
     for k in 0..shovelfuls {
-      gravel.move(spot, shoulder_spot(middle, number, k), shovelful)
+      gravel.move(spot, shovelful_spot(middle, number, k), shovelful)
     }
   }
 }
@@ -77,11 +77,11 @@ fn oval(middle: Spot) -> List<(Spot, Size)> {
 }
 
 // Each cell of a bump has one shovelful from each row of the two shoulders.
-const shovelfuls = 2 * grid.shoulder_rows
+const shovelfuls = grid.rows_in_shoulders
 
 // The shovelfuls are scattered all along the shoulders, so that they leave no hole or heap.
 // 153 has no factor in common with the number of columns, so the cell numbers reach every column.
-fn shoulder_spot(middle: Spot, cell_number: Int, shovelful: Int) -> Spot {
-  row = if shovelful < grid.shoulder_rows { shovelful } else { grid.rows - shovelfuls + shovelful }
+fn shovelful_spot(middle: Spot, cell_number: Int, shovelful: Int) -> Spot {
+  row = grid.shoulder_row(shovelful)
   grid.spot(middle.column + cell_number * 153 + shovelful * shovelful * 37, row)
 }
