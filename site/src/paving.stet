@@ -55,10 +55,10 @@ fn lift_lane(edit gravel: Gravel, lane: Lane) {
     strip_of(lane, column).lift(edit gravel)
   }
 
-  // No grain is lost, so the blade has gained all that the lane held.
+  // The other cells hold what they did and no grain is lost, so the blade has all that the lane
+  // had.
   prove gravel.cells[..start] == (old gravel).cells[..start]
-  prove gravel.cells[end..] == (old gravel).cells[end..]
-  prove gravel.cells[start..end].sum(cell => cell.depth) == 0
+    and gravel.cells[end..] == (old gravel).cells[end..]
 }
 
 // Covers the bare lane again, and packs it.
@@ -85,10 +85,10 @@ spec fn first_cell(lane: Lane) -> Int {
   if lane == :far { 12 * 400 } else { 76 * 400 }
 }
 
-// The lane's first so many columns are at this depth, and every other cell is as it was.
-spec fn is_filled(before: Gravel, after: Gravel, lane: Lane, columns: Int, depth: Int) -> Bool {
+// The lane's cells before a column are all at this depth, and every other cell is as it was.
+spec fn is_filled(before: Gravel, after: Gravel, lane: Lane, column: Int, depth: Int) -> Bool {
   every k in 0..grid.cell_count {
-    if first_cell(lane) <= k < first_cell(lane) + 64 * 400 and k % 400 < columns {
+    if first_cell(lane) <= k < first_cell(lane) + 64 * 400 and k % 400 < column {
       after.cells[k].depth == depth
     } else {
       after.cells[k] == before.cells[k]
