@@ -109,6 +109,20 @@ test "each lane's figures are in its own column" {
   expect pictures.ripple_figures(tab, :near).all(figure => figure > 1.0)
 }
 
+test "README.md's first experiment gives the figures that it says" {
+  set_time_limit(8m)
+  tab = open_wide_road()
+  set_speed(tab, "Far lane", 14)
+  set_speed(tab, "Near lane", 36)
+  press_buttons(tab, ["Both lanes", "New road"])
+  tab.press("f")
+  wait(15s)
+  press_key(tab, "p")
+  expect tab.texts(css(".clock dd")) == ["3:00"]
+  expect (pictures.ripple_figures(tab, :far)[1] - 1.0).abs() < 0.2
+  expect (pictures.ripple_figures(tab, :near)[1] - 2.3).abs() < 0.2
+}
+
 test "the button for a new road, and its tooltip, follow the choice of lane without moving" {
   set_time_limit(8m)
   tab = open_wide_road()
