@@ -44,6 +44,11 @@ pub table Choice.has(self, lane: Lane) -> Bool {
   :only(chosen) | _ => chosen == lane
 }
 
+// The claims on the traffic find a lane's vehicles by way of `has`, so they rely on this.
+claim every lane: Lane {
+  Choice.both.has(lane) and every chosen: Lane { Choice.only(chosen).has(lane) == (chosen == lane) }
+}
+
 pub fn Choice.lanes(self) -> List<Lane> { Lane.all.filter(lane => @has(lane)) }
 
 pub table Choice.next(self) -> Choice {
